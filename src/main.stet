@@ -1,0 +1,51 @@
+// reconciler --listen HOST:PORT
+//
+// Reconciles railways' reports of handing over leased wagons. TOKENS lists the parties, as
+// `name:token` pairs with commas between them, and DATA names the folder for the saved data.
+import cli
+import net
+import system
+import tasks
+import server/config
+import server/listener
+import server/saved_state
+import ./names { lessor, Party }
+import ./state { database }
+import ./talk
+
+data Options is cli.Cli {
+  listen: net.Address,  // where callers connect
+}
+
+fn read_tokens() -> config.Tokens {
+  tokens = config.tokens_from_env("TOKENS")
+  if not tokens.has(Str(lessor)) { fail config.exit_error(2, "TOKENS has no token for lessor") }
+  if tokens.names().any(name => Party.of(name) is none) {
+    fail config.exit_error(2, "a name in TOKENS has to be 1 to 40 letters, digits or any of -_.")
+  }
+
+  tokens
+}
+
+fn run_listener(address: net.Address, tokens: config.Tokens) {
+  has_listened = listener.serve(
+    address.host,
+    address.port,
+    talk.options,
+    port => Console.line("listening on {address.line_with_port(port)}"),
+    connection => talk.handle_connection(edit connection, tokens),
+    talk.send_goodbye,
+  )
+  if not has_listened { tasks.quit(1) }
+}
+
+// The exit code is 2 for a bad setting, 3 if the data is in use, 4 if it's damaged, and 1 for any
+// other failure.
+fn main() {
+  system.private_file_modes()  // so that this machine's other users can't read what it saves
+  options = cli.read<Options>("reconciler")
+  tokens = read_tokens()
+  with saved_state.Store = database.open() {
+    database.upkeep().run(() => run_listener(options.listen, tokens))
+  }
+}

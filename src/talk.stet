@@ -1,0 +1,73 @@
+// Handles one connection. A write gets its reply only once it's on disk.
+import error
+import net
+import server/auth_throttle
+import server/config
+import server/listener
+import server/rules
+import ./commands
+import ./names { Party }
+import ./protocol
+import ./rejection { Rejection }
+import ./state { database }
+
+const max_line_size = 1_024
+
+pub const options: listener.Options = listener.Options {
+  idle_timeout: 5m,
+  request_read_timeout: 30s,
+  shutdown_timeout: 4s,
+  files_per_connection: 0,
+}
+
+pub fn handle_connection(edit connection: listener.Connection, tokens: config.Tokens) {
+  caller = sign_in(edit connection, tokens) else return connection.send("ERR bad_login\n")
+  connection.send("OK {caller}\n")
+
+  loop {
+    reply = respond(caller, next_line(edit connection)) catch Rejection(reason) {
+      // The caller may be speaking another protocol, so its later lines mustn't run as commands.
+      if reason is :bad_request { return connection.send("ERR bad_request\n") }
+      "ERR {reason.name}"
+    }
+
+    connection.send("{reply}\n")
+  }
+}
+
+pub fn send_goodbye(socket: net.Conn, reason: listener.EndReason) {
+  match reason {
+    :full => _ = Net.write(socket, "ERR try_later\n")
+    :too_long => _ = Net.write(socket, "ERR bad_request\n")
+    :draining | :idle | :stopped(_) | :closed | :aborted => {}
+  }
+}
+
+fn next_line(edit connection: listener.Connection) -> List<u8> {
+  connection.mark_idle()  // A shutdown doesn't wait for a connection that is between requests.
+  connection.read_line(max_line_size)
+}
+
+fn sign_in(edit connection: listener.Connection, tokens: config.Tokens) -> Party? {
+  line = next_line(edit connection)
+  match auth_throttle.verify_token_text(connection.socket, try protocol.parse_login(line), tokens) {
+    :valid(name) => Party.of(name) else panic("main checked the tokens' names")
+    :invalid | :try_later => none
+  }
+}
+
+fn respond(caller: Party, line: [u8]) -> Text {
+  carry_out(caller, protocol.parse(line)) catch error.Error(failure) {
+    // A write may have been saved even so, but every request is safe to send again.
+    Log.line("can't complete a request: {failure}")
+    "ERR try_later"
+  }
+}
+
+fn carry_out(caller: Party, request: protocol.Request) -> Text {
+  match request {
+    :command(command) => {
+      database.change(rules.no_caller(), (state, _) => commands.run(edit state, caller, command))
+    }
+  }
+}
