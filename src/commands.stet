@@ -1,8 +1,12 @@
 // The requests that write. Each edits a draft of the State, which is discarded if it's rejected.
-import ./names { lessor, Party }
+import ./hours { Hour, Period }
+import ./leases { Leases }
+import ./names { lessor, Party, Wagon }
 import ./protocol { Command }
 import ./rejection { Rejection }
 import ./state { State }
+
+const max_wagons = 50_000
 
 // Returns the reply.
 pub fn run(edit state: State, caller: Party, command: Command) -> Text {
@@ -10,7 +14,22 @@ pub fn run(edit state: State, caller: Party, command: Command) -> Text {
 
   match command {
     :set_place(place, position) => state.places.put(place, position)
+    :set_lease(wagon, lease) => set_lease(edit state, wagon, lease)
+    :cancel_lease(wagon, start) => cancel_lease(edit state, wagon, start)
   }
 
   "OK"
+}
+
+fn set_lease(edit state: State, wagon: Wagon, lease: Period) {
+  if not state.wagons.has(wagon) and state.wagons.size() >= max_wagons { fail Rejection.quota }
+  var leases = state.wagons.get(wagon) else Leases()
+  leases.set(lease)
+  state.wagons.put(wagon, leases)
+}
+
+fn cancel_lease(edit state: State, wagon: Wagon, start: Hour) {
+  var leases = state.leases(wagon)
+  leases.cancel(start)
+  state.wagons.put(wagon, leases)
 }

@@ -6,6 +6,8 @@ pub type Party = distinct Text where is_name(Str(it))
 // A station or a border crossing at which wagons change hands.
 pub type Place = distinct Text where is_name(Str(it))
 
+pub type Wagon = distinct Text where is_name(Str(it))
+
 // The leasing firm signs in under this name. Every other party is a railway.
 pub const lessor: Party = "lessor"
 

@@ -1,6 +1,11 @@
 // Why a request was rejected. The caller gets "ERR" and the case's name, and nothing has changed.
 pub type Rejection =
-  | bad_request  // There's no such command, or it has the wrong number of words.
-  | bad_name     // A name is too long, or has a character that names can't have.
-  | bad_number   // A number is malformed or out of range.
-  | lessor_only  // Only the leasing firm may do that.
+  | bad_request    // There's no such command, or it has the wrong number of words.
+  | bad_name       // A name is too long, or has a character that names can't have.
+  | bad_number     // A number is malformed or out of range.
+  | bad_time       // A time is malformed or before 1970, or a lease isn't one or more whole hours.
+  | lessor_only    // Only the leasing firm may do that.
+  | unknown_wagon  // The wagon has never been leased.
+  | unknown_lease  // None of the wagon's leases starts at that hour.
+  | overlap        // The wagon is already leased for some of those hours.
+  | quota          // There would be too many wagons.

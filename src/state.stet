@@ -2,9 +2,14 @@
 import server/saved_state
 import server/store
 import ./geography { Position }
-import ./names { Place }
+import ./leases { Leases }
+import ./names { Place, Wagon }
+import ./rejection { Rejection }
 
-pub data State { places: store.Table<Place, Position> = store.Table() }
+pub data State {
+  places: store.Table<Place, Position> = store.Table(),
+  wagons: store.Table<Wagon, Leases> = store.Table(),
+}
 
 pub State is store.Tables
 
@@ -12,4 +17,8 @@ pub const database = saved_state.Database<State>.new()
 
 pub State is saved_state.Stored {
   fn rules(_before: State, _after: State, edit _tx: saved_state.Tx) {}
+}
+
+pub fn State.leases(self, wagon: Wagon) -> Leases {
+  @wagons.get(wagon) else fail Rejection.unknown_wagon
 }

@@ -1,0 +1,27 @@
+// Whole hours, which are the unit that custody is counted in.
+import time
+
+const micros_per_hour = 3_600_000_000
+
+// An hour in UTC, counted from the start of 1970. The last one ends the year 9999.
+pub type Hour = Int where 0 <= it <= 70_389_528
+
+// The hours from `start` up to `end`, not including `end`.
+pub data Period { start: Hour, end: Hour } where start < end
+
+pub fn start_of(hour: Hour) -> Moment { Moment.from_seconds(hour * 3_600) }
+
+// Returns none unless an hour starts at exactly this moment.
+pub fn starting_at(moment: Moment) -> Hour? {
+  if moment.micros() % micros_per_hour != 0 { return none }
+  Hour.of(moment.micros() / micros_per_hour)
+}
+
+pub fn Period.overlap(self, other: Period) -> Period? {
+  start = max(@start, other.start)
+  end = min(@end, other.end)
+  if start < end { Period { start, end } } else { none }
+}
+
+expect time.parse("1970-01-02T03:00:00+01:00") is some(moment) and starting_at(moment) == 26
+expect starting_at(start_of(26) + 1us) is none
