@@ -1,24 +1,38 @@
 // The requests that write. Each edits a draft of the State, which is discarded if it's rejected.
+import ./filing { Context }
 import ./hours { Hour, Period }
 import ./leases { Leases }
-import ./names { lessor, Party, Wagon }
-import ./protocol { Command }
+import ./names { lessor, Wagon }
+import ./protocol { Command, LessorCommand }
 import ./rejection { Rejection }
 import ./state { State }
 
 const max_wagons = 50_000
 
 // Returns the reply.
-pub fn run(edit state: State, caller: Party, command: Command) -> Text {
-  if caller != lessor { fail Rejection.lessor_only }
+pub fn run(edit state: State, context: Context, command: Command) -> Text {
+  match command {
+    :manage(lessor_command) => {
+      if context.caller != lessor { fail Rejection.lessor_only }
+      manage(edit state, lessor_command)
+      "OK"
+    }
+    :report(reference, revision, wagon, unsigned) => {
+      content = filing.check(state, context, wagon, unsigned)
+      "OK {filing.file(edit state, context.caller, reference, revision, content).name}"
+    }
+    :withdraw(reference, revision) => {
+      "OK {filing.file(edit state, context.caller, reference, revision, :withdrawn).name}"
+    }
+  }
+}
 
+fn manage(edit state: State, command: LessorCommand) {
   match command {
     :set_place(place, position) => state.places.put(place, position)
     :set_lease(wagon, lease) => set_lease(edit state, wagon, lease)
     :cancel_lease(wagon, start) => cancel_lease(edit state, wagon, start)
   }
-
-  "OK"
 }
 
 fn set_lease(edit state: State, wagon: Wagon, lease: Period) {

@@ -8,6 +8,9 @@ pub type Place = distinct Text where is_name(Str(it))
 
 pub type Wagon = distinct Text where is_name(Str(it))
 
+// A party's own name for one of its reports.
+pub type Reference = distinct Text where is_name(Str(it))
+
 // The leasing firm signs in under this name. Every other party is a railway.
 pub const lessor: Party = "lessor"
 

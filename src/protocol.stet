@@ -2,13 +2,23 @@
 import time
 import ./geography { Latitude, Longitude, Position }
 import ./hours { Hour, Period }
-import ./names { Place, Wagon }
+import ./names { Party, Place, Reference, Wagon }
 import ./rejection { Rejection }
+import ./report { Side, Unsigned }
+import ./state { Revision }
 
 pub type Request = command(Command)
 
 // A request that writes.
-pub type Command = set_place(Place, Position) | set_lease(Wagon, Period) | cancel_lease(Wagon, Hour)
+pub type Command =
+  | manage(LessorCommand)
+  | report(Reference, Revision, Wagon, Unsigned)
+  | withdraw(Reference, Revision)
+
+pub type LessorCommand =
+  | set_place(Place, Position)
+  | set_lease(Wagon, Period)
+  | cancel_lease(Wagon, Hour)
 
 // Returns the token of a LOGIN line, or none for any other line.
 pub fn parse_login(line: [u8]) -> Str? {
@@ -18,17 +28,43 @@ pub fn parse_login(line: [u8]) -> Str? {
 
 pub fn parse(line: [u8]) -> Request {
   text = line.utf8() else fail Rejection.bad_request
-  match text.words().list() {
-    ["PLACE", name, north, east] => :command(:set_place(place(name), position(north, east)))
-    ["LEASE", name, start, end] => :command(:set_lease(wagon(name), period(start, end)))
-    ["UNLEASE", name, start] => :command(:cancel_lease(wagon(name), hour(start)))
+  words = text.words().list()
+  match words {
+    ["PLACE", name, north, east] => manage(:set_place(place(name), position(north, east)))
+    ["LEASE", name, start, end] => manage(:set_lease(wagon(name), period(start, end)))
+    ["UNLEASE", name, start] => manage(:cancel_lease(wagon(name), hour(start)))
+    ["GAVE", ..] => :command(parse_report(:gave, words[1..]))
+    ["RECEIVED", ..] => :command(parse_report(:received, words[1..]))
+    ["WITHDRAW", name, number] => :command(:withdraw(reference(name), revision(number)))
     else => fail Rejection.bad_request
   }
 }
 
+fn manage(take command: LessorCommand) -> Request { :command(:manage(command)) }
+
+fn parse_report(side: Side, words: [Str]) -> Command {
+  [name, number, wagon_name, other, place_name, at] = words else fail Rejection.bad_request
+  unsigned = Unsigned { side, other: party(other), place: place(place_name), time: moment(at) }
+  :report(reference(name), revision(number), wagon(wagon_name), unsigned)
+}
+
+// ## Words
+
+fn party(word: Str) -> Party { Party.of(word) else fail Rejection.bad_name }
+
 fn place(word: Str) -> Place { Place.of(word) else fail Rejection.bad_name }
 
 fn wagon(word: Str) -> Wagon { Wagon.of(word) else fail Rejection.bad_name }
+
+fn reference(word: Str) -> Reference { Reference.of(word) else fail Rejection.bad_name }
+
+fn whole_number(word: Str) -> Int {
+  Int.of(word.to_u64() else fail Rejection.bad_number) else fail Rejection.bad_number
+}
+
+fn revision(word: Str) -> Revision {
+  Revision.of(whole_number(word)) else fail Rejection.bad_number
+}
 
 fn moment(word: Str) -> Moment {
   parsed = time.parse(word) else fail Rejection.bad_time

@@ -7,5 +7,10 @@ pub type Rejection =
   | lessor_only    // Only the leasing firm may do that.
   | unknown_wagon  // The wagon has never been leased.
   | unknown_lease  // None of the wagon's leases starts at that hour.
+  | unknown_party  // Nobody signs in under that name.
+  | unknown_place  // The place hasn't been registered.
+  | same_party     // The caller can't hand a wagon to itself.
+  | future         // The handover hasn't happened yet.
+  | revision_used  // That revision is on file already, and says something else.
   | overlap        // The wagon is already leased for some of those hours.
-  | quota          // There would be too many wagons.
+  | quota          // There would be too many wagons, or the caller has filed too much.

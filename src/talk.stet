@@ -6,6 +6,7 @@ import server/config
 import server/listener
 import server/rules
 import ./commands
+import ./filing { Context }
 import ./names { Party }
 import ./protocol
 import ./rejection { Rejection }
@@ -24,8 +25,9 @@ pub fn handle_connection(edit connection: listener.Connection, tokens: config.To
   caller = sign_in(edit connection, tokens) else return connection.send("ERR bad_login\n")
   connection.send("OK {caller}\n")
 
+  parties = tokens.names().map(name => party_named(name))
   loop {
-    reply = respond(caller, next_line(edit connection)) catch Rejection(reason) {
+    reply = respond(caller, parties, next_line(edit connection)) catch Rejection(reason) {
       // The caller may be speaking another protocol, so its later lines mustn't run as commands.
       if reason is :bad_request { return connection.send("ERR bad_request\n") }
       "ERR {reason.name}"
@@ -51,23 +53,27 @@ fn next_line(edit connection: listener.Connection) -> List<u8> {
 fn sign_in(edit connection: listener.Connection, tokens: config.Tokens) -> Party? {
   line = next_line(edit connection)
   match auth_throttle.verify_token_text(connection.socket, try protocol.parse_login(line), tokens) {
-    :valid(name) => Party.of(name) else panic("main checked the tokens' names")
+    :valid(name) => party_named(name)
     :invalid | :try_later => none
   }
 }
 
-fn respond(caller: Party, line: [u8]) -> Text {
-  carry_out(caller, protocol.parse(line)) catch error.Error(failure) {
+fn party_named(name: Str) -> Party { Party.of(name) else panic("main checked the tokens' names") }
+
+fn respond(caller: Party, parties: List<Party>, line: [u8]) -> Text {
+  carry_out(caller, parties, protocol.parse(line)) catch error.Error(failure) {
     // A write may have been saved even so, but every request is safe to send again.
     Log.line("can't complete a request: {failure}")
     "ERR try_later"
   }
 }
 
-fn carry_out(caller: Party, request: protocol.Request) -> Text {
+fn carry_out(caller: Party, parties: List<Party>, request: protocol.Request) -> Text {
   match request {
     :command(command) => {
-      database.change(rules.no_caller(), (state, _) => commands.run(edit state, caller, command))
+      database.change(rules.no_caller(), (state, tx) => {
+        commands.run(edit state, Context { caller, parties, now: tx.now }, command)
+      })
     }
   }
 }

@@ -1,0 +1,46 @@
+// Runs requests against a plain State, with no server around it.
+import time
+import ./commands
+import ./filing { Context }
+import ./names { Party }
+import ./protocol
+import ./state { State }
+
+pub type Desk { pub state: State = State {}, pub now: Moment }
+
+// It's 2027-03-10, and the wagon w1 is leased for all of 2027.
+pub fn Desk.new() -> Desk {
+  var desk = Desk { now: time.parse("2027-03-10T00:00:00Z") else panic("it's a valid time") }
+  desk.accept([
+    "lessor PLACE hamburg 53.55 9.99",
+    "lessor PLACE basel 47.55 7.59",
+    "lessor PLACE chiasso 45.83 9.03",
+    "lessor LEASE w1 2027-01-01T00:00:00Z 2028-01-01T00:00:00Z",
+  ])
+  desk
+}
+
+// Takes the caller's name and then the request, and returns the reply.
+pub fn Desk.ask(edit self, line: Str) -> Text {
+  (name, request) = line.cut(' ')
+  @carry_out(Party(name), request else "") catch reason { "ERR {reason.name}" }
+}
+
+pub fn Desk.accept(edit self, lines: [Str]) {
+  for line in lines {
+    reply = @ask(line)
+    if not reply.starts_with("OK") { expect (line, reply) == (line, "OK") }
+  }
+}
+
+fn Desk.carry_out(edit self, caller: Party, request: Str) -> Text {
+  context = Context { caller, parties: ["lessor", "db", "sbb", "fs", "sncf"], now: @now }
+  match protocol.parse(request) {
+    :command(command) => {
+      var draft = copy @state
+      reply = commands.run(edit draft, context, command)
+      @state = draft
+      reply
+    }
+  }
+}

@@ -1,0 +1,51 @@
+// Takes in reports, which may be late, repeated, corrected or withdrawn, in any order.
+import ./names { Party, Reference, Wagon }
+import ./rejection { Rejection }
+import ./report { Unsigned }
+import ./state { Content, Filing, Revision, State }
+
+// These quotas are for each party, so that one can't use up another's room.
+const max_references = 1_000_000
+const max_reports_per_wagon = 10_000
+
+// How far a caller's clock may be ahead of the server's.
+const max_time_ahead = 2h
+
+pub type Outcome = filed | duplicate | superseded
+
+// Who is calling, and what their request is checked against.
+pub data Context { caller: Party, parties: List<Party>, now: Moment }
+
+pub fn check(state: State, context: Context, wagon: Wagon, unsigned: Unsigned) -> Content {
+  if not state.wagons.has(wagon) { fail Rejection.unknown_wagon }
+  if not context.parties.has(unsigned.other) { fail Rejection.unknown_party }
+  if not state.places.has(unsigned.place) { fail Rejection.unknown_place }
+  if unsigned.time > context.now + max_time_ahead { fail Rejection.future }
+  :report(wagon, unsigned.signed_by(context.caller) else fail Rejection.same_party)
+}
+
+// Only the highest revision under a reference counts, whenever it arrives.
+pub fn file(
+  edit state: State,
+  author: Party,
+  reference: Reference,
+  revision: Revision,
+  content: Content,
+) -> Outcome {
+  if state.filings.get((author, reference)) is some(current) {
+    if revision < current.revision { return :superseded }
+    if revision == current.revision {
+      if content != current.content { fail Rejection.revision_used }
+      return :duplicate
+    }
+  }
+
+  state.filings.put((author, reference), Filing { revision, content })
+  if state.filings.count_under(author) > max_references { fail Rejection.quota }
+  if content is :report(wagon, _)
+      and state.filings.count_by(it => it.wagon, (wagon, author)) > max_reports_per_wagon {
+    fail Rejection.quota
+  }
+
+  :filed
+}

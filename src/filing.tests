@@ -1,0 +1,52 @@
+import ./desk { Desk }
+
+test "a repeated report is filed once, and a revision can't be reused" {
+  var desk = Desk()
+  expect desk.ask("db GAVE r1 1 w1 sbb basel 2027-01-05T10:00:00Z") == "OK filed"
+  expect desk.ask("db GAVE r1 1 w1 sbb basel 2027-01-05T11:00:00+01:00") == "OK duplicate"
+  expect desk.ask("db GAVE r1 1 w1 sbb basel 2027-01-05T11:00:00Z") == "ERR revision_used"
+  expect desk.ask("db WITHDRAW r1 1") == "ERR revision_used"
+}
+
+test "a correction or a withdrawal wins even if it overtakes the original" {
+  var desk = Desk()
+  later = each("db GAVE r1 2 w1 sbb basel 2027-01-05T11:00:00Z", "db WITHDRAW r1 2")
+  expect desk.ask(later) == "OK filed"
+  expect desk.ask("db GAVE r1 1 w1 sbb basel 2027-01-05T10:00:00Z") == "OK superseded"
+  expect desk.ask(later) == "OK duplicate"
+}
+
+test "one party can't touch another's report by using its reference" {
+  var desk = Desk()
+  desk.accept(["db GAVE r1 1 w1 sbb basel 2027-01-05T10:00:00Z", "sbb WITHDRAW r1 2"])
+  expect desk.ask("db GAVE r1 1 w1 sbb basel 2027-01-05T10:00:00Z") == "OK duplicate"
+}
+
+test "a report that makes no sense is rejected, and doesn't use up its revision" {
+  var desk = Desk()
+  expect desk.ask("db GAVE r1 1 w2 sbb basel 2027-01-05T10:00:00Z") == "ERR unknown_wagon"
+  expect desk.ask("db GAVE r1 1 w1 pkp basel 2027-01-05T10:00:00Z") == "ERR unknown_party"
+  expect desk.ask("db GAVE r1 1 w1 db basel 2027-01-05T10:00:00Z") == "ERR same_party"
+  expect desk.ask("db GAVE r1 1 w1 sbb bern 2027-01-05T10:00:00Z") == "ERR unknown_place"
+  expect desk.ask("db GAVE r1 0 w1 sbb basel 2027-01-05T10:00:00Z") == "ERR bad_number"
+  expect desk.ask("db GAVE r1 1 w1 sbb basel 2027-03-10T02:00:01Z") == "ERR future"
+  expect desk.ask("db GAVE r1 1 w1 sbb basel 2027-03-10T02:00:00Z") == "OK filed"
+}
+
+test "a party at its quota for a wagon can still correct and withdraw, and others can report" {
+  var desk = Desk()
+  unsigned = Unsigned { side: :gave, other: "sbb", place: "basel", time: desk.now }
+  content =
+    check(desk.state, Context { caller: "db", parties: ["sbb"], now: desk.now }, "w1", unsigned)
+  for number in 0..max_reports_per_wagon {
+    desk.state.filings.put(("db", Reference("r{number}")), Filing { revision: 1, content })
+  }
+
+  expect desk.ask("db GAVE extra 1 w1 sbb basel 2027-01-05T10:00:00Z") == "ERR quota"
+  desk.accept([
+    "sbb RECEIVED r1 1 w1 db basel 2027-01-05T10:00:00Z",
+    "db GAVE r1 2 w1 sbb basel 2027-01-05T10:00:00Z",
+    "db WITHDRAW r2 2",
+    "db GAVE extra 1 w1 sbb basel 2027-01-05T10:00:00Z",
+  ])
+}
