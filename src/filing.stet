@@ -1,15 +1,12 @@
 // Takes in reports, which may be late, repeated, corrected or withdrawn, in any order.
 import ./names { Party, Reference, Wagon }
 import ./rejection { Rejection }
-import ./report { Unsigned }
+import ./report { clock_tolerance, Unsigned }
 import ./state { Content, Filing, Revision, State }
 
 // These quotas are for each party, so that one can't use up another's room.
 const max_references = 1_000_000
 const max_reports_per_wagon = 10_000
-
-// How far a caller's clock may be ahead of the server's.
-const max_time_ahead = 2h
 
 pub type Outcome = filed | duplicate | superseded
 
@@ -20,7 +17,7 @@ pub fn check(state: State, context: Context, wagon: Wagon, unsigned: Unsigned) -
   if not state.wagons.has(wagon) { fail Rejection.unknown_wagon }
   if not context.parties.has(unsigned.other) { fail Rejection.unknown_party }
   if not state.places.has(unsigned.place) { fail Rejection.unknown_place }
-  if unsigned.time > context.now + max_time_ahead { fail Rejection.future }
+  if unsigned.time > context.now + clock_tolerance { fail Rejection.future }
   :report(wagon, unsigned.signed_by(context.caller) else fail Rejection.same_party)
 }
 

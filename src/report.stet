@@ -1,6 +1,12 @@
 // One party's word on one handover of a wagon.
 import ./names { Party, Place }
 
+// How far apart two parties' clocks may be, or a party's and the server's.
+pub const clock_tolerance = 2h
+
+// How far apart two reports' times may be, and still be about one handover.
+const pairing_window = 24h
+
 pub type Side = gave | received
 
 pub data Report { side: Side, giver: Party, receiver: Party, place: Place, time: Moment }
@@ -11,6 +17,20 @@ pub fn Report.author(self) -> Party {
     :gave => @giver
     :received => @receiver
   }
+}
+
+pub fn Report.counterparty(self) -> Party {
+  match @side {
+    :gave => @receiver
+    :received => @giver
+  }
+}
+
+pub fn Report.is_same_handover(self, other: Report) -> Bool {
+  @giver == other.giver
+    and @receiver == other.receiver
+    and @place == other.place
+    and -pairing_window <= @time - other.time <= pairing_window
 }
 
 pub fn Report.names(self, party: Party) -> Bool { party == @giver or party == @receiver }

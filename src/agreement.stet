@@ -1,0 +1,45 @@
+// Decides whether the parties agree on who has a wagon, from the latest report of each.
+import ./names { Party }
+import ./report { clock_tolerance, Report }
+
+// A handover that both sides have reported.
+pub data Handover { gave: Report, received: Report }
+
+pub fn Handover.holder(self) -> Party { @received.receiver }
+
+// Whether another party's latest report casts doubt on the wagon's still being with the receiver.
+// Doubt within the clocks' tolerance is what keeps one railway from choosing between two holders.
+pub fn Handover.is_contradicted_by(self, report: Report) -> Bool {
+  if @received.names(report.author()) { return false }
+  lead = min(@gave.time, @received.time) - report.time
+  match report.side {
+    :received => lead <= clock_tolerance  // It may have got the wagon since.
+    :gave => lead < -clock_tolerance      // It had the wagon well afterward.
+  }
+}
+
+// What each party last said about a wagon, up to some moment.
+pub type Testimony { pub readonly latest: Map<Party, Report> = Map() }
+
+pub fn Testimony.new() -> Testimony { Testimony {} }
+
+// Reports have to be heard in the order of their times.
+pub fn Testimony.hear(edit self, report: Report) { @latest[report.author()] = report }
+
+// Returns the handover, if this report and the other side's latest one describe the same.
+pub fn Testimony.confirmation(self, report: Report) -> Handover? {
+  other = try @latest.get(report.counterparty())
+  if not other.is_same_handover(report) { return none }
+  match report.side {
+    :gave => Handover { gave: report, received: other }
+    :received => Handover { gave: other, received: report }
+  }
+}
+
+// Returns the handover that both sides still stand by, and that nobody else contradicts.
+pub fn Testimony.agreement(self) -> Handover? {
+  // The last receipt would contradict any earlier one, so it's the only candidate.
+  receipts = @latest.values().filter(report => report.side is :received)
+  handover = try @confirmation(try receipts.max_by(report => report.time))
+  if @latest.any((_, report) => handover.is_contradicted_by(report)) { none } else { handover }
+}
