@@ -18,13 +18,28 @@ pub fn Handover.is_contradicted_by(self, report: Report) -> Bool {
   }
 }
 
+// Whether this report is by one of the two sides, who has moved on to another handover.
+pub fn Handover.is_followed_by(self, report: Report) -> Bool {
+  @received.names(report.author()) and report != @gave and report != @received
+}
+
 // What each party last said about a wagon, up to some moment.
-pub type Testimony { pub readonly latest: Map<Party, Report> = Map() }
+pub type Testimony {
+  pub readonly latest: Map<Party, Report> = Map(),
+
+  // These two only serve to explain a dispute.
+  pub readonly newest: Report? = none,
+  pub readonly last_confirmed: Handover? = none,
+}
 
 pub fn Testimony.new() -> Testimony { Testimony {} }
 
 // Reports have to be heard in the order of their times.
-pub fn Testimony.hear(edit self, report: Report) { @latest[report.author()] = report }
+pub fn Testimony.hear(edit self, report: Report) {
+  @latest[report.author()] = report
+  @newest = report
+  if @confirmation(report) is some(handover) { @last_confirmed = handover }
+}
 
 // Returns the handover, if this report and the other side's latest one describe the same.
 pub fn Testimony.confirmation(self, report: Report) -> Handover? {

@@ -11,6 +11,9 @@ pub data Period { start: Hour, end: Hour } where start < end
 
 pub fn start_of(hour: Hour) -> Moment { Moment.from_seconds(hour * 3_600) }
 
+// Returns the first hour that starts at or after this moment.
+pub fn first_from(moment: Moment) -> Int { moment.micros().ceil_div(micros_per_hour) }
+
 // Returns none unless an hour starts at exactly this moment.
 pub fn starting_at(moment: Moment) -> Hour? {
   if moment.micros() % micros_per_hour != 0 { return none }

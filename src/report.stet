@@ -1,11 +1,12 @@
 // One party's word on one handover of a wagon.
+import ./hours
 import ./names { Party, Place }
 
 // How far apart two parties' clocks may be, or a party's and the server's.
 pub const clock_tolerance = 2h
 
 // How far apart two reports' times may be, and still be about one handover.
-const pairing_window = 24h
+pub const pairing_window = 24h
 
 pub type Side = gave | received
 
@@ -34,6 +35,21 @@ pub fn Report.is_same_handover(self, other: Report) -> Bool {
 }
 
 pub fn Report.names(self, party: Party) -> Bool { party == @giver or party == @receiver }
+
+// The first hour that the report has a bearing on.
+pub fn Report.first_hour(self) -> Int { hours.first_from(@time) }
+
+// Orders reports by time. If a party received and gave at one moment, the wagon passed through it.
+pub fn Report.rank(self) -> Int {
+  2 * @time.micros() + if @side is :gave { 1 } else { 0 }
+}
+
+// All the reports about one wagon, in order.
+pub type History { pub readonly reports: List<Report> }
+
+pub fn History.new(reports: [Report]) -> History {
+  History { reports: reports.sorted_by(report => report.rank()) }
+}
 
 // A report as its author sends it. It can't name its author, who is whoever signed in.
 pub data Unsigned { side: Side, other: Party, place: Place, time: Moment }

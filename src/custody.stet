@@ -1,0 +1,23 @@
+// Who has a wagon for a run of hours.
+import ./hours { Period }
+import ./names { Party }
+
+// Why hours are disputed.
+pub type Reason =
+  | unreported     // Nobody has reported anything yet.
+  | unconfirmed    // Only one side has reported the latest handover.
+  | times_differ   // One side says that the handover has happened, and the other that it was later.
+  | places_differ  // The two sides name different places.
+  | conflict       // Both sides agree, but a third party's report contradicts them.
+  | returned       // The wagon is back with the leasing firm, though its lease is still running.
+
+pub type Custody = held(Party) | disputed(reason: Reason, parties: List<Party>)
+
+pub data Span { period: Period, custody: Custody }
+
+// The parties are sorted, so that equal disputes compare equal.
+pub fn dispute(reason: Reason, parties: [Party]) -> Custody {
+  var sorted = parties.sorted()
+  sorted.dedup()
+  :disputed(reason, sorted)
+}

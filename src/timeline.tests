@@ -1,0 +1,77 @@
+import ./report { Report }
+import ./samples { both, gave, received }
+
+// Describes the first 100 hours of a wagon that the leasing firm delivered to db.
+fn after_delivery(reports: List<Report>) -> List<Text> {
+  describe(both("lessor", "db", 0h) + reports)
+}
+
+fn describe(reports: List<Report>) -> List<Text> {
+  build(History(reports), Period { start: 0, end: 100 }).map(span => {
+    custody = match span.custody {
+      :held(railway) => "{railway}"
+      :disputed(reason, parties) => "{reason.name} {parties.map(party => Text(party)).join(",")}"
+    }
+
+    "{span.period.start}-{span.period.end} {custody}"
+  })
+}
+
+test "a lease is disputed until its wagon is delivered" {
+  expect describe([]) == ["0-100 unreported lessor"]
+  expect describe(both("lessor", "db", 5h)) == ["0-5 unreported lessor", "5-100 db"]
+  expect describe([gave("lessor", "db", 0h)]) == ["0-100 unconfirmed db,lessor"]
+}
+
+test "an hour belongs to whoever had the wagon when it began" {
+  expect after_delivery(both("db", "sbb", 10h)) == ["0-10 db", "10-100 sbb"]
+  expect after_delivery(both("db", "sbb", 10h + 1s)) == ["0-11 db", "11-100 sbb"]
+  expect after_delivery(both("db", "sbb", 100h)) == ["0-100 db"]
+}
+
+test "one side's report puts the hours after it in dispute" {
+  lone = each(gave("db", "sbb", 10h), received("db", "sbb", 10h))
+  expect after_delivery([lone]) == ["0-10 db", "10-100 unconfirmed db,sbb"]
+}
+
+test "a dispute ends at the next confirmed handover" {
+  expect after_delivery([gave("db", "sbb", 10h)] + both("sbb", "fs", 30h))
+    == ["0-10 db", "10-30 unconfirmed db,sbb", "30-100 fs"]
+}
+
+test "if the sides' times differ, only the hours between them are disputed" {
+  (given, taken) = each((10h, 13h), (13h, 10h))
+  expect after_delivery([gave("db", "sbb", given), received("db", "sbb", taken)])
+    == ["0-10 db", "10-13 times_differ db,sbb", "13-100 sbb"]
+  expect after_delivery([gave("db", "sbb", 9h + 5m), received("db", "sbb", 9h + 50m)])
+    == ["0-10 db", "10-100 sbb"]
+}
+
+test "sides that name different places haven't agreed" {
+  expect after_delivery([gave("db", "sbb", 10h), received("db", "sbb", 10h, "chiasso")])
+    == ["0-10 db", "10-100 places_differ db,sbb"]
+}
+
+test "two railways can't both have received the wagon" {
+  expect after_delivery([received("db", "fs", 10h)] + both("db", "sbb", 10h))
+    == ["0-10 db", "10-100 conflict db,fs,sbb"]
+}
+
+test "a report that's repeated under another reference changes nothing" {
+  repeats = [gave("db", "sbb", 10h), received("db", "sbb", 15h)]
+  expect after_delivery(both("db", "sbb", 10h) + repeats) == ["0-10 db", "10-100 sbb"]
+}
+
+test "a wagon can pass straight through a railway, even if the clocks disagree" {
+  first = [gave("db", "sbb", each(9h + 10m, 9h + 50m)), received("db", "sbb", 9h + 10m)]
+  expect after_delivery(both("sbb", "fs", 9h + 10m) + first) == ["0-10 db", "10-100 fs"]
+}
+
+test "a wagon can shuttle between two railways" {
+  expect after_delivery(both("db", "sbb", 10h) + both("sbb", "db", 11h) + both("db", "sbb", 12h))
+    == ["0-10 db", "10-11 sbb", "11-12 db", "12-100 sbb"]
+}
+
+test "the leasing firm isn't a railway, so it never holds hours" {
+  expect after_delivery(both("db", "lessor", 90h)) == ["0-90 db", "90-100 returned db,lessor"]
+}
