@@ -4,12 +4,14 @@ import ./names { Party }
 
 // Why hours are disputed.
 pub type Reason =
-  | unreported     // Nobody has reported anything yet.
-  | unconfirmed    // Only one side has reported the latest handover.
-  | times_differ   // One side says that the handover has happened, and the other that it was later.
+  | unreported  // Nobody has reported anything yet.
+  | unconfirmed  // Only one side has reported the latest handover.
+  | times_differ  // One side says that the handover has happened, and the other that it was later.
   | places_differ  // The two sides name different places.
-  | conflict       // Both sides agree, but a third party's report contradicts them.
-  | returned       // The wagon is back with the leasing firm, though its lease is still running.
+  | conflict  // Both sides agree, but a third party's report contradicts them.
+  | missing_link  // The wagon next turned up with someone that its holder never gave it to.
+  | impossible_journey  // The holder couldn't have got the wagon to its next handover in time.
+  | returned  // The wagon is back with the leasing firm, though its lease is still running.
 
 pub type Custody = held(Party) | disputed(reason: Reason, parties: List<Party>)
 

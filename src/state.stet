@@ -1,9 +1,9 @@
 // The stored data, and the rules that every change to it has to follow.
 import server/saved_state
 import server/store
-import ./geography { Position }
+import ./geography { Atlas }
 import ./leases { Leases }
-import ./names { Party, Place, Reference, Wagon }
+import ./names { Party, Reference, Wagon }
 import ./rejection { Rejection }
 import ./report { Report }
 
@@ -24,7 +24,7 @@ pub FilingIndexes is store.Indexes<(Party, Reference), Filing> {
 }
 
 pub data State {
-  places: store.Table<Place, Position> = store.Table(),
+  places: Atlas = store.Table(),
   wagons: store.Table<Wagon, Leases> = store.Table(),
   filings: store.Table<(Party, Reference), Filing, store.InMemory, FilingIndexes> = store.Table(),
 }

@@ -1,12 +1,13 @@
 // Builds a lease's timeline from its wagon's reports.
 import ./agreement { Testimony }
 import ./custody { Span }
+import ./geography { Atlas }
 import ./hours { Hour, Period }
 import ./report { History }
 import ./verdict
 
 // Each hour goes by what had been reported to have happened when it began.
-pub fn build(history: History, lease: Period) -> List<Span> {
+pub fn build(history: History, atlas: Atlas, lease: Period) -> List<Span> {
   reports = history.reports
   var spans = List<Span>(), testimony = Testimony(), heard: Size = 0, start: Hour = lease.start
   while start < lease.end {
@@ -17,7 +18,7 @@ pub fn build(history: History, lease: Period) -> List<Span> {
 
     // Nothing changes until the next report takes effect.
     end = if heard < reports.size { min(reports[heard].first_hour(), lease.end) } else { lease.end }
-    custody = verdict.judge(testimony, reports[heard..])
+    custody = verdict.judge(testimony, reports[heard..], atlas)
     append(edit spans, Span { period: Period { start, end }, custody })
     start = end
   }

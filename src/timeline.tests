@@ -7,7 +7,7 @@ fn after_delivery(reports: List<Report>) -> List<Text> {
 }
 
 fn describe(reports: List<Report>) -> List<Text> {
-  build(History(reports), Period { start: 0, end: 100 }).map(span => {
+  build(History(reports), samples.atlas(), Period { start: 0, end: 100 }).map(span => {
     custody = match span.custody {
       :held(railway) => "{railway}"
       :disputed(reason, parties) => "{reason.name} {parties.map(party => Text(party)).join(",")}"
@@ -74,4 +74,37 @@ test "a wagon can shuttle between two railways" {
 
 test "the leasing firm isn't a railway, so it never holds hours" {
   expect after_delivery(both("db", "lessor", 90h)) == ["0-90 db", "90-100 returned db,lessor"]
+}
+
+test "a missing link puts the hours between its neighbors in dispute" {
+  expect after_delivery(both("db", "sbb", 10h) + both("fs", "sncf", 30h))
+    == ["0-10 db", "10-30 missing_link fs,sbb", "30-100 sncf"]
+  expect after_delivery(both("db", "sbb", 10h) + [gave("fs", "sncf", 30h)])
+    == ["0-10 db", "10-30 missing_link fs,sbb", "30-100 unconfirmed fs,sbb,sncf"]
+}
+
+test "it takes both sides to fill in a missing link" {
+  gap = both("db", "sbb", 10h) + both("fs", "sncf", 30h)
+  expect after_delivery(gap + [received("sbb", "fs", 25h)])
+    == ["0-10 db", "10-25 missing_link fs,sbb", "25-30 unconfirmed fs,sbb", "30-100 sncf"]
+  expect after_delivery(gap + both("sbb", "fs", 25h))
+    == ["0-10 db", "10-25 sbb", "25-30 fs", "30-100 sncf"]
+}
+
+test "a link is missing if a railway gets back a wagon that it never gave away" {
+  expect after_delivery(both("sbb", "db", 30h) + both("db", "fs", 31h))
+    == ["0-30 missing_link db,sbb", "30-31 db", "31-100 fs"]
+}
+
+test "a slow clock further down the line isn't a missing link" {
+  onward = [received("db", "sbb", 9h + 10m)] + both("sbb", "fs", 9h + 20m)
+  expect after_delivery([gave("db", "sbb", 9h + 50m)] + onward) == ["0-10 db", "10-100 fs"]
+}
+
+test "the hours of an impossible journey are disputed" {
+  north = both("db", "sbb", 10h, "hamburg")
+  expect after_delivery(north + both("sbb", "fs", 15h, "chiasso"))
+    == ["0-10 db", "10-15 impossible_journey db,fs,sbb", "15-100 fs"]
+  expect after_delivery(north + both("sbb", "fs", 16h, "chiasso"))
+    == ["0-10 db", "10-16 sbb", "16-100 fs"]
 }

@@ -1,14 +1,24 @@
 // Decides who has a wagon at one moment, or else why that's disputed, and between whom.
 import ./agreement { Testimony }
 import ./custody { Custody, dispute, Reason }
+import ./geography { Atlas }
+import ./journey
 import ./names { lessor, Party }
 import ./report { pairing_window, Report }
 
 // `testimony` has heard the reports up to the moment, and `later` has the rest, in order.
-pub fn judge(testimony: Testimony, later: [Report]) -> Custody {
+pub fn judge(testimony: Testimony, later: [Report], atlas: Atlas) -> Custody {
   handover = testimony.agreement() else return disagreement(testimony, later)
-  if handover.holder() == lessor { return dispute(:returned, [handover.gave.giver, lessor]) }
-  :held(handover.holder())
+  holder = handover.holder()
+  if holder == lessor { return dispute(:returned, [handover.gave.giver, lessor]) }
+
+  match journey.ending(handover.received, later) {
+    :turned_up(report) => dispute(:missing_link, [holder, report.giver])
+    :departure(report) if journey.is_impossible(atlas, handover.received, report) => {
+      dispute(:impossible_journey, [handover.gave.giver, holder, report.receiver])
+    }
+    :departure(_) | :still_there => :held(holder)
+  }
 }
 
 fn disagreement(testimony: Testimony, later: [Report]) -> Custody {
