@@ -1,9 +1,11 @@
 // The requests that write. Each edits a draft of the State, which is discarded if it's rejected.
 import ./filing { Context }
+import ./geography { Position }
 import ./hours { Hour, Period }
 import ./leases { Leases }
-import ./names { lessor, Wagon }
+import ./names { lessor, Place, Wagon }
 import ./protocol { Command, LessorCommand }
+import ./reconcile
 import ./rejection { Rejection }
 import ./state { State }
 
@@ -29,10 +31,23 @@ pub fn run(edit state: State, context: Context, command: Command) -> Text {
 
 fn manage(edit state: State, command: LessorCommand) {
   match command {
-    :set_place(place, position) => state.places.put(place, position)
+    :set_place(place, position) => set_place(edit state, place, position)
     :set_lease(wagon, lease) => set_lease(edit state, wagon, lease)
     :cancel_lease(wagon, start) => cancel_lease(edit state, wagon, start)
   }
+}
+
+fn set_place(edit state: State, place: Place, position: Position) {
+  has_moved = state.places.get(place) is some(previous) and previous != position
+  state.places.put(place, position)
+  if not has_moved { return }
+
+  var wagons = Set<Wagon>()
+  for row in state.filings.all() {
+    if row.value().content is :report(wagon, report) and report.place == place { wagons.add(wagon) }
+  }
+
+  for wagon in wagons { reconcile.refresh(edit state, wagon) }
 }
 
 fn set_lease(edit state: State, wagon: Wagon, lease: Period) {
@@ -40,10 +55,12 @@ fn set_lease(edit state: State, wagon: Wagon, lease: Period) {
   var leases = state.wagons.get(wagon) else Leases()
   leases.set(lease)
   state.wagons.put(wagon, leases)
+  reconcile.refresh(edit state, wagon)
 }
 
 fn cancel_lease(edit state: State, wagon: Wagon, start: Hour) {
   var leases = state.leases(wagon)
   leases.cancel(start)
   state.wagons.put(wagon, leases)
+  reconcile.refresh(edit state, wagon)
 }

@@ -1,6 +1,6 @@
 // Who has a wagon for a run of hours.
 import ./hours { Period }
-import ./names { Party }
+import ./names { lessor, Party }
 
 // Why hours are disputed.
 pub type Reason =
@@ -22,4 +22,17 @@ pub fn dispute(reason: Reason, parties: [Party]) -> Custody {
   var sorted = parties.sorted()
   sorted.dedup()
   :disputed(reason, sorted)
+}
+
+// All of a wagon's hours concern the leasing firm.
+pub fn Custody.concerns(self, party: Party) -> Bool {
+  party == lessor or match self {
+    :held(railway) => railway == party
+    :disputed(_, parties) => parties.has(party)
+  }
+}
+
+// Returns the part of the span that's inside the period.
+pub fn Span.within(self, period: Period) -> Span? {
+  Span { period: try @period.overlap(period), custody: @custody }
 }

@@ -4,6 +4,7 @@ import ./commands
 import ./filing { Context }
 import ./names { Party }
 import ./protocol
+import ./queries
 import ./state { State }
 
 pub type Desk { pub state: State = State {}, pub now: Moment }
@@ -18,6 +19,27 @@ pub fn Desk.new() -> Desk {
     "lessor LEASE w1 2027-01-01T00:00:00Z 2028-01-01T00:00:00Z",
   ])
   desk
+}
+
+// The same, and db has had the wagon since the lease began.
+pub fn Desk.after_delivery() -> Desk {
+  var desk = Desk()
+  desk.hand_over("lessor", "db", "hamburg 2027-01-01T00:00:00Z")
+  desk
+}
+
+// Has both sides report a handover of w1, under a reference such as db-sbb.
+pub fn Desk.hand_over(
+  edit self,
+  giver: Str,
+  receiver: Str,
+  place_and_time: Str,
+  revision: Int = 1,
+) {
+  @accept([
+    "{giver} GAVE {giver}-{receiver} {revision} w1 {receiver} {place_and_time}",
+    "{receiver} RECEIVED {giver}-{receiver} {revision} w1 {giver} {place_and_time}",
+  ])
 }
 
 // Takes the caller's name and then the request, and returns the reply.
@@ -36,6 +58,7 @@ pub fn Desk.accept(edit self, lines: [Str]) {
 fn Desk.carry_out(edit self, caller: Party, request: Str) -> Text {
   context = Context { caller, parties: ["lessor", "db", "sbb", "fs", "sncf"], now: @now }
   match protocol.parse(request) {
+    :query(query) => queries.run(@state, caller, @now, query)
     :command(command) => {
       var draft = copy @state
       reply = commands.run(edit draft, context, command)

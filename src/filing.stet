@@ -1,5 +1,6 @@
 // Takes in reports, which may be late, repeated, corrected or withdrawn, in any order.
 import ./names { Party, Reference, Wagon }
+import ./reconcile
 import ./rejection { Rejection }
 import ./report { clock_tolerance, Unsigned }
 import ./state { Content, Filing, Revision, State }
@@ -14,7 +15,7 @@ pub type Outcome = filed | duplicate | superseded
 pub data Context { caller: Party, parties: List<Party>, now: Moment }
 
 pub fn check(state: State, context: Context, wagon: Wagon, unsigned: Unsigned) -> Content {
-  if not state.wagons.has(wagon) { fail Rejection.unknown_wagon }
+  state.check_wagon(wagon)
   if not context.parties.has(unsigned.other) { fail Rejection.unknown_party }
   if not state.places.has(unsigned.place) { fail Rejection.unknown_place }
   if unsigned.time > context.now + clock_tolerance { fail Rejection.future }
@@ -29,20 +30,26 @@ pub fn file(
   revision: Revision,
   content: Content,
 ) -> Outcome {
+  var wagons = Set<Wagon>()  // A correction can move a report from one wagon to another.
   if state.filings.get((author, reference)) is some(current) {
     if revision < current.revision { return :superseded }
     if revision == current.revision {
       if content != current.content { fail Rejection.revision_used }
       return :duplicate
     }
+
+    if current.content is :report(wagon, _) { wagons.add(wagon) }
   }
 
   state.filings.put((author, reference), Filing { revision, content })
   if state.filings.count_under(author) > max_references { fail Rejection.quota }
-  if content is :report(wagon, _)
-      and state.filings.count_by(it => it.wagon, (wagon, author)) > max_reports_per_wagon {
-    fail Rejection.quota
+  if content is :report(wagon, _) {
+    count = state.filings.count_by(it => it.wagon, (wagon, author))
+    if count > max_reports_per_wagon { fail Rejection.quota }
+    wagons.add(wagon)
   }
+
+  for wagon in wagons { reconcile.refresh(edit state, wagon) }
 
   :filed
 }

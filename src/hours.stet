@@ -20,6 +20,13 @@ pub fn starting_at(moment: Moment) -> Hour? {
   Hour.of(moment.micros() / micros_per_hour)
 }
 
+// All the hours that are over at this moment.
+pub fn ended_by(now: Moment) -> Period { Period { start: 0, end: now.micros() / micros_per_hour } }
+
+pub fn format(moment: Moment) -> Text { "{time.Timestamp.of(moment)}" }
+
+pub fn Period.length(self) -> Int { @end - @start }
+
 pub fn Period.overlap(self, other: Period) -> Period? {
   start = max(@start, other.start)
   end = min(@end, other.end)

@@ -14,6 +14,8 @@ pub Leases is store.Row
 
 pub fn Leases.new() -> Leases { Leases {} }
 
+pub fn Leases.total_hours(self) -> Int { @periods.sum(lease => lease.length()) }
+
 // Adds a lease, or moves the end of the one that has the same start.
 pub fn Leases.set(edit self, lease: Period) {
   earlier = @periods.filter(other => other.start < lease.start)

@@ -7,7 +7,10 @@ import ./rejection { Rejection }
 import ./report { Side, Unsigned }
 import ./state { Revision }
 
-pub type Request = command(Command)
+pub type Request = command(Command) | query(Query)
+
+// A request that only reads. `after` is where the previous page ended.
+pub type Query = timeline(Wagon) | disputes(after: Wagon?)
 
 // A request that writes.
 pub type Command =
@@ -36,6 +39,8 @@ pub fn parse(line: [u8]) -> Request {
     ["GAVE", ..] => :command(parse_report(:gave, words[1..]))
     ["RECEIVED", ..] => :command(parse_report(:received, words[1..]))
     ["WITHDRAW", name, number] => :command(:withdraw(reference(name), revision(number)))
+    ["TIMELINE", name] => :query(:timeline(wagon(name)))
+    ["DISPUTES", ..] => :query(:disputes(optional_wagon(words[1..])))
     else => fail Rejection.bad_request
   }
 }
@@ -55,6 +60,11 @@ fn party(word: Str) -> Party { Party.of(word) else fail Rejection.bad_name }
 fn place(word: Str) -> Place { Place.of(word) else fail Rejection.bad_name }
 
 fn wagon(word: Str) -> Wagon { Wagon.of(word) else fail Rejection.bad_name }
+
+fn optional_wagon(words: [Str]) -> Wagon? {
+  if words.size > 1 { fail Rejection.bad_request }
+  wagon(try words.first())
+}
 
 fn reference(word: Str) -> Reference { Reference.of(word) else fail Rejection.bad_name }
 

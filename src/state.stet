@@ -1,11 +1,13 @@
 // The stored data, and the rules that every change to it has to follow.
 import server/saved_state
 import server/store
+import ./custody { Span }
 import ./geography { Atlas }
+import ./hours { Hour, Period }
 import ./leases { Leases }
 import ./names { Party, Reference, Wagon }
 import ./rejection { Rejection }
-import ./report { Report }
+import ./report { History, Report }
 
 pub type Revision = Int where it >= 1
 
@@ -27,6 +29,9 @@ pub data State {
   places: Atlas = store.Table(),
   wagons: store.Table<Wagon, Leases> = store.Table(),
   filings: store.Table<(Party, Reference), Filing, store.InMemory, FilingIndexes> = store.Table(),
+
+  // The timelines, which are built from the tables above. A span's key has the hour that it ends.
+  spans: store.Table<(Wagon, Hour), Span> = store.Table(),
 }
 
 pub State is store.Tables
@@ -34,9 +39,41 @@ pub State is store.Tables
 pub const database = saved_state.Database<State>.new()
 
 pub State is saved_state.Stored {
-  fn rules(_before: State, _after: State, edit _tx: saved_state.Tx) {}
+  // This runs after every change, and nothing is saved if a rule is broken.
+  fn rules(before: State, after: State, edit tx: saved_state.Tx) {
+    leased = after.wagons.total_change(before.wagons, leases => leases.total_hours())
+    accounted_for = after.spans.total_change(before.spans, span => span.period.length())
+    tx.guard_rule("the timelines have as many hours as the leases", accounted_for == leased)
+  }
 }
 
 pub fn State.leases(self, wagon: Wagon) -> Leases {
   @wagons.get(wagon) else fail Rejection.unknown_wagon
+}
+
+pub fn State.check_wagon(self, wagon: Wagon) {
+  if not @wagons.has(wagon) { fail Rejection.unknown_wagon }
+}
+
+// Reports of the same rank go by author and reference, and never by when they arrived.
+pub fn State.history(self, wagon: Wagon) -> History {
+  filings = @filings.all_by(it => it.wagon).under(wagon).values()
+  History(filings.map(filing => filing.report()))
+}
+
+fn Filing.report(self) -> Report {
+  :report(_, report) = @content else panic("the index by wagon has no withdrawals")
+  report
+}
+
+pub fn State.timeline(self, wagon: Wagon) -> List<Span> { @spans.all().under(wagon).values() }
+
+// Returns the part of the wagon's timeline that's inside the period.
+pub fn State.spans_in(self, wagon: Wagon, period: Period) -> List<Span> {
+  var found = List<Span>()
+  for row in @spans.all().under(wagon).after((wagon, period.start)) {
+    found.push(row.value().within(period) else break)
+  }
+
+  found
 }

@@ -5,10 +5,12 @@ import server/auth_throttle
 import server/config
 import server/listener
 import server/rules
+import server/store
 import ./commands
 import ./filing { Context }
 import ./names { Party }
 import ./protocol
+import ./queries
 import ./rejection { Rejection }
 import ./state { database }
 
@@ -74,6 +76,10 @@ fn carry_out(caller: Party, parties: List<Party>, request: protocol.Request) -> 
       database.change(rules.no_caller(), (state, tx) => {
         commands.run(edit state, Context { caller, parties, now: tx.now }, command)
       })
+    }
+    :query(query) => {
+      now = Clock.now()
+      store.read_state(database.state(), state => queries.run(state, caller, now, query))
     }
   }
 }

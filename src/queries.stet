@@ -1,0 +1,67 @@
+// The requests that only read. Each shows the caller just what it's a party to.
+import ./custody { Span }
+import ./hours { Period }
+import ./names { Party, Wagon }
+import ./protocol { Query }
+import ./state { State }
+
+// A page ends with the wagon that takes it to this many lines.
+const page_size = 1_000
+
+// Returns the reply.
+pub fn run(state: State, caller: Party, now: Moment, query: Query) -> Text {
+  past = hours.ended_by(now)
+  match query {
+    :timeline(wagon) => {
+      state.check_wagon(wagon)
+      listing(visible_spans(state, caller, wagon, past).map(span => span_line(wagon, span)))
+    }
+    :disputes(after) => page(state, after, wagon => dispute_lines(state, caller, wagon, past))
+  }
+}
+
+// ## Listings
+
+fn listing(lines: [Text], cursor: Text? = none) -> Text {
+  var reply = "OK {lines.size}"
+  if cursor is some(last) { reply.add(" more {last}") }
+  for line in lines { reply.add("\n{line}") }
+
+  reply
+}
+
+// Lists the lines for each wagon that comes after the given one, until the page is full.
+fn page(state: State, after: Wagon?, lines_for: fn(Wagon) -> List<Text>) -> Text {
+  var lines = List<Text>()
+  for row in state.wagons.all().after(after) {
+    lines.append(lines_for(row.key()))
+    if lines.size >= page_size { return listing(lines, Text(row.key())) }
+  }
+
+  listing(lines)
+}
+
+// ## Timelines
+
+fn visible_spans(state: State, caller: Party, wagon: Wagon, period: Period) -> List<Span> {
+  state.spans_in(wagon, period).filter(span => span.custody.concerns(caller))
+}
+
+fn dispute_lines(state: State, caller: Party, wagon: Wagon, past: Period) -> List<Text> {
+  visible_spans(state, caller, wagon, past)
+    .filter(span => span.custody is :disputed(_, _))
+    .map(span => span_line(wagon, span))
+}
+
+fn span_line(wagon: Wagon, span: Span) -> Text {
+  custody = match span.custody {
+    :held(railway) => "held {railway}"
+    :disputed(reason, parties) => {
+      "disputed {reason.name} {parties.map(party => Text(party)).join(",")}"
+    }
+  }
+
+  start = hours.format(hours.start_of(span.period.start))
+  end = hours.format(hours.start_of(span.period.end))
+  "{wagon} {start} {end} {span.period.length()} {custody}"
+}

@@ -1,0 +1,71 @@
+import ./desk { Desk }
+
+// The wagon goes from db to sbb, which says that it passed it on to fs.
+fn desk_with_dispute() -> Desk {
+  var desk = Desk.after_delivery()
+  desk.hand_over("db", "sbb", "basel 2027-01-05T10:00:00Z")
+  desk.accept(["sbb GAVE r1 1 w1 fs chiasso 2027-01-30T00:00:00Z"])
+  desk
+}
+
+test "the leasing firm sees a whole timeline, up to the last hour that has ended" {
+  var desk = desk_with_dispute()
+  desk.now += 59m
+  expect desk.ask("lessor TIMELINE w1").lines() == [
+    "OK 3",
+    "w1 2027-01-01T00:00:00Z 2027-01-05T10:00:00Z 106 held db",
+    "w1 2027-01-05T10:00:00Z 2027-01-30T00:00:00Z 590 held sbb",
+    "w1 2027-01-30T00:00:00Z 2027-03-10T00:00:00Z 936 disputed unconfirmed fs,sbb",
+  ]
+  expect desk.ask("lessor TIMELINE w2") == "ERR unknown_wagon"
+}
+
+test "a railway sees only its own hours and its own disputes" {
+  var desk = desk_with_dispute()
+  expect desk.ask("db TIMELINE w1")
+    == "OK 1\nw1 2027-01-01T00:00:00Z 2027-01-05T10:00:00Z 106 held db"
+  expect desk.ask("sncf TIMELINE w1") == "OK 0"
+  expect desk.ask("db DISPUTES") == "OK 0"
+  expect desk.ask("{each("sbb", "fs", "lessor")} DISPUTES")
+    == "OK 1\nw1 2027-01-30T00:00:00Z 2027-03-10T00:00:00Z 936 disputed unconfirmed fs,sbb"
+}
+
+test "a dispute closes when the report is confirmed or withdrawn, or the lease is canceled" {
+  var desk = desk_with_dispute()
+  desk.accept([
+    each(
+      "fs RECEIVED r1 1 w1 sbb chiasso 2027-01-30T00:00:00Z",
+      "sbb WITHDRAW r1 2",
+      "lessor UNLEASE w1 2027-01-01T00:00:00Z",
+    ),
+  ])
+  expect desk.ask("lessor DISPUTES") == "OK 0"
+}
+
+test "correcting a report's wagon mends both timelines" {
+  var desk = desk_with_dispute()
+  desk.accept([
+    "lessor LEASE w2 2027-02-01T00:00:00Z 2027-02-02T00:00:00Z",
+    "sbb GAVE r1 2 w2 fs chiasso 2027-01-30T00:00:00Z",
+  ])
+  expect desk.ask("lessor DISPUTES")
+    == "OK 1\nw2 2027-02-01T00:00:00Z 2027-02-02T00:00:00Z 24 disputed unconfirmed fs,sbb"
+}
+
+test "moving a place rechecks the journeys that touch it" {
+  var desk = desk_with_dispute()
+  desk.accept(["lessor PLACE hamburg -47.55 -170"])
+  expect desk.ask("db DISPUTES").ends_with("106 disputed impossible_journey db,lessor,sbb")
+  desk.accept(["lessor PLACE hamburg 53.55 9.99"])
+  expect desk.ask("db DISPUTES") == "OK 0"
+}
+
+test "a long listing comes in pages" {
+  var desk = Desk.after_delivery()
+  for number in 1..=1_001 {
+    desk.accept(["lessor LEASE a{number.zero_pad(4)} 2027-02-01T00:00:00Z 2027-02-02T00:00:00Z"])
+  }
+
+  expect desk.ask("lessor DISPUTES").starts_with("OK 1000 more a1000\na0001 ")
+  expect desk.ask("lessor DISPUTES a1000").starts_with("OK 1\na1001 ")
+}
