@@ -10,7 +10,7 @@ import ./state { Revision }
 pub type Request = command(Command) | query(Query)
 
 // A request that only reads. `after` is where the previous page ended.
-pub type Query = timeline(Wagon) | disputes(after: Wagon?)
+pub type Query = timeline(Wagon) | disputes(after: Wagon?) | reports(Wagon) | flagged(after: Wagon?)
 
 // A request that writes.
 pub type Command =
@@ -41,6 +41,8 @@ pub fn parse(line: [u8]) -> Request {
     ["WITHDRAW", name, number] => :command(:withdraw(reference(name), revision(number)))
     ["TIMELINE", name] => :query(:timeline(wagon(name)))
     ["DISPUTES", ..] => :query(:disputes(optional_wagon(words[1..])))
+    ["REPORTS", name] => :query(:reports(wagon(name)))
+    ["FLAGGED", ..] => :query(:flagged(optional_wagon(words[1..])))
     else => fail Rejection.bad_request
   }
 }

@@ -1,8 +1,9 @@
 // The requests that only read. Each shows the caller just what it's a party to.
 import ./custody { Span }
 import ./hours { Period }
-import ./names { Party, Wagon }
+import ./names { lessor, Party, Wagon }
 import ./protocol { Query }
+import ./review { Review, Status }
 import ./state { State }
 
 // A page ends with the wagon that takes it to this many lines.
@@ -17,6 +18,17 @@ pub fn run(state: State, caller: Party, now: Moment, query: Query) -> Text {
       listing(visible_spans(state, caller, wagon, past).map(span => span_line(wagon, span)))
     }
     :disputes(after) => page(state, after, wagon => dispute_lines(state, caller, wagon, past))
+    :reports(wagon) => {
+      state.check_wagon(wagon)
+      listing(report_lines(state, caller, wagon, _ => true))
+    }
+    :flagged(after) => {
+      page(
+        state,
+        after,
+        wagon => report_lines(state, caller, wagon, status => status is not :paired),
+      )
+    }
   }
 }
 
@@ -64,4 +76,28 @@ fn span_line(wagon: Wagon, span: Span) -> Text {
   start = hours.format(hours.start_of(span.period.start))
   end = hours.format(hours.start_of(span.period.end))
   "{wagon} {start} {end} {span.period.length()} {custody}"
+}
+
+// ## Reports
+
+fn report_lines(
+  state: State,
+  caller: Party,
+  wagon: Wagon,
+  is_wanted: fn(Status) -> Bool,
+) -> List<Text> {
+  review = Review(state.history(wagon), state.places)
+  filings = state.filings_for(wagon).sorted_by(((_, filing)) => filing.report().rank())
+  var lines = List<Text>()
+  for ((author, reference), filing) in filings {
+    report = filing.report()
+    status = review.status(report)
+    if not (caller == lessor or report.names(caller)) or not is_wanted(status) { continue }
+
+    request = "{report.side.name.upper_ascii()} {reference} {filing.revision} {wagon}"
+    handover = "{report.counterparty()} {report.place} {hours.format(report.time)}"
+    lines.push("{status.name} {author} {request} {handover}")
+  }
+
+  lines
 }

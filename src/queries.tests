@@ -69,3 +69,18 @@ test "a long listing comes in pages" {
   expect desk.ask("lessor DISPUTES").starts_with("OK 1000 more a1000\na0001 ")
   expect desk.ask("lessor DISPUTES a1000").starts_with("OK 1\na1001 ")
 }
+
+test "a railway sees the reports that name it, and which of them need attention" {
+  var desk = desk_with_dispute()
+  unpaired = "unpaired sbb GAVE r1 1 w1 fs chiasso 2027-01-30T00:00:00Z"
+  expect desk.ask("sbb REPORTS w1").lines() == [
+    "OK 3",
+    "paired sbb RECEIVED db-sbb 1 w1 db basel 2027-01-05T10:00:00Z",
+    "paired db GAVE db-sbb 1 w1 sbb basel 2027-01-05T10:00:00Z",
+    unpaired,
+  ]
+  expect desk.ask("lessor REPORTS w1").starts_with("OK 5\n")
+  expect desk.ask("sncf REPORTS w1") == "OK 0"
+  expect desk.ask("db FLAGGED") == "OK 0"
+  expect desk.ask("{each("sbb", "fs", "lessor")} FLAGGED") == "OK 1\n{unpaired}"
+}

@@ -55,13 +55,17 @@ pub fn State.check_wagon(self, wagon: Wagon) {
   if not @wagons.has(wagon) { fail Rejection.unknown_wagon }
 }
 
-// Reports of the same rank go by author and reference, and never by when they arrived.
-pub fn State.history(self, wagon: Wagon) -> History {
-  filings = @filings.all_by(it => it.wagon).under(wagon).values()
-  History(filings.map(filing => filing.report()))
+pub fn State.filings_for(self, wagon: Wagon) -> List<((Party, Reference), Filing)> {
+  @filings.all_by(it => it.wagon).under(wagon).to_list()
 }
 
-fn Filing.report(self) -> Report {
+// Reports of the same rank go by author and reference, and never by when they arrived.
+pub fn State.history(self, wagon: Wagon) -> History {
+  History(@filings_for(wagon).map(((_, filing)) => filing.report()))
+}
+
+// This is for a filing from `filings_for`.
+pub fn Filing.report(self) -> Report {
   :report(_, report) = @content else panic("the index by wagon has no withdrawals")
   report
 }

@@ -1,0 +1,27 @@
+import ./samples { both, gave, received }
+
+fn statuses(reports: List<Report>) -> List<Status> {
+  review = Review(History(reports), samples.atlas())
+  reports.map(report => review.status(report))
+}
+
+test "a report pairs with the other side's, if that's within a day and at the same place" {
+  giving = gave("db", "sbb", 30h)
+  expect statuses([giving]) == [:unpaired]
+  expect statuses([giving, received("db", "sbb", each(6h, 54h))]) == [:paired, :paired]
+  expect statuses([giving, received("db", "sbb", 5h)]) == [:unpaired, :unpaired]
+  expect statuses([giving, received("db", "sbb", 30h, "chiasso")]) == [:unpaired, :unpaired]
+}
+
+test "one report doesn't pair with two trips, but it does with exact copies" {
+  expect statuses(both("db", "sbb", 10h) + [gave("db", "sbb", 18h)])
+    == [:paired, :paired, :unpaired]
+  expect statuses(both("db", "sbb", 10h) + [gave("db", "sbb", 10h)]) == [:paired, :paired, :paired]
+  expect statuses([gave("db", "sbb", 9h), received("db", "sbb", 10h), gave("db", "sbb", 11h)])
+    == [:paired, :paired, :unpaired]
+}
+
+test "an impossible journey is flagged even if it's within one hour" {
+  expect statuses(both("db", "sbb", 10m, "hamburg") + both("sbb", "fs", 20m, "chiasso"))
+    == [:paired, :impossible_journey, :impossible_journey, :paired]
+}
