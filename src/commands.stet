@@ -8,6 +8,7 @@ import ./protocol { Command, LessorCommand }
 import ./reconcile
 import ./rejection { Rejection }
 import ./state { State }
+import ./statements
 
 const max_wagons = 50_000
 
@@ -16,7 +17,7 @@ pub fn run(edit state: State, context: Context, command: Command) -> Text {
   match command {
     :manage(lessor_command) => {
       if context.caller != lessor { fail Rejection.lessor_only }
-      manage(edit state, lessor_command)
+      manage(edit state, lessor_command, context.now)
       "OK"
     }
     :report(reference, revision, wagon, unsigned) => {
@@ -29,11 +30,12 @@ pub fn run(edit state: State, context: Context, command: Command) -> Text {
   }
 }
 
-fn manage(edit state: State, command: LessorCommand) {
+fn manage(edit state: State, command: LessorCommand, now: Moment) {
   match command {
     :set_place(place, position) => set_place(edit state, place, position)
     :set_lease(wagon, lease) => set_lease(edit state, wagon, lease)
     :cancel_lease(wagon, start) => cancel_lease(edit state, wagon, start)
+    :close(month) => statements.close(edit state, month, now)
   }
 }
 

@@ -9,6 +9,8 @@ pub type Hour = Int where 0 <= it <= 70_389_528
 // The hours from `start` up to `end`, not including `end`.
 pub data Period { start: Hour, end: Hour } where start < end
 
+pub type Month = time.YearMonth
+
 pub fn start_of(hour: Hour) -> Moment { Moment.from_seconds(hour * 3_600) }
 
 // Returns the first hour that starts at or after this moment.
@@ -22,6 +24,15 @@ pub fn starting_at(moment: Moment) -> Hour? {
 
 // All the hours that are over at this moment.
 pub fn ended_by(now: Moment) -> Period { Period { start: 0, end: now.micros() / micros_per_hour } }
+
+pub fn of_month(month: Month) -> Period {
+  require month.year >= 1970
+
+  Period {
+    start: month.first_day().day_number() * 24,
+    end: (month.last_day().day_number() + 1) * 24,
+  }
+}
 
 pub fn format(moment: Moment) -> Text { "{time.Timestamp.of(moment)}" }
 

@@ -1,7 +1,7 @@
 // Parses a line into a request. README.md describes the protocol.
 import time
 import ./geography { Latitude, Longitude, Position }
-import ./hours { Hour, Period }
+import ./hours { Hour, Month, Period }
 import ./names { Party, Place, Reference, Wagon }
 import ./rejection { Rejection }
 import ./report { Side, Unsigned }
@@ -10,7 +10,13 @@ import ./state { Revision }
 pub type Request = command(Command) | query(Query)
 
 // A request that only reads. `after` is where the previous page ended.
-pub type Query = timeline(Wagon) | disputes(after: Wagon?) | reports(Wagon) | flagged(after: Wagon?)
+pub type Query =
+  | timeline(Wagon)
+  | disputes(after: Wagon?)
+  | reports(Wagon)
+  | flagged(after: Wagon?)
+  | hours(month: Month, after: Wagon?)
+  | statement(month: Month, after: Wagon?)
 
 // A request that writes.
 pub type Command =
@@ -22,6 +28,7 @@ pub type LessorCommand =
   | set_place(Place, Position)
   | set_lease(Wagon, Period)
   | cancel_lease(Wagon, Hour)
+  | close(Month)
 
 // Returns the token of a LOGIN line, or none for any other line.
 pub fn parse_login(line: [u8]) -> Str? {
@@ -36,6 +43,7 @@ pub fn parse(line: [u8]) -> Request {
     ["PLACE", name, north, east] => manage(:set_place(place(name), position(north, east)))
     ["LEASE", name, start, end] => manage(:set_lease(wagon(name), period(start, end)))
     ["UNLEASE", name, start] => manage(:cancel_lease(wagon(name), hour(start)))
+    ["CLOSE", name] => manage(:close(month(name)))
     ["GAVE", ..] => :command(parse_report(:gave, words[1..]))
     ["RECEIVED", ..] => :command(parse_report(:received, words[1..]))
     ["WITHDRAW", name, number] => :command(:withdraw(reference(name), revision(number)))
@@ -43,6 +51,8 @@ pub fn parse(line: [u8]) -> Request {
     ["DISPUTES", ..] => :query(:disputes(optional_wagon(words[1..])))
     ["REPORTS", name] => :query(:reports(wagon(name)))
     ["FLAGGED", ..] => :query(:flagged(optional_wagon(words[1..])))
+    ["HOURS", name, ..] => :query(:hours(month(name), optional_wagon(words[2..])))
+    ["STATEMENT", name, ..] => :query(:statement(month(name), optional_wagon(words[2..])))
     else => fail Rejection.bad_request
   }
 }
@@ -85,6 +95,12 @@ fn moment(word: Str) -> Moment {
 }
 
 fn hour(word: Str) -> Hour { hours.starting_at(moment(word)) else fail Rejection.bad_time }
+
+fn month(word: Str) -> Month {
+  parsed = time.YearMonth.parse(word) else fail Rejection.bad_time
+  if parsed.year < 1970 { fail Rejection.bad_time }
+  parsed
+}
 
 fn period(from: Str, until: Str) -> Period {
   (start, end) = (hour(from), hour(until))

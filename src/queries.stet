@@ -1,10 +1,12 @@
 // The requests that only read. Each shows the caller just what it's a party to.
 import ./custody { Span }
-import ./hours { Period }
+import ./hours { Month, Period }
 import ./names { lessor, Party, Wagon }
 import ./protocol { Query }
+import ./rejection { Rejection }
 import ./review { Review, Status }
 import ./state { State }
+import ./tally { Share }
 
 // A page ends with the wagon that takes it to this many lines.
 const page_size = 1_000
@@ -28,6 +30,18 @@ pub fn run(state: State, caller: Party, now: Moment, query: Query) -> Text {
         after,
         wagon => report_lines(state, caller, wagon, status => status is not :paired),
       )
+    }
+    :hours(month, after) => {
+      period = hours.of_month(month).overlap(past) else return listing([])
+      page(
+        state,
+        after,
+        wagon => share_lines(caller, wagon, tally.shares(state.spans_in(wagon, period))),
+      )
+    }
+    :statement(month, after) => {
+      if not state.closed_months.has(month) { fail Rejection.not_closed }
+      page(state, after, wagon => statement_lines(state, caller, wagon, month))
     }
   }
 }
@@ -100,4 +114,21 @@ fn report_lines(
   }
 
   lines
+}
+
+// ## Hours
+
+fn statement_lines(state: State, caller: Party, wagon: Wagon, month: Month) -> List<Text> {
+  statement = state.statements.get((month, wagon)) else return []
+  share_lines(caller, wagon, statement.shares)
+}
+
+fn share_lines(caller: Party, wagon: Wagon, shares: [Share]) -> List<Text> {
+  shares
+    .filter(share => caller == lessor or share.party == caller)
+    .map(share => share_line(wagon, share))
+}
+
+fn share_line(wagon: Wagon, share: Share) -> Text {
+  "{wagon} {share.party} {share.agreed} {share.disputed}"
 }

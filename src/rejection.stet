@@ -10,7 +10,8 @@ pub type Rejection =
   | unknown_party  // Nobody signs in under that name.
   | unknown_place  // The place hasn't been registered.
   | same_party     // The caller can't hand a wagon to itself.
-  | future         // The handover hasn't happened yet.
+  | future         // The handover hasn't happened yet, or the month isn't over.
+  | not_closed     // The month has no statement yet.
   | revision_used  // That revision is on file already, and says something else.
   | overlap        // The wagon is already leased for some of those hours.
   | quota          // There would be too many wagons, or the caller has filed too much.

@@ -3,11 +3,12 @@ import server/saved_state
 import server/store
 import ./custody { Span }
 import ./geography { Atlas }
-import ./hours { Hour, Period }
+import ./hours { Hour, Month, Period }
 import ./leases { Leases }
 import ./names { Party, Reference, Wagon }
 import ./rejection { Rejection }
 import ./report { History, Report }
+import ./tally { Share }
 
 pub type Revision = Int where it >= 1
 
@@ -25,6 +26,9 @@ pub FilingIndexes is store.Indexes<(Party, Reference), Filing> {
   }
 }
 
+// One wagon's hours in one month, as they stood when the month was closed.
+pub data Statement { shares: List<Share> }
+
 pub data State {
   places: Atlas = store.Table(),
   wagons: store.Table<Wagon, Leases> = store.Table(),
@@ -32,6 +36,9 @@ pub data State {
 
   // The timelines, which are built from the tables above. A span's key has the hour that it ends.
   spans: store.Table<(Wagon, Hour), Span> = store.Table(),
+
+  closed_months: store.Table<Month, Moment> = store.Table(),  // when each was closed
+  statements: store.Table<(Month, Wagon), Statement> = store.Table(),
 }
 
 pub State is store.Tables
@@ -44,6 +51,15 @@ pub State is saved_state.Stored {
     leased = after.wagons.total_change(before.wagons, leases => leases.total_hours())
     accounted_for = after.spans.total_change(before.spans, span => span.period.length())
     tx.guard_rule("the timelines have as many hours as the leases", accounted_for == leased)
+
+    stays_closed = after.closed_months.all_old_rows(before.closed_months, _ => false)
+    tx.guard_rule("a closed month stays closed", stays_closed)
+
+    statements_are_fixed = after.statements.all_changes(before.statements, ((month, _), _, _) => {
+      not before.closed_months.has(month)
+    })
+
+    tx.guard_rule("a closed statement never changes", statements_are_fixed)
   }
 }
 

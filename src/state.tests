@@ -20,3 +20,15 @@ test "a timeline can't lose or gain hours" {
     _ = state.spans.update(key, span => { span.period.end += 1 })
   })
 }
+
+test "a closed month can't be reopened, and its statement can't be edited or added to" {
+  var desk = Desk()
+  desk.accept(["lessor CLOSE 2027-01"])
+  month = desk.state.closed_months.all().keys()[0]
+  wagon = Wagon(each("w1", "w2"))
+  expect not is_allowed(desk.state, state => state.closed_months.remove(month))
+  expect not is_allowed(desk.state, state => state.statements.remove((month, "w1")))
+  expect not is_allowed(desk.state, state => state.statements.put((month, wagon), Statement {
+    shares: [],
+  }))
+}

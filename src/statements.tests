@@ -1,0 +1,54 @@
+import ./desk { Desk }
+
+// In January, db has 106 hours and sbb has 635. They dispute the 3 in between.
+fn desk_in_march() -> Desk {
+  var desk = Desk.after_delivery()
+  desk.accept([
+    "db GAVE r1 1 w1 sbb basel 2027-01-05T10:00:00Z",
+    "sbb RECEIVED r1 1 w1 db basel 2027-01-05T13:00:00Z",
+  ])
+  desk
+}
+
+test "a month's hours add up, and a railway sees only its own" {
+  var desk = desk_in_march()
+  expect desk.ask("lessor HOURS 2027-01") == "OK 3\nw1 db 106 3\nw1 lessor 0 3\nw1 sbb 635 3"
+  expect desk.ask("db HOURS 2027-01") == "OK 1\nw1 db 106 3"
+  expect desk.ask("fs HOURS 2027-01") == "OK 0"
+}
+
+test "only leased hours that have ended are counted" {
+  var desk = desk_in_march()
+  expect desk.ask("lessor HOURS {each("2026-12", "2027-04", "9999-12")}") == "OK 0"
+  expect desk.ask("sbb HOURS 2027-02") == "OK 1\nw1 sbb 672 0"
+  expect desk.ask("sbb HOURS 2027-03") == "OK 1\nw1 sbb 216 0"
+  expect desk.ask("sbb HOURS {each("1969-12", "2027-13", "2027")}") == "ERR bad_time"
+}
+
+test "only the leasing firm closes a month, and only once it's over" {
+  var desk = desk_in_march()
+  expect desk.ask("db CLOSE 2027-01") == "ERR lessor_only"
+  expect desk.ask("db STATEMENT 2027-01") == "ERR not_closed"
+
+  desk.now += 22 * 24h - 1s
+  expect desk.ask("lessor CLOSE 2027-03") == "ERR future"
+  desk.now += 1s
+  expect desk.ask("lessor CLOSE 2027-03") == "OK"
+  expect desk.ask("sbb STATEMENT 2027-03") == "OK 1\nw1 sbb 744 0"
+  expect desk.ask("db STATEMENT 2027-03") == "OK 0"
+}
+
+test "a closed statement never changes" {
+  var desk = desk_in_march()
+  at_closing = desk.ask("lessor HOURS 2027-01")
+  correction = each(
+    "sbb RECEIVED r1 2 w1 db basel 2027-01-05T10:00:00Z",
+    "db WITHDRAW r1 2",
+    "lessor UNLEASE w1 2027-01-01T00:00:00Z",
+    "lessor LEASE w2 2027-01-01T00:00:00Z 2027-02-01T00:00:00Z",
+    "lessor PLACE hamburg -47.55 -170",
+  )
+  desk.accept(["lessor CLOSE 2027-01", correction, "lessor CLOSE 2027-01"])
+  expect desk.ask("lessor HOURS 2027-01") != at_closing
+  expect desk.ask("lessor STATEMENT 2027-01") == at_closing
+}

@@ -1,0 +1,45 @@
+// Adds up a timeline's hours for each party.
+import ./custody { Span }
+import ./names { lessor, Party }
+
+// The leasing firm's share has no agreed hours, and every disputed one.
+pub data Share { party: Party, agreed: Int, disputed: Int }
+
+pub fn share_of(spans: [Span], party: Party) -> Share {
+  Share {
+    party,
+    agreed: spans.sum(span => agreed_hours(span, party)),
+    disputed: spans.sum(span => disputed_hours(span, party)),
+  }
+}
+
+// Returns the share of each party that has one, in the order of their names.
+pub fn shares(spans: [Span]) -> List<Share> {
+  parties_to(spans).map(party => share_of(spans, party)).filter(share => not share.is_empty())
+}
+
+fn Share.is_empty(self) -> Bool { @agreed == 0 and @disputed == 0 }
+
+fn agreed_hours(span: Span, party: Party) -> Int {
+  if span.custody is :held(railway) and railway == party { span.period.length() } else { 0 }
+}
+
+fn disputed_hours(span: Span, party: Party) -> Int {
+  if span.custody is :disputed(_, _) and span.custody.concerns(party) {
+    span.period.length()
+  } else {
+    0
+  }
+}
+
+fn parties_to(spans: [Span]) -> List<Party> {
+  var parties = Set.of([lessor])
+  for span in spans {
+    match span.custody {
+      :held(railway) => parties.add(railway)
+      :disputed(_, involved) => parties.extend(involved)
+    }
+  }
+
+  parties.keys().sorted()
+}
