@@ -22,24 +22,24 @@ pub fn run(edit state: State, context: Context, command: Command) -> Text {
     }
     :report(reference, revision, wagon, unsigned) => {
       content = filing.check(state, context, wagon, unsigned)
-      "OK {filing.file(edit state, context.caller, reference, revision, content).name}"
+      "OK {filing.file(edit state, context, reference, revision, content).name}"
     }
     :withdraw(reference, revision) => {
-      "OK {filing.file(edit state, context.caller, reference, revision, :withdrawn).name}"
+      "OK {filing.file(edit state, context, reference, revision, :withdrawn).name}"
     }
   }
 }
 
 fn manage(edit state: State, command: LessorCommand, now: Moment) {
   match command {
-    :set_place(place, position) => set_place(edit state, place, position)
-    :set_lease(wagon, lease) => set_lease(edit state, wagon, lease)
-    :cancel_lease(wagon, start) => cancel_lease(edit state, wagon, start)
+    :set_place(place, position) => set_place(edit state, place, position, now)
+    :set_lease(wagon, lease) => set_lease(edit state, wagon, lease, now)
+    :cancel_lease(wagon, start) => cancel_lease(edit state, wagon, start, now)
     :close(month) => statements.close(edit state, month, now)
   }
 }
 
-fn set_place(edit state: State, place: Place, position: Position) {
+fn set_place(edit state: State, place: Place, position: Position, now: Moment) {
   has_moved = state.places.get(place) is some(previous) and previous != position
   state.places.put(place, position)
   if not has_moved { return }
@@ -49,20 +49,20 @@ fn set_place(edit state: State, place: Place, position: Position) {
     if row.value().content is :report(wagon, report) and report.place == place { wagons.add(wagon) }
   }
 
-  for wagon in wagons { reconcile.refresh(edit state, wagon) }
+  for wagon in wagons { reconcile.refresh(edit state, wagon, now) }
 }
 
-fn set_lease(edit state: State, wagon: Wagon, lease: Period) {
+fn set_lease(edit state: State, wagon: Wagon, lease: Period, now: Moment) {
   if not state.wagons.has(wagon) and state.wagons.size() >= max_wagons { fail Rejection.quota }
   var leases = state.wagons.get(wagon) else Leases()
   leases.set(lease)
   state.wagons.put(wagon, leases)
-  reconcile.refresh(edit state, wagon)
+  reconcile.refresh(edit state, wagon, now)
 }
 
-fn cancel_lease(edit state: State, wagon: Wagon, start: Hour) {
+fn cancel_lease(edit state: State, wagon: Wagon, start: Hour, now: Moment) {
   var leases = state.leases(wagon)
   leases.cancel(start)
   state.wagons.put(wagon, leases)
-  reconcile.refresh(edit state, wagon)
+  reconcile.refresh(edit state, wagon, now)
 }

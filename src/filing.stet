@@ -8,6 +8,7 @@ import ./state { Content, Filing, Revision, State }
 // These quotas are for each party, so that one can't use up another's room.
 const max_references = 1_000_000
 const max_reports_per_wagon = 10_000
+const max_adjustments_caused = 1_000_000
 
 pub type Outcome = filed | duplicate | superseded
 
@@ -25,11 +26,12 @@ pub fn check(state: State, context: Context, wagon: Wagon, unsigned: Unsigned) -
 // Only the highest revision under a reference counts, whenever it arrives.
 pub fn file(
   edit state: State,
-  author: Party,
+  context: Context,
   reference: Reference,
   revision: Revision,
   content: Content,
 ) -> Outcome {
+  author = context.caller
   var wagons = Set<Wagon>()  // A correction can move a report from one wagon to another.
   if state.filings.get((author, reference)) is some(current) {
     if revision < current.revision { return :superseded }
@@ -49,7 +51,18 @@ pub fn file(
     wagons.add(wagon)
   }
 
-  for wagon in wagons { reconcile.refresh(edit state, wagon) }
+  for wagon in wagons { refresh_within_quota(edit state, context, wagon) }
 
   :filed
+}
+
+fn refresh_within_quota(edit state: State, context: Context, wagon: Wagon) {
+  count_before = state.adjustments.size()
+  reconcile.refresh(edit state, wagon, context.now)
+  made = state.adjustments.size() - count_before
+  if made == 0 { return }
+
+  total = (state.adjustments_caused.get(context.caller) else 0) + made
+  if total > max_adjustments_caused { fail Rejection.quota }
+  state.adjustments_caused.put(context.caller, total)
 }

@@ -17,6 +17,7 @@ pub type Query =
   | flagged(after: Wagon?)
   | hours(month: Month, after: Wagon?)
   | statement(month: Month, after: Wagon?)
+  | adjustments(after: Int)
 
 // A request that writes.
 pub type Command =
@@ -53,6 +54,8 @@ pub fn parse(line: [u8]) -> Request {
     ["FLAGGED", ..] => :query(:flagged(optional_wagon(words[1..])))
     ["HOURS", name, ..] => :query(:hours(month(name), optional_wagon(words[2..])))
     ["STATEMENT", name, ..] => :query(:statement(month(name), optional_wagon(words[2..])))
+    ["ADJUSTMENTS"] => :query(:adjustments(0))
+    ["ADJUSTMENTS", number] => :query(:adjustments(whole_number(number)))
     else => fail Rejection.bad_request
   }
 }

@@ -5,7 +5,7 @@ import ./names { lessor, Party, Wagon }
 import ./protocol { Query }
 import ./rejection { Rejection }
 import ./review { Review, Status }
-import ./state { State }
+import ./state { Adjustment, State }
 import ./tally { Share }
 
 // A page ends with the wagon that takes it to this many lines.
@@ -43,6 +43,7 @@ pub fn run(state: State, caller: Party, now: Moment, query: Query) -> Text {
       if not state.closed_months.has(month) { fail Rejection.not_closed }
       page(state, after, wagon => statement_lines(state, caller, wagon, month))
     }
+    :adjustments(after) => adjustments_page(state, caller, after)
   }
 }
 
@@ -131,4 +132,22 @@ fn share_lines(caller: Party, wagon: Wagon, shares: [Share]) -> List<Text> {
 
 fn share_line(wagon: Wagon, share: Share) -> Text {
   "{wagon} {share.party} {share.agreed} {share.disputed}"
+}
+
+// ## Adjustments
+
+fn adjustments_page(state: State, caller: Party, after: Int) -> Text {
+  rows = if caller == lessor {
+    state.adjustments.all().after(after).limit(page_size).to_list()
+  } else {
+    state.adjustments.all_with_key(it => it.party, caller).after(after).limit(page_size).to_list()
+  }
+
+  cursor = rows.get(page_size - 1).map(((number, _)) => "{number}")
+  listing(rows.map(((number, adjustment)) => adjustment_line(number, adjustment)), cursor)
+}
+
+fn adjustment_line(number: Int, adjustment: Adjustment) -> Text {
+  change = share_line(adjustment.wagon, adjustment.change)
+  "{number} {hours.format(adjustment.made_at.round_down(1s))} {adjustment.month} {change}"
 }

@@ -29,6 +29,17 @@ pub FilingIndexes is store.Indexes<(Party, Reference), Filing> {
 // One wagon's hours in one month, as they stood when the month was closed.
 pub data Statement { shares: List<Share> }
 
+// A change to one party's hours in a month that had already closed.
+pub data Adjustment { month: Month, wagon: Wagon, change: Share, made_at: Moment }
+
+pub data AdjustmentIndexes { party: store.Index<Party> }
+
+pub AdjustmentIndexes is store.Indexes<Int, Adjustment> {
+  fn add_keys(edit self, _number: Int, adjustment: Adjustment) {
+    @party.add(adjustment.change.party)
+  }
+}
+
 pub data State {
   places: Atlas = store.Table(),
   wagons: store.Table<Wagon, Leases> = store.Table(),
@@ -39,6 +50,10 @@ pub data State {
 
   closed_months: store.Table<Month, Moment> = store.Table(),  // when each was closed
   statements: store.Table<(Month, Wagon), Statement> = store.Table(),
+
+  // These are numbered from 1, in the order that they were made.
+  adjustments: store.Table<Int, Adjustment, store.InMemory, AdjustmentIndexes> = store.Table(),
+  adjustments_caused: store.Table<Party, Int> = store.Table(),  // by each party's reports
 }
 
 pub State is store.Tables
@@ -60,6 +75,9 @@ pub State is saved_state.Stored {
     })
 
     tx.guard_rule("a closed statement never changes", statements_are_fixed)
+
+    adjustments_are_fixed = after.adjustments.all_old_rows(before.adjustments, _ => false)
+    tx.guard_rule("an adjustment is never changed or removed", adjustments_are_fixed)
   }
 }
 

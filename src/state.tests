@@ -32,3 +32,12 @@ test "a closed month can't be reopened, and its statement can't be edited or add
     shares: [],
   }))
 }
+
+test "an adjustment can't be edited or removed" {
+  var desk = Desk()
+  desk.accept(["lessor CLOSE 2027-01", "lessor UNLEASE w1 2027-01-01T00:00:00Z"])
+  expect not is_allowed(desk.state, state => state.adjustments.remove(1))
+  expect not is_allowed(desk.state, state => {
+    _ = state.adjustments.update(1, adjustment => { adjustment.change.agreed = 1 })
+  })
+}

@@ -52,3 +52,47 @@ test "a closed statement never changes" {
   expect desk.ask("lessor HOURS 2027-01") != at_closing
   expect desk.ask("lessor STATEMENT 2027-01") == at_closing
 }
+
+test "a correction to a closed month appears as adjustments, once" {
+  var desk = desk_in_march()
+  correction = "sbb RECEIVED r1 2 w1 db basel 2027-01-05T10:00:00Z"
+  desk.accept(["lessor CLOSE 2027-01", correction, correction])
+  expect desk.ask("lessor ADJUSTMENTS").lines() == [
+    "OK 3",
+    "1 2027-03-10T00:00:00Z 2027-01 w1 db 0 -3",
+    "2 2027-03-10T00:00:00Z 2027-01 w1 lessor 0 -3",
+    "3 2027-03-10T00:00:00Z 2027-01 w1 sbb 3 -3",
+  ]
+  expect desk.ask("sbb ADJUSTMENTS") == "OK 1\n3 2027-03-10T00:00:00Z 2027-01 w1 sbb 3 -3"
+  expect desk.ask("sbb ADJUSTMENTS 3") == "OK 0"
+  expect desk.ask("fs ADJUSTMENTS") == "OK 0"
+}
+
+test "a report that changes only open months makes no adjustment" {
+  var desk = desk_in_march()
+  desk.accept(["lessor CLOSE 2027-01"])
+  desk.hand_over("sbb", "fs", "chiasso 2027-02-01T00:00:00Z")
+  expect desk.ask("lessor ADJUSTMENTS") == "OK 0"
+}
+
+test "a missing link that's found later adjusts each closed month that it reaches back to" {
+  var desk = desk_in_march()
+  desk.accept(["lessor CLOSE 2027-02", "lessor CLOSE 2027-01"])
+  desk.hand_over("fs", "sncf", "chiasso 2027-03-02T00:00:00Z")
+  expect desk.ask("sbb ADJUSTMENTS").lines() == [
+    "OK 2",
+    "3 2027-03-10T00:00:00Z 2027-01 w1 sbb -635 635",
+    "6 2027-03-10T00:00:00Z 2027-02 w1 sbb -672 672",
+  ]
+}
+
+test "adjustments come in pages" {
+  var desk = desk_in_march()
+  desk.accept(["lessor CLOSE 2027-01"])
+  for revision in 2..=335 {
+    desk.accept(["sbb RECEIVED r1 {revision} w1 db basel 2027-01-05T1{revision % 2}:00:00Z"])
+  }
+
+  expect desk.ask("lessor ADJUSTMENTS").starts_with("OK 1000 more 1000\n1 ")
+  expect desk.ask("lessor ADJUSTMENTS 1000").starts_with("OK 2\n1001 ")
+}

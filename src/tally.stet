@@ -14,8 +14,17 @@ pub fn share_of(spans: [Span], party: Party) -> Share {
 }
 
 // Returns the share of each party that has one, in the order of their names.
-pub fn shares(spans: [Span]) -> List<Share> {
-  parties_to(spans).map(party => share_of(spans, party)).filter(share => not share.is_empty())
+pub fn shares(spans: [Span]) -> List<Share> { changes([], spans) }
+
+// Returns what each party gains or loses when the one list of spans replaces the other.
+pub fn changes(before: [Span], after: [Span]) -> List<Share> {
+  parties_to(before + after)
+    .map(party => share_of(after, party).minus(share_of(before, party)))
+    .filter(share => not share.is_empty())
+}
+
+fn Share.minus(self, other: Share) -> Share {
+  Share { party: @party, agreed: @agreed - other.agreed, disputed: @disputed - other.disputed }
 }
 
 fn Share.is_empty(self) -> Bool { @agreed == 0 and @disputed == 0 }
