@@ -1,5 +1,8 @@
 // These tests run the real main on a simulated network, disk and clock, from 2027-03-01T09:00Z.
-import server/scenarios { checkpoint, close, send_sigterm, start, write_bytes }
+import tasks
+import server/scenarios {
+  checkpoint, close, power_loss, send_sigterm, set_disk_fault, start, write_bytes,
+}
 
 with scenarios
 
@@ -71,5 +74,89 @@ test "a shutdown doesn't wait for an idle caller" {
     expect since.exit_codes() == [0]
     elapsed_ms = checkpoint().at - since.at
     expect elapsed_ms < 1000
+  })
+}
+
+// ## Crashes and races
+
+const receipt = "RECEIVED r1 1 w1 lessor basel 2027-01-01T00:00:00Z"
+
+// Leases w1 for January. All that's missing is db's receipt.
+fn deliver() {
+  sign_in(["lessor", "db"])
+  expect send("lessor", "PLACE basel 47.55 7.59") == "OK"
+  expect send("lessor", "LEASE w1 2027-01-01T00:00:00Z 2027-02-01T00:00:00Z") == "OK"
+  expect send("lessor", "GAVE r1 1 w1 db basel 2027-01-01T00:00:00Z") == "OK filed"
+}
+
+fn sign_in_again(party: Str) {
+  close(party)
+  sign_in([party])
+}
+
+// January's hours have to be in db's statement or in one adjustment, and not in both.
+fn expect_charged_once() {
+  adjustments = send("db", "ADJUSTMENTS")
+  if adjustments == "OK 0" {
+    expect send("db", "STATEMENT 2027-01") == "OK 1\nw1 db 744 0"
+  } else {
+    expect send("db", "STATEMENT 2027-01") == "OK 1\nw1 db 0 744"
+    expect adjustments.starts_with("OK 1\n") and adjustments.ends_with(" 2027-01 w1 db 744 -744")
+  }
+}
+
+test "reports, statements and adjustments survive a power failure" {
+  with_server(() => {
+    deliver()
+    expect send("lessor", "CLOSE 2027-01") == "OK"
+    expect send("db", receipt) == "OK filed"
+    queries = ["REPORTS w1", "TIMELINE w1", "STATEMENT 2027-01", "ADJUSTMENTS"]
+    before = queries.map(query => send("db", query))
+    expect before.map(reply => reply.lines().size) == [3, 2, 2, 2]
+
+    power_loss()
+    start([])
+    sign_in_again("db")
+    expect queries.map(query => send("db", query)) == before
+  })
+}
+
+test "a report that can't be saved changes nothing, and can be sent again" {
+  with_server(() => {
+    deliver()
+    set_disk_fault(:full)
+    expect send("db", receipt) == "ERR try_later"
+    expect send("db", "HOURS 2027-01") == "OK 1\nw1 db 0 744"
+
+    set_disk_fault(:ok)
+    expect send("db", receipt) == "OK filed"
+  })
+}
+
+test "copies of a report that race each other and the month's closing are charged once" {
+  with_server(() => {
+    deliver()
+    expect send("db again", "LOGIN {token("db")}") == "OK db"
+    calls = [("db", receipt), ("lessor", "CLOSE 2027-01"), ("db again", receipt)]
+    replies = simulate(only: [], () => tasks.map(calls, ((name, request)) => send(name, request)))
+    expect replies.sorted() == ["OK", "OK duplicate", "OK filed"]
+    expect_charged_once()
+  })
+}
+
+test "whatever fails, a confirmed report is kept, and sending it again charges once" {
+  with_server(() => {
+    deliver()
+    (closing, filing) = simulate(() => (send("lessor", "CLOSE 2027-01"), send("db", receipt)))
+
+    for party in ["lessor", "db"] { sign_in_again(party) }
+    if closing == "OK" {
+      expect send("db", "STATEMENT 2027-01") == "OK 1\nw1 db 0 744"
+    }
+
+    again = send("db", receipt)
+    expect again == "OK duplicate" or (again == "OK filed" and filing != "OK filed")
+    expect send("lessor", "CLOSE 2027-01") == "OK"
+    expect_charged_once()
   })
 }

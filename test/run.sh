@@ -26,6 +26,18 @@ check() {
 
 start_server
 check lessor 'PLACE basel 47.55 7.59' OK
+check lessor 'LEASE w1 2025-01-01T00:00:00Z 2025-02-01T00:00:00Z' OK
+check lessor 'GAVE r1 1 w1 db basel 2025-01-01T00:00:00Z' 'OK filed'
+check db 'RECEIVED r1 1 w1 lessor basel 2025-01-01T00:00:00Z' 'OK filed'
+check db 'GAVE r2 1 w1 sbb basel 2025-01-05T10:00:00Z' 'OK filed'
+check lessor 'CLOSE 2025-01' OK
+
+kill -9 "$pid"
+wait "$pid" 2> /dev/null || true
+start_server
+check sbb 'RECEIVED r1 1 w1 db basel 2025-01-05T10:00:00Z' 'OK filed'
+check sbb 'STATEMENT 2025-01' 'OK 1' 'w1 sbb 0 638'
+check lessor 'HOURS 2025-01' 'OK 2' 'w1 db 106 0' 'w1 sbb 638 0'
 
 kill "$pid"
 wait "$pid" || { echo "the server didn't exit cleanly on SIGTERM"; exit 1; }
