@@ -1,0 +1,111 @@
+#!/usr/bin/env python3
+"""Fills the built server from many connections at once, and checks and times each command.
+
+The test runner sets PROGRAM and PORT. The arguments are the number of wagons, and the number of
+handovers of the busiest one. slow/largest.sh passes the quotas.
+"""
+import os
+import socket
+import subprocess
+import sys
+import time
+from concurrent.futures import ThreadPoolExecutor
+from datetime import datetime, timedelta
+
+WAGONS, HANDOVERS = map(int, sys.argv[1:] or [2_500, 300])
+CONNECTIONS = 32
+SECRET = "0123456789abcdef"
+
+
+class Caller:
+    def __init__(self, party):
+        address = ("127.0.0.1", int(os.environ["PORT"]))
+        self.stream = socket.create_connection(address, timeout=120).makefile("rw")
+        assert self.ask(f"LOGIN {party}-{SECRET}") == f"OK {party}"
+
+    def ask(self, request):
+        print(request, file=self.stream, flush=True)
+        return self.stream.readline().strip()
+
+
+def hour(number):
+    return f"{datetime(2024, 1, 1) + timedelta(hours=number):%Y-%m-%dT%H:%M:%SZ}"
+
+
+def log_time(what, started):
+    print(f"{time.monotonic() - started:7.2f} s  {what}", flush=True)
+
+
+def send_all(party, requests, expected="OK filed"):
+    def send_part(first):
+        caller = Caller(party)
+        for request in requests[first::CONNECTIONS]:
+            reply = caller.ask(request)
+            assert reply == expected, (request, reply)
+
+    started = time.monotonic()
+    with ThreadPoolExecutor(CONNECTIONS) as pool:
+        list(pool.map(send_part, range(min(CONNECTIONS, len(requests)))))
+    log_time(f"{len(requests)} x {requests[0].split()[0]}", started)
+
+
+def listing(party, request):
+    """Returns the words of each line, from all of the pages."""
+    started, caller, rows, cursor = time.monotonic(), Caller(party), [], ""
+    while True:
+        status, count, *more = caller.ask(f"{request} {cursor}").split()
+        assert status == "OK", (request, count)
+        rows += [caller.stream.readline().split() for _ in range(int(count))]
+        if not more:
+            log_time(f"{request}: {len(rows)} lines", started)
+            return rows
+        cursor = more[1]
+
+
+def check_fleet():
+    fleet = [f"w{number}" for number in range(WAGONS - 1)]
+    send_all("lessor", [f"LEASE {w} {hour(0)} {hour(744)}" for w in fleet], "OK")
+    send_all("lessor", [f"GAVE {w} 1 {w} db basel {hour(0)}" for w in fleet])
+    send_all("db", [f"RECEIVED in-{w} 1 {w} lessor basel {hour(0)}" for w in fleet])
+    send_all("db", [f"GAVE out-{w} 1 {w} sbb basel {hour(700)}" for w in fleet])
+    assert len(listing("sbb", "DISPUTES")) == len(listing("sbb", "FLAGGED")) == len(fleet)
+
+    send_all("lessor", ["CLOSE 2024-01"], "OK")
+    send_all("sbb", [f"RECEIVED {w} 1 {w} db basel {hour(700)}" for w in fleet])
+    assert listing("lessor", "DISPUTES") == listing("lessor", "FLAGGED") == []
+    for request, share in [
+        ("STATEMENT 2024-01", ["0", "44"]),
+        ("ADJUSTMENTS", ["44", "-44"]),
+        ("HOURS 2024-01", ["44", "0"]),
+    ]:
+        assert [row[-2:] for row in listing("sbb", request)] == [share] * len(fleet)
+
+
+def check_shuttle():
+    send_all("lessor", [f"LEASE shuttle {hour(0)} {hour(HANDOVERS)}"], "OK")
+    for giver, receiver, first in [("db", "sbb", 0), ("sbb", "db", 1)]:
+        trips = range(first, HANDOVERS, 2)
+        send_all(giver, [f"GAVE {n} 1 shuttle {receiver} basel {hour(n)}" for n in trips])
+        send_all(receiver, [f"RECEIVED {n} 1 shuttle {giver} basel {hour(n)}" for n in trips])
+
+    spans = [row[3:] for row in listing("lessor", "TIMELINE shuttle")]
+    assert spans == [["1", "held", "sbb"], ["1", "held", "db"]] * (HANDOVERS // 2)
+    assert [row[0] for row in listing("db", "REPORTS shuttle")] == ["paired"] * 2 * HANDOVERS
+
+
+def main():
+    tokens = ",".join(f"{party}:{party}-{SECRET}" for party in ["lessor", "db", "sbb"])
+    command = [os.environ["PROGRAM"], "--listen", f"127.0.0.1:{os.environ['PORT']}"]
+    server = subprocess.Popen(command, env={**os.environ, "TOKENS": tokens}, stdout=subprocess.PIPE)
+    try:
+        assert server.stdout.readline().startswith(b"listening")
+        send_all("lessor", ["PLACE basel 47.55 7.59"], "OK")
+        check_fleet()
+        check_shuttle()
+        send_all("lessor", ["PLACE basel 47.56 7.6"], "OK")  # This rebuilds every timeline.
+    finally:
+        server.kill()
+        server.wait()
+
+
+main()
