@@ -38,6 +38,8 @@ pub fn format(moment: Moment) -> Text { "{time.Timestamp.of(moment)}" }
 
 pub fn Period.length(self) -> Int { @end - @start }
 
+pub spec fn Period.has(self, hour: Int) -> Bool { @start <= hour < @end }
+
 pub fn Period.overlap(self, other: Period) -> Period? {
   start = max(@start, other.start)
   end = min(@end, other.end)

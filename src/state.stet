@@ -68,16 +68,21 @@ pub State is saved_state.Stored {
     tx.guard_rule("the timelines have as many hours as the leases", accounted_for == leased)
 
     stays_closed = after.closed_months.all_old_rows(before.closed_months, _ => false)
-    tx.guard_rule("a closed month stays closed", stays_closed)
+    kept_stays_closed = tx.keeps_rule("a closed month stays closed", stays_closed)
+    proved require kept_stays_closed
 
     statements_are_fixed = after.statements.all_changes(before.statements, ((month, _), _, _) => {
       not before.closed_months.has(month)
     })
 
-    tx.guard_rule("a closed statement never changes", statements_are_fixed)
+    kept_statements_are_fixed =
+      tx.keeps_rule("a closed statement never changes", statements_are_fixed)
+    proved require kept_statements_are_fixed
 
     adjustments_are_fixed = after.adjustments.all_old_rows(before.adjustments, _ => false)
-    tx.guard_rule("an adjustment is never changed or removed", adjustments_are_fixed)
+    kept_adjustments_are_fixed =
+      tx.keeps_rule("an adjustment is never changed or removed", adjustments_are_fixed)
+    proved require kept_adjustments_are_fixed
   }
 }
 

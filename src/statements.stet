@@ -13,6 +13,10 @@ pub fn close(edit state: State, month: Month, now: Moment) {
   if now < hours.start_of(period.end) { fail Rejection.future }
 
   for wagon in state.wagons.all().keys() {
+    invariant every key: (Month, Wagon) {
+      key.0 == month or identical(state.statements.row(key), (old state).statements.row(key))
+    }
+
     shares = tally.shares(state.spans_in(wagon, period))
     if not shares.is_empty() {
       state.statements.insert((month, wagon), Statement { shares })

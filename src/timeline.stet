@@ -8,9 +8,21 @@ import ./verdict
 
 // Each hour goes by what had been reported to have happened when it began.
 pub fn build(history: History, atlas: Atlas, lease: Period) -> List<Span> {
+  // **Every hour once.** Each hour of the lease is in exactly one span, and no other hour is in
+  // any.
+  claim every hour: Int {
+    times_covered(result, hour) == if lease.has(hour) { 1 } else { 0 }
+  }
+
   reports = history.reports
   var spans = List<Span>(), testimony = Testimony(), heard: Size = 0, start: Hour = lease.start
   while start < lease.end {
+    invariant lease.start <= start <= lease.end
+    invariant if spans.last() is some(last) { last.period.end == start }
+    invariant every hour: Int {
+      times_covered(spans, hour) == if lease.start <= hour < start { 1 } else { 0 }
+    }
+
     while heard < reports.size and reports[heard].first_hour() <= start {
       testimony.hear(reports[heard])
       heard += 1
@@ -27,9 +39,21 @@ pub fn build(history: History, atlas: Atlas, lease: Period) -> List<Span> {
 }
 
 fn append(edit spans: List<Span>, take span: Span) {
+  require if spans.last() is some(last) { last.period.end == span.period.start }
+
+  claim spans.last()?.period.end == span.period.end
+  claim every hour: Int {
+    times_covered(spans, hour)
+      == times_covered(old spans, hour) + if span.period.has(hour) { 1 } else { 0 }
+  }
+
   if edit spans.last() is some(last) and last.custody == span.custody {
     last.period.end = span.period.end
   } else {
     spans.push(span)
   }
+}
+
+spec fn times_covered(spans: [Span], hour: Int) -> Int {
+  spans.count(span => span.period.has(hour))
 }
