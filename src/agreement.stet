@@ -27,6 +27,9 @@ pub fn Handover.is_followed_by(self, report: Report) -> Bool {
 pub type Testimony {
   pub readonly latest: Map<Party, Report> = Map(),
 
+  // The parties whose latest reports are two different ones, for the same moment and side.
+  pub readonly ambiguous: Set<Party> = Set(),
+
   // These two only serve to explain a dispute.
   pub readonly newest: Report? = none,
   pub readonly last_confirmed: Handover? = none,
@@ -36,13 +39,23 @@ pub fn Testimony.new() -> Testimony { Testimony {} }
 
 // Reports have to be heard in the order of their times.
 pub fn Testimony.hear(edit self, report: Report) {
-  @latest[report.author()] = report
+  author = report.author()
+  if @latest.get(author) is some(previous) and previous != report {
+    if previous.rank() == report.rank() {
+      @ambiguous.add(author)
+    } else {
+      @ambiguous.swap_remove(author)
+    }
+  }
+
+  @latest[author] = report
   @newest = report
   if @confirmation(report) is some(handover) { @last_confirmed = handover }
 }
 
 // Returns the handover, if this report and the other side's latest one describe the same.
 pub fn Testimony.confirmation(self, report: Report) -> Handover? {
+  if @ambiguous.has(report.giver) or @ambiguous.has(report.receiver) { return none }
   other = try @latest.get(report.counterparty())
   if not other.is_same_handover(report) { return none }
   match report.side {

@@ -52,11 +52,13 @@ fn new_desk() -> Desk {
   desk
 }
 
-// Returns the words of each line in a listing.
-fn rows(edit desk: Desk, request: Str) -> List<List<Text>> {
-  lines = desk.ask(request).lines().map(line => line.words().map(word => Text(word)))
-  expect lines[0] == ["OK", "{lines.size - 1}"]
-  copy lines[1..]
+// Returns the words of each line in a listing, from all of its pages.
+fn rows(edit desk: Desk, request: Str, cursor: Str = "") -> List<List<Text>> {
+  var lines =
+    desk.ask("{request} {cursor}").lines().map(line => line.words().map(word => Text(word)))
+  head = lines.remove(0)
+  expect head[..2] == ["OK", "{lines.size}"]
+  if head is [_, _, "more", next] { lines + rows(edit desk, request, next) } else { lines }
 }
 
 fn number(word: Str) -> Int { word.to_int() else panic("a count isn't a number") }

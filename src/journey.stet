@@ -2,13 +2,12 @@
 import ./geography { Atlas }
 import ./report { clock_tolerance, Report }
 
-pub type Ending =
-  | still_there
-  | departure(Report)  // The holder reported giving the wagon away.
-  | turned_up(Report)  // Someone else handed the wagon over, though the holder never let it go.
+pub type Fault =
+  | missing_link(Report)  // Someone else handed the wagon over, though the holder never let it go.
+  | too_far(Report)  // The holder gave the wagon away at a place that it couldn't have reached.
 
-// Finds how the stay that began with this receipt ends, among the later reports.
-pub fn ending(receipt: Report, later: [Report]) -> Ending {
+// Looks through the later reports for how the stay that began with this receipt ends.
+pub fn fault(atlas: Atlas, receipt: Report, later: [Report]) -> Fault? {
   holder = receipt.receiver
   var elsewhere: Report? = none
   for report in later {
@@ -17,14 +16,21 @@ pub fn ending(receipt: Report, later: [Report]) -> Ending {
 
     is_by_holder = report.author() == holder
     if report.giver == holder {
-      if is_by_holder { return :departure(report) }
+      if is_by_holder { return departure_fault(atlas, receipt, later, report.time) }
     } else if not report.is_same_handover(receipt) {
       if elsewhere is none { elsewhere = report }
       if is_by_holder { break }
     }
   }
 
-  if elsewhere is some(first) { :turned_up(first) } else { :still_there }
+  :missing_link(try elsewhere)
+}
+
+// The holder may have reported several departures for this moment, and each has to be possible.
+fn departure_fault(atlas: Atlas, receipt: Report, later: [Report], time: Moment) -> Fault? {
+  by_then = later[..later.partition_point(report => report.time <= time)]
+  departures = by_then.filter(report => report.side is :gave and report.giver == receipt.receiver)
+  :too_far(try departures.first_where(departure => is_impossible(atlas, receipt, departure)))
 }
 
 // Whether the wagon couldn't have got from the one report's place to the other's in time.

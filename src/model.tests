@@ -33,15 +33,13 @@ fn is_alike(a: Word, b: Word) -> Bool {
   (a.from, a.to, a.town) == (b.from, b.to, b.town) and (a.at - b.at).abs() <= 48
 }
 
+fn order(word: Word) -> (Int, Bool) { (word.at, word.by == word.from) }
+
 fn model_holder(unsorted: [Word], hour: Int) -> Name? {
-  words = unsorted.sorted_by(word => (word.at, word.by == word.from))
-  latest = Name.all.filter_map(
-    name => words
-      .filter(word => word.by == name and word.at <= 2 * hour)
-      .reversed()
-      .first()
-      .map(word => word)
-  )
+  words = Set.of(unsorted).keys().sorted_by(word => order(word))
+  past = words.filter(word => word.at <= 2 * hour)
+  latest =
+    past.filter(word => past.all(other => other.by != word.by or order(other) <= order(word)))
   later = words.filter(word => word.at > 2 * hour)
   receipts = latest.filter(word => {
     word.by == word.to
@@ -59,6 +57,7 @@ fn is_accepted(receipt: Word, latest: [Word]) -> Bool {
   at = min(giving.at, receipt.at)
   others = latest.filter(word => word != giving and word != receipt)
   is_alike(giving, receipt)
+    and others.all(word => word.by != giving.by and word.by != receipt.by)
     and others.all(word => if word.by == word.to { word.at < at - 4 } else { word.at <= at + 4 })
 }
 
@@ -66,9 +65,11 @@ fn joins_up(receipt: Word, later: [Word]) -> Bool {
   news = later.filter(word => not is_alike(word, receipt))
   elsewhere = news.filter(word => word.from != receipt.by)
   next = news.first_where(word => word.by == receipt.by) else return elsewhere.is_empty()
+  tied = news.filter(word => word.by == next.by and order(word) == order(next))
+  stays_in_town = tied.all(word => word.town == receipt.town)
   next.from == receipt.by
     and elsewhere.all(word => word.at >= next.at - 4)
-    and (next.town == receipt.town or next.at - receipt.at >= 9)  // The towns are 4.3 hours apart.
+    and (stays_in_town or next.at - receipt.at >= 9)  // The towns are 4.3 hours apart.
 }
 
 fn real_report(word: Word) -> Report {

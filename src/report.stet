@@ -47,8 +47,13 @@ pub fn Report.rank(self) -> Int {
 // All the reports about one wagon, in order.
 pub type History { pub readonly reports: List<Report> }
 
+// Ties go by what the reports say, so that their references and order of arrival never matter.
 pub fn History.new(reports: [Report]) -> History {
-  History { reports: reports.sorted_by(report => report.rank()) }
+  History {
+    reports: reports.sorted_by(
+      report => (report.rank(), Str(report.giver), Str(report.receiver), Str(report.place))
+    ),
+  }
 }
 
 // A report as its author sends it. It can't name its author, who is whoever signed in.

@@ -98,7 +98,6 @@ pub fn State.filings_for(self, wagon: Wagon) -> List<((Party, Reference), Filing
   @filings.all_by(it => it.wagon).under(wagon).to_list()
 }
 
-// Reports of the same rank go by author and reference, and never by when they arrived.
 pub fn State.history(self, wagon: Wagon) -> History {
   History(@filings_for(wagon).map(((_, filing)) => filing.report()))
 }

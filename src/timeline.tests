@@ -1,3 +1,4 @@
+import ./names { Party }
 import ./report { Report }
 import ./samples { both, gave, received }
 
@@ -107,4 +108,17 @@ test "the hours of an impossible journey are disputed" {
     == ["0-10 db", "10-15 impossible_journey db,fs,sbb", "15-100 fs"]
   expect after_delivery(north + both("sbb", "fs", 16h, "chiasso"))
     == ["0-10 db", "10-16 sbb", "16-100 fs"]
+}
+
+test "a railway that gives a wagon to two others at one moment has confirmed neither" {
+  (confirming, silent) = each((Party("sbb"), Party("fs")), (Party("fs"), Party("sbb")))
+  reports = both("db", confirming, 10h) + [gave("db", silent, 10h)]
+  expect after_delivery(reports)[1].starts_with("10-100 unconfirmed db,")
+  expect after_delivery(reports.reversed()) == after_delivery(reports)
+}
+
+test "of two departures at one moment, either can make the journey impossible" {
+  (near, far) = each((Party("sbb"), Party("fs")), (Party("fs"), Party("sbb")))
+  timeline = after_delivery([gave("db", near, 2h), gave("db", far, 2h, "hamburg")])
+  expect timeline[0].starts_with("0-2 impossible_journey")
 }

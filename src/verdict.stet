@@ -12,12 +12,10 @@ pub fn judge(testimony: Testimony, later: [Report], atlas: Atlas) -> Custody {
   holder = handover.holder()
   if holder == lessor { return dispute(:returned, [handover.gave.giver, lessor]) }
 
-  match journey.ending(handover.received, later) {
-    :turned_up(report) => dispute(:missing_link, [holder, report.giver])
-    :departure(report) if journey.is_impossible(atlas, handover.received, report) => {
-      dispute(:impossible_journey, [handover.gave.giver, holder, report.receiver])
-    }
-    :departure(_) | :still_there => :held(holder)
+  fault = journey.fault(atlas, handover.received, later) else return :held(holder)
+  match fault {
+    :missing_link(report) => dispute(:missing_link, [holder, report.giver])
+    :too_far(report) => dispute(:impossible_journey, [handover.gave.giver, holder, report.receiver])
   }
 }
 
@@ -36,7 +34,7 @@ fn reason(testimony: Testimony, newest: Report, later: [Report]) -> Reason {
 
   other = testimony.latest.get(newest.counterparty()) else return :unconfirmed
   moved = Report { ..other, place: newest.place }
-  if moved.is_same_handover(newest) { :places_differ } else { :unconfirmed }
+  if moved != other and moved.is_same_handover(newest) { :places_differ } else { :unconfirmed }
 }
 
 // The last confirmed holder, and everyone who is named in a report that doesn't fit with that.
