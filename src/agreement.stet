@@ -1,4 +1,5 @@
 // Decides whether the parties agree on who has a wagon, from the latest report of each.
+import ./consent { are_two_sides, author_of, fits, has_happened, is_after, may_charge }
 import ./names { Party }
 import ./report { clock_tolerance, Report }
 
@@ -34,6 +35,7 @@ pub type Testimony {
   pub readonly newest: Report? = none,
   pub readonly last_confirmed: Handover? = none,
 }
+  claim every party, report in @latest { author_of(report) == party }
 
 pub fn Testimony.new() -> Testimony { Testimony {} }
 
@@ -66,8 +68,51 @@ pub fn Testimony.confirmation(self, report: Report) -> Handover? {
 
 // Returns the handover that both sides still stand by, and that nobody else contradicts.
 pub fn Testimony.agreement(self) -> Handover? {
+  claim if result is some(found) { @upholds(found.gave, found.received) }
+
   // The last receipt would contradict any earlier one, so it's the only candidate.
   receipts = @latest.values().filter(report => report.side is :received)
   handover = try @confirmation(try receipts.max_by(report => report.time))
   if @latest.any((_, report) => handover.is_contradicted_by(report)) { none } else { handover }
+}
+
+// ## Proofs
+
+// The testimony has the latest of each author's reports in `heard`, and nothing else.
+pub spec fn Testimony.sums_up(self, heard: [Report]) -> Bool {
+  (every _, report in @latest { heard.has(report) }) and every report in heard {
+    @latest.get(author_of(report)) is some(last)
+      and not is_after(report, last)
+      and (report == last or is_after(last, report) or @ambiguous.has(author_of(report)))
+  }
+}
+
+pub spec fn Testimony.upholds(self, gave: Report, received: Report) -> Bool {
+  are_two_sides(gave, received)
+    and not (@ambiguous.has(gave.giver) or @ambiguous.has(gave.receiver))
+    and @latest.get(gave.giver) == gave
+    and @latest.get(gave.receiver) == received
+    and every party, other in @latest {
+      party == gave.giver or party == gave.receiver or (fits(other, gave) and fits(other, received))
+    }
+}
+
+pub spec fn Testimony.supports(self, railway: Party) -> Bool {
+  @latest.get(railway) is some(received)
+    and @latest.get(received.giver) is some(gave)
+    and @upholds(gave, received)
+}
+
+pub proof fn support_is_consent(
+  testimony: Testimony,
+  reports: [Report],
+  heard: Int,
+  hour: Int,
+  railway: Party,
+) {
+  require 0 <= heard <= reports.size, testimony.sums_up(reports[..heard])
+  require every i, report in reports { has_happened(report, hour) == (i < heard) }
+  require testimony.supports(railway)
+
+  claim may_charge(reports, hour, railway)
 }

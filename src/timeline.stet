@@ -1,9 +1,11 @@
 // Builds a lease's timeline from its wagon's reports.
 import ./agreement { Testimony }
+import ./consent { may_charge }
 import ./custody { Span }
 import ./geography { Atlas }
 import ./hours { Hour, Period }
-import ./report { History }
+import ./names { lessor }
+import ./report { History, Report }
 import ./verdict
 
 // Each hour goes by what had been reported to have happened when it began.
@@ -14,6 +16,10 @@ pub fn build(history: History, atlas: Atlas, lease: Period) -> List<Span> {
     times_covered(result, hour) == if lease.has(hour) { 1 } else { 0 }
   }
 
+  // **Two words.** A railway holds an hour only on its own word, and that of whoever gave it the
+  // wagon.
+  claim every span in result { is_justified(history.reports, span) }
+
   reports = history.reports
   var spans = List<Span>(), testimony = Testimony(), heard: Size = 0, start: Hour = lease.start
   while start < lease.end {
@@ -23,7 +29,14 @@ pub fn build(history: History, atlas: Atlas, lease: Period) -> List<Span> {
       times_covered(spans, hour) == if lease.start <= hour < start { 1 } else { 0 }
     }
 
+    invariant every span in spans { is_justified(reports, span) }
+    invariant heard <= reports.size and testimony.sums_up(reports[..heard])
+    invariant every i in 0..heard { consent.has_happened(reports[i], start) }
+
     while heard < reports.size and reports[heard].first_hour() <= start {
+      invariant heard <= reports.size and testimony.sums_up(reports[..heard])
+      invariant every i in 0..heard { consent.has_happened(reports[i], start) }
+
       testimony.hear(reports[heard])
       heard += 1
     }
@@ -31,7 +44,16 @@ pub fn build(history: History, atlas: Atlas, lease: Period) -> List<Span> {
     // Nothing changes until the next report takes effect.
     end = if heard < reports.size { min(reports[heard].first_hour(), lease.end) } else { lease.end }
     custody = verdict.judge(testimony, reports[heard..], atlas)
-    append(edit spans, Span { period: Period { start, end }, custody })
+    span = Span { period: Period { start, end }, custody }
+    prove is_justified(reports, span) by {
+      if span.custody is :held(railway) {
+        prove every hour in start..end { may_charge(reports, hour, railway) } by {
+          agreement.support_is_consent(testimony, reports, heard, hour, railway)
+        }
+      }
+    }
+
+    append(edit spans, span)
     start = end
   }
 
@@ -56,4 +78,10 @@ fn append(edit spans: List<Span>, take span: Span) {
 
 spec fn times_covered(spans: [Span], hour: Int) -> Int {
   spans.count(span => span.period.has(hour))
+}
+
+spec fn is_justified(reports: [Report], span: Span) -> Bool {
+  :held(railway) = span.custody else return true
+  railway != lessor
+    and every hour in span.period.start..span.period.end { may_charge(reports, hour, railway) }
 }

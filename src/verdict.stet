@@ -8,6 +8,8 @@ import ./report { pairing_window, Report }
 
 // `testimony` has heard the reports up to the moment, and `later` has the rest, in order.
 pub fn judge(testimony: Testimony, later: [Report], atlas: Atlas) -> Custody {
+  claim if result is :held(railway) { railway != lessor and testimony.supports(railway) }
+
   handover = testimony.agreement() else return disagreement(testimony, later)
   holder = handover.holder()
   if holder == lessor { return dispute(:returned, [handover.gave.giver, lessor]) }

@@ -1,0 +1,115 @@
+// What the reports have to say before a railway is charged for an hour. This is only for proofs,
+// and on purpose it shares no function or constant with the code that it judges.
+import ./names { Party }
+import ./report { Report }
+
+pub spec fn author_of(report: Report) -> Party {
+  if report.side is :gave { report.giver } else { report.receiver }
+}
+
+pub spec fn has_happened(report: Report, hour: Int) -> Bool {
+  report.time.micros() <= hour * 3_600_000_000
+}
+
+pub spec fn is_after(a: Report, b: Report) -> Bool {
+  a.time > b.time or (a.time == b.time and a.side is :gave and b.side is :received)
+}
+
+// The report is the latest of its author's, when the hour begins.
+pub spec fn is_last_word(reports: [Report], hour: Int, report: Report) -> Bool {
+  reports.has(report) and has_happened(report, hour) and every other in reports {
+    not (author_of(other) == author_of(report)
+      and has_happened(other, hour)
+      and is_after(other, report))
+  }
+}
+
+pub spec fn are_two_sides(gave: Report, received: Report) -> Bool {
+  gave.side is :gave
+    and received.side is :received
+    and gave.giver == received.giver
+    and gave.receiver == received.receiver
+    and gave.place == received.place
+    and -24h <= gave.time - received.time <= 24h
+}
+
+// A third party's receipt came clearly before this side's report, or its giving not clearly after.
+pub spec fn fits(third: Report, side: Report) -> Bool {
+  if third.side is :received { side.time - third.time > 2h } else { third.time - side.time <= 2h }
+}
+
+pub spec fn stand_by(reports: [Report], hour: Int, gave: Report, received: Report) -> Bool {
+  are_two_sides(gave, received)
+    and is_last_word(reports, hour, gave)
+    and is_last_word(reports, hour, received)
+    and every other in reports {
+      if is_last_word(reports, hour, other) and other != gave and other != received {
+        author_of(other) != gave.giver
+          and author_of(other) != gave.receiver
+          and fits(other, gave)
+          and fits(other, received)
+      }
+    }
+}
+
+// The railway's last word is that it received the wagon, another party's is that it gave the wagon
+// to the railway, and nobody else's contradicts them.
+pub spec fn may_charge(reports: [Report], hour: Int, railway: Party) -> Bool {
+  any received in reports {
+    received.receiver == railway and any gave in reports { stand_by(reports, hour, gave, received) }
+  }
+}
+
+pub spec fn differ_only_by(party: Party, before: [Report], after: [Report]) -> Bool {
+  (every report in before { author_of(report) == party or after.has(report) })
+    and every report in after { author_of(report) == party or before.has(report) }
+}
+
+// **One word alone.** Whatever one party adds, corrects or withdraws, an hour that could be charged
+// to one railway can't then be charged to a different one.
+pub proof fn one_party_never_shifts_an_hour(
+  party: Party,
+  before: [Report],
+  after: [Report],
+  hour: Int,
+  from: Party,
+  to: Party,
+) {
+  require differ_only_by(party, before, after)
+  require may_charge(before, hour, from), may_charge(after, hour, to)
+
+  claim from == to
+
+  prove every first: (Report, Report) {
+    every second: (Report, Report) {
+      if stand_by(before, hour, first.0, first.1) and stand_by(after, hour, second.0, second.1) {
+        first.1.receiver == second.1.receiver
+      }
+    }
+  } by {
+    if second.1.receiver != party {
+      same_receiver(party, before, after, hour, first, second)
+    } else if first.1.receiver != party {
+      same_receiver(party, after, before, hour, second, first)
+    }
+  }
+}
+
+// The second receiver's last word is the same in both lists, and so is that of at least one side of
+// the first handover. Each would have to come clearly before the other.
+proof fn same_receiver(
+  party: Party,
+  a: [Report],
+  b: [Report],
+  hour: Int,
+  first: (Report, Report),
+  second: (Report, Report),
+) {
+  require differ_only_by(party, a, b), second.1.receiver != party
+  require stand_by(a, hour, first.0, first.1), stand_by(b, hour, second.0, second.1)
+
+  claim first.1.receiver == second.1.receiver
+
+  prove is_last_word(a, hour, second.1)
+  prove is_last_word(b, hour, first.0) or is_last_word(b, hour, first.1)
+}
