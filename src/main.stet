@@ -1,4 +1,4 @@
-// reconciler --listen HOST:PORT
+// reconciler --listen HOST:PORT [--tls-cert FILE --tls-key FILE]
 //
 // Reconciles railways' reports of handing over leased wagons. TOKENS lists the parties, as
 // `name:token` pairs with commas between them, and DATA names the folder for the saved data.
@@ -6,6 +6,7 @@ import cli
 import net
 import system
 import tasks
+import tls
 import server/config
 import server/listener
 import server/saved_state
@@ -15,6 +16,8 @@ import ./talk
 
 data Options is cli.Cli {
   listen: net.Address,  // where callers connect
+  tls_cert: cli.File?,  // the certificate chain, in PEM, if callers have to use TLS
+  tls_key: cli.File?,   // its private key
 }
 
 fn read_tokens() -> config.Tokens {
@@ -27,13 +30,21 @@ fn read_tokens() -> config.Tokens {
   tokens
 }
 
-fn run_listener(address: net.Address, tokens: config.Tokens) {
+fn read_identity(options: Options) -> tls.Identity? {
+  match (options.tls_cert, options.tls_key) {
+    (none, none) => none
+    (some(chain), some(key)) => config.load_identity(chain.path(), key.path())
+    else => fail config.exit_error(2, "--tls-cert and --tls-key go together")
+  }
+}
+
+fn run_listener(address: net.Address, tokens: config.Tokens, identity: tls.Identity?) {
   has_listened = listener.serve(
     address.host,
     address.port,
     talk.options,
     port => Console.line("listening on {address.line_with_port(port)}"),
-    connection => talk.handle_connection(edit connection, tokens),
+    connection => talk.handle_connection(edit connection, tokens, identity),
     talk.send_goodbye,
   )
   if not has_listened { tasks.quit(1) }
@@ -45,7 +56,8 @@ fn main() {
   system.private_file_modes()  // so that this machine's other users can't read what it saves
   options = cli.read<Options>("reconciler")
   tokens = read_tokens()
+  identity = read_identity(options)
   with saved_state.Store = database.open() {
-    database.upkeep().run(() => run_listener(options.listen, tokens))
+    database.upkeep().run(() => run_listener(options.listen, tokens, identity))
   }
 }

@@ -1,6 +1,7 @@
 // Handles one connection. A write gets its reply only once it's on disk.
 import error
 import net
+import tls { Tls }
 import server/auth_throttle
 import server/config
 import server/listener
@@ -23,7 +24,15 @@ pub const options: listener.Options = listener.Options {
   files_per_connection: 0,
 }
 
-pub fn handle_connection(edit connection: listener.Connection, tokens: config.Tokens) {
+pub fn handle_connection(
+  edit connection: listener.Connection,
+  tokens: config.Tokens,
+  identity: tls.Identity?,
+) {
+  if identity is some(server) {
+    connection.start_tls(socket => Tls.accept(socket, server, [], none) is :secured)
+  }
+
   caller = sign_in(edit connection, tokens) else return connection.send("ERR bad_login\n")
   connection.send("OK {caller}\n")
 

@@ -7,7 +7,7 @@ secret=0123456789abcdef
 export TOKENS="lessor:lessor-$secret,db:db-$secret,sbb:sbb-$secret"
 
 start_server() {
-  exec 4< <(exec "$PROGRAM" --listen "127.0.0.1:$PORT")
+  exec 4< <(exec "$PROGRAM" --listen "127.0.0.1:$PORT" "$@")
   pid=$!
   read -r -t 30 _ <&4
 }
@@ -41,3 +41,9 @@ check lessor 'HOURS 2025-01' 'OK 2' 'w1 db 106 0' 'w1 sbb 638 0'
 
 kill "$pid"
 wait "$pid" || { echo "the server didn't exit cleanly on SIGTERM"; exit 1; }
+
+openssl req -x509 -newkey rsa:2048 -nodes -subj /CN=test -keyout key.pem -out cert.pem 2> /dev/null
+start_server --tls-cert cert.pem --tls-key key.pem
+reply=$(printf '%s\n' "LOGIN db-$secret" 'HOURS 2025-01' BYE \
+  | timeout 30 openssl s_client -quiet -connect "127.0.0.1:$PORT" 2> /dev/null)
+[ "$reply" = $'OK db\nOK 1\nw1 db 106 0\nERR bad_request' ] || { echo "TLS gave $reply"; exit 1; }
