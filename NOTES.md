@@ -17,3 +17,14 @@ SPEC.md is silent on these. Each says what the server does today.
 7. A railway reports only in its own name, and sees only what it's a party to.
 
 ## Other rules
+- Only hours that have ended are shown or counted.
+- A report may be dated from 1970 up to 2 hours ahead of the server's clock. It may fall outside the wagon's leases.
+- A report has to name a wagon that has been leased, a registered place, and a party that's in TOKENS. Names are case-sensitive.
+- If a party reports receiving and giving a wagon at the same moment, it received it first.
+- A report that's repeated under another reference, with a time within 24 hours of the other side's, is taken for the same handover. If its time differs, one of the copies is flagged as unpaired.
+- A change to a lease or a place adjusts closed months, just as a report does.
+- Months may be closed in any order. Closing one again does nothing.
+- Only a report's highest revision is kept.
+- There's room for 50,000 wagons. Each party may use 1,000,000 references, have 10,000 reports on one wagon, and cause 1,000,000 adjustments by its reports. Nothing is ever archived.
+- A line may have 1,024 bytes. The connection is closed after `ERR bad_login` or `ERR bad_request`, and after 5 minutes of silence.
+- A change to TOKENS takes a restart.

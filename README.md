@@ -1,2 +1,94 @@
 # Wagon Custody Reconciler
-A leasing firm's server that matches railways' reports of handing over wagons. SPEC.md describes it.
+A leasing firm's server, with a line protocol over TCP. Railways report giving and receiving leased wagons. The server pairs the two sides of each handover, builds a timeline for each wagon, and tells callers their agreed hours, their open disputes, and the adjustments to months that have closed.
+
+## Running it
+    stet build
+    export TOKENS=lessor:lessor-demo-token-01,db:db-demo-token-0002,sbb:sbb-demo-token-003
+    tmp/main --listen 127.0.0.1:7400
+
+TOKENS lists the parties. `lessor` is the leasing firm, and the rest are railways. In real use, make each token from 16 random bytes, and add `--tls-cert FILE --tls-key FILE`. The data is saved in the folder that DATA names, or else in ./data.
+
+Here's a first session, in bash. A line that isn't a request ends the connection, which is what `BYE` is for.
+
+    call() { (exec 3<> /dev/tcp/127.0.0.1/7400; printf '%s\n' "LOGIN $1" "${@:2}" BYE >&3; sed '1d;$d' <&3); }
+    call lessor-demo-token-01 'PLACE basel 47.55 7.59' \
+      'LEASE w1 2026-01-01T00:00:00Z 2026-02-01T00:00:00Z' \
+      'GAVE a1 1 w1 db basel 2026-01-01T00:00:00Z'
+    call db-demo-token-0002 'RECEIVED b1 1 w1 lessor basel 2026-01-01T00:00:00Z' \
+      'GAVE b2 1 w1 sbb basel 2026-01-05T10:00:00Z'
+    call sbb-demo-token-003 'RECEIVED c1 1 w1 db basel 2026-01-05T13:00:00Z'
+    call lessor-demo-token-01 'CLOSE 2026-01' 'TIMELINE w1'
+
+The two railways are three hours apart, so that ends with:
+
+    OK 3
+    w1 2026-01-01T00:00:00Z 2026-01-05T10:00:00Z 106 held db
+    w1 2026-01-05T10:00:00Z 2026-01-05T13:00:00Z 3 disputed times_differ db,sbb
+    w1 2026-01-05T13:00:00Z 2026-02-01T00:00:00Z 635 held sbb
+
+Now sbb corrects its report. Its statement still says `w1 sbb 635 3`, and it gets an adjustment that ends with `2026-01 w1 sbb 3 -3`.
+
+    call sbb-demo-token-003 'RECEIVED c1 2 w1 db basel 2026-01-05T10:00:00Z' 'STATEMENT 2026-01' ADJUSTMENTS
+
+## The protocol
+A request is one line of words, and the first has to be `LOGIN token`. A name is 1 to 40 ASCII letters, digits or any of `-_.`, a time is in RFC 3339, and a month is written as `2026-01`.
+
+| Request | What it does |
+|-|-|
+| `GAVE ref revision wagon to place time` | Reports giving a wagon to another party. |
+| `RECEIVED ref revision wagon from place time` | Reports receiving one. |
+| `WITHDRAW ref revision` | Takes a report back. |
+| `PLACE name latitude longitude` | Registers or moves a place. Only for the lessor, as are the next three. |
+| `LEASE wagon start end` | Adds a lease of whole hours, or moves the end of the one with that start. |
+| `UNLEASE wagon start` | Removes a lease that was entered by mistake. |
+| `CLOSE month` | Fixes the statement of a month that's over. |
+
+`ref` is the caller's own name for the report, and revisions count from 1. To correct a report, send it with a higher revision. The highest counts, whenever it arrives, and the reply is `OK filed`, `OK duplicate` or `OK superseded`. A wagon's delivery and its return are handovers like any other, with `lessor` as one side.
+
+| Query | Each line of the reply |
+|-|-|
+| `TIMELINE wagon` | `wagon start end hours held railway`, or `wagon start end hours disputed reason parties` |
+| `DISPUTES [after]` | The same, for the disputed hours of all wagons |
+| `REPORTS wagon` | `status author request`, where the status is `paired`, `unpaired` or `impossible_journey` |
+| `FLAGGED [after]` | The same, for all wagons' reports whose status isn't `paired` |
+| `HOURS month [after]` | `wagon party agreed disputed`, as the hours stand now |
+| `STATEMENT month [after]` | The same, as they stood when the month was closed |
+| `ADJUSTMENTS [after]` | `number made-at month wagon party agreed disputed`, to be added to that month's statement |
+
+The reply is `OK n` and then n lines. If it's `OK n more x`, ask again with x as `after`. A railway gets only the lines that name it, and the lessor gets them all. A disputed hour counts for each party to the dispute, and the line for `lessor` counts every disputed hour once.
+
+A rejected request gets `ERR word`, and changes nothing. src/rejection.stet explains the words, apart from `bad_login` and `try_later`. After `ERR try_later` or no reply, a write may or may not have been saved, and it's safe to send again.
+
+## Who holds an hour
+Take each party's latest report, by the time of the handover, as of the hour's start. A railway holds the hour if its report says that it received the wagon, the giver's names the same parties and place with a time within 24 hours, and none of the last four rows below applies. Otherwise the hour is disputed.
+
+| Reason | Meaning |
+|-|-|
+| `unreported` | Nobody has reported a handover yet. |
+| `unconfirmed` | Only one side has reported the latest handover, or a side has two different reports for that moment. |
+| `times_differ` | The hour begins between the two sides' times. |
+| `places_differ` | The two sides name different places. |
+| `conflict` | A third party's latest report says that it gave the wagon over 2 hours after the handover, or received it any time from 2 hours before. |
+| `missing_link` | A later report has someone else handing the wagon over, and the holder didn't report giving it away by then, allowing 2 hours for others' clocks. |
+| `impossible_journey` | The holder next gave the wagon away at a place that it couldn't reach at 160 km/h in a straight line. |
+| `returned` | The wagon is back with the lessor, but its lease is still running. |
+
+## What's proved, and what isn't
+These are proved of the function that builds a lease's timeline from a wagon's reports:
+- Each hour of the lease appears exactly once, as held by one railway or as disputed.
+- A railway holds an hour only if its own latest report says that it received the wagon, and another party's latest report describes the same handover.
+- Whatever one party adds, corrects or withdraws, no hour passes from one railway to another. It can only go into dispute or come out of it.
+
+It's also proved that no request changes a closed month's statement, reopens the month, or changes or removes an adjustment. That takes the store's library on trust.
+
+Every change is checked, as it runs, to leave the stored timelines with as many hours in total as the leases.
+
+The rest is only tested. That includes:
+- that hours aren't disputed without cause, and that missing links and impossible journeys are found, by comparison with a slow model
+- finding a wagon's reports, keeping its stored timeline up to date, and writing the replies
+- that a statement plus its adjustments equals the current hours
+- that repeats and the order of arrival don't matter
+- signing in, and what each caller may see and do
+- that a request answered with OK survives a crash or a power failure
+
+slow/largest.sh runs the built server with the most wagons, and the most reports on one wagon, that the quotas in NOTES.md allow.
