@@ -1,5 +1,6 @@
-// Runs requests against a plain State, with no server around it.
+// Runs requests against a plain State, with no server around it. Each has to keep State's rules.
 import time
+import server/saved_state
 import ./commands
 import ./filing { Context }
 import ./names { Party }
@@ -60,8 +61,10 @@ fn Desk.carry_out(edit self, caller: Party, request: Str) -> Text {
   match protocol.parse(request) {
     :query(query) => queries.run(@state, caller, @now, query)
     :command(command) => {
-      var draft = copy @state
+      var draft = copy @state, tx = saved_state.fake_tx("", @now)
       reply = commands.run(edit draft, context, command)
+      saved_state.run_rules(@state, draft, edit tx)
+      expect tx.broken_rule is none
       @state = draft
       reply
     }
