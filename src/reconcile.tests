@@ -1,0 +1,105 @@
+// Keeps plain books of what a run has asked for, and checks after each step that it got the right
+// replies, and that the stored timelines are the ones that those books would give afresh.
+import ./custody { Span }
+import ./geography { Position }
+import ./hours { Period }
+import ./names { Party, Place }
+import ./report { History, Report, Side }
+import ./runs { Car, Handover, Lease, Name, Site, Step }
+import ./samples
+
+data Books {
+  leases: List<Lease> = runs.first_leases,
+  reports: Map<(Name, Int), (Car, Report)> = Map(),
+  chiasso: Site = :real,
+}
+
+// Returns the replies that the step has to get.
+fn Books.enter(edit self, step: Step) -> List<Text> {
+  match step {
+    :gave(it) => return [@file(:gave, it.from, it)]
+    :received(it) => return [@file(:received, it.to, it)]
+    :both(it) => return [@file(:gave, it.from, it), @file(:received, it.to, it)]
+    :withdraw(by, reference) => {
+      @reports.swap_remove((by, reference))
+      return ["OK filed"]
+    }
+    :lease(new) => {
+      others = @leases.filter(it => (it.wagon, it.shift) != (new.wagon, new.shift))
+      same_wagon = others.filter(it => it.wagon == new.wagon)
+      if same_wagon.any(it => it.start() < new.end() and new.start() < it.end()) {
+        return ["ERR overlap"]
+      }
+
+      @leases = others + [new]
+    }
+    :unlease(wagon, shift) => {
+      index = @leases.find_where(it => it.wagon == wagon and it.shift == shift)
+      _ = @leases.remove(index else return ["ERR unknown_lease"])
+    }
+    :move_chiasso(site) => @chiasso = site
+    :close(_) => {}
+  }
+
+  ["OK"]
+}
+
+fn Books.file(edit self, side: Side, by: Name, it: Handover) -> Text {
+  if it.from == it.to { return "ERR same_party" }
+  report = Report {
+    side,
+    giver: Party(it.from.name),
+    receiver: Party(it.to.name),
+    place: Place(if it.is_far { "chiasso" } else { "basel" }),
+    time: runs.moment(it.at),
+  }
+
+  @reports[(by, it.reference)] = (it.wagon, report)
+  "OK filed"
+}
+
+fn Books.timeline(self, wagon: Car) -> List<Span> {
+  var atlas = samples.atlas()
+  atlas.put("chiasso", Position { latitude: @chiasso.latitude, longitude: @chiasso.longitude })
+  history = History(@reports.values().filter(it => it.0 == wagon).map(it => it.1))
+  leases = @leases.filter(it => it.wagon == wagon).sorted_by(it => it.shift)
+  day = runs.moment(0).seconds() / 3_600
+  periods = leases.map(it => Period { start: day + it.start(), end: day + it.end() })
+  periods.flat_map(period => timeline.build(history, atlas, period))
+}
+
+fn expect_fresh_throughout(steps: [Step]) {
+  var desk = runs.new_desk(), books = Books {}
+  for index, step in steps {
+    expect step.requests(index + 1).map(request => desk.ask(request)) == books.enter(step)
+    for wagon in Car.all {
+      expect desk.state.timeline(Wagon(wagon.name)) == books.timeline(wagon)
+    }
+  }
+}
+
+test "every valid request is accepted, and no stored timeline is ever stale" (steps: List<Step>) {
+  set_time_limit(240s)
+  expect_fresh_throughout(steps)
+}
+
+// Generated runs seldom have a journey that a place's move makes impossible.
+test "no timeline is stale after any two changes to wagons that have traveled" {
+  delivery = Handover { from: :lessor, to: :db, reference: 0, wagon: :w1, is_far: false, at: 0 }
+  onward = Handover { from: :db, to: :sbb, reference: 1, wagon: :w1, is_far: true, at: 8 }
+  southern = Handover { from: :sncf, to: :fs, reference: 0, wagon: :w2, is_far: true, at: 4 }
+  back = Handover { from: :fs, to: :lessor, reference: 1, wagon: :w2, is_far: false, at: 26 }
+  journeys = [delivery, onward, southern, back].map(it => Step.both(it))
+  changes: List<Step> = [
+    :move_chiasso(:remote),
+    :move_chiasso(:real),
+    :both(Handover { ..onward, wagon: :w2 }),
+    :gave(Handover { ..back, wagon: :w1 }),
+    :withdraw(:fs, 0),
+    :unlease(:w2, 0),
+    :lease(Lease { wagon: :w2, shift: 0, length: 8 }),
+    :lease(Lease { wagon: :w1, shift: 0, length: 2 }),
+  ]
+  chosen = [changes[each(0..changes.size)], changes[each(0..changes.size)]]
+  expect_fresh_throughout(journeys + [Step.close(true), :close(false)] + chosen)
+}
