@@ -28,12 +28,13 @@ pub fn Handover.is_followed_by(self, report: Report) -> Bool {
 pub type Testimony {
   pub readonly latest: Map<Party, Report> = Map(),
 
-  // The parties whose latest reports are two different ones, for the same moment and side.
-  pub readonly ambiguous: Set<Party> = Set(),
+  // The parties whose latest reports are several different ones, for the same moment and side.
+  // Each has the other sides of those reports.
+  pub readonly ambiguous: Map<Party, Set<Party>> = Map(),
 
-  // These two only serve to explain a dispute.
-  pub readonly newest: Report? = none,
-  pub readonly last_confirmed: Handover? = none,
+  // These two only serve to explain a dispute. Each has several items if they tie.
+  pub readonly newest: List<Report> = [],
+  confirmed_before_newest: List<Handover> = [],
 }
   claim every party, report in @latest { author_of(report) == party }
 
@@ -41,18 +42,30 @@ pub fn Testimony.new() -> Testimony { Testimony {} }
 
 // Reports have to be heard in the order of their times.
 pub fn Testimony.hear(edit self, report: Report) {
+  if @newest.last() is some(last) and last.rank() != report.rank() {
+    @confirmed_before_newest = @last_confirmed()
+    @newest.clear()
+  }
+
   author = report.author()
-  if @latest.get(author) is some(previous) and previous != report {
+  if @latest.get(author) is some(previous) {
+    if previous == report { return }
     if previous.rank() == report.rank() {
-      @ambiguous.add(author)
+      sides = [previous.counterparty(), report.counterparty()]
+      @ambiguous.get_or_insert(author, Set()).extend(sides)
     } else {
       @ambiguous.swap_remove(author)
     }
   }
 
   @latest[author] = report
-  @newest = report
-  if @confirmation(report) is some(handover) { @last_confirmed = handover }
+  @newest.push(report)
+}
+
+// Returns the last handover that both sides reported, or all of those that tie for last.
+pub fn Testimony.last_confirmed(self) -> List<Handover> {
+  handovers = @newest.filter_map(report => @confirmation(report))
+  if handovers.is_empty() { @confirmed_before_newest } else { handovers }
 }
 
 // Returns the handover, if this report and the other side's latest one describe the same.

@@ -1,10 +1,11 @@
 // Checks that a wagon's stay with one holder joins up with what was reported next.
 import ./geography { Atlas }
+import ./names { Party }
 import ./report { clock_tolerance, Report }
 
 pub type Fault =
-  | missing_link(Report)  // Someone else handed the wagon over, though the holder never let it go.
-  | too_far(Report)  // The holder gave the wagon away at a place that it couldn't have reached.
+  | missing_link(givers: List<Party>)  // They handed it over, though the holder never let it go.
+  | too_far(receivers: List<Party>)    // The holder gave it to them where it couldn't have been.
 
 // Looks through the later reports for how the stay that began with this receipt ends.
 pub fn fault(atlas: Atlas, receipt: Report, later: [Report]) -> Fault? {
@@ -23,14 +24,22 @@ pub fn fault(atlas: Atlas, receipt: Report, later: [Report]) -> Fault? {
     }
   }
 
-  :missing_link(try elsewhere)
+  :missing_link(givers_elsewhere(receipt, later, try elsewhere))
+}
+
+// Several reports may tie as the first to have someone else handing the wagon over.
+fn givers_elsewhere(receipt: Report, later: [Report], first: Report) -> List<Party> {
+  later[..later.partition_point(report => report.rank() <= first.rank())]
+    .filter(report => report.giver != receipt.receiver and not report.is_same_handover(receipt))
+    .map(report => report.giver)
 }
 
 // The holder may have reported several departures for this moment, and each has to be possible.
 fn departure_fault(atlas: Atlas, receipt: Report, later: [Report], time: Moment) -> Fault? {
   by_then = later[..later.partition_point(report => report.time <= time)]
   departures = by_then.filter(report => report.side is :gave and report.giver == receipt.receiver)
-  :too_far(try departures.first_where(departure => is_impossible(atlas, receipt, departure)))
+  too_far = departures.filter(departure => is_impossible(atlas, receipt, departure))
+  if too_far.is_empty() { none } else { :too_far(too_far.map(departure => departure.receiver)) }
 }
 
 // Whether the wagon couldn't have got from the one report's place to the other's in time.

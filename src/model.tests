@@ -1,5 +1,6 @@
 // Compares timelines with a slow model, which follows README.md's words for one hour at a time and
-// shares no logic with the real code.
+// shares no logic with the real code. It never picks one of several words, so no name breaks a tie.
+import ./custody { Custody, Reason }
 import ./hours { Period }
 import ./names { Party, Place }
 import ./report { History, Report }
@@ -35,41 +36,99 @@ fn is_alike(a: Word, b: Word) -> Bool {
 
 fn order(word: Word) -> (Int, Bool) { (word.at, word.by == word.from) }
 
-fn model_holder(unsorted: [Word], hour: Int) -> Name? {
-  words = Set.of(unsorted).keys().sorted_by(word => order(word))
-  past = words.filter(word => word.at <= 2 * hour)
-  latest =
-    past.filter(word => past.all(other => other.by != word.by or order(other) <= order(word)))
-  later = words.filter(word => word.at > 2 * hour)
-  receipts = latest.filter(word => {
-    word.by == word.to
-      and word.by != :lessor
-      and is_accepted(word, latest)
-      and joins_up(word, later)
+fn is_receipt(word: Word) -> Bool { word.by == word.to }
+
+// Each party's latest word, or words if they tie.
+fn last_words(words: [Word]) -> List<Word> {
+  words.filter(word => words.all(other => other.by != word.by or order(other) <= order(word)))
+}
+
+fn earliest(words: [Word]) -> List<Word> {
+  words.filter(word => words.all(other => order(word) <= order(other)))
+}
+
+fn newest(words: [Word]) -> List<Word> {
+  words.filter(word => words.all(other => order(other) <= order(word)))
+}
+
+// The words of the parties that have only one.
+fn unambiguous(latest: [Word]) -> List<Word> {
+  latest.filter(word => latest.count(other => other.by == word.by) == 1)
+}
+
+// The handovers, as a giving and a receipt, that are both sides' last word.
+fn confirmed(latest: [Word]) -> List<(Word, Word)> {
+  clear = unambiguous(latest)
+  clear.filter(word => is_receipt(word)).filter_map(receipt => {
+    (try clear.first_where(word => word.by == receipt.from and is_alike(word, receipt)), receipt)
   })
-
-  expect receipts.size <= 1
-  receipts.first().map(receipt => receipt.by)
 }
 
-fn is_accepted(receipt: Word, latest: [Word]) -> Bool {
-  giving = latest.first_where(word => word.by == receipt.from) else return false
+fn contradicts(word: Word, handover: (Word, Word)) -> Bool {
+  (giving, receipt) = handover
+  if word.by == giving.by or word.by == receipt.by { return word != giving and word != receipt }
   at = min(giving.at, receipt.at)
-  others = latest.filter(word => word != giving and word != receipt)
-  is_alike(giving, receipt)
-    and others.all(word => word.by != giving.by and word.by != receipt.by)
-    and others.all(word => if word.by == word.to { word.at < at - 4 } else { word.at <= at + 4 })
+  if is_receipt(word) { word.at >= at - 4 } else { word.at > at + 4 }
 }
 
-fn joins_up(receipt: Word, later: [Word]) -> Bool {
+fn disputed(reason: Reason, names: [Name]) -> Custody {
+  :disputed(reason, Set.of(names).map(name => Party(name.name)).sorted())
+}
+
+fn model_custody(words: [Word], hour: Int) -> Custody {
+  past = words.filter(word => word.at <= 2 * hour)
+  later = words.filter(word => word.at > 2 * hour)
+  if past.is_empty() { return disputed(:unreported, [:lessor]) }
+
+  latest = last_words(past)
+  accepted = confirmed(latest).filter(it => not latest.any(word => contradicts(word, it)))
+  expect accepted.size <= 1
+  (_, receipt) = accepted.first() else return disputed(reason(latest, later), involved(past))
+  if receipt.by == :lessor { return disputed(:returned, [receipt.from, :lessor]) }
+  stay(receipt, later)
+}
+
+fn stay(receipt: Word, later: [Word]) -> Custody {
+  holder = receipt.by
   news = later.filter(word => not is_alike(word, receipt))
-  elsewhere = news.filter(word => word.from != receipt.by)
-  next = news.first_where(word => word.by == receipt.by) else return elsewhere.is_empty()
-  tied = news.filter(word => word.by == next.by and order(word) == order(next))
-  stays_in_town = tied.all(word => word.town == receipt.town)
-  next.from == receipt.by
-    and elsewhere.all(word => word.at >= next.at - 4)
-    and (stays_in_town or next.at - receipt.at >= 9)  // The towns are 4.3 hours apart.
+  departures = earliest(news.filter(word => word.by == holder)).filter(word => word.from == holder)
+  elsewhere = earliest(news.filter(word => word.from != holder))
+  if elsewhere.any(word => not departures.any(departure => departure.at <= word.at + 4)) {
+    return disputed(:missing_link, elsewhere.map(word => word.from) + [holder])
+  }
+
+  // The towns are 4.3 hours apart.
+  too_far = departures.filter(word => word.town != receipt.town and word.at - receipt.at < 9)
+  if too_far.is_empty() { return :held(Party(holder.name)) }
+  disputed(:impossible_journey, too_far.map(word => word.to) + [receipt.from, holder])
+}
+
+fn reason(latest: [Word], later: [Word]) -> Reason {
+  clear = unambiguous(latest)
+  last = newest(latest).filter(word => clear.has(word))
+  if is_answered(last, clear) { return :conflict }
+  if is_answered(last, later) { return :times_differ }
+  anywhere = clear.flat_map(word => Town.all.map(town => Word { ..word, town }))
+  if is_answered(last, anywhere) { :places_differ } else { :unconfirmed }
+}
+
+fn is_answered(words: [Word], answers: [Word]) -> Bool {
+  words.any(word => answers.any(answer => answer.by != word.by and is_alike(answer, word)))
+}
+
+fn involved(past: [Word]) -> List<Name> {
+  handovers = last_confirmed(past)
+  open = last_words(past)
+    .filter(word => handovers.is_empty() or handovers.any(it => contradicts(word, it)))
+  handovers.map(it => it.1.by) + open.map(word => word.from) + open.map(word => word.to)
+}
+
+// Goes back to the last time that a word completed a handover.
+fn last_confirmed(past: [Word]) -> List<(Word, Word)> {
+  last = newest(past)
+  found = confirmed(last_words(past)).filter(it => last.has(it.0) or last.has(it.1))
+  if past.is_empty() or not found.is_empty() { return found }
+  last_confirmed(past.filter(word => not last.has(word)))
 }
 
 fn real_report(word: Word) -> Report {
@@ -85,14 +144,17 @@ fn real_report(word: Word) -> Report {
 fn expect_same_as_model(events: [Event]) {
   words = events.flat_map(event => words_about(event))
   history = History(words.map(word => real_report(word)))
-  var holders = List<Party?>()
+  var hourly = List<Custody>()
   for span in timeline.build(history, samples.atlas(), Period { start: 0, end: 40 }) {
-    expect span.period.start == holders.size
-    holders.grow_to(span.period.end, if span.custody is :held(railway) { railway } else { none })
+    expect span.period.start == hourly.size
+    hourly.grow_to(span.period.end, span.custody)
   }
 
-  expect holders
-    == List.filled_by(40, hour => model_holder(words, hour).map(name => Party(name.name)))
+  expect hourly.size == 40
+  distinct = Set.of(words).keys()
+  for hour, custody in hourly {
+    expect (hour, custody) == (hour, model_custody(distinct, hour))
+  }
 }
 
 test "a timeline matches the model, whatever is reported" (events: List<Event>) {
@@ -109,4 +171,9 @@ test "a timeline matches the model, for reports of a real journey" (events: List
   }
 
   expect_same_as_model(journey)
+}
+
+// Here there are only four moments, so that many reports tie.
+test "a timeline matches the model, for reports of the same moments" (events: List<Event>) {
+  expect_same_as_model(events.map(it => Event { ..it, at: it.at % 4 * 4, skew: it.skew / 4 * 4 }))
 }

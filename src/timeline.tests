@@ -113,12 +113,31 @@ test "the hours of an impossible journey are disputed" {
 test "a railway that gives a wagon to two others at one moment has confirmed neither" {
   (confirming, silent) = each((Party("sbb"), Party("fs")), (Party("fs"), Party("sbb")))
   reports = both("db", confirming, 10h) + [gave("db", silent, 10h)]
-  expect after_delivery(reports)[1].starts_with("10-100 unconfirmed db,")
+  expect after_delivery(reports) == ["0-10 db", "10-100 unconfirmed db,fs,sbb"]
   expect after_delivery(reports.reversed()) == after_delivery(reports)
 }
 
 test "of two departures at one moment, either can make the journey impossible" {
   (near, far) = each((Party("sbb"), Party("fs")), (Party("fs"), Party("sbb")))
   timeline = after_delivery([gave("db", near, 2h), gave("db", far, 2h, "hamburg")])
-  expect timeline[0].starts_with("0-2 impossible_journey")
+  expect timeline[0]
+    == "0-2 impossible_journey db,{if far == "fs" { "fs,lessor" } else { "lessor,sbb" }}"
+}
+
+test "when reports tie, everyone that they involve is a party to the dispute" {
+  expect describe([received("fs", "db", 0h), received("lessor", "db", 0h)])
+    == ["0-100 unconfirmed db,fs,lessor"]
+  expect after_delivery([gave("fs", "sncf", 30h), gave("sbb", "sncf", 30h)])[0]
+    == "0-30 missing_link db,fs,sbb"
+  expect after_delivery([gave("db", "fs", 2h, "hamburg"), gave("db", "sbb", 2h, "hamburg")])[0]
+    == "0-2 impossible_journey db,fs,lessor,sbb"
+  expect describe(both("fs", "db", 0h) + both("db", "fs", 0h) + [gave("sbb", "db", 0h)])
+    == ["0-100 unconfirmed db,fs,sbb"]
+}
+
+test "when reports tie, the reason doesn't depend on their authors' names" {
+  (first, second) = each((Party("sbb"), Party("db")), (Party("db"), Party("sbb")))
+  onward = [gave(second, "sncf", 0h), received(second, "sncf", 30m)]
+  expect describe(both(first, second, 0h) + onward)
+    == ["0-1 times_differ db,sbb,sncf", "1-100 sncf"]
 }

@@ -16,38 +16,47 @@ pub fn judge(testimony: Testimony, later: [Report], atlas: Atlas) -> Custody {
 
   fault = journey.fault(atlas, handover.received, later) else return :held(holder)
   match fault {
-    :missing_link(report) => dispute(:missing_link, [holder, report.giver])
-    :too_far(report) => dispute(:impossible_journey, [handover.gave.giver, holder, report.receiver])
+    :missing_link(givers) => dispute(:missing_link, givers + [holder])
+    :too_far(receivers) => dispute(:impossible_journey, receivers + [handover.gave.giver, holder])
   }
 }
 
 fn disagreement(testimony: Testimony, later: [Report]) -> Custody {
-  newest = testimony.newest else return dispute(:unreported, [lessor])
-  dispute(reason(testimony, newest, later), involved(testimony))
+  if testimony.latest.is_empty() { return dispute(:unreported, [lessor]) }
+  dispute(reason(testimony, later), involved(testimony))
 }
 
-fn reason(testimony: Testimony, newest: Report, later: [Report]) -> Reason {
-  if testimony.confirmation(newest) is not none { return :conflict }
+fn reason(testimony: Testimony, later: [Report]) -> Reason {
+  newest = testimony.newest.filter(report => not testimony.ambiguous.has(report.author()))
+  if newest.any(report => testimony.confirmation(report) is not none) { return :conflict }
+  if newest.any(report => is_confirmed_later(report, later)) { return :times_differ }
+  if newest.any(report => is_placed_elsewhere(report, testimony)) { return :places_differ }
+  :unconfirmed
+}
 
-  soon = later[..later.partition_point(report => report.time <= newest.time + pairing_window)]
-  if soon.any(report => report.side != newest.side and report.is_same_handover(newest)) {
-    return :times_differ
-  }
+fn is_confirmed_later(report: Report, later: [Report]) -> Bool {
+  soon = later[..later.partition_point(other => other.time <= report.time + pairing_window)]
+  soon.any(other => other.side != report.side and other.is_same_handover(report))
+}
 
-  other = testimony.latest.get(newest.counterparty()) else return :unconfirmed
-  moved = Report { ..other, place: newest.place }
-  if moved != other and moved.is_same_handover(newest) { :places_differ } else { :unconfirmed }
+fn is_placed_elsewhere(report: Report, testimony: Testimony) -> Bool {
+  if testimony.ambiguous.has(report.counterparty()) { return false }
+  other = testimony.latest.get(report.counterparty()) else return false
+  other.place != report.place and Report { ..other, place: report.place }.is_same_handover(report)
 }
 
 // The last confirmed holder, and everyone who is named in a report that doesn't fit with that.
 fn involved(testimony: Testimony) -> List<Party> {
-  var parties = List<Party>(), open = testimony.latest.values()
-  if testimony.last_confirmed is some(handover) {
-    parties.push(handover.holder())
-    open.retain(report => handover.is_contradicted_by(report) or handover.is_followed_by(report))
-  }
+  handovers = testimony.last_confirmed()
+  var parties = handovers.map(handover => handover.holder())
+  for author, report in testimony.latest {
+    is_open = handovers.is_empty()
+      or handovers.any(it => it.is_contradicted_by(report) or it.is_followed_by(report))
+    if not is_open { continue }
 
-  for report in open { parties.extend([report.giver, report.receiver]) }
+    parties.extend([report.giver, report.receiver])
+    if testimony.ambiguous.get(author) is some(others) { parties.append(others.keys()) }
+  }
 
   parties
 }
