@@ -55,7 +55,7 @@ A request is one line of words, and the first has to be `LOGIN token`. A name is
 | `STATEMENT month [after]` | The same, as they stood when the month was closed |
 | `ADJUSTMENTS [after]` | `number made-at month wagon party agreed disputed`, to be added to that month's statement |
 
-The reply is `OK n` and then n lines. If it's `OK n more x`, ask again with x as `after`. A railway gets only the lines that name it, and the lessor gets them all. A disputed hour counts for each party to the dispute, and the line for `lessor` counts every disputed hour once.
+The reply is `OK n` and then n lines. If it's `OK n more x`, ask again with x as `after`. A railway gets only the lines that name it, and the lessor gets them all. Each caller's adjustments are numbered from 1 with no gaps, so the lessor's number for one may differ from the railway's. A report's status goes by just the reports that the caller can see. A disputed hour counts for each party to the dispute, and the line for `lessor` counts every disputed hour once.
 
 A rejected request gets `ERR word`, and changes nothing. src/rejection.stet explains the words, apart from `bad_login` and `try_later`. After `ERR try_later` or no reply, a write may or may not have been saved, and it's safe to send again.
 

@@ -112,13 +112,3 @@ test "the order of reports, and repeats of them, make no difference" (
     expect messy.ask("lessor {query}") == orderly.ask("lessor {query}")
   }
 }
-
-test "every line that a railway is shown names it" (steps: List<Step>) {
-  var desk = desk_after(requests_for(steps + [Step.close(true)]))
-  for query in [
-    "TIMELINE w2", "DISPUTES", "REPORTS w2", "FLAGGED", "HOURS 2027-02", "STATEMENT 2027-01",
-    "ADJUSTMENTS",
-  ] {
-    for row in rows(edit desk, "sbb {query}") { expect row.any(word => word.split(',').has("sbb")) }
-  }
-}

@@ -4,6 +4,7 @@ import ./hours { Month, Period }
 import ./names { lessor, Party, Wagon }
 import ./protocol { Query }
 import ./rejection { Rejection }
+import ./report { History }
 import ./review { Review, Status }
 import ./state { Adjustment, State }
 import ./tally { Share }
@@ -101,13 +102,17 @@ fn report_lines(
   wagon: Wagon,
   is_wanted: fn(Status) -> Bool,
 ) -> List<Text> {
-  review = Review(state.history(wagon), state.places)
-  filings = state.filings_for(wagon).sorted_by(((_, filing)) => filing.report().rank())
+  filings = state.filings_for(wagon)
+    .filter(((_, filing)) => caller == lessor or filing.report().names(caller))
+    .sorted_by(((_, filing)) => filing.report().rank())
+
+  // A status that rested on the hidden reports would tell the caller something about them.
+  review = Review(History(filings.map(((_, filing)) => filing.report())), state.places)
   var lines = List<Text>()
   for ((author, reference), filing) in filings {
     report = filing.report()
     status = review.status(report)
-    if not (caller == lessor or report.names(caller)) or not is_wanted(status) { continue }
+    if not is_wanted(status) { continue }
 
     request = "{report.side.name.upper_ascii()} {reference} {filing.revision} {wagon}"
     handover = "{report.counterparty()} {report.place} {hours.format(report.time)}"
@@ -136,15 +141,33 @@ fn share_line(wagon: Wagon, share: Share) -> Text {
 
 // ## Adjustments
 
+// Each caller's adjustments are numbered from 1, since gaps would count other parties'.
 fn adjustments_page(state: State, caller: Party, after: Int) -> Text {
-  rows = if caller == lessor {
-    state.adjustments.all().after(after).limit(page_size).to_list()
+  adjustments = if caller == lessor {
+    state.adjustments.all().after(after).limit(page_size).values()
   } else {
-    state.adjustments.all_with_key(it => it.party, caller).after(after).limit(page_size).to_list()
+    last_seen = stored_number(state, caller, after)
+    state.adjustments
+      .all_with_key(it => it.party, caller)
+      .after(last_seen)
+      .limit(page_size)
+      .values()
   }
 
-  cursor = rows.get(page_size - 1).map(((number, _)) => "{number}")
-  listing(rows.map(((number, adjustment)) => adjustment_line(number, adjustment)), cursor)
+  lines = List.filled_by(adjustments.size, i => adjustment_line(after + i + 1, adjustments[i]))
+  if lines.size < page_size { listing(lines) } else { listing(lines, "{after + page_size}") }
+}
+
+// Finds how far into all the adjustments the party has had `count`, or else returns their end.
+fn stored_number(state: State, party: Party, count: Int) -> Int {
+  var low = 0, high = Int(state.adjustments.size())
+  while low < high {
+    middle = (low + high) / 2
+    so_far = state.adjustments.all_with_key(it => it.party, party).through(middle).count()
+    if so_far < count { low = middle + 1 } else { high = middle }
+  }
+
+  low
 }
 
 fn adjustment_line(number: Int, adjustment: Adjustment) -> Text {

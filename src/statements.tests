@@ -63,8 +63,8 @@ test "a correction to a closed month appears as adjustments, once" {
     "2 2027-03-10T00:00:00Z 2027-01 w1 lessor 0 -3",
     "3 2027-03-10T00:00:00Z 2027-01 w1 sbb 3 -3",
   ]
-  expect desk.ask("sbb ADJUSTMENTS") == "OK 1\n3 2027-03-10T00:00:00Z 2027-01 w1 sbb 3 -3"
-  expect desk.ask("sbb ADJUSTMENTS 3") == "OK 0"
+  expect desk.ask("sbb ADJUSTMENTS") == "OK 1\n1 2027-03-10T00:00:00Z 2027-01 w1 sbb 3 -3"
+  expect desk.ask("sbb ADJUSTMENTS {each(1, 3, Int.max_value())}") == "OK 0"
   expect desk.ask("fs ADJUSTMENTS") == "OK 0"
 }
 
@@ -81,8 +81,8 @@ test "a missing link that's found later adjusts each closed month that it reache
   desk.hand_over("fs", "sncf", "chiasso 2027-03-02T00:00:00Z")
   expect desk.ask("sbb ADJUSTMENTS").lines() == [
     "OK 2",
-    "3 2027-03-10T00:00:00Z 2027-01 w1 sbb -635 635",
-    "6 2027-03-10T00:00:00Z 2027-02 w1 sbb -672 672",
+    "1 2027-03-10T00:00:00Z 2027-01 w1 sbb -635 635",
+    "2 2027-03-10T00:00:00Z 2027-02 w1 sbb -672 672",
   ]
 }
 
@@ -95,4 +95,16 @@ test "adjustments come in pages" {
 
   expect desk.ask("lessor ADJUSTMENTS").starts_with("OK 1000 more 1000\n1 ")
   expect desk.ask("lessor ADJUSTMENTS 1000").starts_with("OK 2\n1001 ")
+}
+
+test "a railway's pages of adjustments go by its own numbers" {
+  var desk = desk_in_march()
+  desk.accept(["lessor CLOSE 2027-01"])
+  for revision in 2..=1_002 {
+    desk.accept(["sbb RECEIVED r1 {revision} w1 db basel 2027-01-05T1{revision % 2}:00:00Z"])
+  }
+
+  expect desk.ask("sbb ADJUSTMENTS").starts_with("OK 1000 more 1000\n1 ")
+  expect desk.ask("sbb ADJUSTMENTS 1").starts_with("OK 1000 more 1001\n2 ")
+  expect desk.ask("sbb ADJUSTMENTS 1000") == "OK 1\n1001 2027-03-10T00:00:00Z 2027-01 w1 sbb 1 -1"
 }
