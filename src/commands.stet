@@ -3,7 +3,7 @@ import ./filing { Context }
 import ./geography { Position }
 import ./hours { Hour, Period }
 import ./leases { Leases }
-import ./names { lessor, Place, Wagon }
+import ./names { lessor, Party, Place, Reference, Wagon }
 import ./protocol { Command, LessorCommand }
 import ./reconcile
 import ./rejection { Rejection }
@@ -14,6 +14,18 @@ const max_wagons = 50_000
 
 // Returns the reply.
 pub fn run(edit state: State, context: Context, command: Command) -> Text {
+  // **Only its own reports.** A request changes nothing that's filed under another party's name.
+  claim every key: (Party, Reference) {
+    key.0 == context.caller or state.filings.row(key) == (old state).filings.row(key)
+  }
+
+  // Only the lessor changes a lease or a place, or closes a month, and never by a report.
+  claim if context.caller != lessor or command is not :manage(_) {
+    identical(state.wagons, (old state).wagons)
+      and identical(state.places, (old state).places)
+      and identical(state.closed_months, (old state).closed_months)
+  }
+
   match command {
     :manage(lessor_command) => {
       if context.caller != lessor { fail Rejection.lessor_only }

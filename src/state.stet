@@ -67,6 +67,13 @@ pub State is saved_state.Stored {
     accounted_for = after.spans.total_change(before.spans, span => span.period.length())
     tx.guard_rule("the timelines have as many hours as the leases", accounted_for == leased)
 
+    own_name = after.filings.all_changes(before.filings, ((party, _), _, filing) => {
+      if filing?.content is some(:report(_, report)) { report.author() == party } else { true }
+    })
+
+    kept_own_name = tx.keeps_rule("a report is filed under its author's name", own_name)
+    proved require kept_own_name
+
     stays_closed = after.closed_months.all_old_rows(before.closed_months, _ => false)
     kept_stays_closed = tx.keeps_rule("a closed month stays closed", stays_closed)
     proved require kept_stays_closed

@@ -41,3 +41,10 @@ test "an adjustment can't be edited or removed" {
     _ = state.adjustments.update(1, adjustment => { adjustment.change.agreed = 1 })
   })
 }
+
+test "a report can't be filed under another party's name" {
+  before = Desk.after_delivery().state
+  receipt = before.filings.get(("db", "lessor-db")) else panic("db has reported the delivery")
+  expect is_allowed(before, state => state.filings.put(("db", "r1"), receipt))
+  expect not is_allowed(before, state => state.filings.put(("lessor", "r1"), receipt))
+}

@@ -29,6 +29,15 @@ pub fn handle_connection(
   tokens: config.Tokens,
   identity: tls.Identity?,
 ) {
+  // Every request is run in the name of the party that signed in.
+  claim before commands.run(_, context, _) {
+    any sign_in returned party { party == context.caller }
+  }
+
+  claim before queries.run(_, viewer, _, _) {
+    any sign_in returned party { party == viewer }
+  }
+
   if identity is some(server) {
     connection.start_tls(socket => Tls.accept(socket, server, [], none) is :secured)
   }
