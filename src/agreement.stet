@@ -1,5 +1,5 @@
 // Decides whether the parties agree on who has a wagon, from the latest report of each.
-import ./consent { are_two_sides, author_of, fits, has_happened, is_after, may_charge }
+import ./consent { are_two_sides, author_of, fits, has_happened, is_after, stand_by }
 import ./names { Party }
 import ./report { clock_tolerance, Report }
 
@@ -82,6 +82,9 @@ pub fn Testimony.confirmation(self, report: Report) -> Handover? {
 // Returns the handover that both sides still stand by, and that nobody else contradicts.
 pub fn Testimony.agreement(self) -> Handover? {
   claim if result is some(found) { @upholds(found.gave, found.received) }
+  claim every railway: Party {
+    if @supports(railway) { result is some(found) and found.holder() == railway }
+  }
 
   // The last receipt would contradict any earlier one, so it's the only candidate.
   receipts = @latest.values().filter(report => report.side is :received)
@@ -93,10 +96,23 @@ pub fn Testimony.agreement(self) -> Handover? {
 
 // The testimony has the latest of each author's reports in `heard`, and nothing else.
 pub spec fn Testimony.sums_up(self, heard: [Report]) -> Bool {
-  (every _, report in @latest { heard.has(report) }) and every report in heard {
-    @latest.get(author_of(report)) is some(last)
-      and not is_after(report, last)
-      and (report == last or is_after(last, report) or @ambiguous.has(author_of(report)))
+  (every _, report in @latest { heard.has(report) })
+    and @doubts_fairly(heard)
+    and every report in heard {
+      @latest.get(author_of(report)) is some(last)
+        and not is_after(report, last)
+        and (report == last or is_after(last, report) or @ambiguous.has(author_of(report)))
+    }
+}
+
+// Each party that it takes for ambiguous has a report in `heard` that ties with its latest.
+spec fn Testimony.doubts_fairly(self, heard: [Report]) -> Bool {
+  every party: Party {
+    if @ambiguous.has(party) {
+      @latest.get(party) is some(last) and any rival in heard {
+        author_of(rival) == party and rival != last and not is_after(last, rival)
+      }
+    }
   }
 }
 
@@ -121,11 +137,11 @@ pub proof fn support_is_consent(
   reports: [Report],
   heard: Int,
   hour: Int,
-  railway: Party,
+  gave: Report,
+  received: Report,
 ) {
   require 0 <= heard <= reports.size, testimony.sums_up(reports[..heard])
   require every i, report in reports { has_happened(report, hour) == (i < heard) }
-  require testimony.supports(railway)
 
-  claim may_charge(reports, hour, railway)
+  claim testimony.upholds(gave, received) == stand_by(reports, hour, gave, received)
 }

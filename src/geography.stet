@@ -16,8 +16,11 @@ pub data Position { latitude: Latitude, longitude: Longitude }
 pub type Atlas = store.Table<Place, Position>
 
 pub fn can_travel(atlas: Atlas, from: Place, to: Place, allowed: Duration) -> Bool {
-  distance = distance_km(position(atlas, from), position(atlas, to))
-  distance <= max_km_per_hour * allowed.float_seconds() / 3_600.0
+  is_within_reach(position(atlas, from), position(atlas, to), allowed)
+}
+
+pub fn is_within_reach(from: Position, to: Position, allowed: Duration) -> Bool {
+  distance_km(from, to) <= max_km_per_hour * allowed.float_seconds() / 3_600.0
 }
 
 fn position(atlas: Atlas, place: Place) -> Position {

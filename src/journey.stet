@@ -1,7 +1,8 @@
 // Checks that a wagon's stay with one holder joins up with what was reported next.
 import ./geography { Atlas }
+import ./liability { is_departure, is_elsewhere, is_linked, is_possible, is_reachable, joins_up }
 import ./names { Party }
-import ./report { clock_tolerance, Report }
+import ./report { clock_tolerance, is_in_order, Report }
 
 pub type Fault =
   | missing_link(givers: List<Party>)  // They handed it over, though the holder never let it go.
@@ -9,9 +10,26 @@ pub type Fault =
 
 // Looks through the later reports for how the stay that began with this receipt ends.
 pub fn fault(atlas: Atlas, receipt: Report, later: [Report]) -> Fault? {
+  proved require is_in_order(later), receipt.side is :received
+
+  // It finds every missing link and impossible journey, and makes none up.
+  claim (result is some(:missing_link(_))) == not is_linked(later, receipt)
+  claim (result is none) == joins_up(later, atlas, receipt)
+
   holder = receipt.receiver
   var elsewhere: Report? = none
-  for report in later {
+  for at, report in later {
+    invariant every i in 0..at { not is_departure(later[i], receipt) }
+    invariant if elsewhere is some(first) {
+      later[..at].has(first) and is_elsewhere(first, receipt)
+    }
+
+    invariant every i in 0..at {
+      if is_elsewhere(later[i], receipt) {
+        later[i].author() != holder and elsewhere is some(first) and first.time <= later[i].time
+      }
+    }
+
     // A slow clock can put the next handover but one just ahead of the holder's departure.
     if elsewhere is some(first) and report.time > first.time + clock_tolerance { break }
 
@@ -36,6 +54,15 @@ fn givers_elsewhere(receipt: Report, later: [Report], first: Report) -> List<Par
 
 // The holder may have reported several departures for this moment, and each has to be possible.
 fn departure_fault(atlas: Atlas, receipt: Report, later: [Report], time: Moment) -> Fault? {
+  proved require is_in_order(later)
+
+  claim result is not some(:missing_link(_))
+  claim (result is none) == every report in later {
+    if is_departure(report, receipt) and report.time <= time {
+      is_reachable(atlas, receipt, report)
+    }
+  }
+
   by_then = later[..later.partition_point(report => report.time <= time)]
   departures = by_then.filter(report => report.side is :gave and report.giver == receipt.receiver)
   too_far = departures.filter(departure => is_impossible(atlas, receipt, departure))
@@ -44,5 +71,7 @@ fn departure_fault(atlas: Atlas, receipt: Report, later: [Report], time: Moment)
 
 // Whether the wagon couldn't have got from the one report's place to the other's in time.
 pub fn is_impossible(atlas: Atlas, from: Report, to: Report) -> Bool {
+  claim result == not is_reachable(atlas, from, to)
+
   not geography.can_travel(atlas, from.place, to.place, to.time - from.time)
 }

@@ -46,9 +46,13 @@ pub fn Report.rank(self) -> Int {
 
 // All the reports about one wagon, in order.
 pub type History { pub readonly reports: List<Report> }
-  claim every i in 0..@reports.size {
-    every j in 0..i { @reports[j].rank() <= @reports[i].rank() }
+  claim is_in_order(@reports)
+
+pub spec fn is_in_order(reports: [Report]) -> Bool {
+  every i in 0..reports.size {
+    every j in 0..i { reports[j].rank() <= reports[i].rank() }
   }
+}
 
 // Ties go by what the reports say, so that their references and order of arrival never matter.
 pub fn History.new(reports: [Report]) -> History {

@@ -4,7 +4,8 @@ import ./consent { may_charge }
 import ./custody { Span }
 import ./geography { Atlas }
 import ./hours { Hour, Period }
-import ./names { lessor }
+import ./liability { is_right, owes }
+import ./names { lessor, Party }
 import ./report { History, Report }
 import ./verdict
 
@@ -20,6 +21,9 @@ pub fn build(history: History, atlas: Atlas, lease: Period) -> List<Span> {
   // wagon.
   claim every span in result { is_justified(history.reports, span) }
 
+  // **No dispute without cause.** An hour is held by a railway if, and only if, it owes for it.
+  claim every span in result { is_all_right(history.reports, atlas, span) }
+
   reports = history.reports
   var spans = List<Span>(), testimony = Testimony(), heard: Size = 0, start: Hour = lease.start
   while start < lease.end {
@@ -30,6 +34,7 @@ pub fn build(history: History, atlas: Atlas, lease: Period) -> List<Span> {
     }
 
     invariant every span in spans { is_justified(reports, span) }
+    invariant every span in spans { is_all_right(reports, atlas, span) }
     invariant heard <= reports.size and testimony.sums_up(reports[..heard])
     invariant every i in 0..heard { consent.has_happened(reports[i], start) }
 
@@ -45,13 +50,15 @@ pub fn build(history: History, atlas: Atlas, lease: Period) -> List<Span> {
     end = if heard < reports.size { min(reports[heard].first_hour(), lease.end) } else { lease.end }
     custody = verdict.judge(testimony, reports[heard..], atlas)
     span = Span { period: Period { start, end }, custody }
-    prove is_justified(reports, span) by {
-      if span.custody is :held(railway) {
-        prove every hour in start..end { may_charge(reports, hour, railway) } by {
-          agreement.support_is_consent(testimony, reports, heard, hour, railway)
-        }
+    prove every hour in start..end { is_right(reports, atlas, hour, span.custody) } by {
+      prove every railway: Party {
+        (span.custody == :held(railway)) == owes(reports, atlas, hour, railway)
+      } by {
+        verdict.holder_is_who_owes(testimony, reports, heard, atlas, hour, railway)
       }
     }
+
+    proof right_is_justified(reports, atlas, span)
 
     append(edit spans, span)
     start = end
@@ -84,4 +91,19 @@ spec fn is_justified(reports: [Report], span: Span) -> Bool {
   :held(railway) = span.custody else return true
   railway != lessor
     and every hour in span.period.start..span.period.end { may_charge(reports, hour, railway) }
+}
+
+pub spec fn is_all_right(reports: [Report], atlas: Atlas, span: Span) -> Bool {
+  every hour in span.period.start..span.period.end { is_right(reports, atlas, hour, span.custody) }
+}
+
+proof fn right_is_justified(reports: [Report], atlas: Atlas, span: Span) {
+  require is_all_right(reports, atlas, span)
+
+  claim is_justified(reports, span)
+
+  if span.custody is :held(railway) {
+    prove every hour in span.period.start..span.period.end { owes(reports, atlas, hour, railway) }
+    prove owes(reports, atlas, span.period.start, railway)
+  }
 }

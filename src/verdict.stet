@@ -1,14 +1,21 @@
 // Decides who has a wagon at one moment, or else why that's disputed, and between whom.
 import ./agreement { Testimony }
+import ./consent { has_happened, may_charge, stand_by }
 import ./custody { Custody, dispute, Reason }
 import ./geography { Atlas }
 import ./journey
+import ./liability { joins_up, owes, still_to_come }
 import ./names { lessor, Party }
-import ./report { pairing_window, Report }
+import ./report { is_in_order, pairing_window, Report }
 
 // `testimony` has heard the reports up to the moment, and `later` has the rest, in order.
 pub fn judge(testimony: Testimony, later: [Report], atlas: Atlas) -> Custody {
+  proved require is_in_order(later)
+
   claim if result is :held(railway) { railway != lessor and testimony.supports(railway) }
+  claim every railway: Party {
+    (result == :held(railway)) == is_holder(testimony, later, atlas, railway)
+  }
 
   handover = testimony.agreement() else return disagreement(testimony, later)
   holder = handover.holder()
@@ -59,4 +66,45 @@ fn involved(testimony: Testimony) -> List<Party> {
   }
 
   parties
+}
+
+// ## Proofs
+
+pub spec fn is_holder(testimony: Testimony, later: [Report], atlas: Atlas, railway: Party) -> Bool {
+  opaque
+
+  railway != lessor
+    and testimony.supports(railway)
+    and testimony.latest.get(railway) is some(receipt)
+    and joins_up(later, atlas, receipt)
+}
+
+pub proof fn holder_is_who_owes(
+  testimony: Testimony,
+  reports: [Report],
+  heard: Int,
+  atlas: Atlas,
+  hour: Int,
+  railway: Party,
+) {
+  require 0 <= heard <= reports.size, testimony.sums_up(reports[..heard])
+  require every i, report in reports { has_happened(report, hour) == (i < heard) }
+
+  claim is_holder(testimony, reports[heard..], atlas, railway)
+    == owes(reports, atlas, hour, railway)
+
+  prove every gave: Report {
+    every received: Report {
+      testimony.upholds(gave, received) == stand_by(reports, hour, gave, received)
+    }
+  } by {
+    agreement.support_is_consent(testimony, reports, heard, hour, gave, received)
+  }
+
+  to_come = still_to_come(reports, hour)
+  prove every receipt: Report {
+    joins_up(reports[heard..], atlas, receipt) == joins_up(to_come, atlas, receipt)
+  } by {
+    liability.order_joins_nothing(reports[heard..], to_come, atlas, receipt)
+  }
 }

@@ -1,0 +1,93 @@
+// Exactly when a railway owes for an hour. Like consent.stet, this is only for proofs. All that it
+// shares with the code is `is_within_reach`, which compares a distance with a time.
+import ./consent { author_of, has_happened, is_after, stand_by }
+import ./custody { Custody }
+import ./geography { Atlas }
+import ./names { lessor, Party }
+import ./report { Report }
+
+// The receiver says that it gave the wagon away.
+pub spec fn is_departure(report: Report, receipt: Report) -> Bool {
+  report.side is :gave and report.giver == receipt.receiver
+}
+
+// The report has someone else handing the wagon over, and isn't a repeat of the receipt's handover.
+pub spec fn is_elsewhere(report: Report, receipt: Report) -> Bool {
+  report.giver != receipt.receiver
+    and not (report.giver == receipt.giver
+      and report.receiver == receipt.receiver
+      and report.place == receipt.place
+      and -24h <= report.time - receipt.time <= 24h)
+}
+
+// The departure came first, allowing 2 hours for another party's clock.
+pub spec fn explains(departure: Report, report: Report) -> Bool {
+  departure.time - report.time <= 2h
+    and not (author_of(report) == departure.giver and is_after(departure, report))
+}
+
+pub spec fn is_reachable(atlas: Atlas, receipt: Report, departure: Report) -> Bool {
+  atlas.row(receipt.place) is some(from)
+    and atlas.row(departure.place) is some(to)
+    and geography.is_within_reach(from, to, departure.time - receipt.time)
+}
+
+// No link is missing: wherever else the wagon turns up later, the receiver had given it away.
+pub spec fn is_linked(later: [Report], receipt: Report) -> Bool {
+  every report in later {
+    if is_elsewhere(report, receipt) {
+      any departure in later {
+        is_departure(departure, receipt) and explains(departure, report)
+      }
+    }
+  }
+}
+
+// The journey is possible: any departure that's out of reach isn't the receiver's first.
+pub spec fn is_possible(later: [Report], atlas: Atlas, receipt: Report) -> Bool {
+  every report in later {
+    if is_departure(report, receipt) and not is_reachable(atlas, receipt, report) {
+      any other in later { is_departure(other, receipt) and other.time < report.time }
+    }
+  }
+}
+
+pub spec fn joins_up(later: [Report], atlas: Atlas, receipt: Report) -> Bool {
+  is_linked(later, receipt) and is_possible(later, atlas, receipt)
+}
+
+pub spec fn still_to_come(reports: [Report], hour: Int) -> [Report] {
+  reports.filter(report => not has_happened(report, hour))
+}
+
+// Both sides stand by the railway's receipt, and its stay joins up with what's reported next.
+pub spec fn owes(reports: [Report], atlas: Atlas, hour: Int, railway: Party) -> Bool {
+  opaque
+
+  railway != lessor and any received in reports {
+    received.receiver == railway
+      and joins_up(still_to_come(reports, hour), atlas, received)
+      and any gave in reports { stand_by(reports, hour, gave, received) }
+  }
+}
+
+// The hour is held by the railway that owes for it, and is disputed only if none does.
+pub spec fn is_right(reports: [Report], atlas: Atlas, hour: Int, custody: Custody) -> Bool {
+  opaque
+
+  every railway: Party {
+    (custody == :held(railway)) == owes(reports, atlas, hour, railway)
+  }
+}
+
+// ## Lemmas
+
+pub spec fn are_same_reports(a: [Report], b: [Report]) -> Bool {
+  (every report in a { b.has(report) }) and every report in b { a.has(report) }
+}
+
+pub proof fn order_joins_nothing(a: [Report], b: [Report], atlas: Atlas, receipt: Report) {
+  require are_same_reports(a, b)
+
+  claim joins_up(a, atlas, receipt) == joins_up(b, atlas, receipt)
+}
