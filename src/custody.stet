@@ -36,3 +36,16 @@ pub fn Custody.concerns(self, party: Party) -> Bool {
 pub fn Span.within(self, period: Period) -> Span? {
   Span { period: try @period.overlap(period), custody: @custody }
 }
+
+pub spec fn has_hour(spans: [Span], hour: Int) -> Bool {
+  any span in spans { span.period.has(hour) }
+}
+
+// No two different spans overlap.
+pub spec fn are_apart(spans: [Span]) -> Bool {
+  every a in spans {
+    every b in spans {
+      a == b or a.period.end <= b.period.start or b.period.end <= a.period.start
+    }
+  }
+}

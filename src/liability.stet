@@ -91,3 +91,35 @@ pub proof fn order_joins_nothing(a: [Report], b: [Report], atlas: Atlas, receipt
 
   claim joins_up(a, atlas, receipt) == joins_up(b, atlas, receipt)
 }
+
+// The atlases agree on each place that the reports name.
+pub spec fn are_placed_alike(reports: [Report], a: Atlas, b: Atlas) -> Bool {
+  every report in reports { identical(a.row(report.place), b.row(report.place)) }
+}
+
+// Who owes for an hour doesn't depend on the reports' order or repeats, or on other places.
+pub proof fn owes_alike(
+  a: [Report],
+  b: [Report],
+  a_atlas: Atlas,
+  b_atlas: Atlas,
+  hour: Int,
+  railway: Party,
+) {
+  require are_same_reports(a, b), are_placed_alike(a, a_atlas, b_atlas)
+
+  claim if owes(a, a_atlas, hour, railway) { owes(b, b_atlas, hour, railway) }
+
+  (a_later, b_later) = (still_to_come(a, hour), still_to_come(b, hour))
+  prove every receipt in a {
+    if joins_up(a_later, a_atlas, receipt) { joins_up(b_later, b_atlas, receipt) }
+  } by {
+    order_joins_nothing(a_later, b_later, b_atlas, receipt)
+  }
+
+  prove every received in a {
+    every gave in a {
+      if stand_by(a, hour, gave, received) { stand_by(b, hour, gave, received) }
+    }
+  }
+}

@@ -1,21 +1,98 @@
 // Keeps the stored timelines in step with the reports, leases and places that they're built from.
+import ./audit {
+  has_same_timeline, is_leased, is_orderly, is_stored, is_up_to_date, lists_timeline, reports_on,
+}
+import ./custody { are_apart, has_hour, Span }
+import ./hours { Hour }
 import ./names { Wagon }
-import ./state { State }
+import ./state { Spans, State }
 import ./statements
-import ./timeline
+import ./timeline { is_all_right }
 
 // Call this in every change that could alter the wagon's timeline.
 pub fn refresh(edit state: State, wagon: Wagon, now: Moment) {
-  history = state.history(wagon)
-  before = Set.of(state.timeline(wagon))
-  after = Set.of(
-    state.leases(wagon).periods.flat_map(lease => timeline.build(history, state.places, lease))
-  )
+  claim if succeeds and is_orderly(old state.spans, wagon) {
+    is_orderly(state.spans, wagon) and is_up_to_date(state, wagon)
+  }
 
-  removed = before.difference(after).keys()
-  added = after.difference(before).keys()
-  for span in removed { state.spans.remove((wagon, span.period.end)) }
-  for span in added { state.spans.insert((wagon, span.period.end), span) }
+  claim every other: Wagon {
+    other == wagon or has_same_timeline(old state.spans, state.spans, other)
+  }
+
+  before = state.timeline(wagon)
+  after = rebuild(state, wagon)
+  (removed, added) = differences(before, after)
+  spec was = state.spans
+  replace_spans(edit state.spans, wagon, removed, added)
+  prove if is_orderly(was, wagon) { lists_timeline(after, state.spans, wagon) }
 
   statements.adjust(edit state, wagon, removed, added, now)
+}
+
+fn rebuild(state: State, wagon: Wagon) -> List<Span> {
+  claim if succeeds { are_apart(result) }
+  claim if succeeds {
+    every hour: Int {
+      is_leased(state.wagons, wagon, hour) == has_hour(result, hour)
+    }
+  }
+
+  claim if succeeds {
+    every span in result {
+      is_all_right(reports_on(state.filings, wagon), state.places, span)
+    }
+  }
+
+  history = state.history(wagon)
+  leases = state.leases(wagon).periods
+  var spans = List<Span>()
+  for at, lease in leases {
+    invariant are_apart(spans)
+    invariant every span in spans { at > 0 and span.period.end <= leases[at - 1].end }
+    invariant every span in spans { is_all_right(history.reports, state.places, span) }
+    invariant every hour: Int {
+      has_hour(spans, hour) == any i in 0..at { leases[i].has(hour) }
+    }
+
+    spans.append(timeline.build(history, state.places, lease))
+  }
+
+  spec on_file = reports_on(state.filings, wagon)
+  prove every span in spans { is_all_right(on_file, state.places, span) } by {
+    timeline.stays_right(history.reports, on_file, state.places, state.places, span)
+  }
+
+  spans
+}
+
+// Returns the spans that are only in the first list, and those that are only in the second.
+fn differences(before: [Span], after: [Span]) -> (List<Span>, List<Span>) {
+  claim every span: Span {
+    result.0.has(span) == (before.has(span) and not after.has(span))
+  }
+
+  claim every span: Span {
+    result.1.has(span) == (after.has(span) and not before.has(span))
+  }
+
+  (first, second) = (Set.of(before), Set.of(after))
+  (first.difference(second).keys(), second.difference(first).keys())
+}
+
+fn replace_spans(edit spans: Spans, wagon: Wagon, removed: [Span], added: [Span]) {
+  claim every other: Wagon { other == wagon or has_same_timeline(old spans, spans, other) }
+  claim every span in added { is_stored(spans, wagon, span) }
+  claim every end: Hour {
+    if not ends_at(added, end) {
+      spans.row((wagon, end))
+        == if ends_at(removed, end) { none } else { (old spans).row((wagon, end)) }
+    }
+  }
+
+  for span in removed { spans.remove((wagon, span.period.end)) }
+  for span in added { spans.insert((wagon, span.period.end), span) }
+}
+
+spec fn ends_at(spans: [Span], end: Int) -> Bool {
+  any span in spans { span.period.end == end }
 }

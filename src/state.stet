@@ -1,6 +1,7 @@
 // The stored data, and the rules that every change to it has to follow.
 import server/saved_state
 import server/store
+import ./audit
 import ./custody { Span }
 import ./geography { Atlas }
 import ./hours { Hour, Month, Period }
@@ -40,13 +41,17 @@ pub AdjustmentIndexes is store.Indexes<Int, Adjustment> {
   }
 }
 
+pub type Wagons = store.Table<Wagon, Leases>
+pub type Filings = store.Table<(Party, Reference), Filing, store.InMemory, FilingIndexes>
+pub type Spans = store.Table<(Wagon, Hour), Span>
+
 pub data State {
   places: Atlas = store.Table(),
-  wagons: store.Table<Wagon, Leases> = store.Table(),
-  filings: store.Table<(Party, Reference), Filing, store.InMemory, FilingIndexes> = store.Table(),
+  wagons: Wagons = store.Table(),
+  filings: Filings = store.Table(),
 
   // The timelines, which are built from the tables above. A span's key has the hour that it ends.
-  spans: store.Table<(Wagon, Hour), Span> = store.Table(),
+  spans: Spans = store.Table(),
 
   closed_months: store.Table<Month, Moment> = store.Table(),  // when each was closed
   statements: store.Table<(Month, Wagon), Statement> = store.Table(),
@@ -102,11 +107,32 @@ pub fn State.check_wagon(self, wagon: Wagon) {
 }
 
 pub fn State.filings_for(self, wagon: Wagon) -> List<((Party, Reference), Filing)> {
+  claim every (key, filing) in result {
+    @filings.row(key) == filing and filing.content is :report(about, _) and about == wagon
+  }
+
+  claim every key: (Party, Reference) {
+    if @filings.row(key) is some(filing)
+        and filing.content is :report(about, _)
+        and about == wagon {
+      result.has((key, filing))
+    }
+  }
+
   @filings.all_by(it => it.wagon).under(wagon).to_list()
 }
 
 pub fn State.history(self, wagon: Wagon) -> History {
-  History(@filings_for(wagon).map(((_, filing)) => filing.report()))
+  claim every report: Report {
+    result.reports.has(report) == audit.is_on_file(@filings, wagon, report)
+  }
+
+  filings = @filings_for(wagon)
+  prove every (_, filing) in filings {
+    filing.content is :report(_, report) and audit.is_on_file(@filings, wagon, report)
+  }
+
+  History(filings.map(((_, filing)) => filing.report()))
 }
 
 // This is for a filing from `filings_for`.
@@ -115,7 +141,11 @@ pub fn Filing.report(self) -> Report {
   report
 }
 
-pub fn State.timeline(self, wagon: Wagon) -> List<Span> { @spans.all().under(wagon).values() }
+pub fn State.timeline(self, wagon: Wagon) -> List<Span> {
+  claim if audit.is_orderly(@spans, wagon) { audit.lists_timeline(result, @spans, wagon) }
+
+  @spans.all().under(wagon).values()
+}
 
 // Returns the part of the wagon's timeline that's inside the period.
 pub fn State.spans_in(self, wagon: Wagon, period: Period) -> List<Span> {

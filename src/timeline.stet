@@ -1,7 +1,7 @@
 // Builds a lease's timeline from its wagon's reports.
 import ./agreement { Testimony }
 import ./consent { may_charge }
-import ./custody { Span }
+import ./custody { are_apart, has_hour, Span }
 import ./geography { Atlas }
 import ./hours { Hour, Period }
 import ./liability { is_right, owes }
@@ -15,6 +15,11 @@ pub fn build(history: History, atlas: Atlas, lease: Period) -> List<Span> {
   // any.
   claim every hour: Int {
     times_covered(result, hour) == if lease.has(hour) { 1 } else { 0 }
+  }
+
+  claim are_apart(result) and every hour: Int { has_hour(result, hour) == lease.has(hour) }
+  claim every span in result {
+    lease.start <= span.period.start and span.period.end <= lease.end
   }
 
   // **Two words.** A railway holds an hour only on its own word, and that of whoever gave it the
@@ -31,6 +36,14 @@ pub fn build(history: History, atlas: Atlas, lease: Period) -> List<Span> {
     invariant if spans.last() is some(last) { last.period.end == start }
     invariant every hour: Int {
       times_covered(spans, hour) == if lease.start <= hour < start { 1 } else { 0 }
+    }
+
+    invariant every j in 0..spans.size {
+      every i in 0..j { spans[i].period.end <= spans[j].period.start }
+    }
+
+    invariant every span in spans {
+      lease.start <= span.period.start and span.period.end <= start
     }
 
     invariant every span in spans { is_justified(reports, span) }
@@ -105,5 +118,21 @@ proof fn right_is_justified(reports: [Report], atlas: Atlas, span: Span) {
   if span.custody is :held(railway) {
     prove every hour in span.period.start..span.period.end { owes(reports, atlas, hour, railway) }
     prove owes(reports, atlas, span.period.start, railway)
+  }
+}
+
+pub proof fn stays_right(a: [Report], b: [Report], a_atlas: Atlas, b_atlas: Atlas, span: Span) {
+  require liability.are_same_reports(a, b), liability.are_placed_alike(a, a_atlas, b_atlas)
+  require is_all_right(a, a_atlas, span)
+
+  claim is_all_right(b, b_atlas, span)
+
+  prove every hour in span.period.start..span.period.end {
+    every railway: Party {
+      owes(a, a_atlas, hour, railway) == owes(b, b_atlas, hour, railway)
+    }
+  } by {
+    liability.owes_alike(a, b, a_atlas, b_atlas, hour, railway)
+    liability.owes_alike(b, a, b_atlas, a_atlas, hour, railway)
   }
 }
