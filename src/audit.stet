@@ -3,15 +3,20 @@ import ./consent
 import ./custody { Span }
 import ./geography { Atlas }
 import ./hours { Hour }
+import ./liability { are_placed_alike, are_same_reports }
 import ./names { Party, Reference, Wagon }
 import ./report { Report }
 import ./state { Filings, Spans, State, Wagons }
 import ./timeline { is_all_right }
 
 pub spec fn is_valid(state: State) -> Bool {
-  are_filings_sound(state) and every wagon: Wagon {
-    is_orderly(state.spans, wagon) and is_up_to_date(state, wagon)
-  }
+  is_sound(state) and every wagon: Wagon { is_up_to_date(state, wagon) }
+}
+
+// This much also holds partway through a request, while some timelines wait to be refreshed.
+pub spec fn is_sound(state: State) -> Bool {
+  are_filings_sound(state.filings, state.places)
+    and every wagon: Wagon { is_orderly(state.spans, wagon) }
 }
 
 pub proof fn new_state_is_valid() { claim is_valid(State {}) }
@@ -19,10 +24,10 @@ pub proof fn new_state_is_valid() { claim is_valid(State {}) }
 // ## Reports
 
 // Each report is filed under its author's name, and its place is registered.
-pub spec fn are_filings_sound(state: State) -> Bool {
+pub spec fn are_filings_sound(filings: Filings, places: Atlas) -> Bool {
   every key: (Party, Reference) {
-    if state.filings.row(key)?.content is some(:report(_, report)) {
-      consent.author_of(report) == key.0 and state.places.row(report.place) is not none
+    if filings.row(key)?.content is some(:report(_, report)) {
+      consent.author_of(report) == key.0 and places.row(report.place) is not none
     }
   }
 }
@@ -48,6 +53,8 @@ pub spec fn reports_on(filings: Filings, wagon: Wagon) -> [Report] {
 
 // Each span is stored under the hour that it ends, and no two overlap.
 pub spec fn is_orderly(spans: Spans, wagon: Wagon) -> Bool {
+  opaque
+
   every end: Hour {
     if spans.row((wagon, end)) is some(span) {
       span.period.end == end and every other: Hour {
@@ -64,6 +71,8 @@ pub spec fn is_up_to_date(state: State, wagon: Wagon) -> Bool {
 
 // The spans have every leased hour, and no other.
 pub spec fn covers_leases(spans: Spans, wagons: Wagons, wagon: Wagon) -> Bool {
+  opaque
+
   every hour: Int {
     is_covered(spans, wagon, hour) == is_leased(wagons, wagon, hour)
   }
@@ -81,6 +90,8 @@ pub spec fn is_leased(wagons: Wagons, wagon: Wagon, hour: Int) -> Bool {
 
 // Each hour is held by the railway that owes for it, or is disputed if none does.
 pub spec fn follows_reports(spans: Spans, reports: [Report], atlas: Atlas, wagon: Wagon) -> Bool {
+  opaque
+
   every end: Hour {
     if spans.row((wagon, end)) is some(span) { is_all_right(reports, atlas, span) }
   }
@@ -99,4 +110,38 @@ pub spec fn lists_timeline(listed: [Span], spans: Spans, wagon: Wagon) -> Bool {
 
 pub spec fn has_same_timeline(a: Spans, b: Spans, wagon: Wagon) -> Bool {
   every end: Hour { a.row((wagon, end)) == b.row((wagon, end)) }
+}
+
+// ## Lemmas
+
+// Nothing that the wagon's timeline depends on has changed, and nor has the timeline.
+pub spec fn is_untouched(a: State, b: State, wagon: Wagon) -> Bool {
+  has_same_timeline(a.spans, b.spans, wagon)
+    and identical(a.wagons.row(wagon), b.wagons.row(wagon))
+    and every report: Report {
+      is_on_file(a.filings, wagon, report) == is_on_file(b.filings, wagon, report)
+        and if is_on_file(a.filings, wagon, report) {
+          identical(a.places.row(report.place), b.places.row(report.place))
+        }
+    }
+}
+
+pub proof fn untouched_stay_up_to_date(a: State, b: State) {
+  claim every wagon: Wagon {
+    if is_up_to_date(a, wagon) and is_untouched(a, b, wagon) { is_up_to_date(b, wagon) }
+  } by {
+    (was, now) = (reports_on(a.filings, wagon), reports_on(b.filings, wagon))
+    prove are_same_reports(was, now) and are_placed_alike(was, a.places, b.places)
+    prove every end: Hour {
+      if a.spans.row((wagon, end)) is some(span) { is_all_right(now, b.places, span) }
+    } by {
+      if a.spans.row((wagon, end)) is some(stored) {
+        timeline.stays_right(was, now, a.places, b.places, stored)
+      }
+    }
+
+    prove every hour: Int {
+      is_covered(a.spans, wagon, hour) == is_covered(b.spans, wagon, hour)
+    }
+  }
 }

@@ -1,4 +1,5 @@
 // The requests that write. Each edits a draft of the State, which is discarded if it's rejected.
+import ./audit { is_sound, is_up_to_date, is_valid }
 import ./filing { Context }
 import ./geography { Position }
 import ./hours { Hour, Period }
@@ -7,13 +8,16 @@ import ./names { lessor, Party, Place, Reference, Wagon }
 import ./protocol { Command, LessorCommand }
 import ./reconcile
 import ./rejection { Rejection }
-import ./state { State }
+import ./state { Filing, Filings, State }
 import ./statements
 
 const max_wagons = 50_000
 
 // Returns the reply.
 pub fn run(edit state: State, context: Context, command: Command) -> Text {
+  // No request leaves a stored timeline stale, or with a gap or an overlap.
+  claim if succeeds and is_valid(old state) { is_valid(state) }
+
   // **Only its own reports.** A request changes nothing that's filed under another party's name.
   claim every key: (Party, Reference) {
     key.0 == context.caller or state.filings.row(key) == (old state).filings.row(key)
@@ -52,29 +56,61 @@ fn manage(edit state: State, command: LessorCommand, now: Moment) {
 }
 
 fn set_place(edit state: State, place: Place, position: Position, now: Moment) {
-  has_moved = state.places.get(place) is some(previous) and previous != position
+  claim if succeeds and is_valid(old state) { is_valid(state) }
+
+  previous = state.places.get(place)
+  if previous == position { return }
   state.places.put(place, position)
-  if not has_moved { return }
+  proof audit.untouched_stay_up_to_date(old state, state)
+  if previous is none { return }  // No report can name it yet.
+
+  wagons = wagons_reported_at(state.filings, place)
+  for wagon in wagons {
+    invariant if is_valid(old state) {
+      is_sound(state) and every other: Wagon { _rest.has(other) or is_up_to_date(state, other) }
+    }
+
+    reconcile.refresh(edit state, wagon, now)
+  }
+}
+
+fn wagons_reported_at(filings: Filings, place: Place) -> Set<Wagon> {
+  claim every key: (Party, Reference) { is_noted(filings.row(key), place, result) }
 
   var wagons = Set<Wagon>()
-  for row in state.filings.all() {
+  for row in filings.all() {
+    invariant every key: (Party, Reference) {
+      _rest.rows_left().has(key) or is_noted(filings.row(key), place, wagons)
+    }
+
     if row.value().content is :report(wagon, report) and report.place == place { wagons.add(wagon) }
   }
 
-  for wagon in wagons { reconcile.refresh(edit state, wagon, now) }
+  wagons
+}
+
+spec fn is_noted(filing: Filing?, place: Place, wagons: Set<Wagon>) -> Bool {
+  some(:report(wagon, report)) = filing?.content else return true
+  report.place != place or wagons.has(wagon)
 }
 
 fn set_lease(edit state: State, wagon: Wagon, lease: Period, now: Moment) {
   if not state.wagons.has(wagon) and state.wagons.size() >= max_wagons { fail Rejection.quota }
   var leases = state.wagons.get(wagon) else Leases()
   leases.set(lease)
-  state.wagons.put(wagon, leases)
-  reconcile.refresh(edit state, wagon, now)
+  save_leases(edit state, wagon, leases, now)
 }
 
 fn cancel_lease(edit state: State, wagon: Wagon, start: Hour, now: Moment) {
   var leases = state.leases(wagon)
   leases.cancel(start)
+  save_leases(edit state, wagon, leases, now)
+}
+
+fn save_leases(edit state: State, wagon: Wagon, take leases: Leases, now: Moment) {
+  claim if succeeds and is_valid(old state) { is_valid(state) }
+
   state.wagons.put(wagon, leases)
+  proof audit.untouched_stay_up_to_date(old state, state)
   reconcile.refresh(edit state, wagon, now)
 }

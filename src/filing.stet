@@ -1,4 +1,5 @@
 // Takes in reports, which may be late, repeated, corrected or withdrawn, in any order.
+import ./audit { is_sound, is_up_to_date, is_valid }
 import ./names { Party, Reference, Wagon }
 import ./reconcile
 import ./rejection { Rejection }
@@ -23,6 +24,11 @@ pub fn check(state: State, context: Context, wagon: Wagon, unsigned: Unsigned) -
   :report(wagon, unsigned.signed_by(context.caller) else fail Rejection.same_party)
 }
 
+spec fn is_checked(state: State, caller: Party, content: Content) -> Bool {
+  :report(_, report) = content else return true
+  report.author() == caller and state.places.row(report.place) is not none
+}
+
 // Only the highest revision under a reference counts, whenever it arrives.
 pub fn file(
   edit state: State,
@@ -31,6 +37,10 @@ pub fn file(
   revision: Revision,
   content: Content,
 ) -> Outcome {
+  claim if succeeds and is_valid(old state) and is_checked(old state, context.caller, content) {
+    is_valid(state)
+  }
+
   author = context.caller
   var wagons = Set<Wagon>()  // A correction can move a report from one wagon to another.
   if state.filings.get((author, reference)) is some(current) {
@@ -51,7 +61,18 @@ pub fn file(
     wagons.add(wagon)
   }
 
-  for wagon in wagons { refresh_within_quota(edit state, context, wagon) }
+  prove every other: Wagon {
+    wagons.has(other) or audit.is_untouched(old state, state, other)
+  }
+
+  proof audit.untouched_stay_up_to_date(old state, state)
+  for wagon in wagons {
+    invariant if is_valid(old state) and is_checked(old state, author, content) {
+      is_sound(state) and every other: Wagon { _rest.has(other) or is_up_to_date(state, other) }
+    }
+
+    refresh_within_quota(edit state, context, wagon)
+  }
 
   :filed
 }

@@ -1,6 +1,7 @@
 // Keeps the stored timelines in step with the reports, leases and places that they're built from.
 import ./audit {
-  has_same_timeline, is_leased, is_orderly, is_stored, is_up_to_date, lists_timeline, reports_on,
+  has_same_timeline, is_leased, is_orderly, is_sound, is_stored, is_up_to_date, lists_timeline,
+  reports_on,
 }
 import ./custody { are_apart, has_hour, Span }
 import ./hours { Hour }
@@ -11,13 +12,7 @@ import ./timeline { is_all_right }
 
 // Call this in every change that could alter the wagon's timeline.
 pub fn refresh(edit state: State, wagon: Wagon, now: Moment) {
-  claim if succeeds and is_orderly(old state.spans, wagon) {
-    is_orderly(state.spans, wagon) and is_up_to_date(state, wagon)
-  }
-
-  claim every other: Wagon {
-    other == wagon or has_same_timeline(old state.spans, state.spans, other)
-  }
+  claim if succeeds and is_sound(old state) { is_refreshed(old state, state, wagon) }
 
   before = state.timeline(wagon)
   after = rebuild(state, wagon)
@@ -27,6 +22,14 @@ pub fn refresh(edit state: State, wagon: Wagon, now: Moment) {
   prove if is_orderly(was, wagon) { lists_timeline(after, state.spans, wagon) }
 
   statements.adjust(edit state, wagon, removed, added, now)
+  proof audit.untouched_stay_up_to_date(old state, state)
+}
+
+// The wagon's timeline is now up to date, and so is each one that was before.
+pub spec fn is_refreshed(before: State, after: State, wagon: Wagon) -> Bool {
+  is_sound(after) and every other: Wagon {
+    if other == wagon or is_up_to_date(before, other) { is_up_to_date(after, other) }
+  }
 }
 
 fn rebuild(state: State, wagon: Wagon) -> List<Span> {

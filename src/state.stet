@@ -95,6 +95,11 @@ pub State is saved_state.Stored {
     kept_adjustments_are_fixed =
       tx.keeps_rule("an adjustment is never changed or removed", adjustments_are_fixed)
     proved require kept_adjustments_are_fixed
+
+    // This one is only proved, and never runs.
+    if not tx.skips_proof {
+      proved require if audit.is_valid(before) { audit.is_valid(after) }
+    }
   }
 }
 
