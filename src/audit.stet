@@ -38,6 +38,10 @@ pub spec fn is_on_file(filings: Filings, wagon: Wagon, report: Report) -> Bool {
   }
 }
 
+pub spec fn differ_only_under(party: Party, a: Filings, b: Filings) -> Bool {
+  every key: (Party, Reference) { key.0 == party or a.row(key) == b.row(key) }
+}
+
 // This reads the whole table, and not the index that the code uses.
 pub spec fn reports_on(filings: Filings, wagon: Wagon) -> [Report] {
   opaque

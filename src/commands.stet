@@ -19,9 +19,7 @@ pub fn run(edit state: State, context: Context, command: Command) -> Text {
   claim if succeeds and is_valid(old state) { is_valid(state) }
 
   // **Only its own reports.** A request changes nothing that's filed under another party's name.
-  claim every key: (Party, Reference) {
-    key.0 == context.caller or state.filings.row(key) == (old state).filings.row(key)
-  }
+  claim audit.differ_only_under(context.caller, old state.filings, state.filings)
 
   // Only the lessor changes a lease or a place, or closes a month, and never by a report.
   claim if context.caller != lessor or command is not :manage(_) {

@@ -11,6 +11,7 @@ import server/config
 import server/listener
 import server/saved_state
 import ./names { lessor, Party }
+import ./promises  // so that they're proved along with the program
 import ./state { database }
 import ./talk
 
