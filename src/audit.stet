@@ -112,6 +112,14 @@ pub spec fn lists_timeline(listed: [Span], spans: Spans, wagon: Wagon) -> Bool {
   }
 }
 
+pub spec fn timeline_of(spans: Spans, wagon: Wagon) -> [Span] {
+  opaque
+
+  claim every span: Span { result.has(span) == is_stored(spans, wagon, span) }
+
+  spans.entries().map(((_, span)) => span).filter(span => is_stored(spans, wagon, span))
+}
+
 pub spec fn has_same_timeline(a: Spans, b: Spans, wagon: Wagon) -> Bool {
   every end: Hour { a.row((wagon, end)) == b.row((wagon, end)) }
 }

@@ -34,11 +34,7 @@ pub fn run(state: State, caller: Party, now: Moment, query: Query) -> Text {
     }
     :hours(month, after) => {
       period = hours.of_month(month).overlap(past) else return listing([])
-      page(
-        state,
-        after,
-        wagon => share_lines(caller, wagon, tally.shares(state.spans_in(wagon, period))),
-      )
+      page(state, after, wagon => share_lines(caller, wagon, state.shares(wagon, period)))
     }
     :statement(month, after) => {
       if not state.closed_months.has(month) { fail Rejection.not_closed }

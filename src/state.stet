@@ -2,6 +2,7 @@
 import server/saved_state
 import server/store
 import ./audit
+import ./counting { Column }
 import ./custody { Span }
 import ./geography { Atlas }
 import ./hours { Hour, Month, Period }
@@ -154,10 +155,62 @@ pub fn State.timeline(self, wagon: Wagon) -> List<Span> {
 
 // Returns the part of the wagon's timeline that's inside the period.
 pub fn State.spans_in(self, wagon: Wagon, period: Period) -> List<Span> {
+  claim if audit.is_orderly(@spans, wagon) {
+    counting.is_part_within(result, audit.timeline_of(@spans, wagon), period)
+  }
+
   var found = List<Span>()
+  spec var reached: Int = period.start
+  spec is_orderly = audit.is_orderly(@spans, wagon)
   for row in @spans.all().under(wagon).after((wagon, period.start)) {
+    invariant reached >= period.start
+    invariant every key: (Wagon, Hour) {
+      _rest.rows_left().has(key)
+        == (key.0 == wagon and key.1 > reached and @spans.row(key) is not none)
+    }
+
+    invariant found.is_empty()
+      or (Hour.of(reached) is some(end) and @spans.row((wagon, end)) is not none)
+    invariant if is_orderly {
+      counting.are_disjoint(found) and every part in found { part.period.end <= reached }
+    }
+
+    invariant if is_orderly {
+      every part in found {
+        any span: Span {
+          audit.is_stored(@spans, wagon, span) and counting.is_clipped(part, span, period)
+        }
+      }
+    }
+
+    invariant if is_orderly {
+      every span: Span {
+        if audit.is_stored(@spans, wagon, span) and period.start < span.period.end <= reached {
+          any part in found { counting.is_clipped(part, span, period) }
+        }
+      }
+    }
+
     found.push(row.value().within(period) else break)
+    spec reached = row.key().1
   }
 
   found
+}
+
+// Returns each party's hours with the wagon in the period. HOURS and CLOSE both use this.
+pub fn State.shares(self, wagon: Wagon, period: Period) -> List<Share> {
+  claim if audit.is_orderly(@spans, wagon) {
+    every column: Column {
+      column.total(result)
+        == column.hours(audit.timeline_of(@spans, wagon), period.start, period.end)
+    }
+  }
+
+  parts = @spans_in(wagon, period)
+  proof if audit.is_orderly(@spans, wagon) {
+    counting.lengths_are_hours(parts, audit.timeline_of(@spans, wagon), period)
+  }
+
+  tally.shares(parts)
 }

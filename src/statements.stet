@@ -17,7 +17,7 @@ pub fn close(edit state: State, month: Month, now: Moment) {
       key.0 == month or identical(state.statements.row(key), (old state).statements.row(key))
     }
 
-    shares = tally.shares(state.spans_in(wagon, period))
+    shares = state.shares(wagon, period)
     if not shares.is_empty() {
       state.statements.insert((month, wagon), Statement { shares })
     }

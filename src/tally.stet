@@ -1,4 +1,5 @@
 // Adds up a timeline's hours for each party.
+import ./counting { Column }
 import ./custody { Span }
 import ./names { lessor, Party }
 
@@ -6,6 +7,10 @@ import ./names { lessor, Party }
 pub data Share { party: Party, agreed: Int, disputed: Int }
 
 pub fn share_of(spans: [Span], party: Party) -> Share {
+  claim result.party == party
+  claim result.agreed == Column { party, is_agreed: true }.length(spans)
+  claim result.disputed == Column { party, is_agreed: false }.length(spans)
+
   Share {
     party,
     agreed: spans.sum(span => agreed_hours(span, party)),
@@ -18,9 +23,27 @@ pub fn shares(spans: [Span]) -> List<Share> { changes([], spans) }
 
 // Returns what each party gains or loses when the one list of spans replaces the other.
 pub fn changes(before: [Span], after: [Span]) -> List<Share> {
-  parties_to(before + after)
-    .map(party => share_of(after, party).minus(share_of(before, party)))
-    .filter(share => not share.is_empty())
+  claim every column: Column {
+    column.total(result) == column.length(after) - column.length(before)
+  }
+
+  parties = parties_to(before + after)
+  var found = List<Share>()
+  for at, party in parties {
+    invariant every column: Column {
+      column.total(found)
+        == if parties[..at].has(column.party) {
+          column.length(after) - column.length(before)
+        } else {
+          0
+        }
+    }
+
+    change = share_of(after, party).minus(share_of(before, party))
+    if not change.is_empty() { found.push(change) }
+  }
+
+  found
 }
 
 fn Share.minus(self, other: Share) -> Share {
@@ -42,8 +65,17 @@ fn disputed_hours(span: Span, party: Party) -> Int {
 }
 
 fn parties_to(spans: [Span]) -> List<Party> {
+  claim every at, party in result { not result[..at].has(party) }
+  claim every column: Column {
+    result.has(column.party) or every span in spans { not column.takes(span.custody) }
+  }
+
   var parties = Set.of([lessor])
-  for span in spans {
+  for at, span in spans {
+    invariant parties.has(lessor) and every column: Column {
+      parties.has(column.party) or every i in 0..at { not column.takes(spans[i].custody) }
+    }
+
     match span.custody {
       :held(railway) => parties.add(railway)
       :disputed(_, involved) => parties.extend(involved)
