@@ -1,4 +1,5 @@
 // What's true of the stored data after every request. This is only for proofs.
+import ./accounts
 import ./consent
 import ./custody { Span }
 import ./geography { Atlas }
@@ -16,6 +17,7 @@ pub spec fn is_valid(state: State) -> Bool {
 // This much also holds partway through a request, while some timelines wait to be refreshed.
 pub spec fn is_sound(state: State) -> Bool {
   are_filings_sound(state.filings, state.places)
+    and accounts.is_balanced(state)
     and every wagon: Wagon { is_orderly(state.spans, wagon) }
 }
 

@@ -15,7 +15,7 @@ const max_wagons = 50_000
 
 // Returns the reply.
 pub fn run(edit state: State, context: Context, command: Command) -> Text {
-  // No request leaves a stored timeline stale, or with a gap or an overlap.
+  // No request leaves a timeline stale, or with a gap or an overlap, or a closed month unbalanced.
   claim if succeeds and is_valid(old state) { is_valid(state) }
 
   // **Only its own reports.** A request changes nothing that's filed under another party's name.

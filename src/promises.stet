@@ -1,5 +1,6 @@
 // The rules in NOTES.md, proved of the stored data. A new server's State is valid, and
 // `State.rules` proves that every change keeps it so.
+import ./accounts { Account }
 import ./audit { is_leased, is_valid, reports_on }
 import ./consent { may_charge }
 import ./hours { Hour }
@@ -81,4 +82,12 @@ pub proof fn one_caller_never_shifts_an_hour(
   }
 
   consent.one_party_never_shifts_an_hour(caller, was, now, hour, from, to)
+}
+
+// **The books balance.** A closed month's statement plus its adjustments equals the hours that the
+// stored timeline has now, for each wagon and party, both agreed and disputed.
+pub proof fn adjustments_make_up_the_difference(state: State, account: Account) {
+  require is_valid(state), account.is_closed(state)
+
+  claim account.stated(state) + account.adjusted(state) == account.hours_now(state.spans)
 }

@@ -1,8 +1,10 @@
 // Keeps the stored timelines in step with the reports, leases and places that they're built from.
+import ./accounts { is_difference }
 import ./audit {
   has_same_timeline, is_leased, is_orderly, is_sound, is_stored, is_up_to_date, lists_timeline,
   reports_on,
 }
+import ./counting { are_disjoint }
 import ./custody { are_apart, has_hour, Span }
 import ./hours { Hour }
 import ./names { Wagon }
@@ -20,6 +22,11 @@ pub fn refresh(edit state: State, wagon: Wagon, now: Moment) {
   spec was = state.spans
   replace_spans(edit state.spans, wagon, removed, added)
   prove if is_orderly(was, wagon) { lists_timeline(after, state.spans, wagon) }
+  proof if is_sound(old state) {
+    prove are_apart(before)
+    prove are_disjoint(removed) and are_disjoint(added)
+    accounts.hours_move_with_spans(was, state.spans, wagon, removed, added)
+  }
 
   statements.adjust(edit state, wagon, removed, added, now)
   proof audit.untouched_stay_up_to_date(old state, state)
@@ -70,12 +77,9 @@ fn rebuild(state: State, wagon: Wagon) -> List<Span> {
 
 // Returns the spans that are only in the first list, and those that are only in the second.
 fn differences(before: [Span], after: [Span]) -> (List<Span>, List<Span>) {
-  claim every span: Span {
-    result.0.has(span) == (before.has(span) and not after.has(span))
-  }
-
-  claim every span: Span {
-    result.1.has(span) == (after.has(span) and not before.has(span))
+  claim is_difference(result.0, before, after) and is_difference(result.1, after, before)
+  claim if are_apart(before) and are_apart(after) {
+    are_disjoint(result.0) and are_disjoint(result.1)
   }
 
   (first, second) = (Set.of(before), Set.of(after))
