@@ -41,6 +41,16 @@ pub fn file(
     is_valid(state)
   }
 
+  // It's filed just if its revision is the highest so far. Otherwise nothing changes.
+  spec on_file = (old state).filings.row((context.caller, reference))
+  spec is_newer = revision > (on_file?.revision else 0)
+  claim if succeeds and is_newer {
+    result == :filed
+      and state.filings.row((context.caller, reference)) == Filing { revision, content }
+  }
+
+  claim if succeeds and not is_newer { result != :filed and identical(state, old state) }
+
   author = context.caller
   var wagons = Set<Wagon>()  // A correction can move a report from one wagon to another.
   if state.filings.get((author, reference)) is some(current) {

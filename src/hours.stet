@@ -48,3 +48,13 @@ pub fn Period.overlap(self, other: Period) -> Period? {
 
 expect time.parse("1970-01-02T03:00:00+01:00") is some(moment) and starting_at(moment) == 26
 expect starting_at(start_of(26) + 1us) is none
+
+// The proofs about statements take this function's word for which hours a month has.
+test "a month runs from its own first midnight to the next month's" {
+  (year, number) = (each(1970, 2027, 2028, 2100, 9998), each(1..=12))
+  name = "{year}-{number.zero_pad(2)}"
+  next = if number == 12 { "{year + 1}-01" } else { "{year}-{(number + 1).zero_pad(2)}" }
+  period = of_month(time.YearMonth.parse(name) else panic("it's a valid month"))
+  expect format(start_of(period.start)) == "{name}-01T00:00:00Z"
+  expect format(start_of(period.end)) == "{next}-01T00:00:00Z"
+}
