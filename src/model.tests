@@ -141,8 +141,7 @@ fn real_report(word: Word) -> Report {
   }
 }
 
-fn expect_same_as_model(events: [Event]) {
-  words = events.flat_map(event => words_about(event))
+fn real_custody(words: [Word]) -> List<Custody> {
   history = History(words.map(word => real_report(word)))
   var hourly = List<Custody>()
   for span in timeline.build(history, samples.atlas(), Period { start: 0, end: 40 }) {
@@ -151,8 +150,13 @@ fn expect_same_as_model(events: [Event]) {
   }
 
   expect hourly.size == 40
+  hourly
+}
+
+fn expect_same_as_model(events: [Event]) {
+  words = events.flat_map(event => words_about(event))
   distinct = Set.of(words).keys()
-  for hour, custody in hourly {
+  for hour, custody in real_custody(words) {
     expect (hour, custody) == (hour, model_custody(distinct, hour))
   }
 }
@@ -162,7 +166,7 @@ test "a timeline matches the model, whatever is reported" (events: List<Event>) 
 }
 
 // Here each handover starts from the last one's receiver, so that many more hours are agreed.
-test "a timeline matches the model, for reports of a real journey" (events: List<Event>) {
+fn as_journey(events: [Event]) -> List<Event> {
   times = events.map(event => event.at).sorted()
   var journey = List<Event>(), holder = Name.lessor
   for index, event in events {
@@ -170,10 +174,32 @@ test "a timeline matches the model, for reports of a real journey" (events: List
     holder = event.to
   }
 
-  expect_same_as_model(journey)
+  journey
+}
+
+test "a timeline matches the model, for reports of a real journey" (events: List<Event>) {
+  expect_same_as_model(as_journey(events))
 }
 
 // Here there are only four moments, so that many reports tie.
 test "a timeline matches the model, for reports of the same moments" (events: List<Event>) {
   expect_same_as_model(events.map(it => Event { ..it, at: it.at % 4 * 4, skew: it.skew / 4 * 4 }))
+}
+
+// The model could share a mistake about who the parties are, so this doesn't use it.
+test "a railway that loses an hour by another's word is a party to the dispute" (
+  events: List<Event>,
+  tricks: List<Event>,
+  cheat: Name,
+  takes_back: Bool,
+) {
+  honest = as_journey(events).flat_map(event => words_about(event))
+  kept = honest.filter(word => not (takes_back and word.by == cheat))
+  added = tricks.flat_map(event => words_about(event)).filter(word => word.by == cheat)
+  after = real_custody(kept + added)
+  for hour, custody in real_custody(honest) {
+    if custody is :held(railway) and railway != Party(cheat.name) and after[hour] != custody {
+      expect after[hour] is :disputed(_, parties) and parties.has(railway)
+    }
+  }
 }
