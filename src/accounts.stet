@@ -91,6 +91,8 @@ pub proof fn hours_move_with_spans(
   } by {
     (was, now) = (timeline_of(before, account.wagon), timeline_of(after, account.wagon))
     prove are_apart(was) and are_apart(now)
+
+    // Any other wagon's timeline has no differences.
     if account.wagon == wagon {
       only_differences_count(account, was, now, removed, added)
     } else {

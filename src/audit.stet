@@ -145,17 +145,12 @@ pub proof fn untouched_stay_up_to_date(a: State, b: State) {
     if is_up_to_date(a, wagon) and is_untouched(a, b, wagon) { is_up_to_date(b, wagon) }
   } by {
     (was, now) = (reports_on(a.filings, wagon), reports_on(b.filings, wagon))
-    prove are_same_reports(was, now) and are_placed_alike(was, a.places, b.places)
     prove every end: Hour {
       if a.spans.row((wagon, end)) is some(span) { is_all_right(now, b.places, span) }
     } by {
       if a.spans.row((wagon, end)) is some(stored) {
         timeline.stays_right(was, now, a.places, b.places, stored)
       }
-    }
-
-    prove every hour: Int {
-      is_covered(a.spans, wagon, hour) == is_covered(b.spans, wagon, hour)
     }
   }
 }

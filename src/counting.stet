@@ -82,12 +82,12 @@ pub proof fn lengths_are_hours(parts: [Span], spans: [Span], period: Period) {
   claim every column: Column {
     column.length(parts) == column.hours(spans, period.start, period.end)
   } by {
-    prove column.length(parts) == parts.sum(part => column.overlap(part, period.start, period.end))
     overlaps_are_hours(column, parts, period.start, period.end)
     prove every hour in period.start..period.end {
       column.has_hour(parts, hour) == column.has_hour(spans, hour)
     }
 
+    // They agree on each hour, so they agree on the total.
     hours_add_up(column, parts, [], spans, [], period.start, period.end)
   }
 }

@@ -32,8 +32,6 @@ pub proof fn every_hour_is_stored_once(state: State, wagon: Wagon, hour: Int) {
       if is_in_span(state, wagon, hour, a) and is_in_span(state, wagon, hour, b) { a == b }
     }
   }
-
-  prove audit.is_covered(state.spans, wagon, hour) == is_leased(state.wagons, wagon, hour)
 }
 
 // **Never stale.** A railway holds just the leased hours that it owes for, going by the reports and
@@ -44,13 +42,6 @@ pub proof fn railway_holds_what_it_owes(state: State, wagon: Wagon, hour: Int, r
   claim is_held_by(state, wagon, hour, railway)
     == (is_leased(state.wagons, wagon, hour)
       and owes(reports_on(state.filings, wagon), state.places, hour, railway))
-
-  every_hour_is_stored_once(state, wagon, hour)
-  prove every end: Hour {
-    if state.spans.row((wagon, end)) is some(span) and span.period.has(hour) {
-      liability.is_right(reports_on(state.filings, wagon), state.places, hour, span.custody)
-    }
-  }
 }
 
 // **One word alone.** While only one party's filings change, no hour passes from one railway to

@@ -57,6 +57,7 @@ fn rebuild(state: State, wagon: Wagon) -> List<Span> {
   leases = state.leases(wagon).periods
   var spans = List<Span>()
   for at, lease in leases {
+    // The leases are in order, so each one's spans come after all those so far.
     invariant are_apart(spans)
     invariant every span in spans { at > 0 and span.period.end <= leases[at - 1].end }
     invariant every span in spans { is_all_right(history.reports, state.places, span) }

@@ -133,12 +133,7 @@ pub fn State.history(self, wagon: Wagon) -> History {
     result.reports.has(report) == audit.is_on_file(@filings, wagon, report)
   }
 
-  filings = @filings_for(wagon)
-  prove every (_, filing) in filings {
-    filing.content is :report(_, report) and audit.is_on_file(@filings, wagon, report)
-  }
-
-  History(filings.map(((_, filing)) => filing.report()))
+  History(@filings_for(wagon).map(((_, filing)) => filing.report()))
 }
 
 // This is for a filing from `filings_for`.
@@ -160,7 +155,7 @@ pub fn State.spans_in(self, wagon: Wagon, period: Period) -> List<Span> {
   }
 
   var found = List<Span>()
-  spec var reached: Int = period.start
+  spec var reached: Int = period.start  // the end of the last span that was read
   spec is_orderly = audit.is_orderly(@spans, wagon)
   for row in @spans.all().under(wagon).after((wagon, period.start)) {
     invariant reached >= period.start

@@ -74,7 +74,6 @@ pub fn adjust(edit state: State, wagon: Wagon, removed: [Span], added: [Span], n
       }
     }
 
-    prove not months[..at].has(month)
     period = hours.of_month(month)
     changes = tally.changes(parts_within(removed, period), parts_within(added, period))
     record(edit state, month, wagon, changes, now)

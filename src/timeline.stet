@@ -114,11 +114,6 @@ proof fn right_is_justified(reports: [Report], atlas: Atlas, span: Span) {
   require is_all_right(reports, atlas, span)
 
   claim is_justified(reports, span)
-
-  if span.custody is :held(railway) {
-    prove every hour in span.period.start..span.period.end { owes(reports, atlas, hour, railway) }
-    prove owes(reports, atlas, span.period.start, railway)
-  }
 }
 
 pub proof fn stays_right(a: [Report], b: [Report], a_atlas: Atlas, b_atlas: Atlas, span: Span) {
