@@ -43,7 +43,8 @@ pub fn Testimony.new() -> Testimony { Testimony {} }
 // Reports have to be heard in the order of their times.
 pub fn Testimony.hear(edit self, report: Report) {
   if @newest.last() is some(last) and last.rank() != report.rank() {
-    @confirmed_before_newest = @last_confirmed()
+    handovers = @newly_confirmed()
+    if not handovers.is_empty() { @confirmed_before_newest = handovers }
     @newest.clear()
   }
 
@@ -64,8 +65,12 @@ pub fn Testimony.hear(edit self, report: Report) {
 
 // Returns the last handover that both sides reported, or all of those that tie for last.
 pub fn Testimony.last_confirmed(self) -> List<Handover> {
-  handovers = @newest.filter_map(report => @confirmation(report))
+  handovers = @newly_confirmed()
   if handovers.is_empty() { @confirmed_before_newest } else { handovers }
+}
+
+fn Testimony.newly_confirmed(self) -> List<Handover> {
+  @newest.filter_map(report => @confirmation(report))
 }
 
 // Returns the handover, if this report and the other side's latest one describe the same.
