@@ -4,6 +4,7 @@
 SPEC.md is silent on these. Each says what the server does today.
 - **May the leasing firm rule on a dispute?** No. Hours stay disputed until the railways' own reports agree, so a railway that stays silent, or keeps a false report on file, can keep hours in dispute.
 - **Who pays while only one side has reported a handover?** Nobody. The hours from that report on are disputed, even if it comes from a railway that wasn't known to have the wagon.
+- **May a railway report on a wagon that it has never had?** Yes. So a false report makes it a party to a dispute, whose line tells it who last held the wagon, and for which hours.
 - **Who pays for an hour in which the wagon changes hands?** The railway that had it when the hour began. Hours and months are in UTC.
 - **How close do reports have to be?** The two sides of a handover have to name the same place, and times within 24 hours. Different railways' clocks may be 2 hours apart. A journey is impossible above 160 km/h in a straight line.
 
@@ -23,6 +24,7 @@ SPEC.md is silent on these. Each says what the server does today.
 - If a party reports receiving and giving a wagon at the same moment, it received it first.
 - A dispute's parties depend on its reason. For `missing_link` they're the holder and whoever next handed the wagon over; for `impossible_journey`, the holder and the parties on either side; for `returned`, the lessor and whoever returned it; and for `unreported`, the lessor. Otherwise they're the receiver of the last confirmed handover, and everyone named in a party's latest report that follows or contradicts it. If reports tie, they all count.
 - A report that's repeated under another reference, with a time within 24 hours of the other side's, is taken for the same handover. If its time differs, one of the copies is flagged as unpaired.
+- Any party can tell which wagons, places and parties exist, and which months are closed. A dispute's line shows its reason and all of its parties to each of them. The quota of adjustments counts those that a party's reports cause for others too, so reaching it says something of their number.
 - A change to a lease or a place adjusts closed months, just as a report does.
 - Months may be closed in any order. Closing one again does nothing.
 - Only a report's highest revision is kept.

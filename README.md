@@ -74,21 +74,28 @@ Take each party's latest report, by the time of the handover, as of the hour's s
 | `returned` | The wagon is back with the lessor, but its lease is still running. |
 
 ## What's proved, and what isn't
-These are proved of the function that builds a lease's timeline from a wagon's reports:
-- Each hour of the lease appears exactly once, as held by one railway or as disputed.
-- A railway holds an hour only if its own latest report says that it received the wagon, and another party's latest report describes the same handover.
+These are proved of the stored data, after any run of requests to a new server. src/promises.stet states them.
+- Each leased hour is in its wagon's timeline exactly once, as held by one railway or as disputed, and no other hour is.
+- A railway holds a leased hour if, and only if, the reports and places now on file give it that hour by the rules above. So a holder is never out of date, and no hour is disputed without cause.
 - Whatever one party adds, corrects or withdraws, no hour passes from one railway to another. It can only go into dispute or come out of it.
+- A closed month's statement plus its adjustments equals its hours now, agreed and disputed, for each wagon and party.
 
-It's also proved that no request changes a closed month's statement, reopens the month, or changes or removes an adjustment. That takes the store's library on trust.
+These are proved of every request:
+- It runs in the name of the party that signed in, and files, changes or withdraws only that party's reports.
+- Only the lessor changes a lease or a place, or closes a month, and a report never does.
+- A report that isn't rejected is kept if its revision is the highest so far, and otherwise changes nothing.
+- It doesn't change a closed month's statement, reopen the month, or change or remove an adjustment.
 
-Every change is checked, as it runs, to leave the stored timelines with as many hours in total as the leases.
+The proofs take the store's library on trust, and nothing rechecks data that an earlier version saved. They also take the code's word for which hours a month has, for whether one place can be reached from another in time, and for who a dispute's parties are. Those three are only tested.
+
+Every change is also checked, as it runs, to leave the stored timelines with as many hours in total as the leases.
 
 The rest is only tested. That includes:
-- that hours aren't disputed without cause, and that missing links and impossible journeys are found, by comparison with a slow model
-- finding a wagon's reports, keeping its stored timeline up to date, and writing the replies
-- that a statement plus its adjustments equals the current hours
-- that repeats and the order of arrival don't matter
-- signing in, and what each caller may see and do
+- a dispute's reason and its parties, by comparison with a slow model, and that the stored ones are up to date whatever the order of arrival
+- that a railway is a party to the dispute if another's word takes an hour from it
+- that valid requests are accepted, and that leases and places are saved as they were sent
+- checking a token, reading requests and writing replies
+- that a railway gets all of its lines, and that erasing whatever it isn't a party to changes no reply to its queries. NOTES.md lists what it can still learn, and how long a reply takes isn't tested.
 - that a request answered with OK survives a crash or a power failure
 
 slow/largest.sh runs the built server with the most wagons, and the most reports on one wagon, that the quotas in NOTES.md allow.

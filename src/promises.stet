@@ -1,4 +1,4 @@
-// The rules in NOTES.md, proved of the stored data. A new server's State is valid, and
+// Rules 1, 2 and 4 in NOTES.md, proved of the stored data. A new server's State is valid, and
 // `State.rules` proves that every change keeps it so.
 import ./accounts { Account }
 import ./audit { is_leased, is_valid, reports_on }
