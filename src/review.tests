@@ -1,3 +1,4 @@
+import ./names { Party }
 import ./samples { both, gave, received }
 
 fn statuses(reports: List<Report>) -> List<Status> {
@@ -24,4 +25,10 @@ test "one report doesn't pair with two trips, but it does with exact copies" {
 test "an impossible journey is flagged even if it's within one hour" {
   expect statuses(both("db", "sbb", 10m, "hamburg") + both("sbb", "fs", 20m, "chiasso"))
     == [:paired, :impossible_journey, :impossible_journey, :paired]
+}
+
+test "of two departures at one moment, either can make the arrival's journey impossible" {
+  (near, far) = each((Party("sbb"), Party("fs")), (Party("fs"), Party("sbb")))
+  reports = [received("lessor", "db", 0h), gave("db", near, 2h), gave("db", far, 2h, "hamburg")]
+  expect statuses(reports).all(status => status is :impossible_journey)
 }
