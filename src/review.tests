@@ -1,4 +1,6 @@
-import ./names { Party }
+import random
+import ./names { Party, Place }
+import ./report { Side }
 import ./samples { both, gave, received }
 
 fn statuses(reports: List<Report>) -> List<Status> {
@@ -31,4 +33,32 @@ test "of two departures at one moment, either can make the arrival's journey imp
   (near, far) = each((Party("sbb"), Party("fs")), (Party("fs"), Party("sbb")))
   reports = [received("lessor", "db", 0h), gave("db", near, 2h), gave("db", far, 2h, "hamburg")]
   expect statuses(reports).all(status => status is :impossible_journey)
+}
+
+// ## Generated reports
+
+type Who = Int where 0 <= it < 4
+type Town = Int where 0 <= it < 2
+type Shift = Int where 0 <= it < 3
+
+const parties: List<Party> = ["lessor", "db", "sbb", "fs"]
+const towns: List<Place> = ["basel", "hamburg"]
+
+data Word { side: Side, from: Who, to: Who, town: Town, at: Shift }
+
+fn named(words: [Word], names: [Party], places: [Place]) -> List<Report> {
+  words.filter(word => word.from != word.to).map(word => Report {
+    side: word.side,
+    giver: names[word.from],
+    receiver: names[word.to],
+    place: places[word.town],
+    time: Moment.epoch() + 3h * word.at,
+  })
+}
+
+test "no status depends on what the parties and places are called" (words: List<Word>, seed: u32) {
+  var names = copy parties, places = copy towns, rng = random.new(seed)
+  rng.shuffle(edit names)
+  rng.shuffle(edit places)
+  expect statuses(named(words, names, places)) == statuses(named(words, parties, towns))
 }
