@@ -13,18 +13,13 @@ pub type Review { paired: Set<Report> = Set(), impossible: Set<Report> = Set() }
 
 pub fn Review.new(history: History, atlas: Atlas) -> Review {
   var review = Review {}
-  reports = history.reports
+  var reports = copy history.reports
+  reports.dedup()
   for _, alike in reports.group_by(report => (report.giver, report.receiver, report.place)) {
     review.pair(alike)
   }
 
-  for _, own in reports.group_by(report => report.author()) {
-    for i in 1..own.size {
-      if journey.is_impossible(atlas, own[i - 1], own[i]) {
-        review.impossible.extend(own[i - 1..i + 1])
-      }
-    }
-  }
+  for _, own in reports.group_by(report => report.author()) { review.check_journeys(own, atlas) }
 
   review
 }
@@ -32,6 +27,24 @@ pub fn Review.new(history: History, atlas: Atlas) -> Review {
 pub fn Review.status(self, report: Report) -> Status {
   if @impossible.has(report) { return :impossible_journey }
   if @paired.has(report) { :paired } else { :unpaired }
+}
+
+// Reports that tie for a moment have no order, so each is next to all of them, and to all of those
+// for the moments on either side.
+fn Review.check_journeys(edit self, own: [Report], atlas: Atlas) {
+  moments = own.chunks_by(report => report.rank())
+  for at, tied in moments {
+    previous = moments.get(at - 1) else []
+    next = moments.get(at + 1) else []
+    for report in tied {
+      // The ties go first, since a large group has several places and so ends the search at once.
+      if tied.any(other => journey.is_impossible(atlas, report, other))
+          or previous.any(other => journey.is_impossible(atlas, other, report))
+          or next.any(other => journey.is_impossible(atlas, report, other)) {
+        @impossible.add(report)
+      }
+    }
+  }
 }
 
 // Two reports pair if each is the other's nearest, so one report can't confirm two trips.
