@@ -84,3 +84,15 @@ test "a railway sees the reports that name it, and which of them need attention"
   expect desk.ask("db FLAGGED") == "OK 0"
   expect desk.ask("{each("sbb", "fs", "lessor")} FLAGGED") == "OK 1\n{unpaired}"
 }
+
+test "a missing link is flagged even if it's within one hour" {
+  var desk = Desk.after_delivery()
+  desk.hand_over("db", "sbb", "basel 2027-01-05T10:05:00Z")
+  desk.hand_over("fs", "sbb", "basel 2027-01-05T10:35:00Z")
+  expect desk.ask("lessor DISPUTES") == "OK 0"
+  expect desk.ask("{each("sbb", "lessor")} FLAGGED").lines() == [
+    "OK 2",
+    "missing_link sbb RECEIVED db-sbb 1 w1 db basel 2027-01-05T10:05:00Z",
+    "missing_link sbb RECEIVED fs-sbb 1 w1 fs basel 2027-01-05T10:35:00Z",
+  ]
+}
