@@ -1,7 +1,9 @@
 import random
+import ./hours { Period }
 import ./names { Party, Place }
 import ./report { Side }
 import ./samples { both, gave, received }
+import ./timeline
 
 fn statuses(reports: List<Report>) -> List<Status> {
   review = Review(History(reports), samples.atlas())
@@ -39,12 +41,12 @@ test "of two departures at one moment, either can make the arrival's journey imp
 
 type Who = Int where 0 <= it < 4
 type Town = Int where 0 <= it < 2
-type Shift = Int where 0 <= it < 3
+type OneOfThree = Int where 0 <= it < 3
 
 const parties: List<Party> = ["lessor", "db", "sbb", "fs"]
 const towns: List<Place> = ["basel", "hamburg"]
 
-data Word { side: Side, from: Who, to: Who, town: Town, at: Shift }
+data Word { side: Side, from: Who, to: Who, town: Town, at: OneOfThree }
 
 fn named(words: [Word], names: [Party], places: [Place]) -> List<Report> {
   words.filter(word => word.from != word.to).map(word => Report {
@@ -61,4 +63,36 @@ test "no status depends on what the parties and places are called" (words: List<
   rng.shuffle(edit names)
   rng.shuffle(edit places)
   expect statuses(named(words, names, places)) == statuses(named(words, parties, towns))
+}
+
+// Which of the three other railways gets the wagon next, and how soon.
+data Leg { onward: OneOfThree, wait: OneOfThree }
+
+// Returns both sides' reports of each handover, after the wagon's delivery to db.
+fn travels(legs: [Leg]) -> List<List<Report>> {
+  railways: List<Party> = ["db", "sbb", "fs", "sncf"]
+  var handovers: List<List<Report>> = [both("lessor", "db", 0h)], holder = 0, at = 0h
+  for leg in legs {
+    next = (holder + 1 + leg.onward) % railways.size
+    at += [5m, 25m, 5h][leg.wait]
+    handovers.push(both(railways[holder], railways[next], at))
+    holder = next
+  }
+
+  handovers
+}
+
+fn is_noticed(handovers: [List<Report>]) -> Bool {
+  reports = handovers.flat_map(it => it)
+  spans = timeline.build(History(reports), samples.atlas(), Period { start: 0, end: 100_000 })
+  spans.any(span => span.custody is :disputed(_, _))
+    or statuses(reports).any(status => status is not :paired)
+}
+
+test "a whole journey raises no doubt, but leaving out any link does" (legs: List<Leg>) {
+  handovers = travels(legs)
+  expect not is_noticed(handovers)
+  for lost in 1..legs.size {
+    expect (lost, is_noticed(handovers[..lost] + handovers[lost + 1..])) == (lost, true)
+  }
 }
