@@ -23,7 +23,7 @@ SPEC.md is silent on these. Each says what the server does today.
 - A report has to name a wagon that has been leased, a registered place, and a party that's in TOKENS. Names are case-sensitive.
 - If a party reports receiving and giving a wagon at the same moment, it received it first.
 - A dispute's parties depend on its reason. For `missing_link` they're the holder and whoever next handed the wagon over; for `impossible_journey`, the holder and the parties on either side; for `returned`, the lessor and whoever returned it; and for `unreported`, the lessor. Otherwise they're the receiver of the last confirmed handover, and everyone named in a party's latest report that follows or contradicts it. If reports tie, they all count.
-- A report that's repeated under another reference, with a time within 24 hours of the other side's, is taken for the same handover. If its time differs, one of the copies is flagged as unpaired.
+- A report that's repeated under another reference, with a time within 24 hours of both the first copy's and the other side's, is taken for the same handover. If its time differs, one of the copies is flagged as unpaired, since two reports pair only if each is the other's nearest. If both sides repeat it and the repeats pair too, all four are flagged as `missing_link`.
 - Any party can tell which wagons, places and parties exist, and which months are closed. A dispute's line shows its reason and all of its parties to each of them. The quota of adjustments counts those that a party's reports cause for others too, so reaching it says something of their number.
 - A change to a lease or a place adjusts closed months, just as a report does.
 - Months may be closed in any order. Closing one again does nothing.

@@ -49,13 +49,15 @@ A request is one line of words, and the first has to be `LOGIN token`. A name is
 |-|-|
 | `TIMELINE wagon` | `wagon start end hours held railway`, or `wagon start end hours disputed reason parties` |
 | `DISPUTES [after]` | The same, for the disputed hours of all wagons |
-| `REPORTS wagon` | `status author request`, where the status is `paired`, `unpaired` or `impossible_journey` |
+| `REPORTS wagon` | `status author request`, where the status is `paired`, `unpaired`, `missing_link` or `impossible_journey` |
 | `FLAGGED [after]` | The same, for all wagons' reports whose status isn't `paired` |
 | `HOURS month [after]` | `wagon party agreed disputed`, as the hours stand now |
 | `STATEMENT month [after]` | The same, as they stood when the month was closed |
 | `ADJUSTMENTS [after]` | `number made-at month wagon party agreed disputed`, to be added to that month's statement |
 
-The reply is `OK n` and then n lines. If it's `OK n more x`, ask again with x as `after`. A railway gets only the lines that name it, and the lessor gets them all. Each caller's adjustments are numbered from 1 with no gaps, so the lessor's number for one may differ from the railway's. A report's status goes by just the reports that the caller can see. A disputed hour counts for each party to the dispute, and the line for `lessor` counts every disputed hour once.
+The reply is `OK n` and then n lines. If it's `OK n more x`, ask again with x as `after`. A railway gets only the lines that name it, and the lessor gets them all. Each caller's adjustments are numbered from 1 with no gaps, so the lessor's number for one may differ from the railway's. A disputed hour counts for each party to the dispute, and the line for `lessor` counts every disputed hour once.
+
+A report's status goes by just the reports that the caller can see. It's `missing_link` if its author has two paired receipts with no giving between them, or two paired givings with no receipt, even if no hour is in dispute. The other side sees that report as `paired`.
 
 A rejected request gets `ERR word`, and changes nothing. src/rejection.stet explains the words, apart from `bad_login` and `try_later`. After `ERR try_later` or no reply, a write may or may not have been saved, and it's safe to send again.
 

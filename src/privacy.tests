@@ -47,6 +47,7 @@ test "a railway gets just those of the lessor's lines that name it" (
 
       // The lessor's status for another party's report may rest on reports that are hidden here.
       if query.starts_with("REPORTS") and row[1] != railway.name {
+        if row[0] == "missing_link" { row[0] = "paired" }
         if [row[0], shown[index][0]].has("impossible_journey") { row[0] = shown[index][0] }
       }
     }

@@ -103,7 +103,7 @@ fn report_lines(
     .sorted_by(((_, filing)) => filing.report().rank())
 
   // A status that rested on the hidden reports would tell the caller something about them.
-  review = Review(History(filings.map(((_, filing)) => filing.report())), state.places)
+  review = Review(History(filings.map(((_, filing)) => filing.report())), state.places, caller)
   var lines = List<Text>()
   for ((author, reference), filing) in filings {
     report = filing.report()

@@ -96,3 +96,15 @@ test "a missing link is flagged even if it's within one hour" {
     "missing_link sbb RECEIVED fs-sbb 1 w1 fs basel 2027-01-05T10:35:00Z",
   ]
 }
+
+test "a link isn't missing just because the caller can't see it" {
+  var desk = Desk.after_delivery()
+  desk.hand_over("db", "sbb", "basel 2027-01-05T10:00:00Z")
+  desk.hand_over("sbb", "fs", "basel 2027-01-06T10:00:00Z")
+  desk.hand_over("fs", "db", "basel 2027-01-07T10:00:00Z")
+  desk.accept([
+    "db GAVE again 1 w1 sbb basel 2027-01-08T10:00:00Z",
+    "sbb RECEIVED again 1 w1 db basel 2027-01-08T10:00:00Z",
+  ])
+  expect desk.ask("{each("db", "sbb", "fs", "lessor")} FLAGGED") == "OK 0"
+}

@@ -2,16 +2,23 @@
 // trouble may lie within a single hour.
 import ./geography { Atlas }
 import ./journey
+import ./names { lessor, Party }
 import ./report { History, Report }
 
 pub type Status =
   | paired
-  | unpaired            // The other side has no report of this handover.
+  | unpaired  // The other side has no report of this handover.
+  | missing_link  // It's paired, but its author got the wagon twice running, or gave it twice.
   | impossible_journey  // It's too far from its author's previous or next report.
 
-pub type Review { paired: Set<Report> = Set(), impossible: Set<Report> = Set() }
+pub type Review {
+  paired: Set<Report> = Set(),
+  unlinked: Set<Report> = Set(),
+  impossible: Set<Report> = Set(),
+}
 
-pub fn Review.new(history: History, atlas: Atlas) -> Review {
+// The history has just the reports that the viewer can see.
+pub fn Review.new(history: History, atlas: Atlas, viewer: Party) -> Review {
   var review = Review {}
   var reports = copy history.reports
   reports.dedup()
@@ -19,13 +26,19 @@ pub fn Review.new(history: History, atlas: Atlas) -> Review {
     review.pair(alike)
   }
 
-  for _, own in reports.group_by(report => report.author()) { review.check_journeys(own, atlas) }
+  for author, own in reports.group_by(report => report.author()) {
+    review.check_journeys(own, atlas)
+
+    // A railway sees only some of another's reports, so it can't tell if one is missing.
+    if viewer == lessor or viewer == author { review.check_links(own) }
+  }
 
   review
 }
 
 pub fn Review.status(self, report: Report) -> Status {
   if @impossible.has(report) { return :impossible_journey }
+  if @unlinked.has(report) { return :missing_link }
   if @paired.has(report) { :paired } else { :unpaired }
 }
 
@@ -44,6 +57,14 @@ fn Review.check_journeys(edit self, own: [Report], atlas: Atlas) {
         @impossible.add(report)
       }
     }
+  }
+}
+
+// A party receives and gives in turn, whatever its clock says. An unpaired report may be a repeat.
+fn Review.check_links(edit self, own: [Report]) {
+  for run in own.chunks_by(report => report.side) {
+    confirmed = run.filter(report => @paired.has(report))
+    if confirmed.size > 1 { @unlinked.extend(confirmed) }
   }
 }
 

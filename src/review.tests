@@ -1,12 +1,12 @@
 import random
 import ./hours { Period }
-import ./names { Party, Place }
+import ./names { Place }
 import ./report { Side }
 import ./samples { both, gave, received }
 import ./timeline
 
 fn statuses(reports: List<Report>) -> List<Status> {
-  review = Review(History(reports), samples.atlas())
+  review = Review(History(reports), samples.atlas(), lessor)
   reports.map(report => review.status(report))
 }
 
@@ -24,6 +24,12 @@ test "one report doesn't pair with two trips, but it does with exact copies" {
   expect statuses(both("db", "sbb", 10h) + [gave("db", "sbb", 10h)]) == [:paired, :paired, :paired]
   expect statuses([gave("db", "sbb", 9h), received("db", "sbb", 10h), gave("db", "sbb", 11h)])
     == [:paired, :paired, :unpaired]
+}
+
+test "a handover that both sides repeat at another time is flagged, but exact copies aren't" {
+  first = both("db", "sbb", 10h)
+  expect statuses(first + both("db", "sbb", 30h)).all(status => status is :missing_link)
+  expect statuses(first + first).all(status => status is :paired)
 }
 
 test "an impossible journey is flagged even if it's within one hour" {
