@@ -1,4 +1,5 @@
 // These tests run the real main on a simulated network, disk and clock, from 2027-03-01T09:00Z.
+import fake_net
 import tasks
 import server/scenarios {
   checkpoint, close, power_loss, send_sigterm, set_disk_fault, start, write_bytes,
@@ -40,6 +41,29 @@ test "a caller who doesn't sign in is cut off" {
       expect reply.bytes() == "ERR bad_login\n"
       expect reply.is_closed()
     }
+  })
+}
+
+// Only a public address has a limit on its tries. Returns the reply.
+fn sign_in_from_afar(guess: Str) -> Text {
+  fake_net.at(fake_net.nth_address(1))
+  :ok(socket) = Net.connect("127.0.0.1", 8090) else panic("the server is listening")
+  _ = Net.write(socket, "LOGIN {guess}\n")
+  var reply = List<u8>()
+  _ = Net.read(socket, edit reply, 100)
+  reply.utf8_lossy().trim_end()
+}
+
+test "a good token isn't called bad because its address is out of tries" {
+  with_server(() => {
+    send_sigterm()
+    start(["TOKENS=lessor:short"])
+    expect sign_in_from_afar("wrong") == "ERR bad_login"
+    for _ in 0..40 { _ = sign_in_from_afar("wrong") }
+    expect sign_in_from_afar("short") == "ERR try_later"
+
+    _ = tasks.sleep(10s)
+    expect sign_in_from_afar("short") == "OK lessor"
   })
 }
 
