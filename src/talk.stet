@@ -71,6 +71,17 @@ fn next_line(edit connection: listener.Connection) -> List<u8> {
 }
 
 fn sign_in(edit connection: listener.Connection, tokens: config.Tokens) -> Party? {
+  // A caller is let in as its token's owner, and is only turned away if that's missing or wrong.
+  claim if succeeds and result is some(party) {
+    any auth_throttle.verify_token_text returned outcome {
+      outcome is :valid(name) and name == Str(party)
+    }
+  }
+
+  claim if succeeds and result is none {
+    every auth_throttle.verify_token_text returned outcome { outcome is :invalid }
+  }
+
   line = next_line(edit connection)
   match auth_throttle.verify_token_text(connection.socket, try protocol.parse_login(line), tokens) {
     :valid(name) => party_named(name)
