@@ -85,7 +85,8 @@ fn sign_in(edit connection: listener.Connection, tokens: config.Tokens) -> Party
   line = next_line(edit connection)
   match auth_throttle.verify_token_text(connection.socket, try protocol.parse_login(line), tokens) {
     :valid(name) => party_named(name)
-    :invalid | :try_later => none
+    :invalid => none
+    :try_later => fail listener.EndReason.full  // The token wasn't checked.
   }
 }
 
