@@ -1,12 +1,15 @@
 // Keeps plain books of what a run has asked for, and checks after each step that it got the right
 // replies, and that the stored timelines are the ones that those books would give afresh.
+import tasks
 import ./custody { Span }
 import ./geography { Position }
 import ./hours { Period }
-import ./names { Party, Place }
+import ./leases { Leases }
+import ./names { Party, Place, Reference }
 import ./report { History, Report, Side }
 import ./runs { Car, Handover, Lease, Name, Site, Step }
 import ./samples
+import ./state { Filing }
 
 data Books {
   leases: List<Lease> = runs.first_leases,
@@ -102,4 +105,35 @@ test "no timeline is stale after any two changes to wagons that have traveled" {
   ]
   chosen = [changes[each(0..changes.size)], changes[each(0..changes.size)]]
   expect_fresh_throughout(journeys + [Step.close(true), :close(false)] + chosen)
+}
+
+// ## A wagon with many leases and reports
+
+fn daily_leases(count: Size, length: Int) -> Leases {
+  var leases = Leases()
+  for day in 0..count {
+    leases.set(Period { start: 24 * day, end: 24 * day + length })
+  }
+
+  leases
+}
+
+// Every other write waits for a refresh. A test counts CPU time in steps, so this is exact.
+fn expect_quick_refresh(take leases: Leases, reports: [Report]) {
+  var state = State { places: samples.atlas() }
+  state.wagons.put("w1", leases)
+  for number, report in reports {
+    filing = Filing { revision: 1, content: :report("w1", report) }
+    state.filings.put((report.author(), Reference("r{number}")), filing)
+  }
+
+  tasks.isolated(limits: tasks.Limits { cpu: :total(1s) }, () => {
+    var draft = copy state
+    refresh(edit draft, "w1", Moment.epoch())
+  })
+}
+
+test "ten years of daily leases don't each go through the wagon's reports again" {
+  reports = List.filled_by(10_000, hour => samples.gave("db", "sbb", 1h * hour))
+  expect_quick_refresh(daily_leases(3_650, 24), reports)
 }
