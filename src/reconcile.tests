@@ -137,3 +137,22 @@ test "ten years of daily leases don't each go through the wagon's reports again"
   reports = List.filled_by(10_000, hour => samples.gave("db", "sbb", 1h * hour))
   expect_quick_refresh(daily_leases(3_650, 24), reports)
 }
+
+type Traffic = shuttle | tied | repeated | unanswered_later
+
+fn Traffic.reports(self, number: Int) -> List<Report> {
+  (from, to): (Party, Party) = if number % 2 == 0 { ("db", "sbb") } else { ("sbb", "db") }
+  match self {
+    :shuttle => samples.both(from, to, 8h * number)
+    :tied => [samples.gave(from, to, 1h), samples.gave(from, "fs", 1h)]
+    :repeated => samples.both("db", "sbb", 1s * number)
+    :unanswered_later => [samples.received("db", "fs", 100_000h + 1h * number)]
+  }
+}
+
+test "a refresh stays quick at the quota of reports, however they and the leases lie" {
+  traffic = each(Traffic.all)
+  leases = daily_leases(each(1, 2_000), each(1, 24))
+  reports = List.filled_by(10_000, number => traffic.reports(number)).flat_map(it => it)
+  expect_quick_refresh(leases, samples.both("lessor", "db", 0h) + reports)
+}
