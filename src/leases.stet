@@ -1,5 +1,7 @@
 // The periods for which one wagon is leased.
 import server/store
+import ./counting { is_clipped }
+import ./custody { are_apart, has_hour, Span }
 import ./hours { Hour, Period }
 import ./rejection { Rejection }
 
@@ -15,6 +17,46 @@ pub Leases is store.Row
 pub fn Leases.new() -> Leases { Leases {} }
 
 pub fn Leases.total_hours(self) -> Int { @periods.sum(lease => lease.length()) }
+
+pub spec fn Leases.has(self, hour: Int) -> Bool {
+  any lease in @periods { lease.has(hour) }
+}
+
+// Returns the period from the first lease's start to the last one's end.
+pub fn Leases.extent(self) -> Period? {
+  claim every hour: Int {
+    if @has(hour) { result is some(period) and period.has(hour) }
+  }
+
+  Period { start: (try @periods.first()).start, end: (try @periods.last()).end }
+}
+
+// Returns the part that each span has inside each lease.
+pub fn Leases.parts_of(self, spans: [Span]) -> List<Span> {
+  claim every part in result {
+    any span in spans {
+      any lease in @periods { is_clipped(part, span, lease) }
+    }
+  }
+
+  claim every hour: Int {
+    has_hour(result, hour) == (has_hour(spans, hour) and @has(hour))
+  }
+
+  claim if are_apart(spans) { are_apart(result) }
+
+  spans.flat_map(span => @overlapping(span.period).filter_map(lease => span.within(lease)))
+}
+
+fn Leases.overlapping(self, period: Period) -> [Period] {
+  claim every lease: Period {
+    result.has(lease)
+      == (@periods.has(lease) and period.start < lease.end and lease.start < period.end)
+  }
+
+  begun = @periods[..@periods.partition_point(lease => lease.start < period.end)]
+  begun[begun.partition_point(lease => lease.end <= period.start)..]
+}
 
 // Adds a lease, or moves the end of the one that has the same start.
 pub fn Leases.set(edit self, lease: Period) {

@@ -54,19 +54,12 @@ fn rebuild(state: State, wagon: Wagon) -> List<Span> {
   }
 
   history = state.history(wagon)
-  leases = state.leases(wagon).periods
-  var spans = List<Span>()
-  for at, lease in leases {
-    // The leases are in order, so each one's spans come after all those so far.
-    invariant are_apart(spans)
-    invariant every span in spans { at > 0 and span.period.end <= leases[at - 1].end }
-    invariant every span in spans { is_all_right(history.reports, state.places, span) }
-    invariant every hour: Int {
-      has_hour(spans, hour) == any i in 0..at { leases[i].has(hour) }
-    }
+  leases = state.leases(wagon)
+  extent = leases.extent() else return []
 
-    spans.append(timeline.build(history, state.places, lease))
-  }
+  // One timeline is cut to fit all of the leases, so that the reports are only read once.
+  spans = leases.parts_of(timeline.build(history, state.places, extent))
+  prove every span in spans { is_all_right(history.reports, state.places, span) }
 
   spec on_file = reports_on(state.filings, wagon)
   prove every span in spans { is_all_right(on_file, state.places, span) } by {
