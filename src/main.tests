@@ -184,3 +184,32 @@ test "whatever fails, a confirmed report is kept, and sending it again charges o
     expect_charged_once()
   })
 }
+
+// ## One party's load
+
+// Signs in on this many new connections, and returns their names.
+fn crowd(party: Str, size: Size) -> List<Text> {
+  connections = List.filled_by(size, number => "{party}-{number}")
+  for name in connections { expect send(name, "LOGIN {token(party)}") == "OK {party}" }
+  connections
+}
+
+test "a party with many connections doesn't get all of its writes in ahead of another's" {
+  with_server(() => {
+    deliver()
+    expect send("lessor", "CLOSE 2027-01") == "OK"
+    connections = crowd("lessor", 50)
+    set_disk_fault(:slow(1s))
+    for name in connections {
+      _ = write_bytes(name, "LEASE {name} 2027-01-01T00:00:00Z 2027-02-01T00:00:00Z\n", 1ms)
+    }
+
+    expect send("db", receipt) == "OK filed"
+    set_disk_fault(:ok)
+    for name in connections { expect write_bytes(name, "", 10s).bytes() == "OK\n" }
+
+    // The adjustments show the order in which the requests ran.
+    ahead = send("lessor", "ADJUSTMENTS").cut_text(" w1 ").0.count(" lessor-")
+    expect ahead <= 4
+  })
+}
