@@ -10,10 +10,17 @@ import tls
 import server/config
 import server/listener
 import server/saved_state
+import server/slots
+import ./commands
 import ./names { lessor, Party }
 import ./promises  // so that they're proved along with the program
+import ./queries
 import ./state { database }
 import ./talk
+
+// No request runs without a slot. `talk.handle_connection` claims that it's one of its caller's.
+claim before commands.run(_, _, _) inside slots.run_when_free { true }
+claim before queries.run(_, _, _, _) inside slots.run_when_free { true }
 
 data Options is cli.Cli {
   listen: net.Address,  // where callers connect

@@ -6,6 +6,7 @@ import server/auth_throttle
 import server/config
 import server/listener
 import server/rules
+import server/slots
 import server/store
 import ./commands
 import ./filing { Context }
@@ -36,6 +37,10 @@ pub fn handle_connection(
 
   claim before queries.run(_, viewer, _, _) {
     any sign_in returned party { party == viewer }
+  }
+
+  claim before slots.run_when_free(slot_key: key) {
+    any sign_in returned party { party is some(name) and Str(name) == key }
   }
 
   if identity is some(server) {
