@@ -30,5 +30,6 @@ SPEC.md is silent on these. Each says what the server does today.
 - Only a report's highest revision is kept.
 - There's room for 50,000 wagons. Each party may use 1,000,000 references, have 10,000 reports on one wagon, and cause 1,000,000 adjustments by its reports. Nothing is ever archived.
 - A line may have 1,024 bytes. The connection is closed after `ERR bad_login` or `ERR bad_request`, and after 5 minutes of silence.
+- Four of a party's requests run at a time, across all of its connections, and each counts until its reply is sent. The rest wait their turn, and get `ERR try_later` after 2 minutes.
 - A public address gets 30 wrong tokens, and then one every 2 seconds. Beyond that, a token under 16 bytes gets `ERR try_later` and the connection is closed.
 - A change to TOKENS takes a restart.

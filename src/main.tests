@@ -213,3 +213,21 @@ test "a party with many connections doesn't get all of its writes in ahead of an
     expect ahead <= 4
   })
 }
+
+test "a party that doesn't read its large replies only holds up its own requests" {
+  with_server(() => {
+    deliver()
+    for number in 0..1_000 {
+      lease = "LEASE {number.zero_pad(40)} 2027-01-01T00:00:00Z 2027-02-01T00:00:00Z"
+      expect send("lessor", lease) == "OK"
+    }
+
+    connections = crowd("lessor", 20)
+    for name in connections { _ = write_bytes(name, "DISPUTES\n".repeat(3), 0s) }
+
+    expect send("db", receipt) == "OK filed"
+    expect write_bytes("lessor", "CLOSE 2027-01\n", 3m).bytes() == "ERR try_later\n"
+    for name in connections { close(name) }
+    expect send("lessor", "CLOSE 2027-01") == "OK"
+  })
+}

@@ -11,12 +11,19 @@ import server/store
 import ./commands
 import ./filing { Context }
 import ./names { Party }
-import ./protocol
+import ./protocol { Request }
 import ./queries
 import ./rejection { Rejection }
 import ./state { database }
 
 const max_line_size = 1_024
+
+// How many of one party's requests run at once, however many connections it has. Having more than
+// one lets its writes share a sync of the disk.
+const slots_per_party = 4
+
+// This outlasts the minute that a connection can hold a slot without reading its reply.
+const max_wait_for_slot = 2m
 
 pub const options: listener.Options = listener.Options {
   idle_timeout: 5m,
@@ -52,13 +59,13 @@ pub fn handle_connection(
 
   parties = tokens.names().map(name => party_named(name))
   loop {
-    reply = respond(caller, parties, next_line(edit connection)) catch Rejection(reason) {
-      // The caller may be speaking another protocol, so its later lines mustn't run as commands.
-      if reason is :bad_request { return connection.send("ERR bad_request\n") }
-      "ERR {reason.name}"
-    }
+    line = next_line(edit connection)
+    answer(edit connection, caller, parties, protocol.parse(line)) catch Rejection(reason) {
+      connection.send("ERR {reason.name}\n")
 
-    connection.send("{reply}\n")
+      // The caller may be speaking another protocol, so its later lines mustn't run as commands.
+      if reason is :bad_request { return }
+    }
   }
 }
 
@@ -97,15 +104,27 @@ fn sign_in(edit connection: listener.Connection, tokens: config.Tokens) -> Party
 
 fn party_named(name: Str) -> Party { Party.of(name) else panic("main checked the tokens' names") }
 
-fn respond(caller: Party, parties: List<Party>, line: [u8]) -> Text {
-  carry_out(caller, parties, protocol.parse(line)) catch error.Error(failure) {
+// The slot is held until the reply is sent, so that unread replies can't fill the memory.
+fn answer(
+  edit connection: listener.Connection,
+  caller: Party,
+  parties: List<Party>,
+  request: Request,
+) {
+  slots.run_when_free(Str(caller), () => slots_per_party, max_wait_for_slot, () => {
+    connection.send("{respond(caller, parties, request)}\n")
+  }) else connection.send("ERR try_later\n")
+}
+
+fn respond(caller: Party, parties: List<Party>, request: Request) -> Text {
+  carry_out(caller, parties, request) catch error.Error(failure) {
     // A write may have been saved even so, but every request is safe to send again.
     Log.line("can't complete a request: {failure}")
     "ERR try_later"
   }
 }
 
-fn carry_out(caller: Party, parties: List<Party>, request: protocol.Request) -> Text {
+fn carry_out(caller: Party, parties: List<Party>, request: Request) -> Text {
   match request {
     :command(command) => {
       database.change(rules.no_caller(), (state, tx) => {
