@@ -62,12 +62,11 @@ def listing(party, request):
         cursor = more[1]
 
 
-def check_fleet():
-    fleet = [f"w{number}" for number in range(WAGONS - 1)]
+def check_fleet(fleet):
     send_all("lessor", [f"LEASE {w} {hour(0)} {hour(744)}" for w in fleet], "OK")
     send_all("lessor", [f"GAVE {w} 1 {w} db basel {hour(0)}" for w in fleet])
-    send_all("db", [f"RECEIVED in-{w} 1 {w} lessor basel {hour(0)}" for w in fleet])
-    send_all("db", [f"GAVE out-{w} 1 {w} sbb basel {hour(700)}" for w in fleet])
+    send_all("db", [f"RECEIVED in-{w[-9:]} 1 {w} lessor basel {hour(0)}" for w in fleet])
+    send_all("db", [f"GAVE out-{w[-9:]} 1 {w} sbb basel {hour(700)}" for w in fleet])
     assert len(listing("sbb", "DISPUTES")) == len(listing("sbb", "FLAGGED")) == len(fleet)
 
     send_all("lessor", ["CLOSE 2024-01"], "OK")
@@ -79,6 +78,25 @@ def check_fleet():
         ("HOURS 2024-01", ["44", "0"]),
     ]:
         assert [row[-2:] for row in listing("sbb", request)] == [share] * len(fleet)
+
+
+def check_misplaced_station(fleet):
+    """Each wagon visits db as six months end. One PLACE then adjusts all of those months."""
+    send_all("lessor", ["PLACE weil 7.61 47.59"], "OK")
+    send_all("lessor", [f"LEASE {w} {hour(0)} {hour(6_000)}" for w in fleet], "OK")
+    for month in range(3, 9):
+        midnight = (datetime(2024, month, 1) - datetime(2024, 1, 1)).days * 24
+        visit = [("sbb", "db", "basel", midnight - 1), ("db", "sbb", "weil", midnight + 1)]
+        for giver, receiver, place, at in visit:
+            for party, verb, other in [(giver, "GAVE", receiver), (receiver, "RECEIVED", giver)]:
+                handover = f"{other} {place} {hour(at)}"
+                send_all(party, [f"{verb} {at}-{w[-9:]} 1 {w} {handover}" for w in fleet])
+
+    send_all("lessor", [f"CLOSE 2024-0{month}" for month in range(2, 9)], "OK")
+    assert len(listing("lessor", "DISPUTES")) == 6 * len(fleet)
+    send_all("lessor", ["PLACE weil 47.59 7.61"], "OK")
+    assert listing("lessor", "DISPUTES") == []
+    assert sum(int(row[-2]) for row in listing("db", "ADJUSTMENTS")) == 12 * len(fleet)
 
 
 def check_shuttle():
@@ -100,7 +118,9 @@ def main():
     try:
         assert server.stdout.readline().startswith(b"listening")
         send_all("lessor", ["PLACE basel 47.55 7.59"], "OK")
-        check_fleet()
+        fleet = [f"{number:040}" for number in range(WAGONS - 1)]
+        check_fleet(fleet)
+        check_misplaced_station(fleet)
         check_shuttle()
         send_all("lessor", ["PLACE basel 47.56 7.6"], "OK")  # This rebuilds every timeline.
     finally:
