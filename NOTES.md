@@ -25,7 +25,7 @@ SPEC.md is silent on these. Each says what the server does today.
 - A dispute's parties depend on its reason. For `missing_link` they're the holder and whoever next handed the wagon over; for `impossible_journey`, the holder and the parties on either side; for `returned`, the lessor and whoever returned it; and for `unreported`, the lessor. Otherwise they're the receiver of the last confirmed handover, and everyone named in a party's latest report that follows or contradicts it. If reports tie, they all count.
 - A report that's repeated under another reference, with a time within 24 hours of both the first copy's and the other side's, is taken for the same handover. If its time differs, one of the copies is flagged as unpaired, since two reports pair only if each is the other's nearest. If both sides repeat it and the repeats pair too, all four are flagged as `missing_link`.
 - Any party can tell which wagons, places and parties exist, and which months are closed. A dispute's line shows its reason and all of its parties to each of them. The quota of adjustments counts those that a party's reports cause for others too, so reaching it says something of their number.
-- A change to a lease or a place adjusts closed months, just as a report does.
+- A change to a lease or a place adjusts closed months, just as a report does. Other writes wait while a place is moved, which can take 10 seconds or more if the whole fleet has been there.
 - Months may be closed in any order. Closing one again does nothing.
 - Only a report's highest revision is kept.
 - There's room for 50,000 wagons. Each party may use 1,000,000 references, have 10,000 reports on one wagon, and cause 1,000,000 adjustments by its reports. Nothing is ever archived.

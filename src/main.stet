@@ -22,6 +22,9 @@ import ./talk
 claim before commands.run(_, _, _) inside slots.run_when_free { true }
 claim before queries.run(_, _, _, _) inside slots.run_when_free { true }
 
+// PLACE and CLOSE can touch every wagon, and have to be saved whole.
+const store_options: saved_state.Options = saved_state.Options { max_change_bytes: system.no_limit }
+
 data Options is cli.Cli {
   listen: net.Address,  // where callers connect
   tls_cert: cli.File?,  // the certificate chain, in PEM, if callers have to use TLS
@@ -65,7 +68,7 @@ fn main() {
   options = cli.read<Options>("reconciler")
   tokens = read_tokens()
   identity = read_identity(options)
-  with saved_state.Store = database.open() {
+  with saved_state.Store = database.open(store_options) {
     database.upkeep().run(() => run_listener(options.listen, tokens, identity))
   }
 }
