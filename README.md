@@ -85,7 +85,8 @@ These are proved of the stored data, after any run of requests to a new server. 
 These are proved of every request:
 - It runs in the name of the party that signed in, and files, changes or withdraws only that party's reports.
 - Only the lessor changes a lease or a place, or closes a month, and a report never does.
-- A report that isn't rejected is kept if its revision is the highest so far, and otherwise changes nothing.
+- Unless it's rejected, it does what it asks: the place or lease is saved as it was sent, the lease is removed, or the month is closed.
+- A report or a withdrawal that isn't rejected is kept as it was sent if its revision is the highest so far, and otherwise changes nothing.
 - It doesn't change a closed month's statement, reopen the month, or change or remove an adjustment.
 
 The proofs take the store's library on trust, and nothing rechecks data that an earlier version saved. They also take the code's word for which hours a month has, for whether one place can be reached from another in time, and for who a dispute's parties are. Those three are only tested.
@@ -95,7 +96,7 @@ Every change is also checked, as it runs, to leave the stored timelines with as 
 The rest is only tested. That includes:
 - a dispute's reason and its parties, by comparison with a slow model, and that the stored ones are up to date whatever the order of arrival
 - that a railway is a party to the dispute if another's word takes an hour from it
-- that valid requests are accepted, and that leases and places are saved as they were sent
+- that valid requests are accepted, and that a change to one lease, place or report leaves the caller's others alone
 - checking a token, reading requests and writing replies
 - that a railway gets all of its lines, and that erasing whatever it isn't a party to changes no reply to its queries. NOTES.md lists what it can still learn, and how long a reply takes isn't tested.
 - that a request answered with OK survives a crash or a power failure

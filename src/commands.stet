@@ -8,7 +8,8 @@ import ./names { lessor, Party, Place, Reference, Wagon }
 import ./protocol { Command, LessorCommand }
 import ./reconcile
 import ./rejection { Rejection }
-import ./state { Filing, Filings, State }
+import ./report { Unsigned }
+import ./state { Content, Filing, Filings, State }
 import ./statements
 
 const max_wagons = 50_000
@@ -28,6 +29,9 @@ pub fn run(edit state: State, context: Context, command: Command) -> Text {
       and identical(state.closed_months, (old state).closed_months)
   }
 
+  // A request that isn't rejected has done what it asked.
+  claim if succeeds { is_carried_out(command, context.caller, old state, state) }
+
   match command {
     :manage(lessor_command) => {
       if context.caller != lessor { fail Rejection.lessor_only }
@@ -42,6 +46,35 @@ pub fn run(edit state: State, context: Context, command: Command) -> Text {
       "OK {filing.file(edit state, context, reference, revision, :withdrawn).name}"
     }
   }
+}
+
+spec fn is_carried_out(command: Command, caller: Party, before: State, after: State) -> Bool {
+  match command {
+    :manage(:set_place(place, position)) => after.places.row(place) == position
+    :manage(:set_lease(wagon, lease)) => {
+      after.wagons.row(wagon) is some(leases) and leases.periods.has(lease)
+    }
+    :manage(:cancel_lease(wagon, start)) => not audit.is_leased(after.wagons, wagon, start)
+    :manage(:close(month)) => after.closed_months.row(month) is not none
+    :withdraw(reference, revision) => {
+      revision < (before.filings.row((caller, reference))?.revision else 0)
+        or after.filings.row((caller, reference)) == Filing { revision, content: :withdrawn }
+    }
+    :report(reference, revision, wagon, sent) => {
+      revision < (before.filings.row((caller, reference))?.revision else 0)
+        or (after.filings.row((caller, reference)) is some(kept)
+          and kept.revision == revision
+          and says_the_same(kept.content, caller, wagon, sent))
+    }
+  }
+}
+
+spec fn says_the_same(content: Content, caller: Party, wagon: Wagon, sent: Unsigned) -> Bool {
+  :report(about, report) = content else return false
+  sides = if sent.side is :gave { (caller, sent.other) } else { (sent.other, caller) }
+  about == wagon
+    and (report.giver, report.receiver) == sides
+    and (report.side, report.place, report.time) == (sent.side, sent.place, sent.time)
 }
 
 fn manage(edit state: State, command: LessorCommand, now: Moment) {

@@ -13,6 +13,9 @@ import ./tally { Share }
 pub fn close(edit state: State, month: Month, now: Moment) {
   claim if succeeds and is_valid(old state) { is_valid(state) }
 
+  // It makes no adjustment, so the books only balance if the statement has all the month's hours.
+  claim identical(state.adjustments, (old state).adjustments)
+
   if state.closed_months.has(month) { return }
   period = hours.of_month(month)
   if now < hours.start_of(period.end) { fail Rejection.future }
