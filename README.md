@@ -83,7 +83,7 @@ These are proved of the stored data, after any run of requests to a new server. 
 - A closed month's statement plus its adjustments equals its hours now, agreed and disputed, for each wagon and party.
 
 These are proved of every request:
-- It runs in the name of the party that signed in, and files, changes or withdraws only that party's reports.
+- It runs in the name of the party that signed in, and counts toward that party's limit on requests at once. It files, changes or withdraws only that party's reports.
 - Only the lessor changes a lease or a place, or closes a month, and a report never does.
 - Unless it's rejected, it does what it asks: the place or lease is saved as it was sent, the lease is removed, or the month is closed.
 - A report or a withdrawal that isn't rejected is kept as it was sent if its revision is the highest so far, and otherwise changes nothing.
@@ -96,9 +96,11 @@ Every change is also checked, as it runs, to leave the stored timelines with as 
 The rest is only tested. That includes:
 - a dispute's reason and its parties, by comparison with a slow model, and that the stored ones are up to date whatever the order of arrival
 - that a railway is a party to the dispute if another's word takes an hour from it
+- a report's status, including that no name decides it, and that a link left out of a journey is either disputed or flagged
+- that only four of a party's requests run at once, so that one can't crowd out the others
 - that valid requests are accepted, and that a change to one lease, place or report leaves the caller's others alone
 - checking a token, reading requests and writing replies
 - that a railway gets all of its lines, and that erasing whatever it isn't a party to changes no reply to its queries. NOTES.md lists what it can still learn, and how long a reply takes isn't tested.
 - that a request answered with OK survives a crash or a power failure
 
-slow/largest.sh runs the built server with the most wagons, and the most reports on one wagon, that the quotas in NOTES.md allow.
+slow/largest.sh runs the built server with the most wagons, and the most reports on one wagon, that the quotas in NOTES.md allow. It also corrects a place that all of those wagons have visited.

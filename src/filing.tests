@@ -56,6 +56,7 @@ test "a party at its quota of adjustments can still report on open months" {
   desk.accept(["lessor CLOSE 2027-01"])
   desk.state.adjustments_caused.put("db", max_adjustments_caused)
   expect desk.ask("db GAVE r1 1 w1 sbb basel 2027-01-05T10:00:00Z") == "ERR quota"
+  expect desk.ask("db WITHDRAW lessor-db 2") == "ERR quota"
   expect desk.ask("db GAVE r1 1 w1 sbb basel 2027-02-05T10:00:00Z") == "OK filed"
   expect desk.ask("sbb RECEIVED r1 1 w1 db basel 2027-01-05T10:00:00Z") == "OK filed"
 }

@@ -52,6 +52,17 @@ test "correcting a report's wagon mends both timelines" {
     == "OK 1\nw2 2027-02-01T00:00:00Z 2027-02-02T00:00:00Z 24 disputed unconfirmed fs,sbb"
 }
 
+test "sending a lease again mends a dispute that an earlier version saved" {
+  var desk = desk_with_dispute()
+  right = desk.ask("fs DISPUTES")
+  key = desk.state.spans.all().keys()[2]
+  _ = desk.state.spans.update(key, span => { span.custody = :disputed(:unconfirmed, ["sbb"]) })
+  expect desk.ask("fs DISPUTES") == "OK 0"
+
+  desk.accept(["lessor LEASE w1 2027-01-01T00:00:00Z 2028-01-01T00:00:00Z"])
+  expect desk.ask("fs DISPUTES") == right
+}
+
 test "moving a place rechecks the journeys that touch it" {
   var desk = desk_with_dispute()
   desk.accept(["lessor PLACE hamburg -47.55 -170"])
