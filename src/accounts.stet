@@ -90,7 +90,6 @@ pub proof fn hours_move_with_spans(
     account.hours_now(after) == account.hours_now(before) + account.gain(wagon, removed, added)
   } by {
     (was, now) = (timeline_of(before, account.wagon), timeline_of(after, account.wagon))
-    prove are_apart(was) and are_apart(now)
 
     // Any other wagon's timeline has no differences.
     if account.wagon == wagon {

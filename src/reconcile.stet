@@ -59,7 +59,6 @@ fn rebuild(state: State, wagon: Wagon) -> List<Span> {
 
   // One timeline is cut to fit all of the leases, so that the reports are only read once.
   spans = leases.parts_of(timeline.build(history, state.places, extent))
-  prove every span in spans { is_all_right(history.reports, state.places, span) }
 
   spec on_file = reports_on(state.filings, wagon)
   prove every span in spans { is_all_right(on_file, state.places, span) } by {
