@@ -2,16 +2,10 @@
 
 ## Open questions for the owner
 SPEC.md is silent on these. Each says what the server does today.
-- **May the leasing firm rule on a dispute?** No. Hours stay disputed until the railways' own reports agree, so a railway that stays silent, or keeps a false report on file, can keep hours in dispute.
-- **Who pays while only one side has reported a handover?** Nobody. The hours from that report on are disputed, even if it comes from a railway that wasn't known to have the wagon.
-- **May a railway report on a wagon that it has never had?** Yes. So a false report makes it a party to a dispute, whose line tells it who last held the wagon, and for which hours. It can then withdraw the report, which leaves no sign unless a closed month was touched. The alternative is to ignore such a report until another party names its author, but then a true one raises no dispute while the giver is silent.
-- **Who pays for an hour in which the wagon changes hands?** The railway that had it when the hour began. Hours and months are in UTC.
-- **How close do reports have to be?** The two sides of a handover have to name the same place, and times within 24 hours. Different railways' clocks may be 2 hours apart. A journey is impossible above 160 km/h in a straight line.
 - **Should one wrong time put whole stays in dispute?** It can. Say that sbb gets a wagon at 10:00 and passes it to fs at 12:00, but db dates its giving 15:00. All of db's stay and all of fs's are disputed until db corrects that, though every report is paired. The alternative is to dispute just those five hours, which needs a new rule for who holds an hour, and a new proof of rule 2.
 - **Should the quotas last for ever?** They do. A party that has caused 1,000,000 adjustments can't correct a closed month again, or even withdraw a false report from one. With three years closed, a railway can get there in 7,000 requests, and leave 250,000 adjustments in another's list. And 1,000,000 references are only 20 for each wagon of a full fleet. The alternative is an allowance for each month, and data that grows without a limit.
 - **Is a railway that returned a wagon a party to its next lease?** Yes, until the wagon is delivered again, so those hours are in its statement as disputed. The alternative is to leave them to the lessor alone.
 - **What happens when a railway leaves TOKENS?** Its reports still count, but any report that names it is refused, even a repeat or a correction. To avoid that, keep its name, with a token that nobody has. The alternative is to accept any name that has ever been listed.
-- **Should a new version rebuild the stored timelines?** It doesn't, since that could adjust closed months unasked. So a dispute over tied reports that the first version saved may lack a party until the wagon's next change. Sending one of its leases again rebuilds it.
 
 ## Rules that must always hold
 1. Every hour of a wagon's lease belongs to exactly one railway, or is marked as disputed.
@@ -23,7 +17,11 @@ SPEC.md is silent on these. Each says what the server does today.
 7. A railway reports only in its own name, and sees only what it's a party to.
 
 ## Other rules
+- Hours and months are in UTC. An hour goes to the railway that had the wagon when it began.
 - Only hours that have ended are shown or counted.
+- While only one side has reported a handover, the hours from that report on are disputed, even if it comes from a railway that never had the wagon.
+- The leasing firm can't rule on a dispute. Hours stay disputed until the railways' own reports agree, so a railway that stays silent, or keeps a false report on file, can keep them so.
+- A new version rebuilds no stored timeline, so a dispute keeps the parties that an earlier version gave it until the wagon's next change. Sending one of its leases again is such a change.
 - A report may be dated from 1970 up to 2 hours ahead of the server's clock. It may fall outside the wagon's leases.
 - A report has to name a wagon that has been leased, a registered place, and a party that's in TOKENS. Names are case-sensitive.
 - If a party reports receiving and giving a wagon at the same moment, it received it first.

@@ -75,6 +75,8 @@ Take each party's latest report, by the time of the handover, as of the hour's s
 | `impossible_journey` | The holder next gave the wagon away at a place that it couldn't reach at 160 km/h in a straight line. |
 | `returned` | The wagon is back with the lessor, but its lease is still running. |
 
+A railway may report on a wagon that it never had, since a true report has to count while the giver is silent. So a false report makes its author a party to a dispute, and lets it read that dispute's lines. They tell it who last held the wagon, which other railways are involved, and for which leased hours. It can try other times and other wagons, and then withdraw the report, which leaves no sign unless a closed month was touched.
+
 ## What's proved, and what isn't
 These are proved of the stored data, after any run of requests to a new server. src/promises.stet states them.
 - Each leased hour is in its wagon's timeline exactly once, as held by one railway or as disputed, and no other hour is.
