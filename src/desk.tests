@@ -8,11 +8,17 @@ import ./protocol
 import ./queries
 import ./state { State }
 
-pub type Desk { pub state: State = State {}, pub now: Moment }
+pub type Desk {
+  pub state: State = State {},
+  pub now: Moment,
+  pub wagon: Text = "w1",  // the one that `hand_over` reports on
+}
+
+pub fn moment(text: Str) -> Moment { time.parse(text) else panic("it's a valid time") }
 
 // It's 2027-03-10, and the wagon w1 is leased for all of 2027.
 pub fn Desk.new() -> Desk {
-  var desk = Desk { now: time.parse("2027-03-10T00:00:00Z") else panic("it's a valid time") }
+  var desk = Desk { now: moment("2027-03-10T00:00:00Z") }
   desk.accept([
     "lessor PLACE hamburg 53.55 9.99",
     "lessor PLACE basel 47.55 7.59",
@@ -29,7 +35,18 @@ pub fn Desk.after_delivery() -> Desk {
   desk
 }
 
-// Has both sides report a handover of w1, under a reference such as db-sbb.
+// The only wagon is leased for January 2026, and was delivered to db as that began.
+pub fn Desk.after_january(wagon: Str) -> Desk {
+  var desk = Desk { now: moment("2026-06-01T00:00:00Z"), wagon }
+  desk.accept([
+    "lessor PLACE basel 47.55 7.59",
+    "lessor LEASE {wagon} 2026-01-01T00:00:00Z 2026-02-01T00:00:00Z",
+  ])
+  desk.hand_over("lessor", "db", "basel 2026-01-01T00:00:00Z")
+  desk
+}
+
+// Has both sides report a handover, under a reference such as db-sbb.
 pub fn Desk.hand_over(
   edit self,
   giver: Str,
@@ -38,8 +55,8 @@ pub fn Desk.hand_over(
   revision: Int = 1,
 ) {
   @accept([
-    "{giver} GAVE {giver}-{receiver} {revision} w1 {receiver} {place_and_time}",
-    "{receiver} RECEIVED {giver}-{receiver} {revision} w1 {giver} {place_and_time}",
+    "{giver} GAVE {giver}-{receiver} {revision} {@wagon} {receiver} {place_and_time}",
+    "{receiver} RECEIVED {giver}-{receiver} {revision} {@wagon} {giver} {place_and_time}",
   ])
 }
 

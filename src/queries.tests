@@ -119,3 +119,53 @@ test "a link isn't missing just because the caller can't see it" {
   ])
   expect desk.ask("{each("db", "sbb", "fs", "lessor")} FLAGGED") == "OK 0"
 }
+
+test "a wrong time that disputes a whole month is flagged, until it's within 2 hours" {
+  var desk = Desk.after_january("w1")
+  desk.accept(["sbb RECEIVED r1 1 w1 db basel 2026-01-05T10:00:00Z"])
+  desk.hand_over("sbb", "fs", "basel 2026-01-05T12:00:00Z")
+  for index, at in ["15:00:00", "12:00:01"] {
+    giving = "db GAVE r1 {index + 1} w1 sbb basel 2026-01-05T{at}Z"
+    desk.accept([giving])
+    expect desk.ask("lessor HOURS 2026-01").lines().has("w1 lessor 0 744")
+    expect desk.ask("fs FLAGGED") == "OK 0"
+    for caller in ["lessor", "db", "sbb"] {
+      expect desk.ask("{caller} FLAGGED").lines() == [
+        "OK 2",
+        "times_differ sbb RECEIVED r1 1 w1 db basel 2026-01-05T10:00:00Z",
+        "times_differ {giving}",
+      ]
+    }
+  }
+
+  desk.accept(["db GAVE r1 3 w1 sbb basel 2026-01-05T12:00:00Z"])
+  expect desk.ask("{each("lessor", "db", "sbb", "fs")} FLAGGED") == "OK 0"
+  expect desk.ask("lessor TIMELINE w1").lines() == [
+    "OK 3",
+    "w1 2026-01-01T00:00:00Z 2026-01-05T10:00:00Z 106 held db",
+    "w1 2026-01-05T10:00:00Z 2026-01-05T12:00:00Z 2 disputed times_differ db,sbb",
+    "w1 2026-01-05T12:00:00Z 2026-02-01T00:00:00Z 636 held fs",
+  ]
+}
+
+test "a pair whose times differ still shows a missing link, which comes first" {
+  var desk = Desk.after_january("w2")
+  desk.accept([
+    "db GAVE r1 1 w2 sbb basel 2026-01-05T10:00:00Z",
+    "sbb RECEIVED r1 1 w2 db basel 2026-01-05T13:00:00Z",
+  ])
+  desk.hand_over("db", "sbb", "basel 2026-01-10T00:00:00Z")
+  expect desk.ask("lessor FLAGGED").lines() == [
+    "OK 4",
+    "missing_link db GAVE r1 1 w2 sbb basel 2026-01-05T10:00:00Z",
+    "missing_link sbb RECEIVED r1 1 w2 db basel 2026-01-05T13:00:00Z",
+    "missing_link sbb RECEIVED db-sbb 1 w2 db basel 2026-01-10T00:00:00Z",
+    "missing_link db GAVE db-sbb 1 w2 sbb basel 2026-01-10T00:00:00Z",
+  ]
+  expect desk.ask("db REPORTS w2").lines()[3..] == [
+    "missing_link db GAVE r1 1 w2 sbb basel 2026-01-05T10:00:00Z",
+    "times_differ sbb RECEIVED r1 1 w2 db basel 2026-01-05T13:00:00Z",
+    "paired sbb RECEIVED db-sbb 1 w2 db basel 2026-01-10T00:00:00Z",
+    "missing_link db GAVE db-sbb 1 w2 sbb basel 2026-01-10T00:00:00Z",
+  ]
+}
