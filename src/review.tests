@@ -102,3 +102,24 @@ test "a whole journey raises no doubt, but leaving out any link does" (legs: Lis
     expect (lost, is_noticed(handovers[..lost] + handovers[lost + 1..])) == (lost, true)
   }
 }
+
+const clock_errors: List<Duration> = [1s, 2h, 2h + 1us, 5h, 24h, 24h + 1us]
+
+test "a time that's over 2 hours out is flagged at its own handover" (legs: List<Leg>, pick: u16) {
+  right = travels(legs).flat_map(it => it)
+  wrong = pick % right.size
+  other_side = wrong ^ 1
+  for error in clock_errors + clock_errors.map(it => -it) {
+    var reports = copy right
+    reports[wrong].time += error
+    is_far_out = error > 2h or error < -2h
+    for at, status in statuses(reports) {
+      // A wrong report that's an exact copy of another is taken for that one.
+      if is_far_out and (at == other_side or not right.has(reports[at])) {
+        expect status is not :paired
+      } else {
+        expect status.name != "times_differ"
+      }
+    }
+  }
+}
