@@ -2,7 +2,6 @@
 
 ## Open questions for the owner
 SPEC.md is silent on these. Each says what the server does today.
-- **Should one wrong time put whole stays in dispute?** It can. Say that sbb gets a wagon at 10:00 and passes it to fs at 12:00, but db dates its giving 15:00. All of db's stay and all of fs's are disputed until db corrects that, though every report is paired. The alternative is to dispute just those five hours, which needs a new rule for who holds an hour, and a new proof of rule 2.
 - **Should the quotas last for ever?** They do. A party that has caused 1,000,000 adjustments can't correct a closed month again, or even withdraw a false report from one. With three years closed, a railway can get there in 7,000 requests, and leave 250,000 adjustments in another's list. And 1,000,000 references are only 20 for each wagon of a full fleet. The alternative is an allowance for each month, and data that grows without a limit.
 - **Is a railway that returned a wagon a party to its next lease?** Yes, until the wagon is delivered again, so those hours are in its statement as disputed. The alternative is to leave them to the lessor alone.
 - **What happens when a railway leaves TOKENS?** Its reports still count, but any report that names it is refused, even a repeat or a correction. To avoid that, keep its name, with a token that nobody has. The alternative is to accept any name that has ever been listed.

@@ -49,7 +49,7 @@ A request is one line of words, and the first has to be `LOGIN token`. A name is
 |-|-|
 | `TIMELINE wagon` | `wagon start end hours held railway`, or `wagon start end hours disputed reason parties` |
 | `DISPUTES [after]` | The same, for the disputed hours of all wagons |
-| `REPORTS wagon` | `status author request`, where the status is `paired`, `unpaired`, `missing_link` or `impossible_journey` |
+| `REPORTS wagon` | `status author request`, where the status is `paired`, `unpaired`, `times_differ`, `missing_link` or `impossible_journey` |
 | `FLAGGED [after]` | The same, for all wagons' reports whose status isn't `paired` |
 | `HOURS month [after]` | `wagon party agreed disputed`, as the hours stand now |
 | `STATEMENT month [after]` | The same, as they stood when the month was closed |
@@ -57,7 +57,11 @@ A request is one line of words, and the first has to be `LOGIN token`. A name is
 
 The reply is `OK n` and then n lines. If it's `OK n more x`, ask again with x as `after`. A railway gets only the lines that name it, and the lessor gets them all. Each caller's adjustments are numbered from 1 with no gaps, so the lessor's number for one may differ from the railway's. A disputed hour counts for each party to the dispute, and the line for `lessor` counts every disputed hour once.
 
-A report's status goes by just the reports that the caller can see. It's `missing_link` if its author has two paired receipts with no giving between them, or two paired givings with no receipt, even if no hour is in dispute. The other side sees that report as `paired`.
+A report's status goes by just the reports that the caller can see, and is the first of these that fits:
+- `impossible_journey` if it's too far from its author's previous or next report.
+- `missing_link` if its author has two paired receipts with no giving between them, or two paired givings with no receipt, even if no hour is in dispute. A pair whose times differ counts here too. Only its author and the lessor see this status.
+- `times_differ` for both reports of a pair whose times are more than 2 hours apart.
+- `paired` if the other side has reported the same handover, and otherwise `unpaired`.
 
 A rejected request gets `ERR word`, and changes nothing. src/rejection.stet explains the words, apart from `bad_login` and `try_later`. After `ERR try_later` or no reply, a write may or may not have been saved, and it's safe to send again.
 
@@ -74,6 +78,8 @@ Take each party's latest report, by the time of the handover, as of the hour's s
 | `missing_link` | A later report has someone else handing the wagon over, and the holder didn't report giving it away by then, allowing 2 hours for others' clocks. |
 | `impossible_journey` | The holder next gave the wagon away at a place that it couldn't reach at 160 km/h in a straight line. |
 | `returned` | The wagon is back with the lessor, but its lease is still running. |
+
+One wrong time can dispute whole stays, and not just the hours between the two sides' times. Say that sbb gets a wagon from db at 10:00 and passes it to fs at 12:00, but db dates its giving 15:00. All of db's stay and all of fs's are disputed until that's corrected. FLAGGED shows the two reports to compare, as `times_differ`.
 
 A railway may report on a wagon that it never had, since a true report has to count while the giver is silent. So a false report makes its author a party to a dispute, and lets it read that dispute's lines. They tell it who last held the wagon, which other railways are involved, and for which leased hours. It can try other times and other wagons, and then withdraw the report, which leaves no sign unless a closed month was touched.
 
@@ -98,7 +104,7 @@ Every change is also checked, as it runs, to leave the stored timelines with as 
 The rest is only tested. That includes:
 - a dispute's reason and its parties, by comparison with a slow model, and that the stored ones are up to date whatever the order of arrival
 - that a railway is a party to the dispute if another's word takes an hour from it
-- a report's status, including that no name decides it, and that a link left out of a journey is either disputed or flagged
+- a report's status, including that no name decides it, that a time that's over 2 hours out is flagged, and that a link left out of a journey is either disputed or flagged
 - that only four of a party's requests run at once, so that one can't crowd out the others
 - that valid requests are accepted, and that a change to one lease, place or report leaves the caller's others alone
 - checking a token, reading requests and writing replies

@@ -1,5 +1,5 @@
 // A railway is shown all that it's a party to, and its replies depend on nothing else.
-import ./desk { Desk }
+import ./desk { Desk, moment }
 import ./leases { Leases }
 import ./names { Party }
 import ./runs { desk_after, Handover, Name, requests_for, rows, Step }
@@ -30,6 +30,14 @@ fn desk_with_statement(steps: [Step]) -> Desk {
   desk_after(requests_for(steps[..half] + [Step.close(true)] + steps[half..]))
 }
 
+// Takes the line of a report that has a pair, and goes by whether that's within 2 hours.
+fn status_of_pair(row: [Text], listed: [List<Text>]) -> Text {
+  answers =
+    listed.filter(it => (it[1], it[6], it[7]) == (row[6], row[1], row[7]) and it[2] != row[2])
+  is_close = answers.any(it => -2h <= moment(it[8]) - moment(row[8]) <= 2h)
+  if is_close { "paired" } else { "times_differ" }
+}
+
 test "a railway gets just those of the lessor's lines that name it" (
   steps: List<Step>,
   railway: Railway,
@@ -47,7 +55,7 @@ test "a railway gets just those of the lessor's lines that name it" (
 
       // The lessor's status for another party's report may rest on reports that are hidden here.
       if query.starts_with("REPORTS") and row[1] != railway.name {
-        if row[0] == "missing_link" { row[0] = "paired" }
+        if row[0] == "missing_link" { row[0] = status_of_pair(row, shown) }
         if [row[0], shown[index][0]].has("impossible_journey") { row[0] = shown[index][0] }
       }
     }

@@ -124,10 +124,10 @@ test "a wrong time that disputes a whole month is flagged, until it's within 2 h
   var desk = Desk.after_january("w1")
   desk.accept(["sbb RECEIVED r1 1 w1 db basel 2026-01-05T10:00:00Z"])
   desk.hand_over("sbb", "fs", "basel 2026-01-05T12:00:00Z")
-  for index, at in ["15:00:00", "12:00:01"] {
-    giving = "db GAVE r1 {index + 1} w1 sbb basel 2026-01-05T{at}Z"
+  for (revision, at, disputed) in [(1, "15:00:00", 744), (2, "12:00:01", 3)] {
+    giving = "db GAVE r1 {revision} w1 sbb basel 2026-01-05T{at}Z"
     desk.accept([giving])
-    expect desk.ask("lessor HOURS 2026-01").lines().has("w1 lessor 0 744")
+    expect desk.ask("lessor HOURS 2026-01").lines().has("w1 lessor 0 {disputed}")
     expect desk.ask("fs FLAGGED") == "OK 0"
     for caller in ["lessor", "db", "sbb"] {
       expect desk.ask("{caller} FLAGGED").lines() == [

@@ -3,16 +3,18 @@
 import ./geography { Atlas }
 import ./journey
 import ./names { lessor, Party }
-import ./report { History, Report }
+import ./report { clock_tolerance, History, Report }
 
 pub type Status =
   | paired
   | unpaired  // The other side has no report of this handover.
+  | times_differ  // It's paired, but the two times are further apart than clocks may be.
   | missing_link  // It's paired, but its author got the wagon twice running, or gave it twice.
   | impossible_journey  // It's too far from its author's previous or next report.
 
 pub type Review {
   paired: Set<Report> = Set(),
+  mistimed: Set<Report> = Set(),
   unlinked: Set<Report> = Set(),
   impossible: Set<Report> = Set(),
 }
@@ -39,6 +41,7 @@ pub fn Review.new(history: History, atlas: Atlas, viewer: Party) -> Review {
 pub fn Review.status(self, report: Report) -> Status {
   if @impossible.has(report) { return :impossible_journey }
   if @unlinked.has(report) { return :missing_link }
+  if @mistimed.has(report) { return :times_differ }
   if @paired.has(report) { :paired } else { :unpaired }
 }
 
@@ -76,6 +79,7 @@ fn Review.pair(edit self, alike: [Report]) {
     receipt = nearest(receipts, giving.time) else continue
     if receipt.is_same_handover(giving) and nearest(givings, receipt.time) == giving {
       @paired.extend([giving, receipt])
+      if gap(giving.time, receipt.time) > clock_tolerance { @mistimed.extend([giving, receipt]) }
     }
   }
 }
@@ -84,5 +88,7 @@ fn Review.pair(edit self, alike: [Report]) {
 fn nearest(sorted: [Report], time: Moment) -> Report? {
   split = sorted.partition_point(report => report.time < time)
   neighbors = sorted[..split].last_items(1) + sorted[split..].first_items(1)
-  neighbors.min_by(report => max(report.time - time, time - report.time))
+  neighbors.min_by(report => gap(report.time, time))
 }
+
+fn gap(a: Moment, b: Moment) -> Duration { max(a - b, b - a) }

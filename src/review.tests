@@ -13,7 +13,8 @@ fn statuses(reports: List<Report>) -> List<Status> {
 test "a report pairs with the other side's, if that's within a day and at the same place" {
   giving = gave("db", "sbb", 30h)
   expect statuses([giving]) == [:unpaired]
-  expect statuses([giving, received("db", "sbb", each(6h, 54h))]) == [:paired, :paired]
+  expect statuses([giving, received("db", "sbb", each(28h, 32h))]) == [:paired, :paired]
+  expect statuses([giving, received("db", "sbb", each(6h, 54h))]) == [:times_differ, :times_differ]
   expect statuses([giving, received("db", "sbb", 5h)]) == [:unpaired, :unpaired]
   expect statuses([giving, received("db", "sbb", 30h, "chiasso")]) == [:unpaired, :unpaired]
 }
@@ -35,6 +36,12 @@ test "a handover that both sides repeat at another time is flagged, but exact co
 test "an impossible journey is flagged even if it's within one hour" {
   expect statuses(both("db", "sbb", 10m, "hamburg") + both("sbb", "fs", 20m, "chiasso"))
     == [:paired, :impossible_journey, :impossible_journey, :paired]
+}
+
+test "an impossible journey comes before times that differ" {
+  arrival = [gave("db", "sbb", 5h, "hamburg"), received("db", "sbb", 10h, "hamburg")]
+  expect statuses(arrival + both("sbb", "fs", 11h))
+    == [:times_differ, :impossible_journey, :impossible_journey, :paired]
 }
 
 test "of two departures at one moment, either can make the arrival's journey impossible" {
@@ -118,7 +125,7 @@ test "a time that's over 2 hours out is flagged at its own handover" (legs: List
       if is_far_out and (at == other_side or not right.has(reports[at])) {
         expect status is not :paired
       } else {
-        expect status.name != "times_differ"
+        expect status is not :times_differ
       }
     }
   }
