@@ -1,4 +1,5 @@
 import ./desk { Desk }
+import ./runs { number, rows }
 
 // In January, db has 106 hours and sbb has 635. They dispute the 3 in between.
 fn desk_in_march() -> Desk {
@@ -107,4 +108,49 @@ test "a railway's pages of adjustments go by its own numbers" {
   expect desk.ask("sbb ADJUSTMENTS").starts_with("OK 1000 more 1000\n1 ")
   expect desk.ask("sbb ADJUSTMENTS 1").starts_with("OK 1000 more 1001\n2 ")
   expect desk.ask("sbb ADJUSTMENTS 1000") == "OK 1\n1001 2027-03-10T00:00:00Z 2027-01 w1 sbb 1 -1"
+}
+
+// ## A returned wagon's next lease
+
+// db returns w3 on 31 January, and it's leased again for March.
+fn desk_with_next_lease() -> Desk {
+  var desk = Desk.after_january("w3")
+  desk.hand_over("db", "lessor", "basel 2026-01-31T00:00:00Z")
+  desk.accept(["lessor LEASE w3 2026-03-01T00:00:00Z 2026-04-01T00:00:00Z"])
+  desk.hand_over("lessor", "sbb", "basel 2026-03-11T00:00:00Z")
+  desk
+}
+
+test "a railway that returned a wagon is no party to its next lease" {
+  var desk = desk_with_next_lease()
+  timeline: List<Str> = [
+    "w3 2026-01-01T00:00:00Z 2026-01-31T00:00:00Z 720 held db",
+    "w3 2026-01-31T00:00:00Z 2026-02-01T00:00:00Z 24 disputed returned db,lessor",
+    "w3 2026-03-01T00:00:00Z 2026-03-11T00:00:00Z 240 disputed returned lessor",
+    "w3 2026-03-11T00:00:00Z 2026-04-01T00:00:00Z 504 held sbb",
+  ]
+  expect desk.ask("lessor TIMELINE w3").lines() == ["OK 4"] + timeline
+  expect desk.ask("db TIMELINE w3").lines() == ["OK 2"] + timeline[..2]
+  expect desk.ask("lessor HOURS 2026-03") == "OK 2\nw3 lessor 0 240\nw3 sbb 504 0"
+  expect desk.ask("db HOURS 2026-03") == "OK 0"
+}
+
+test "a return that's corrected to the start of a lease takes the railway out of that lease" {
+  var desk = Desk.after_january("w4")
+  desk.accept(["lessor LEASE w4 2026-02-01T00:00:00Z 2026-03-01T00:00:00Z"])
+  desk.hand_over("db", "lessor", "basel 2026-02-02T00:00:00Z")
+  expect desk.ask("lessor TIMELINE w4").lines()[2..] == [
+    "w4 2026-02-01T00:00:00Z 2026-02-02T00:00:00Z 24 held db",
+    "w4 2026-02-02T00:00:00Z 2026-03-01T00:00:00Z 648 disputed returned db,lessor",
+  ]
+
+  desk.accept(["lessor CLOSE 2026-02"])
+  desk.hand_over("db", "lessor", "basel 2026-02-01T00:00:00Z", revision: 2)
+  expect desk.ask("lessor TIMELINE w4").lines()[2..]
+    == ["w4 2026-02-01T00:00:00Z 2026-03-01T00:00:00Z 672 disputed returned lessor"]
+  expect desk.ask("db STATEMENT 2026-02") == "OK 1\nw4 db 24 648"
+
+  adjustments = rows(edit desk, "db ADJUSTMENTS")
+  expect adjustments.sum(row => number(row[5])) == -24
+  expect adjustments.sum(row => number(row[6])) == -648
 }
