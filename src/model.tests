@@ -1,8 +1,10 @@
 // Compares timelines with a slow model, which follows README.md's words for one hour at a time and
 // shares no logic with the real code. It never picks one of several words, so no name breaks a tie.
-import ./custody { Custody, Reason }
+import ./custody { Custody, Reason, Span }
 import ./hours { Period }
+import ./leases { Leases }
 import ./names { Party, Place }
+import ./reconcile
 import ./report { History, Report }
 import ./samples
 import ./timeline
@@ -75,7 +77,7 @@ fn disputed(reason: Reason, names: [Name]) -> Custody {
   :disputed(reason, Set.of(names).map(name => Party(name.name)).sorted())
 }
 
-fn model_custody(words: [Word], hour: Int) -> Custody {
+fn model_custody(words: [Word], hour: Int, lease_start: Int) -> Custody {
   past = words.filter(word => word.at <= 2 * hour)
   later = words.filter(word => word.at > 2 * hour)
   if past.is_empty() { return disputed(:unreported, [:lessor]) }
@@ -83,9 +85,10 @@ fn model_custody(words: [Word], hour: Int) -> Custody {
   latest = last_words(past)
   accepted = confirmed(latest).filter(it => not latest.any(word => contradicts(word, it)))
   expect accepted.size <= 1
-  (_, receipt) = accepted.first() else return disputed(reason(latest, later), involved(past))
-  if receipt.by == :lessor { return disputed(:returned, [receipt.from, :lessor]) }
-  stay(receipt, later)
+  (giving, receipt) = accepted.first() else return disputed(reason(latest, later), involved(past))
+  if receipt.by != :lessor { return stay(receipt, later) }
+  if 2 * lease_start >= giving.at { return disputed(:returned, [:lessor]) }
+  disputed(:returned, [giving.by, :lessor])
 }
 
 fn stay(receipt: Word, later: [Word]) -> Custody {
@@ -157,7 +160,7 @@ fn expect_same_as_model(events: [Event]) {
   words = events.flat_map(event => words_about(event))
   distinct = Set.of(words).keys()
   for hour, custody in real_custody(words) {
-    expect (hour, custody) == (hour, model_custody(distinct, hour))
+    expect (hour, custody) == (hour, model_custody(distinct, hour, lease_start: 0))
   }
 }
 
@@ -201,5 +204,53 @@ test "a railway that loses an hour by another's word is a party to the dispute" 
     if custody is :held(railway) and railway != Party(cheat.name) and after[hour] != custody {
       expect after[hour] is :disputed(_, parties) and parties.has(railway)
     }
+  }
+}
+
+// ## Several leases
+
+type Pause = Int where 0 <= it <= 2
+type Length = Int where 1 <= it <= 9
+
+// A lease, which starts this many hours after the one before it ends.
+data Term { pause: Pause, length: Length }
+
+fn leases_for(terms: [Term]) -> Leases {
+  var leases = Leases(), end = 0
+  for term in terms {
+    start = end + term.pause
+    end = start + term.length
+    leases.set(Period { start, end })
+  }
+
+  leases
+}
+
+fn model_spans(words: [Word], lease: Period) -> List<Span> {
+  hourly = List
+    .filled_by(lease.length(), i => lease.start + i)
+    .map(hour => (hour, model_custody(words, hour, lease.start)))
+  hourly.chunks_by(it => it.1).map(run => {
+    (start, custody) = run[0]
+    Span { period: Period { start, end: start + run.size }, custody }
+  })
+}
+
+fn expect_stored_as_model(events: [Event], leases: Leases) {
+  words = Set.of(events.flat_map(event => words_about(event))).keys()
+  var state = samples.state_with(leases, words.map(word => real_report(word)))
+  reconcile.refresh(edit state, "w1", Moment.epoch())
+  expect state.timeline("w1") == leases.periods.flat_map(lease => model_spans(words, lease))
+}
+
+test "a stored timeline matches the model, wherever leases start around the returns" (
+  events: List<Event>,
+  terms: [Term; 8],
+) {
+  set_time_limit(240s)
+  var with_returns = copy events
+  for index in 1..events.size by 2 { with_returns[index].to = :lessor }
+  for reported in [events, with_returns, as_journey(with_returns)] {
+    expect_stored_as_model(reported, leases_for(terms))
   }
 }

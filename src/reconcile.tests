@@ -5,11 +5,10 @@ import ./custody { Span }
 import ./geography { Position }
 import ./hours { Period }
 import ./leases { Leases }
-import ./names { Party, Place, Reference }
+import ./names { Party, Place }
 import ./report { History, Report, Side }
 import ./runs { Car, Handover, Lease, Name, Site, Step }
 import ./samples
-import ./state { Filing }
 
 data Books {
   leases: List<Lease> = runs.first_leases,
@@ -120,13 +119,7 @@ fn daily_leases(count: Size, length: Int) -> Leases {
 
 // Every other write waits for a refresh. A test counts CPU time in steps, so this is exact.
 fn expect_quick_refresh(take leases: Leases, reports: [Report]) {
-  var state = State { places: samples.atlas() }
-  state.wagons.put("w1", leases)
-  for number, report in reports {
-    filing = Filing { revision: 1, content: :report("w1", report) }
-    state.filings.put((report.author(), Reference("r{number}")), filing)
-  }
-
+  state = samples.state_with(leases, reports)
   tasks.isolated(limits: tasks.Limits { cpu: :total(1s) }, () => {
     var draft = copy state
     refresh(edit draft, "w1", Moment.epoch())

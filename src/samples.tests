@@ -1,8 +1,10 @@
 // Short ways to write reports. Times are in hours since the start of 1970.
 import server/store
 import ./geography { Atlas, Position }
-import ./names { Party, Place }
+import ./leases { Leases }
+import ./names { Party, Place, Reference }
 import ./report { Report }
+import ./state { Filing, State }
 
 pub fn gave(giver: Party, receiver: Party, at: Duration, place: Place = "basel") -> Report {
   Report { side: :gave, giver, receiver, place, time: Moment.epoch() + at }
@@ -22,4 +24,16 @@ pub fn atlas() -> Atlas {
   places.put("basel", Position { latitude: 47.55, longitude: 7.59 })
   places.put("chiasso", Position { latitude: 45.83, longitude: 9.03 })
   places
+}
+
+// The wagon w1 has these leases and reports, and no timeline yet.
+pub fn state_with(take leases: Leases, reports: [Report]) -> State {
+  var state = State { places: atlas() }
+  state.wagons.put("w1", leases)
+  for number, report in reports {
+    filing = Filing { revision: 1, content: :report("w1", report) }
+    state.filings.put((report.author(), Reference("r{number}")), filing)
+  }
+
+  state
 }
