@@ -3,7 +3,6 @@
 ## Open questions for the owner
 SPEC.md is silent on these. Each says what the server does today.
 - **Should the quotas last for ever?** They do. A party that has caused 1,000,000 adjustments can't correct a closed month again, or even withdraw a false report from one. With three years closed, a railway can get there in 7,000 requests, and leave 250,000 adjustments in another's list. And 1,000,000 references are only 20 for each wagon of a full fleet. The alternative is an allowance for each month, and data that grows without a limit.
-- **Is a railway that returned a wagon a party to its next lease?** Yes, until the wagon is delivered again, so those hours are in its statement as disputed. The alternative is to leave them to the lessor alone.
 - **What happens when a railway leaves TOKENS?** Its reports still count, but any report that names it is refused, even a repeat or a correction. To avoid that, keep its name, with a token that nobody has. The alternative is to accept any name that has ever been listed.
 
 ## Rules that must always hold
@@ -24,7 +23,8 @@ SPEC.md is silent on these. Each says what the server does today.
 - A report may be dated from 1970 up to 2 hours ahead of the server's clock. It may fall outside the wagon's leases.
 - A report has to name a wagon that has been leased, a registered place, and a party that's in TOKENS. Names are case-sensitive.
 - If a party reports receiving and giving a wagon at the same moment, it received it first.
-- A dispute's parties depend on its reason. For `missing_link` they're the holder and whoever next handed the wagon over; for `impossible_journey`, the holder and the parties on either side; for `returned`, the lessor and whoever returned it; and for `unreported`, the lessor. Otherwise they're the receiver of the last confirmed handover, and everyone named in a party's latest report that follows or contradicts it. If reports tie, they all count.
+- A dispute's parties depend on its reason. For `missing_link` they're the holder and whoever next handed the wagon over; for `impossible_journey`, the holder and the parties on either side; for `returned`, the lessor, and also whoever returned it if the lease started before that railway's own time for the return; and for `unreported`, the lessor. Otherwise they're the receiver of the last confirmed handover, and everyone named in a party's latest report that follows or contradicts it. If reports tie, they all count.
+- A railway's own time for a return is that of its latest report as the hour begins, even if that's a repeat under another reference. A lease that touches the one before is a lease of its own, but one whose end is moved keeps its start.
 - A report that's repeated under another reference, with a time within 24 hours of both the first copy's and the other side's, is taken for the same handover. If its time differs, one of the copies is flagged as unpaired, since two reports pair only if each is the other's nearest. If both sides repeat it and the repeats pair too, all four are flagged as `missing_link`.
 - Any party can tell which wagons, places and parties exist, and which months are closed. A dispute's line shows its reason and all of its parties to each of them. The quota of adjustments counts those that a party's reports cause for others too, so reaching it says something of their number.
 - A change to a lease or a place adjusts closed months, just as a report does. Other writes wait while a place is moved, which can take 10 seconds or more if the whole fleet has been there.

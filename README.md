@@ -77,7 +77,7 @@ Take each party's latest report, by the time of the handover, as of the hour's s
 | `conflict` | A third party's latest report says that it gave the wagon over 2 hours after the handover, or received it any time from 2 hours before. |
 | `missing_link` | A later report has someone else handing the wagon over, and the holder didn't report giving it away by then, allowing 2 hours for others' clocks. |
 | `impossible_journey` | The holder next gave the wagon away at a place that it couldn't reach at 160 km/h in a straight line. |
-| `returned` | The wagon is back with the lessor, but its lease is still running. |
+| `returned` | The wagon is back with the lessor, but is still leased. The railway that returned it is a party only in a lease that started before its own time for the return. |
 
 One wrong time can dispute whole stays, and not just the hours between the two sides' times. Say that sbb gets a wagon from db at 10:00 and passes it to fs at 12:00, but db dates its giving 15:00. All of db's stay and all of fs's are disputed until that's corrected. FLAGGED shows the two reports to compare, as `times_differ`.
 

@@ -58,7 +58,8 @@ fn rebuild(state: State, wagon: Wagon) -> List<Span> {
   extent = leases.extent() else return []
 
   // One timeline is cut to fit all of the leases, so that the reports are only read once.
-  spans = leases.parts_of(timeline.build(history, state.places, extent))
+  later_starts = leases.periods[1..].map(lease => lease.start)
+  spans = leases.parts_of(timeline.build(history, state.places, extent, later_starts))
 
   spec on_file = reports_on(state.filings, wagon)
   prove every span in spans { is_all_right(on_file, state.places, span) } by {

@@ -131,7 +131,7 @@ test "ten years of daily leases don't each go through the wagon's reports again"
   expect_quick_refresh(daily_leases(3_650, 24), reports)
 }
 
-type Traffic = shuttle | tied | repeated | unanswered_later
+type Traffic = shuttle | tied | repeated | unanswered_later | returned
 
 fn Traffic.reports(self, number: Int) -> List<Report> {
   (from, to): (Party, Party) = if number % 2 == 0 { ("db", "sbb") } else { ("sbb", "db") }
@@ -140,6 +140,7 @@ fn Traffic.reports(self, number: Int) -> List<Report> {
     :tied => [samples.gave(from, to, 1h), samples.gave(from, "fs", 1h)]
     :repeated => samples.both("db", "sbb", 1s * number)
     :unanswered_later => [samples.received("db", "fs", 100_000h + 1h * number)]
+    :returned => samples.both(from, "lessor", 5h * number)
   }
 }
 

@@ -154,3 +154,19 @@ test "a return that's corrected to the start of a lease takes the railway out of
   expect adjustments.sum(row => number(row[5])) == -24
   expect adjustments.sum(row => number(row[6])) == -648
 }
+
+test "returned hours that an earlier version saved are adjusted at the wagon's next change" {
+  var desk = desk_with_next_lease()
+  key = desk.state.spans.all().keys()[2]
+  _ = desk.state.spans.update(key, span => {
+    span.custody = :disputed(:returned, ["db", "lessor"])
+  })
+
+  desk.accept(["lessor CLOSE 2026-03"])
+  expect desk.ask("db HOURS 2026-03") == "OK 1\nw3 db 0 240"
+
+  desk.accept(["lessor LEASE w3 2026-03-01T00:00:00Z 2026-04-01T00:00:00Z"])
+  expect desk.ask("db HOURS 2026-03") == "OK 0"
+  expect desk.ask("db STATEMENT 2026-03") == "OK 1\nw3 db 0 240"
+  expect desk.ask("db ADJUSTMENTS") == "OK 1\n1 2026-06-01T00:00:00Z 2026-03 w3 db 0 -240"
+}

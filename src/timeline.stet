@@ -1,4 +1,4 @@
-// Builds a lease's timeline from its wagon's reports.
+// Builds a wagon's timeline from its reports.
 import ./agreement { Testimony }
 import ./consent { may_charge }
 import ./custody { are_apart, has_hour, Span }
@@ -9,17 +9,23 @@ import ./names { lessor, Party }
 import ./report { History, Report }
 import ./verdict
 
-// Each hour goes by what had been reported to have happened when it began.
-pub fn build(history: History, atlas: Atlas, lease: Period) -> List<Span> {
-  // **Every hour once.** Each hour of the lease is in exactly one span, and no other hour is in
+// Each hour goes by what had been reported to have happened when it began. The first lease starts
+// with the extent, and any others at `later_starts`, which are in order.
+pub fn build(
+  history: History,
+  atlas: Atlas,
+  extent: Period,
+  later_starts: [Hour] = [],
+) -> List<Span> {
+  // **Every hour once.** Each hour of the extent is in exactly one span, and no other hour is in
   // any.
   claim every hour: Int {
-    times_covered(result, hour) == if lease.has(hour) { 1 } else { 0 }
+    times_covered(result, hour) == if extent.has(hour) { 1 } else { 0 }
   }
 
-  claim are_apart(result) and every hour: Int { has_hour(result, hour) == lease.has(hour) }
+  claim are_apart(result) and every hour: Int { has_hour(result, hour) == extent.has(hour) }
   claim every span in result {
-    lease.start <= span.period.start and span.period.end <= lease.end
+    extent.start <= span.period.start and span.period.end <= extent.end
   }
 
   // **Two words.** A railway holds an hour only on its own word, and that of whoever gave it the
@@ -30,12 +36,12 @@ pub fn build(history: History, atlas: Atlas, lease: Period) -> List<Span> {
   claim every span in result { is_all_right(history.reports, atlas, span) }
 
   reports = history.reports
-  var spans = List<Span>(), testimony = Testimony(), heard: Size = 0, start: Hour = lease.start
-  while start < lease.end {
-    invariant lease.start <= start <= lease.end
+  var spans = List<Span>(), testimony = Testimony(), heard: Size = 0, start: Hour = extent.start
+  while start < extent.end {
+    invariant extent.start <= start <= extent.end
     invariant if spans.last() is some(last) { last.period.end == start }
     invariant every hour: Int {
-      times_covered(spans, hour) == if lease.start <= hour < start { 1 } else { 0 }
+      times_covered(spans, hour) == if extent.start <= hour < start { 1 } else { 0 }
     }
 
     invariant every j in 0..spans.size {
@@ -43,7 +49,7 @@ pub fn build(history: History, atlas: Atlas, lease: Period) -> List<Span> {
     }
 
     invariant every span in spans {
-      lease.start <= span.period.start and span.period.end <= start
+      extent.start <= span.period.start and span.period.end <= start
     }
 
     invariant every span in spans { is_justified(reports, span) }
@@ -60,8 +66,21 @@ pub fn build(history: History, atlas: Atlas, lease: Period) -> List<Span> {
     }
 
     // Nothing changes until the next report takes effect.
-    end = if heard < reports.size { min(reports[heard].first_hour(), lease.end) } else { lease.end }
-    custody = verdict.judge(testimony, reports[heard..], atlas)
+    var end = if heard < reports.size {
+      min(reports[heard].first_hour(), extent.end)
+    } else {
+      extent.end
+    }
+
+    begun = later_starts.partition_point(hour => hour <= start)
+    lease_start = later_starts[..begun].last() else extent.start
+    custody = verdict.judge(testimony, reports[heard..], atlas, lease_start)
+
+    // Only returned hours depend on their lease, so no others are judged again for the next one.
+    if custody is :disputed(:returned, _) and later_starts.get(begun) is some(next_start) {
+      end = min(end, next_start)
+    }
+
     span = Span { period: Period { start, end }, custody }
     prove every hour in start..end { is_right(reports, atlas, hour, span.custody) } by {
       prove every railway: Party {

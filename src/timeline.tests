@@ -7,15 +7,16 @@ fn after_delivery(reports: List<Report>) -> List<Text> {
   describe(both("lessor", "db", 0h) + reports)
 }
 
-fn describe(reports: List<Report>) -> List<Text> {
-  build(History(reports), samples.atlas(), Period { start: 0, end: 100 }).map(span => {
-    custody = match span.custody {
-      :held(railway) => "{railway}"
-      :disputed(reason, parties) => "{reason.name} {parties.map(party => Text(party)).join(",")}"
-    }
+fn describe(reports: List<Report>, later_starts: [Hour] = []) -> List<Text> {
+  build(History(reports), samples.atlas(), Period { start: 0, end: 100 }, later_starts)
+    .map(span => {
+      custody = match span.custody {
+        :held(railway) => "{railway}"
+        :disputed(reason, parties) => "{reason.name} {parties.map(party => Text(party)).join(",")}"
+      }
 
-    "{span.period.start}-{span.period.end} {custody}"
-  })
+      "{span.period.start}-{span.period.end} {custody}"
+    })
 }
 
 test "a lease is disputed until its wagon is delivered" {
@@ -75,6 +76,20 @@ test "a wagon can shuttle between two railways" {
 
 test "the leasing firm isn't a railway, so it never holds hours" {
   expect after_delivery(both("db", "lessor", 90h)) == ["0-90 db", "90-100 returned db,lessor"]
+}
+
+test "the railway's own time for a return decides whether it's a party to the next lease" {
+  delivery = both("lessor", "db", 0h)
+  expect describe(delivery + [gave("db", "lessor", 50h), received("db", "lessor", 53h)], [50])
+    == ["0-50 db", "50-53 times_differ db,lessor", "53-100 returned lessor"]
+
+  late = [gave("db", "lessor", 50h + 1us), received("db", "lessor", 47h)]
+  expect describe(delivery + late, [50, 70]) == [
+    "0-47 db",
+    "47-51 times_differ db,lessor",
+    "51-70 returned db,lessor",
+    "70-100 returned lessor",
+  ]
 }
 
 test "a missing link puts the hours between its neighbors in dispute" {

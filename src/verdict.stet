@@ -3,13 +3,14 @@ import ./agreement { Testimony }
 import ./consent { has_happened, may_charge, stand_by }
 import ./custody { Custody, dispute, Reason }
 import ./geography { Atlas }
+import ./hours { Hour }
 import ./journey
 import ./liability { joins_up, owes, still_to_come }
 import ./names { lessor, Party }
 import ./report { is_in_order, pairing_window, Report }
 
 // `testimony` has heard the reports up to the moment, and `later` has the rest, in order.
-pub fn judge(testimony: Testimony, later: [Report], atlas: Atlas) -> Custody {
+pub fn judge(testimony: Testimony, later: [Report], atlas: Atlas, lease_start: Hour) -> Custody {
   proved require is_in_order(later)
 
   claim if result is :held(railway) { railway != lessor and testimony.supports(railway) }
@@ -19,13 +20,19 @@ pub fn judge(testimony: Testimony, later: [Report], atlas: Atlas) -> Custody {
 
   handover = testimony.agreement() else return disagreement(testimony, later)
   holder = handover.holder()
-  if holder == lessor { return dispute(:returned, [handover.gave.giver, lessor]) }
+  if holder == lessor { return after_return(handover.gave, lease_start) }
 
   fault = journey.fault(atlas, handover.received, later) else return :held(holder)
   match fault {
     :missing_link(givers) => dispute(:missing_link, givers + [holder])
     :too_far(receivers) => dispute(:impossible_journey, receivers + [handover.gave.giver, holder])
   }
+}
+
+// A railway has nothing to do with a lease that starts once it has given the wagon back.
+fn after_return(giving: Report, lease_start: Hour) -> Custody {
+  if giving.time <= hours.start_of(lease_start) { return dispute(:returned, [lessor]) }
+  dispute(:returned, [giving.giver, lessor])
 }
 
 fn disagreement(testimony: Testimony, later: [Report]) -> Custody {
