@@ -9,9 +9,13 @@ with scenarios
 
 fn token(party: Str) -> Text { "{party}-0123456789abcdef" }
 
+fn tokens_for(parties: [Str]) -> Text {
+  "TOKENS={parties.map(party => "{party}:{token(party)}").join(",")}"
+}
+
 fn with_server(scenario: fn()) {
-  tokens = ["lessor", "db", "sbb", "fs"].map(party => "{party}:{token(party)}").join(",")
-  scenarios.run(main, settings: ["--listen", "127.0.0.1:8090", "TOKENS={tokens}"], scenario)
+  tokens = tokens_for(["lessor", "db", "sbb", "fs"])
+  scenarios.run(main, settings: ["--listen", "127.0.0.1:8090", tokens], scenario)
 }
 
 // Sends a request on the named connection, which stays open. Returns the reply, which is empty if
@@ -229,5 +233,43 @@ test "a party that doesn't read its large replies only holds up its own requests
     expect write_bytes("lessor", "CLOSE 2027-01\n", 3m).bytes() == "ERR try_later\n"
     for name in connections { close(name) }
     expect send("lessor", "CLOSE 2027-01") == "OK"
+  })
+}
+
+// ## Railways that leave
+
+// Restarts the server with just these parties, and signs them in.
+fn restart_with(parties: [Str]) {
+  start([tokens_for(parties)])
+  for party in parties {
+    _ = write_bytes(party, "", 0s)  // This opens a connection to close, if the party has none.
+    sign_in_again(party)
+  }
+}
+
+// Leases the wagon for January 2026, and delivers it to db.
+fn deliver_in_2026(wagon: Str) {
+  expect send("lessor", "PLACE basel 47.55 7.59") == "OK"
+  expect send("lessor", "LEASE {wagon} 2026-01-01T00:00:00Z 2026-02-01T00:00:00Z") == "OK"
+  expect send("lessor", "GAVE r0 1 {wagon} db basel 2026-01-01T00:00:00Z") == "OK filed"
+  expect send("db", "RECEIVED r0 1 {wagon} lessor basel 2026-01-01T00:00:00Z") == "OK filed"
+}
+
+test "a railway that has left can still be named, but can't sign in" {
+  with_server(() => {
+    restart_with(["lessor", "db", "sbb", "obb"])
+    deliver_in_2026("w5")
+    giving = "GAVE r1 1 w5 sbb basel 2026-01-05T10:00:00Z"
+    expect send("db", giving) == "OK filed"
+    expect send("sbb", "RECEIVED r1 1 w5 db basel 2026-01-05T13:00:00Z") == "OK filed"
+
+    restart_with(["lessor", "db"])
+    expect send("db", giving) == "OK duplicate"
+    expect send("db", "GAVE r1 2 w5 sbb basel 2026-01-05T13:00:00Z") == "OK filed"
+    expect send("db", giving) == "OK superseded"
+    expect send("lessor", "HOURS 2026-01") == "OK 2\nw5 db 109 0\nw5 sbb 635 0"
+    expect send("db", "GAVE r2 1 w5 obb basel 2026-01-06T00:00:00Z") == "OK filed"
+    expect send("db", "GAVE r3 1 w5 nobody basel 2026-01-06T00:00:00Z") == "ERR unknown_party"
+    expect send("sbb again", "LOGIN {token("sbb")}") == "ERR bad_login"
   })
 }
