@@ -273,3 +273,34 @@ test "a railway that has left can still be named, but can't sign in" {
     expect send("sbb again", "LOGIN {token("sbb")}") == "ERR bad_login"
   })
 }
+
+type Railway = sbb | fs | obb | sncf
+
+// One run of the server: who else is in TOKENS, and whom db then names in new reports.
+data Session { listed: [Railway; 2], named: [Railway; 2] }
+
+test "a report may name just those who have ever been listed, and an OK is never taken back" (
+  sessions: [Session; 3],
+) {
+  set_time_limit(240s)
+  with_server(() => {
+    restart_with(["lessor", "db"])
+    deliver_in_2026("w1")
+    var ever_listed = Set.of([Railway.sbb, :fs]), accepted = List<Text>()
+    for session in sessions {
+      power_loss()
+      restart_with(["lessor", "db"] + Set.of(session.listed).map(it => it.name))
+      ever_listed.extend(session.listed)
+      for report in accepted { expect send("db", report) == "OK duplicate" }
+      for other in session.named {
+        report = "GAVE n{accepted.size} 1 w1 {other.name} basel 2026-01-05T00:00:00Z"
+        if ever_listed.has(other) {
+          expect send("db", report) == "OK filed"
+          accepted.push(report)
+        } else {
+          expect send("db", report) == "ERR unknown_party"
+        }
+      }
+    }
+  })
+}
