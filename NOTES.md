@@ -3,7 +3,6 @@
 ## Open questions for the owner
 SPEC.md is silent on these. Each says what the server does today.
 - **Should the quotas last for ever?** They do. A party that has caused 1,000,000 adjustments can't correct a closed month again, or even withdraw a false report from one. With three years closed, a railway can get there in 7,000 requests, and leave 250,000 adjustments in another's list. And 1,000,000 references are only 20 for each wagon of a full fleet. The alternative is an allowance for each month, and data that grows without a limit.
-- **What happens when a railway leaves TOKENS?** Its reports still count, but any report that names it is refused, even a repeat or a correction. To avoid that, keep its name, with a token that nobody has. The alternative is to accept any name that has ever been listed.
 
 ## Rules that must always hold
 1. Every hour of a wagon's lease belongs to exactly one railway, or is marked as disputed.
@@ -21,7 +20,7 @@ SPEC.md is silent on these. Each says what the server does today.
 - The leasing firm can't rule on a dispute. Hours stay disputed until the railways' own reports agree, so a railway that stays silent, or keeps a false report on file, can keep them so.
 - A new version rebuilds no stored timeline, so a dispute keeps the parties that an earlier version gave it until the wagon's next change. Sending one of its leases again is such a change.
 - A report may be dated from 1970 up to 2 hours ahead of the server's clock. It may fall outside the wagon's leases.
-- A report has to name a wagon that has been leased, a registered place, and a party that's in TOKENS. Names are case-sensitive.
+- A report has to name a wagon that has been leased, a registered place, and a party that has been in TOKENS at any start on this data. In data from a version that didn't record those, each name in a report on file counts too. Names are case-sensitive.
 - If a party reports receiving and giving a wagon at the same moment, it received it first.
 - A dispute's parties depend on its reason. For `missing_link` they're the holder and whoever next handed the wagon over; for `impossible_journey`, the holder and the parties on either side; for `returned`, the lessor, and also whoever returned it if the lease started before that railway's own time for the return; and for `unreported`, the lessor. Otherwise they're the receiver of the last confirmed handover, and everyone named in a party's latest report that follows or contradicts it. If reports tie, they all count.
 - A railway's own time for a return is that of its latest report as the hour begins, even if that's a repeat under another reference. A lease that touches the one before is a lease of its own, but one whose end is moved keeps its start.
@@ -34,4 +33,4 @@ SPEC.md is silent on these. Each says what the server does today.
 - A line may have 1,024 bytes. The connection is closed after `ERR bad_login` or `ERR bad_request`, and after 5 minutes of silence.
 - Four of a party's requests run at a time, across all of its connections, and each counts until its reply is sent. The rest wait their turn, and get `ERR try_later` after 2 minutes.
 - A public address gets 30 wrong tokens, and then one every 2 seconds. Beyond that, a token under 16 bytes gets `ERR try_later` and the connection is closed.
-- A change to TOKENS takes a restart.
+- A change to TOKENS takes a restart. If a new name can't be saved, the server doesn't start.

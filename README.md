@@ -6,7 +6,7 @@ A leasing firm's server, with a line protocol over TCP. Railways report giving a
     export TOKENS=lessor:lessor-demo-token-01,db:db-demo-token-0002,sbb:sbb-demo-token-003
     tmp/main --listen 127.0.0.1:7400
 
-TOKENS lists the parties. `lessor` is the leasing firm, and the rest are railways. In real use, make each token from 16 random bytes, and add `--tls-cert FILE --tls-key FILE`. The data is saved in the folder that DATA names, or else in ./data.
+TOKENS lists the parties. `lessor` is the leasing firm, and the rest are railways. A railway that's taken off the list can't sign in, but its reports still count, and others' may still name it. In real use, make each token from 16 random bytes, and add `--tls-cert FILE --tls-key FILE`. The data is saved in the folder that DATA names, or else in ./data.
 
 Here's a first session, in bash. A line that isn't a request ends the connection, which is what `BYE` is for.
 

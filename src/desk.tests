@@ -6,19 +6,26 @@ import ./filing { Context }
 import ./names { Party }
 import ./protocol
 import ./queries
+import ./roster
 import ./state { State }
 
 pub type Desk {
-  pub state: State = State {},
+  pub state: State,
   pub now: Moment,
   pub wagon: Text = "w1",  // the one that `hand_over` reports on
 }
 
 pub fn moment(text: Str) -> Moment { time.parse(text) else panic("it's a valid time") }
 
+fn enrolled_state() -> State {
+  var state = State {}
+  roster.enroll(edit state, ["lessor", "db", "sbb", "fs", "sncf"], Moment.epoch())
+  state
+}
+
 // It's 2027-03-10, and the wagon w1 is leased for all of 2027.
 pub fn Desk.new() -> Desk {
-  var desk = Desk { now: moment("2027-03-10T00:00:00Z") }
+  var desk = Desk { state: enrolled_state(), now: moment("2027-03-10T00:00:00Z") }
   desk.accept([
     "lessor PLACE hamburg 53.55 9.99",
     "lessor PLACE basel 47.55 7.59",
@@ -37,7 +44,7 @@ pub fn Desk.after_delivery() -> Desk {
 
 // The only wagon is leased for January 2026, and was delivered to db as that began.
 pub fn Desk.after_january(wagon: Str) -> Desk {
-  var desk = Desk { now: moment("2026-06-01T00:00:00Z"), wagon }
+  var desk = Desk { state: enrolled_state(), now: moment("2026-06-01T00:00:00Z"), wagon }
   desk.accept([
     "lessor PLACE basel 47.55 7.59",
     "lessor LEASE {wagon} 2026-01-01T00:00:00Z 2026-02-01T00:00:00Z",
@@ -74,7 +81,7 @@ pub fn Desk.accept(edit self, lines: [Str]) {
 }
 
 fn Desk.carry_out(edit self, caller: Party, request: Str) -> Text {
-  context = Context { caller, parties: ["lessor", "db", "sbb", "fs", "sncf"], now: @now }
+  context = Context { caller, now: @now }
   match protocol.parse(request) {
     :query(query) => queries.run(@state, caller, @now, query)
     :command(command) => {

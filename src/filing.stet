@@ -14,11 +14,11 @@ const max_adjustments_caused = 1_000_000
 pub type Outcome = filed | duplicate | superseded
 
 // Who is calling, and what their request is checked against.
-pub data Context { caller: Party, parties: List<Party>, now: Moment }
+pub data Context { caller: Party, now: Moment }
 
 pub fn check(state: State, context: Context, wagon: Wagon, unsigned: Unsigned) -> Content {
   state.check_wagon(wagon)
-  if not context.parties.has(unsigned.other) { fail Rejection.unknown_party }
+  if not state.parties.has(unsigned.other) { fail Rejection.unknown_party }
   if not state.places.has(unsigned.place) { fail Rejection.unknown_place }
   if unsigned.time > context.now + clock_tolerance { fail Rejection.future }
   :report(wagon, unsigned.signed_by(context.caller) else fail Rejection.same_party)

@@ -9,12 +9,14 @@ import tasks
 import tls
 import server/config
 import server/listener
+import server/rules
 import server/saved_state
 import server/slots
 import ./commands
 import ./names { lessor, Party }
 import ./promises  // so that they're proved along with the program
 import ./queries
+import ./roster
 import ./state { database }
 import ./talk
 
@@ -49,6 +51,14 @@ fn read_identity(options: Options) -> tls.Identity? {
   }
 }
 
+fn enroll_parties(tokens: config.Tokens) {
+  listed = tokens.names().map(name => talk.party_named(name))
+  database.change(rules.no_caller(), (state, tx) => {
+    tx.allow_when_full()  // so that a server that's short of room can start, and answer queries
+    roster.enroll(edit state, listed, tx.now)
+  })
+}
+
 fn run_listener(address: net.Address, tokens: config.Tokens, identity: tls.Identity?) {
   has_listened = listener.serve(
     address.host,
@@ -69,6 +79,7 @@ fn main() {
   tokens = read_tokens()
   identity = read_identity(options)
   with saved_state.Store = database.open(store_options) {
+    enroll_parties(tokens)
     database.upkeep().run(() => run_listener(options.listen, tokens, identity))
   }
 }

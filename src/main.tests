@@ -274,6 +274,17 @@ test "a railway that has left can still be named, but can't sign in" {
   })
 }
 
+test "the server starts on a full disk, and answers queries and repeats" {
+  with_server(() => {
+    deliver()
+    expect send("db", receipt) == "OK filed"
+    set_disk_fault(:full)
+    restart_with(["lessor", "db"])
+    expect send("db", "HOURS 2027-01") == "OK 1\nw1 db 744 0"
+    expect send("db", receipt) == "OK duplicate"
+  })
+}
+
 type Railway = sbb | fs | obb | sncf
 
 // One run of the server: who else is in TOKENS, and whom db then names in new reports.

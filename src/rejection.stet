@@ -7,7 +7,7 @@ pub type Rejection =
   | lessor_only    // Only the leasing firm may do that.
   | unknown_wagon  // The wagon has never been leased.
   | unknown_lease  // None of the wagon's leases starts at that hour.
-  | unknown_party  // Nobody signs in under that name.
+  | unknown_party  // That name has never been in TOKENS.
   | unknown_place  // The place hasn't been registered.
   | same_party     // The caller can't hand a wagon to itself.
   | future         // The handover hasn't happened yet, or the month isn't over.

@@ -47,6 +47,7 @@ pub type Filings = store.Table<(Party, Reference), Filing, store.InMemory, Filin
 pub type Spans = store.Table<(Wagon, Hour), Span>
 
 pub data State {
+  parties: store.Table<Party, Moment> = store.Table(),  // when each was put on the roster
   places: Atlas = store.Table(),
   wagons: Wagons = store.Table(),
   filings: Filings = store.Table(),
@@ -79,6 +80,10 @@ pub State is saved_state.Stored {
 
     kept_own_name = tx.keeps_rule("a report is filed under its author's name", own_name)
     proved require kept_own_name
+
+    stays_known = after.parties.all_old_rows(before.parties, _ => false)
+    kept_stays_known = tx.keeps_rule("a party stays on the roster", stays_known)
+    proved require kept_stays_known
 
     stays_closed = after.closed_months.all_old_rows(before.closed_months, _ => false)
     kept_stays_closed = tx.keeps_rule("a closed month stays closed", stays_closed)

@@ -48,3 +48,7 @@ test "a report can't be filed under another party's name" {
   expect is_allowed(before, state => state.filings.put(("db", "r1"), receipt))
   expect not is_allowed(before, state => state.filings.put(("lessor", "r1"), receipt))
 }
+
+test "a party can't be taken off the roster" {
+  expect not is_allowed(Desk().state, state => state.parties.remove("db"))
+}

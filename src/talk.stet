@@ -57,10 +57,9 @@ pub fn handle_connection(
   caller = sign_in(edit connection, tokens) else return connection.send("ERR bad_login\n")
   connection.send("OK {caller}\n")
 
-  parties = tokens.names().map(name => party_named(name))
   loop {
     line = next_line(edit connection)
-    answer(edit connection, caller, parties, protocol.parse(line)) catch Rejection(reason) {
+    answer(edit connection, caller, protocol.parse(line)) catch Rejection(reason) {
       connection.send("ERR {reason.name}\n")
 
       // The caller may be speaking another protocol, so its later lines mustn't run as commands.
@@ -102,33 +101,30 @@ fn sign_in(edit connection: listener.Connection, tokens: config.Tokens) -> Party
   }
 }
 
-fn party_named(name: Str) -> Party { Party.of(name) else panic("main checked the tokens' names") }
+pub fn party_named(name: Str) -> Party {
+  Party.of(name) else panic("main checked the tokens' names")
+}
 
 // The slot is held until the reply is sent, so that unread replies can't fill the memory.
-fn answer(
-  edit connection: listener.Connection,
-  caller: Party,
-  parties: List<Party>,
-  request: Request,
-) {
+fn answer(edit connection: listener.Connection, caller: Party, request: Request) {
   slots.run_when_free(Str(caller), () => slots_per_party, max_wait_for_slot, () => {
-    connection.send("{respond(caller, parties, request)}\n")
+    connection.send("{respond(caller, request)}\n")
   }) else connection.send("ERR try_later\n")
 }
 
-fn respond(caller: Party, parties: List<Party>, request: Request) -> Text {
-  carry_out(caller, parties, request) catch error.Error(failure) {
+fn respond(caller: Party, request: Request) -> Text {
+  carry_out(caller, request) catch error.Error(failure) {
     // A write may have been saved even so, but every request is safe to send again.
     Log.line("can't complete a request: {failure}")
     "ERR try_later"
   }
 }
 
-fn carry_out(caller: Party, parties: List<Party>, request: Request) -> Text {
+fn carry_out(caller: Party, request: Request) -> Text {
   match request {
     :command(command) => {
       database.change(rules.no_caller(), (state, tx) => {
-        commands.run(edit state, Context { caller, parties, now: tx.now }, command)
+        commands.run(edit state, Context { caller, now: tx.now }, command)
       })
     }
     :query(query) => {
