@@ -2,6 +2,7 @@
 
 ## Open questions for the owner
 SPEC.md is silent on these. Each says what the server does today.
+- **May a revision that was superseded before the server recorded its parties name anybody?** Yes, and it gets `OK superseded`, which changes nothing. Only the highest revision was kept, so nothing shows whether it named a railway that has since left. The alternative is `ERR unknown_party`, which would break rule 8.
 - **Should the quotas last for ever?** They do. A party that has caused 1,000,000 adjustments can't correct a closed month again, or even withdraw a false report from one. With three years closed, a railway can get there in 7,000 requests, and leave 250,000 adjustments in another's list. And 1,000,000 references are only 20 for each wagon of a full fleet. The alternative is an allowance for each month, and data that grows without a limit.
 
 ## Rules that must always hold
@@ -12,6 +13,7 @@ SPEC.md is silent on these. Each says what the server does today.
 5. It makes no difference to a timeline how often, or in what order, the reports arrive.
 6. A request that was answered with OK is never lost.
 7. A railway reports only in its own name, and sees only what it's a party to.
+8. A report that was answered with OK gets OK when it's sent again, whoever else has left, and whatever allowance is used up.
 
 ## Other rules
 - Hours and months are in UTC. An hour goes to the railway that had the wagon when it began.

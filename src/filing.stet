@@ -4,6 +4,7 @@ import ./names { Party, Reference, Wagon }
 import ./reconcile
 import ./rejection { Rejection }
 import ./report { clock_tolerance, Unsigned }
+import ./roster
 import ./state { Content, Filing, Revision, State }
 
 // These quotas are for each party, so that one can't use up another's room.
@@ -16,9 +17,19 @@ pub type Outcome = filed | duplicate | superseded
 // Who is calling, and what their request is checked against.
 pub data Context { caller: Party, now: Moment }
 
-pub fn check(state: State, context: Context, wagon: Wagon, unsigned: Unsigned) -> Content {
+pub fn check(
+  state: State,
+  context: Context,
+  reference: Reference,
+  revision: Revision,
+  wagon: Wagon,
+  unsigned: Unsigned,
+) -> Content {
   state.check_wagon(wagon)
-  if not state.parties.has(unsigned.other) { fail Rejection.unknown_party }
+  if not roster.may_name(state, (context.caller, reference), revision, unsigned.other) {
+    fail Rejection.unknown_party
+  }
+
   if not state.places.has(unsigned.place) { fail Rejection.unknown_place }
   if unsigned.time > context.now + clock_tolerance { fail Rejection.future }
   :report(wagon, unsigned.signed_by(context.caller) else fail Rejection.same_party)

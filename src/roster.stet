@@ -1,6 +1,13 @@
 // The parties that a report may name. One that leaves TOKENS stays on the roster.
 import ./names { Party, Reference }
-import ./state { Filing, Filings, State }
+import ./state { Filing, Filings, Revision, State }
+
+// Nothing shows who was named in a revision that had been superseded when the roster began. So a
+// copy of one may name anybody, and is never filed.
+pub fn may_name(state: State, key: (Party, Reference), revision: Revision, party: Party) -> Bool {
+  state.parties.has(party)
+    or (state.revisions_before_roster.get(key) is some(highest) and revision < highest)
+}
 
 // Call this at each start, with the names in TOKENS.
 pub fn enroll(edit state: State, listed: [Party], now: Moment) {
@@ -17,7 +24,11 @@ pub fn enroll(edit state: State, listed: [Party], now: Moment) {
   var names = Set.of(listed)
 
   // Every start lists the lessor, so any reports here were saved before there was a roster.
-  if state.parties.size() == 0 { names.add_all(names_on_file(state.filings)) }
+  if state.parties.size() == 0 {
+    names.add_all(names_on_file(state.filings))
+    note_revisions(edit state)
+  }
+
   for name in names {
     invariant every party: Party {
       state.parties.row(party)
@@ -26,6 +37,13 @@ pub fn enroll(edit state: State, listed: [Party], now: Moment) {
     }
 
     if not state.parties.has(name) { state.parties.insert(name, now) }
+  }
+}
+
+fn note_revisions(edit state: State) {
+  for row in state.filings.all() {
+    revision = row.value().revision
+    if revision > 1 { state.revisions_before_roster.put(row.key(), revision) }
   }
 }
 

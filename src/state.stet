@@ -52,6 +52,9 @@ pub data State {
   wagons: Wagons = store.Table(),
   filings: Filings = store.Table(),
 
+  // The revision that each filing had when the roster began, if that wasn't its first.
+  revisions_before_roster: store.Table<(Party, Reference), Revision> = store.Table(),
+
   // The timelines, which are built from the tables above. A span's key has the hour that it ends.
   spans: Spans = store.Table(),
 
