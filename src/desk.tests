@@ -7,11 +7,12 @@ import ./names { Party }
 import ./protocol
 import ./queries
 import ./roster
-import ./state { State }
+import ./state { State, Usage }
 
 pub type Desk {
   pub state: State,
   pub now: Moment,
+  pub allowance: Usage = filing.full_allowance,
   pub wagon: Text = "w1",  // the one that `hand_over` reports on
 }
 
@@ -81,7 +82,7 @@ pub fn Desk.accept(edit self, lines: [Str]) {
 }
 
 fn Desk.carry_out(edit self, caller: Party, request: Str) -> Text {
-  context = Context { caller, now: @now }
+  context = Context { caller, now: @now, allowance: @allowance }
   match protocol.parse(request) {
     :query(query) => queries.run(@state, caller, @now, query)
     :command(command) => {

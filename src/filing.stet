@@ -5,17 +5,16 @@ import ./reconcile
 import ./rejection { Rejection }
 import ./report { clock_tolerance, Unsigned }
 import ./roster
-import ./state { Content, Filing, Revision, State }
+import ./state { Content, Filing, Revision, State, Usage }
 
 // These quotas are for each party, so that one can't use up another's room.
-const max_references = 1_000_000
+pub const full_allowance: Usage = Usage { references: 1_000_000, adjustments: 1_000_000 }
 const max_reports_per_wagon = 10_000
-const max_adjustments_caused = 1_000_000
 
 pub type Outcome = filed | duplicate | superseded
 
 // Who is calling, and what their request is checked against.
-pub data Context { caller: Party, now: Moment }
+pub data Context { caller: Party, now: Moment, allowance: Usage = full_allowance }
 
 pub fn check(
   state: State,
@@ -75,7 +74,7 @@ pub fn file(
   }
 
   state.filings.put((author, reference), Filing { revision, content })
-  if state.filings.count_under(author) > max_references { fail Rejection.quota }
+  if state.filings.count_under(author) > context.allowance.references { fail Rejection.quota }
   if content is :report(wagon, _) {
     count = state.filings.count_by(it => it.wagon, (wagon, author))
     if count > max_reports_per_wagon { fail Rejection.quota }
@@ -105,6 +104,6 @@ fn refresh_within_quota(edit state: State, context: Context, wagon: Wagon) {
   if made == 0 { return }
 
   total = (state.adjustments_caused.get(context.caller) else 0) + made
-  if total > max_adjustments_caused { fail Rejection.quota }
+  if total > context.allowance.adjustments { fail Rejection.quota }
   state.adjustments_caused.put(context.caller, total)
 }

@@ -1,4 +1,4 @@
-import ./desk { Desk }
+import ./desk { Desk, moment }
 
 test "a repeated report is filed once, and a revision can't be reused" {
   var desk = Desk()
@@ -53,9 +53,47 @@ test "a party at its quota for a wagon can still correct and withdraw, and other
 test "a party at its quota of adjustments can still report on open months" {
   var desk = Desk.after_delivery()
   desk.accept(["lessor CLOSE 2027-01"])
-  desk.state.adjustments_caused.put("db", max_adjustments_caused)
+  desk.state.adjustments_caused.put("db", 1_000_000)
   expect desk.ask("db GAVE r1 1 w1 sbb basel 2027-01-05T10:00:00Z") == "ERR quota"
   expect desk.ask("db WITHDRAW lessor-db 2") == "ERR quota"
   expect desk.ask("db GAVE r1 1 w1 sbb basel 2027-02-05T10:00:00Z") == "OK filed"
   expect desk.ask("sbb RECEIVED r1 1 w1 db basel 2027-01-05T10:00:00Z") == "OK filed"
+}
+
+// ## Monthly allowances
+
+test "a party that has used its last reference of the month gets more in the next" {
+  var desk = Desk.after_january("w6")
+  desk.allowance.references = 2
+  desk.now = moment("2026-06-30T23:59:59.999Z")
+  last = "db GAVE r1 1 w6 sbb basel 2026-01-05T00:00:00Z"
+  refused = "db GAVE r2 1 w6 sbb basel 2026-01-06T00:00:00Z"
+  expect desk.ask(last) == "OK filed"
+  expect desk.ask(refused) == "ERR quota"
+  expect desk.ask(last) == "OK duplicate"
+  expect desk.ask("db GAVE r1 2 w6 fs basel 2026-01-05T00:00:00Z") == "OK filed"
+  expect desk.ask("fs RECEIVED r1 1 w6 db basel 2026-01-05T00:00:00Z") == "OK filed"
+
+  desk.now = moment("2026-07-01T00:00:00Z")
+  expect desk.ask(refused) == "OK filed"
+}
+
+test "a party that has caused its last adjustment of the month can withdraw in the next" {
+  var desk = Desk.after_january("w7")
+  desk.allowance.adjustments = 3
+  desk.now = moment("2026-07-31T00:00:00Z")
+  desk.accept(["lessor CLOSE 2026-01", "db GAVE r1 1 w7 sbb basel 2026-01-05T00:00:00Z"])
+  queries = ["lessor REPORTS w7", "lessor TIMELINE w7", "lessor ADJUSTMENTS"]
+  before = queries.map(query => desk.ask(query))
+  expect desk.ask("db WITHDRAW r1 2") == "ERR quota"
+  expect queries.map(query => desk.ask(query)) == before
+
+  desk.now = moment("2026-08-01T00:00:00Z")
+  expect desk.ask("db WITHDRAW r1 2") == "OK filed"
+  expect desk.ask("lessor ADJUSTMENTS 3").lines() == [
+    "OK 3",
+    "4 2026-08-01T00:00:00Z 2026-01 w7 db 648 -648",
+    "5 2026-08-01T00:00:00Z 2026-01 w7 lessor 0 -648",
+    "6 2026-08-01T00:00:00Z 2026-01 w7 sbb 0 -648",
+  ]
 }

@@ -42,6 +42,9 @@ pub AdjustmentIndexes is store.Indexes<Int, Adjustment> {
   }
 }
 
+// A party's new references, and the adjustments that its reports cause for anyone.
+pub data Usage { references: Int = 0, adjustments: Int = 0 }
+
 pub type Wagons = store.Table<Wagon, Leases>
 pub type Filings = store.Table<(Party, Reference), Filing, store.InMemory, FilingIndexes>
 pub type Spans = store.Table<(Wagon, Hour), Span>
