@@ -1,8 +1,9 @@
 // Checks the rules in NOTES.md on generated requests, going only by the replies that callers get.
 import random
 import time
-import ./desk { Desk }
+import ./desk { Desk, moment }
 import ./runs { Car, desk_after, Name, new_desk, number, requests_for, rows, Step }
+import ./state { Usage }
 
 // Returns the railway for each hour of each wagon's timeline, or none if the hour is disputed.
 fn holders(edit desk: Desk) -> Map<(Car, Int), Text?> {
@@ -110,5 +111,50 @@ test "the order of reports, and repeats of them, make no difference" (
   var orderly = desk_after(changes + reports), messy = desk_after(jumbled + changes)
   for query in ["TIMELINE w1", "TIMELINE w2", "REPORTS w1", "REPORTS w2"] {
     expect messy.ask("lessor {query}") == orderly.ask("lessor {query}")
+  }
+}
+
+// What the server's clock says. It may be set back between requests.
+table Today         | month: Str | time: Str {
+  first_of_december | "2027-12"  | "2027-12-01T00:00:00Z"
+  last_of_december  | "2027-12"  | "2027-12-31T23:59:59.999Z"
+  new_year          | "2028-01"  | "2028-01-01T00:00:00Z"
+  a_year_on         | "2028-12"  | "2028-12-01T00:00:00Z"
+}
+
+test "a request is refused just if it needs more than its caller has left of the month" (
+  steps: List<(Step, Today)>,
+) {
+  set_time_limit(240s)
+  var desk = desk_after(["lessor CLOSE 2027-01", "lessor CLOSE 2027-02"])
+  desk.allowance = Usage { references: 2, adjustments: 8 }
+  var references = Set<(Text, Text)>(), spent = Map<(Text, Text), Usage>()
+  for index, (step, today) in steps {
+    desk.now = moment(today.time)
+
+    // The revisions go round, so that some are superseded or refused.
+    for request in step.requests(index % 5 + 1) {
+      var free = copy desk
+      free.allowance = filing.full_allowance
+      reply = free.ask(request)
+      if not (step.is_about_reports() and reply.starts_with("OK")) {
+        expect desk.ask(request) == reply
+        continue
+      }
+
+      words = request.words().map(word => Text(word))
+      reference = (words[0], words[2])
+      account = (words[0], Text(today.month))
+      var total = spent.get(account) else Usage {}
+      total.references += Int(not references.has(reference))
+      total.adjustments += free.state.adjustments.size() - desk.state.adjustments.size()
+      if total.references > 2 or total.adjustments > 8 {
+        expect desk.ask(request) == "ERR quota"
+      } else {
+        expect desk.ask(request) == reply
+        references.add(reference)
+        spent[account] = total
+      }
+    }
   }
 }
