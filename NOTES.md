@@ -3,7 +3,6 @@
 ## Open questions for the owner
 SPEC.md is silent on these. Each says what the server does today.
 - **May a revision that was superseded before the server recorded its parties name anybody?** Yes, and it gets `OK superseded`, which changes nothing. Only the highest revision was kept, so nothing shows whether it named a railway that has since left. The alternative is `ERR unknown_party`, which would break rule 8.
-- **Should the quotas last for ever?** They do. A party that has caused 1,000,000 adjustments can't correct a closed month again, or even withdraw a false report from one. With three years closed, a railway can get there in 7,000 requests, and leave 250,000 adjustments in another's list. And 1,000,000 references are only 20 for each wagon of a full fleet. The alternative is an allowance for each month, and data that grows without a limit.
 
 ## Rules that must always hold
 1. Every hour of a wagon's lease belongs to exactly one railway, or is marked as disputed.
@@ -31,7 +30,9 @@ SPEC.md is silent on these. Each says what the server does today.
 - A change to a lease or a place adjusts closed months, just as a report does. Other writes wait while a place is moved, which can take 10 seconds or more if the whole fleet has been there.
 - Months may be closed in any order. Closing one again does nothing.
 - Only a report's highest revision is kept. Revisions end at 2^63 - 1, so a report with that one can't be corrected or withdrawn.
-- There's room for 50,000 wagons. Each party may use 1,000,000 references, have 10,000 reports on one wagon, and cause 1,000,000 adjustments by its reports. Nothing is ever archived.
+- There's room for 50,000 wagons, and each party may have 10,000 reports on one wagon. Nothing is ever archived.
+- Each party may use 1,000,000 new references, and cause 1,000,000 adjustments by its reports, in each calendar month by the server's clock when the request runs. Nothing carries over, and a rejected request uses nothing. Neither a restart nor setting the clock back renews a month's allowance. What was used before there were monthly allowances counts toward no month.
+- A reference is new only the first time that it's filed, even by a withdrawal. A report or a withdrawal causes all the adjustments that it brings about, for any party. Changes to leases and places use no allowance.
 - A line may have 1,024 bytes. The connection is closed after `ERR bad_login` or `ERR bad_request`, and after 5 minutes of silence.
 - Four of a party's requests run at a time, across all of its connections, and each counts until its reply is sent. The rest wait their turn, and get `ERR try_later` after 2 minutes.
 - A public address gets 30 wrong tokens, and then one every 2 seconds. Beyond that, a token under 16 bytes gets `ERR try_later` and the connection is closed.

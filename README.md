@@ -45,6 +45,8 @@ A request is one line of words, and the first has to be `LOGIN token`. A name is
 
 `ref` is the caller's own name for the report, and revisions count from 1. To correct a report, send it with a higher revision. The highest counts, whenever it arrives, and the reply is `OK filed`, `OK duplicate` or `OK superseded`. A wagon's delivery and its return are handovers like any other, with `lessor` as one side.
 
+In each calendar month, in UTC, a party may use 1,000,000 new references and cause 1,000,000 adjustments. A request that needs more gets `ERR quota`, and can be sent again next month.
+
 | Query | Each line of the reply |
 |-|-|
 | `TIMELINE wagon` | `wagon start end hours held railway`, or `wagon start end hours disputed reason parties` |

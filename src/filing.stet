@@ -1,5 +1,6 @@
 // Takes in reports, which may be late, repeated, corrected or withdrawn, in any order.
 import ./audit { is_sound, is_up_to_date, is_valid }
+import ./hours
 import ./names { Party, Reference, Wagon }
 import ./reconcile
 import ./rejection { Rejection }
@@ -7,7 +8,8 @@ import ./report { clock_tolerance, Unsigned }
 import ./roster
 import ./state { Content, Filing, Revision, State, Usage }
 
-// These quotas are for each party, so that one can't use up another's room.
+// These quotas are for each party, so that one can't use up another's room. The allowance is for
+// each calendar month.
 pub const full_allowance: Usage = Usage { references: 1_000_000, adjustments: 1_000_000 }
 const max_reports_per_wagon = 10_000
 
@@ -71,10 +73,11 @@ pub fn file(
     }
 
     if current.content is :report(wagon, _) { wagons.add(wagon) }
+  } else {
+    spend(edit state, context, Usage { references: 1 })
   }
 
   state.filings.put((author, reference), Filing { revision, content })
-  if state.filings.count_under(author) > context.allowance.references { fail Rejection.quota }
   if content is :report(wagon, _) {
     count = state.filings.count_by(it => it.wagon, (wagon, author))
     if count > max_reports_per_wagon { fail Rejection.quota }
@@ -101,9 +104,16 @@ fn refresh_within_quota(edit state: State, context: Context, wagon: Wagon) {
   count_before = state.adjustments.size()
   reconcile.refresh(edit state, wagon, context.now)
   made = state.adjustments.size() - count_before
-  if made == 0 { return }
+  if made > 0 { spend(edit state, context, Usage { adjustments: made }) }
+}
 
-  total = (state.adjustments_caused.get(context.caller) else 0) + made
-  if total > context.allowance.adjustments { fail Rejection.quota }
-  state.adjustments_caused.put(context.caller, total)
+// Takes the amount from the caller's allowance for the month that the request runs in.
+fn spend(edit state: State, context: Context, amount: Usage) {
+  key = (context.caller, hours.month_at(context.now))
+  var used = state.usage.get(key) else Usage {}
+  used.references += amount.references
+  used.adjustments += amount.adjustments
+  if used.references > context.allowance.references { fail Rejection.quota }
+  if used.adjustments > context.allowance.adjustments { fail Rejection.quota }
+  state.usage.put(key, used)
 }

@@ -53,7 +53,7 @@ test "a party at its quota for a wagon can still correct and withdraw, and other
 test "a party at its quota of adjustments can still report on open months" {
   var desk = Desk.after_delivery()
   desk.accept(["lessor CLOSE 2027-01"])
-  desk.state.adjustments_caused.put("db", 1_000_000)
+  desk.state.usage.put(("db", hours.month_at(desk.now)), Usage { adjustments: 1_000_000 })
   expect desk.ask("db GAVE r1 1 w1 sbb basel 2027-01-05T10:00:00Z") == "ERR quota"
   expect desk.ask("db WITHDRAW lessor-db 2") == "ERR quota"
   expect desk.ask("db GAVE r1 1 w1 sbb basel 2027-02-05T10:00:00Z") == "OK filed"

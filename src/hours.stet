@@ -25,6 +25,8 @@ pub fn starting_at(moment: Moment) -> Hour? {
 // All the hours that are over at this moment.
 pub fn ended_by(now: Moment) -> Period { Period { start: 0, end: now.micros() / micros_per_hour } }
 
+pub fn month_at(moment: Moment) -> Month { time.date(moment).year_month() }
+
 pub fn of_month(month: Month) -> Period {
   require month.year >= 1970
 

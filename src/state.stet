@@ -66,10 +66,12 @@ pub data State {
 
   // These are numbered from 1, in the order that they were made.
   adjustments: store.Table<Int, Adjustment, store.InMemory, AdjustmentIndexes> = store.Table(),
-  adjustments_caused: store.Table<Party, Int> = store.Table(),  // by each party's reports
+
+  // Earlier months are kept, so that setting the clock back renews nothing.
+  usage: store.Table<(Party, Month), Usage> = store.Table(),
 }
 
-pub State is store.Tables
+pub State is store.Tables { removed = ["adjustments_caused"] }
 
 pub const database = saved_state.Database<State>.new()
 
