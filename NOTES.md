@@ -20,7 +20,7 @@ SPEC.md is silent on these. Each says what the server does today.
 - While only one side has reported a handover, the hours from that report on are disputed, even if it comes from a railway that never had the wagon.
 - The leasing firm can't rule on a dispute. Hours stay disputed until the railways' own reports agree, so a railway that stays silent, or keeps a false report on file, can keep them so.
 - A new version rebuilds no stored timeline, so a dispute keeps the parties that an earlier version gave it until the wagon's next change. Sending one of its leases again is such a change.
-- A report may be dated from 1970 up to 2 hours ahead of the server's clock. It may fall outside the wagon's leases.
+- A report may be dated from 1970 up to 2 hours ahead of the server's clock. That goes for a repeat too, so one can get `ERR future` while the clock is set back. A report may fall outside the wagon's leases.
 - A report has to name a wagon that has been leased, a registered place, and a party that has been in TOKENS at any start on this data. In data from a version that didn't record those, each name in a report on file counts too. Names are case-sensitive.
 - If a party reports receiving and giving a wagon at the same moment, it received it first.
 - A dispute's parties depend on its reason. For `missing_link` they're the holder and whoever next handed the wagon over; for `impossible_journey`, the holder and the parties on either side; for `returned`, the lessor, and also whoever returned it if the lease started before that railway's own time for the return; and for `unreported`, the lessor. Otherwise they're the receiver of the last confirmed handover, and everyone named in a party's latest report that follows or contradicts it. If reports tie, they all count.

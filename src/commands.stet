@@ -9,6 +9,7 @@ import ./protocol { Command, LessorCommand }
 import ./reconcile
 import ./rejection { Rejection }
 import ./report { Unsigned }
+import ./roster
 import ./state { Content, Filing, Filings, State }
 import ./statements
 
@@ -31,6 +32,14 @@ pub fn run(edit state: State, context: Context, command: Command) -> Text {
 
   // A request that isn't rejected has done what it asked.
   claim if succeeds { is_carried_out(command, context.caller, old state, state) }
+
+  // **An OK stands.** A report or a withdrawal that got one gets it again after any other request,
+  // unless the clock has been set back so far that it's in the future.
+  claim if succeeds and command is not :manage(_) { is_answered(state, context.caller, command) }
+  claim if succeeds { keeps_answers(old state, state) }
+  claim if is_answered(old state, context.caller, command) and not is_early(command, context.now) {
+    succeeds and identical(state, old state)
+  }
 
   match command {
     :manage(lessor_command) => {
@@ -75,6 +84,32 @@ spec fn says_the_same(content: Content, caller: Party, wagon: Wagon, sent: Unsig
   about == wagon
     and (report.giver, report.receiver) == sides
     and (report.side, report.place, report.time) == (sent.side, sent.place, sent.time)
+}
+
+// Nothing here depends on who is in TOKENS now, or on an allowance.
+spec fn is_answered(state: State, caller: Party, command: Command) -> Bool {
+  is_carried_out(command, caller, state, state) and match command {
+    :manage(_) => false
+    :withdraw(_, _) => true
+    :report(reference, revision, wagon, sent) => {
+      state.wagons.row(wagon) is not none
+        and state.places.row(sent.place) is not none
+        and sent.other != caller
+        and roster.may_name(state, (caller, reference), revision, sent.other)
+    }
+  }
+}
+
+pub spec fn keeps_answers(before: State, after: State) -> Bool {
+  every caller: Party {
+    every command: Command {
+      if is_answered(before, caller, command) { is_answered(after, caller, command) }
+    }
+  }
+}
+
+spec fn is_early(command: Command, now: Moment) -> Bool {
+  command is :report(_, _, _, sent) and sent.time > now + 2h
 }
 
 fn manage(edit state: State, command: LessorCommand, now: Moment) {

@@ -1,4 +1,5 @@
 // The parties that a report may name. One that leaves TOKENS stays on the roster.
+import ./commands
 import ./names { Party, Reference }
 import ./state { Filing, Filings, Revision, State }
 
@@ -20,6 +21,8 @@ pub fn enroll(edit state: State, listed: [Party], now: Moment) {
           or ((old state).parties.size() == 0 and is_named(state.filings, party)))
     }
   }
+
+  claim if (old state).parties.size() > 0 { commands.keeps_answers(old state, state) }
 
   var names = Set.of(listed)
 
