@@ -97,10 +97,11 @@ These are proved of every request:
 - Only the lessor changes a lease or a place, or closes a month, and a report never does.
 - Unless it's rejected, it does what it asks: the place or lease is saved as it was sent, the lease is removed, or the month is closed.
 - A report or a withdrawal that isn't rejected is kept as it was sent if its revision is the highest so far, and otherwise changes nothing.
+- An accepted report or withdrawal is charged for just the new reference and the adjustments that it adds, to its caller's allowance for that month, and never overdraws it.
 - A report or a withdrawal that was accepted is accepted again, and then changes nothing, whatever requests and changes to TOKENS came between, and whatever allowance is left. The exception is a report that's in the future because the server's clock has been set back.
 - It doesn't change a closed month's statement, reopen the month, or change or remove an adjustment.
 
-The proofs take the store's library on trust, and nothing rechecks data that an earlier version saved. They also take the code's word for which hours a month has, for whether one place can be reached from another in time, and for who a dispute's parties are. Those three are only tested.
+The proofs take the store's library on trust, and nothing rechecks data that an earlier version saved. They also take the code's word for which hours and moments a month has, for whether one place can be reached from another in time, and for who a dispute's parties are. Those three are only tested.
 
 Every change is also checked, as it runs, to leave the stored timelines with as many hours in total as the leases.
 
@@ -110,6 +111,7 @@ The rest is only tested. That includes:
 - a report's status, including that no name decides it, that a time that's over 2 hours out is flagged, and that a link left out of a journey is either disputed or flagged
 - that only four of a party's requests run at once, so that one can't crowd out the others
 - that each start records the names in TOKENS, and that a report can't name any other
+- that an allowance is 1,000,000, outlasts a restart, and refuses only a request that it has no room for
 - that valid requests are accepted, and that a change to one lease, place or report leaves the caller's others alone
 - checking a token, reading requests and writing replies
 - that a railway gets all of its lines, and that erasing whatever it isn't a party to changes no reply to its queries. NOTES.md lists what it can still learn, and how long a reply takes isn't tested.

@@ -1,6 +1,6 @@
 // Takes in reports, which may be late, repeated, corrected or withdrawn, in any order.
 import ./audit { is_sound, is_up_to_date, is_valid }
-import ./hours
+import ./hours { Month }
 import ./names { Party, Reference, Wagon }
 import ./reconcile
 import ./rejection { Rejection }
@@ -41,6 +41,20 @@ spec fn is_checked(state: State, caller: Party, content: Content) -> Bool {
   report.author() == caller and state.places.row(report.place) is not none
 }
 
+// The caller's month, and no other, has paid for the new references and adjustments, and isn't
+// overdrawn by them.
+spec fn is_charged(before: State, after: State, context: Context, new_references: Int) -> Bool {
+  key = (context.caller, hours.month_at(context.now))
+  (was, now) = (before.usage.row(key) else Usage {}, after.usage.row(key) else Usage {})
+  now.references - was.references == new_references
+    and now.adjustments - was.adjustments == after.adjustments.size() - before.adjustments.size()
+    and now.references <= max(was.references, context.allowance.references)
+    and now.adjustments <= max(was.adjustments, context.allowance.adjustments)
+    and every other: (Party, Month) {
+      other == key or after.usage.row(other) == before.usage.row(other)
+    }
+}
+
 // Only the highest revision under a reference counts, whenever it arrives.
 pub fn file(
   edit state: State,
@@ -62,6 +76,8 @@ pub fn file(
   }
 
   claim if succeeds and not is_newer { result != :filed and identical(state, old state) }
+
+  claim if succeeds { is_charged(old state, state, context, Int(on_file is none)) }
 
   author = context.caller
   var wagons = Set<Wagon>()  // A correction can move a report from one wagon to another.
@@ -94,6 +110,8 @@ pub fn file(
       is_sound(state) and every other: Wagon { _rest.has(other) or is_up_to_date(state, other) }
     }
 
+    invariant is_charged(old state, state, context, Int(on_file is none))
+
     refresh_within_quota(edit state, context, wagon)
   }
 
@@ -104,7 +122,7 @@ fn refresh_within_quota(edit state: State, context: Context, wagon: Wagon) {
   count_before = state.adjustments.size()
   reconcile.refresh(edit state, wagon, context.now)
   made = state.adjustments.size() - count_before
-  if made > 0 { spend(edit state, context, Usage { adjustments: made }) }
+  if made != 0 { spend(edit state, context, Usage { adjustments: made }) }
 }
 
 // Takes the amount from the caller's allowance for the month that the request runs in.
