@@ -117,4 +117,4 @@ The rest is only tested. That includes:
 - that a railway gets all of its lines, and that erasing whatever it isn't a party to changes no reply to its queries. NOTES.md lists what it can still learn, and how long a reply takes isn't tested.
 - that a request answered with OK survives a crash or a power failure
 
-slow/largest.sh runs the built server with the most wagons, and the most reports on one wagon, that the quotas in NOTES.md allow. It also corrects a place that all of those wagons have visited.
+slow/largest.sh runs the built server with the most wagons, the most reports on one wagon and the most references in a month that the quotas in NOTES.md allow. It also corrects a place that all of those wagons have visited.

@@ -1,8 +1,9 @@
 #!/usr/bin/env python3
 """Fills the built server from many connections at once, and checks and times each command.
 
-The test runner sets PROGRAM and PORT. The arguments are the number of wagons, and the number of
-handovers of the busiest one. slow/largest.sh passes the quotas.
+The test runner sets PROGRAM and PORT. The arguments are the number of wagons, the number of
+handovers of the busiest one, and the number of references that one more railway uses.
+slow/largest.sh passes the quotas.
 """
 import os
 import socket
@@ -12,7 +13,8 @@ import time
 from concurrent.futures import ThreadPoolExecutor
 from datetime import datetime, timedelta
 
-WAGONS, HANDOVERS = map(int, sys.argv[1:] or [2_500, 300])
+WAGONS, HANDOVERS, REFERENCES = map(int, sys.argv[1:] or [2_500, 300, 1_000])
+ALLOWANCE = 1_000_000
 CONNECTIONS = 32
 SECRET = "0123456789abcdef"
 
@@ -111,8 +113,17 @@ def check_shuttle():
     assert [row[0] for row in listing("db", "REPORTS shuttle")] == ["paired"] * 2 * HANDOVERS
 
 
+def check_allowance():
+    month = time.gmtime().tm_mon
+    send_all("fs", [f"WITHDRAW {n} 1" for n in range(REFERENCES)])
+    is_used_up = REFERENCES == ALLOWANCE and time.gmtime().tm_mon == month
+    send_all("fs", ["WITHDRAW extra 1"], "ERR quota" if is_used_up else "OK filed")
+    send_all("fs", ["WITHDRAW 0 1"], "OK duplicate")
+    send_all("fs", ["WITHDRAW 0 2"])
+
+
 def main():
-    tokens = ",".join(f"{party}:{party}-{SECRET}" for party in ["lessor", "db", "sbb"])
+    tokens = ",".join(f"{party}:{party}-{SECRET}" for party in ["lessor", "db", "sbb", "fs"])
     command = [os.environ["PROGRAM"], "--listen", f"127.0.0.1:{os.environ['PORT']}"]
     server = subprocess.Popen(command, env={**os.environ, "TOKENS": tokens}, stdout=subprocess.PIPE)
     try:
@@ -123,6 +134,7 @@ def main():
         check_misplaced_station(fleet)
         check_shuttle()
         send_all("lessor", ["PLACE basel 47.56 7.6"], "OK")  # This rebuilds every timeline.
+        check_allowance()
     finally:
         server.kill()
         server.wait()
