@@ -1,7 +1,6 @@
 # Notes
 
 ## Open questions for the owner
-SPEC.md is silent on these. Each says what the server does today.
 - **May a revision that was superseded before the server recorded its parties name anybody?** Yes, and it gets `OK superseded`, which changes nothing. Only the highest revision was kept, so nothing shows whether it named a railway that has since left. The alternative is `ERR unknown_party`, which would break rule 8.
 
 ## Rules that must always hold

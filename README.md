@@ -110,7 +110,7 @@ The rest is only tested. That includes:
 - that a railway is a party to the dispute if another's word takes an hour from it
 - a report's status, including that no name decides it, that a time that's over 2 hours out is flagged, and that a link left out of a journey is either disputed or flagged
 - that only four of a party's requests run at once, so that one can't crowd out the others
-- that each start records the names in TOKENS, and that a report can't name any other
+- that each start records the names in TOKENS, that a report can't name any other, and that reports saved before those were recorded can still be sent again
 - that an allowance is 1,000,000, outlasts a restart, and refuses only a request that it has no room for
 - that valid requests are accepted, and that a change to one lease, place or report leaves the caller's others alone
 - checking a token, reading requests and writing replies

@@ -14,4 +14,4 @@ pub type Rejection =
   | not_closed     // The month has no statement yet.
   | revision_used  // That revision is on file already, and says something else.
   | overlap        // The wagon is already leased for some of those hours.
-  | quota          // It's over the month's allowance, or a limit on wagons or one's reports.
+  | quota          // It's over the month's allowance, or a limit on wagons or their reports.

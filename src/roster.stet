@@ -4,7 +4,7 @@ import ./names { Party, Reference }
 import ./state { Filing, Filings, Revision, State }
 
 // Nothing shows who was named in a revision that had been superseded when the roster began. So a
-// copy of one may name anybody, and is never filed.
+// copy of one may name anybody. It's still superseded, so nothing is filed.
 pub fn may_name(state: State, key: (Party, Reference), revision: Revision, party: Party) -> Bool {
   state.parties.has(party)
     or (state.revisions_before_roster.get(key) is some(highest) and revision < highest)
