@@ -83,6 +83,8 @@ pub proof fn lengths_are_hours(parts: [Span], spans: [Span], period: Period) {
     column.length(parts) == column.hours(spans, period.start, period.end)
   } by {
     overlaps_are_hours(column, parts, period.start, period.end)
+
+    // Clipping changes no hour inside the period.
     prove every hour in period.start..period.end {
       column.has_hour(parts, hour) == column.has_hour(spans, hour)
     }

@@ -64,6 +64,8 @@ pub proof fn one_caller_never_shifts_an_hour(
   claim from == to
 
   (was, now) = (reports_on(before.filings, wagon), reports_on(after.filings, wagon))
+
+  // Each holder had both sides' word for the hour, in the reports of its own time.
   prove may_charge(was, hour, from) by { railway_holds_what_it_owes(before, wagon, hour, from) }
   prove may_charge(now, hour, to) by { railway_holds_what_it_owes(after, wagon, hour, to) }
   prove every report: Report {
