@@ -1,37 +1,41 @@
 # Notes
 
 ## Open questions for the owner
-- **May a revision that was superseded before the server recorded its parties name anybody?** Yes, and it gets `OK superseded`, which changes nothing. Only the highest revision was kept, so nothing shows whether it named a railway that has since left. The alternative is `ERR unknown_party`, which would break rule 8.
+- **May the lessor take a held or settled hour from a railway, by sending an offer as well as a ruling?** Yes, since the three steps give that. A ruling alone only makes the hour `contested`. But any party's offer that names another railway puts the hour in dispute, and the ruling then decides it. The alternative is to refuse the lessor's offers for hours that aren't in dispute.
 
 ## Rules that must always hold
 1. Every hour of a wagon's lease belongs to exactly one railway, or is marked as disputed.
 2. One railway's word alone never shifts hours to another.
 3. A closed statement never changes.
 4. Later corrections appear as separate adjustments, and a statement plus its adjustments equals the hours as they now stand.
-5. It makes no difference to a timeline how often, or in what order, the reports arrive.
+5. It makes no difference to a timeline how often, or in what order, the reports, offers and rulings on file arrived.
 6. A request that was answered with OK is never lost.
-7. A railway reports only in its own name, and sees only what it's a party to.
-8. A report that was answered with OK gets OK when it's sent again, whoever else has left, and whatever allowance is used up.
+7. A railway reports and offers only in its own name, and sees only what it's a party to. Only PENDING shows it an offer or a ruling that it didn't make and that doesn't name it.
+8. A report, an offer or a ruling that was answered with OK gets OK when it's sent again, whoever else has left, and whatever allowance is used up.
+9. A railway pays for an hour only on its own word and another party's, or by a ruling that names it. Only the lessor rules.
+10. While the rulings stay the same, nothing that one party sends passes an hour from one railway to another, whether it's held, settled or ruled.
 
 ## Other rules
 - Hours and months are in UTC. An hour goes to the railway that had the wagon when it began.
 - Only hours that have ended are shown or counted.
 - While only one side has reported a handover, the hours from that report on are disputed, even if it comes from a railway that never had the wagon.
-- The leasing firm can't rule on a dispute. Hours stay disputed until the railways' own reports agree, so a railway that stays silent, or keeps a false report on file, can keep them so.
+- No settlement is final. A later report or offer that adds a party to the hour reopens it, even one from a railway that never had the wagon, until that party offers the same or the lessor rules.
+- An offer or a ruling with several faults gets the first of `lessor_only`, `not_railway`, `unknown_wagon`, `unknown_party`, `revision_used`, `unknown_hours` and `quota`. A malformed word comes before all of those.
 - A new version rebuilds no stored timeline, so a dispute keeps the parties that an earlier version gave it until the wagon's next change. Sending one of its leases again is such a change.
 - A report may be dated from 1970 up to 2 hours ahead of the server's clock. That goes for a repeat too, so one can get `ERR future` while the clock is set back. A report may fall outside the wagon's leases.
 - A report has to name a wagon that has been leased, a registered place, and a party that has been in TOKENS at any start on this data. In data from a version that didn't record those, each name in a report on file counts too. Names are case-sensitive.
+- A revision that was superseded before the server recorded its parties may name anybody. It gets `OK superseded`, which changes nothing.
 - If a party reports receiving and giving a wagon at the same moment, it received it first.
-- A dispute's parties depend on its reason. For `missing_link` they're the holder and whoever next handed the wagon over; for `impossible_journey`, the holder and the parties on either side; for `returned`, the lessor, and also whoever returned it if the lease started before that railway's own time for the return; and for `unreported`, the lessor. Otherwise they're the receiver of the last confirmed handover, and everyone named in a party's latest report that follows or contradicts it. If reports tie, they all count.
+- The parties that the reports give a dispute depend on its reason. For `missing_link` they're the holder and whoever next handed the wagon over; for `impossible_journey`, the holder and the parties on either side; for `returned`, the lessor, and also whoever returned it if the lease started before that railway's own time for the return; and for `unreported`, the lessor. Otherwise they're the receiver of the last confirmed handover, and everyone named in a party's latest report that follows or contradicts it. If reports tie, they all count.
 - A railway's own time for a return is that of its latest report as the hour begins, even if that's a repeat under another reference. A lease that touches the one before is a lease of its own, but one whose end is moved keeps its start.
 - A report that's repeated under another reference, with a time within 24 hours of both the first copy's and the other side's, is taken for the same handover. If its time differs, one of the copies is flagged as unpaired, since two reports pair only if each is the other's nearest. If both sides repeat it and the repeats pair too, all four are flagged as `missing_link`.
 - Any party can tell which wagons, places and parties exist, and which months are closed. A dispute's line shows its reason and all of its parties to each of them. The quota of adjustments counts those that a party's reports cause for others too, so reaching it says something of their number.
 - A change to a lease or a place adjusts closed months, just as a report does. Other writes wait while a place is moved, which can take 10 seconds or more if the whole fleet has been there.
 - Months may be closed in any order. Closing one again does nothing.
-- Only a report's highest revision is kept. Revisions end at 2^63 - 1, so a report with that one can't be corrected or withdrawn.
-- There's room for 50,000 wagons, and each party may have 10,000 reports on one wagon. Nothing is ever archived.
-- Each party may use 1,000,000 new references, and cause 1,000,000 adjustments by its reports, in each calendar month by the server's clock when the request runs. Nothing carries over, and a rejected request uses nothing. Neither a restart nor setting the clock back renews a month's allowance. What was used before there were monthly allowances counts toward no month.
-- A reference is new only the first time that it's filed, even by a withdrawal. A report or a withdrawal causes all the adjustments that it brings about, for any party. Changes to leases and places use no allowance.
+- Only a reference's highest revision is kept. Revisions end at 2^63 - 1, so a report, an offer or a ruling with that one can't be corrected or withdrawn.
+- There's room for 50,000 wagons, and each party may have 10,000 reports, offers and rulings in all on one wagon. Nothing is ever archived.
+- Each party may use 1,000,000 new references, and cause 1,000,000 adjustments by its reports, offers and rulings, in each calendar month by the server's clock when the request runs. Nothing carries over, and a rejected request uses nothing. Neither a restart nor setting the clock back renews a month's allowance. What was used before there were monthly allowances counts toward no month.
+- A reference is new only the first time that it's filed, even by a withdrawal. A report, an offer, a ruling or a withdrawal causes all the adjustments that it brings about, for any party. Changes to leases and places use no allowance.
 - A line may have 1,024 bytes. The connection is closed after `ERR bad_login` or `ERR bad_request`, and after 5 minutes of silence.
 - Four of a party's requests run at a time, across all of its connections, and each counts until its reply is sent. The rest wait their turn, and get `ERR try_later` after 2 minutes.
 - A public address gets 30 wrong tokens, and then one every 2 seconds. Beyond that, a token under 16 bytes gets `ERR try_later` and the connection is closed.
