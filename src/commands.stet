@@ -6,6 +6,7 @@ import ./hours { Hour, Period }
 import ./leases { Leases }
 import ./names { lessor, Party, Place, Reference, Wagon }
 import ./protocol { Command, LessorCommand }
+import ./proposal { Terms }
 import ./reconcile
 import ./rejection { Rejection }
 import ./report { Unsigned }
@@ -33,8 +34,8 @@ pub fn run(edit state: State, context: Context, command: Command) -> Text {
   // A request that isn't rejected has done what it asked.
   claim if succeeds { is_carried_out(command, context.caller, old state, state) }
 
-  // **An OK stands.** A report or a withdrawal that got one gets it again after any other request,
-  // unless the clock has been set back so far that it's in the future.
+  // **An OK stands.** A report, a proposal or a withdrawal that got one gets it again after any
+  // other request, unless the clock has been set back so far that the report is in the future.
   claim if succeeds and command is not :manage(_) { is_answered(state, context.caller, command) }
   claim if succeeds { keeps_answers(old state, state) }
   claim if is_answered(old state, context.caller, command) and not is_early(command, context.now) {
@@ -49,6 +50,10 @@ pub fn run(edit state: State, context: Context, command: Command) -> Text {
     }
     :report(reference, revision, wagon, unsigned) => {
       content = filing.check(state, context, reference, revision, wagon, unsigned)
+      "OK {filing.file(edit state, context, reference, revision, content).name}"
+    }
+    :propose(reference, revision, wagon, terms) => {
+      content = filing.check_proposal(state, context, reference, revision, wagon, terms)
       "OK {filing.file(edit state, context, reference, revision, content).name}"
     }
     :withdraw(reference, revision) => {
@@ -75,6 +80,12 @@ spec fn is_carried_out(command: Command, caller: Party, before: State, after: St
           and kept.revision == revision
           and says_the_same(kept.content, caller, wagon, sent))
     }
+    :propose(reference, revision, wagon, sent) => {
+      revision < (before.filings.row((caller, reference))?.revision else 0)
+        or (after.filings.row((caller, reference)) is some(kept)
+          and kept.revision == revision
+          and proposes_the_same(kept.content, caller, wagon, sent))
+    }
   }
 }
 
@@ -84,6 +95,13 @@ spec fn says_the_same(content: Content, caller: Party, wagon: Wagon, sent: Unsig
   about == wagon
     and (report.giver, report.receiver) == sides
     and (report.side, report.place, report.time) == (sent.side, sent.place, sent.time)
+}
+
+spec fn proposes_the_same(content: Content, caller: Party, wagon: Wagon, sent: Terms) -> Bool {
+  :proposal(about, kept) = content else return false
+  (about, kept.period) == (wagon, sent.period)
+    and (kept.stance.kind, kept.stance.author) == (sent.kind, caller)
+    and kept.stance.railway == sent.railway
 }
 
 // Nothing here depends on who is in TOKENS now, or on an allowance.
@@ -96,6 +114,12 @@ spec fn is_answered(state: State, caller: Party, command: Command) -> Bool {
         and state.places.row(sent.place) is not none
         and sent.other != caller
         and roster.may_name(state, (caller, reference), revision, sent.other)
+    }
+    :propose(reference, revision, wagon, sent) => {
+      state.wagons.row(wagon) is not none
+        and (sent.kind is :offer or caller == lessor)
+        and sent.railway != lessor
+        and roster.may_name(state, (caller, reference), revision, sent.railway)
     }
   }
 }

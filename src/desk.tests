@@ -3,6 +3,7 @@ import time
 import server/saved_state
 import ./commands
 import ./filing { Context }
+import ./hours
 import ./names { Party }
 import ./protocol
 import ./queries
@@ -13,10 +14,15 @@ pub type Desk {
   pub state: State,
   pub now: Moment,
   pub allowance: Usage = filing.full_allowance,
-  pub wagon: Text = "w1",  // the one that `hand_over` reports on
+  pub wagon: Text = "w1",  // the one that `hand_over` and `timeline` are about
 }
 
 pub fn moment(text: Str) -> Moment { time.parse(text) else panic("it's a valid time") }
+
+// The start and end of a period, by their days in January 2026. Day 32 is 1 February.
+pub fn january(start: Int, end: Int) -> Text {
+  [start, end].map(day => hours.format(moment("2025-12-31T00:00:00Z") + 24h * day)).join(" ")
+}
 
 fn enrolled_state() -> State {
   var state = State {}
@@ -79,6 +85,19 @@ pub fn Desk.accept(edit self, lines: [Str]) {
     reply = @ask(line)
     if not reply.starts_with("OK") { expect (line, reply) == (line, "OK") }
   }
+}
+
+// Returns the lines of a listing that has one page.
+pub fn Desk.lines(edit self, query: Str) -> List<Text> {
+  var lines = @ask(query).lines().map(line => Text(line))
+  head = lines.remove(0)
+  expect head == "OK {lines.size}"
+  lines
+}
+
+// Returns the lines of the wagon's timeline, from their number of hours on.
+pub fn Desk.timeline(edit self, viewer: Str = "lessor") -> List<Text> {
+  @lines("{viewer} TIMELINE {@wagon}").map(line => line.words().list()[3..].join(" "))
 }
 
 fn Desk.carry_out(edit self, caller: Party, request: Str) -> Text {

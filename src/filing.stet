@@ -1,7 +1,8 @@
-// Takes in reports, which may be late, repeated, corrected or withdrawn, in any order.
+// Takes in reports and proposals, which may be repeated, corrected or withdrawn, in any order.
 import ./audit { is_sound, is_up_to_date, is_valid }
-import ./hours { Month }
+import ./hours { Month, Period }
 import ./names { Party, Reference, Wagon }
+import ./proposal { Terms }
 import ./reconcile
 import ./rejection { Rejection }
 import ./report { clock_tolerance, Unsigned }
@@ -11,7 +12,7 @@ import ./state { Content, Filing, Revision, State, Usage }
 // These quotas are for each party, so that one can't use up another's room. The allowance is for
 // each calendar month.
 pub const full_allowance: Usage = Usage { references: 1_000_000, adjustments: 1_000_000 }
-const max_reports_per_wagon = 10_000
+const max_filings_per_wagon = 10_000
 
 pub type Outcome = filed | duplicate | superseded
 
@@ -34,6 +35,39 @@ pub fn check(
   if not state.places.has(unsigned.place) { fail Rejection.unknown_place }
   if unsigned.time > context.now + clock_tolerance { fail Rejection.future }
   :report(wagon, unsigned.signed_by(context.caller) else fail Rejection.same_party)
+}
+
+pub fn check_proposal(
+  state: State,
+  context: Context,
+  reference: Reference,
+  revision: Revision,
+  wagon: Wagon,
+  terms: Terms,
+) -> Content {
+  proposal = terms.signed_by(context.caller)
+  state.check_wagon(wagon)
+  key = (context.caller, reference)
+  if not roster.may_name(state, key, revision, terms.railway) { fail Rejection.unknown_party }
+
+  // A repeat has to get its OK even if its hours have since left the caller's timeline.
+  on_file = state.filings.get(key)
+  if revision > (on_file?.revision else 0) {
+    known = known_hours(state, context, wagon, on_file)
+    if not terms.period.is_covered_by(known) { fail Rejection.unknown_hours }
+  }
+
+  :proposal(wagon, proposal)
+}
+
+fn known_hours(state: State, context: Context, wagon: Wagon, replaced: Filing?) -> List<Period> {
+  spans = state.visible_spans(context.caller, wagon, hours.ended_by(context.now))
+  var known = spans.map(span => span.period)
+  if replaced?.content is some(:proposal(about, proposal)) and about == wagon {
+    known.push(proposal.period)
+  }
+
+  known
 }
 
 spec fn is_checked(state: State, caller: Party, content: Content) -> Bool {
@@ -80,7 +114,7 @@ pub fn file(
   claim if succeeds { is_charged(old state, state, context, Int(on_file is none)) }
 
   author = context.caller
-  var wagons = Set<Wagon>()  // A correction can move a report from one wagon to another.
+  var wagons = Set<Wagon>()  // A correction can move a filing from one wagon to another.
   if state.filings.get((author, reference)) is some(current) {
     if revision < current.revision { return :superseded }
     if revision == current.revision {
@@ -88,15 +122,16 @@ pub fn file(
       return :duplicate
     }
 
-    if current.content is :report(wagon, _) { wagons.add(wagon) }
+    if current.content.wagon() is some(wagon) { wagons.add(wagon) }
   } else {
     spend(edit state, context, Usage { references: 1 })
   }
 
   state.filings.put((author, reference), Filing { revision, content })
-  if content is :report(wagon, _) {
+  if content.wagon() is some(wagon) {
     count = state.filings.count_by(it => it.wagon, (wagon, author))
-    if count > max_reports_per_wagon { fail Rejection.quota }
+      + state.filings.count_by(it => it.proposals, (wagon, author))
+    if count > max_filings_per_wagon { fail Rejection.quota }
     wagons.add(wagon)
   }
 

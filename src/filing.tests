@@ -1,4 +1,4 @@
-import ./desk { Desk, moment }
+import ./desk { Desk, january, moment }
 
 test "a repeated report is filed once, and a revision can't be reused" {
   var desk = Desk()
@@ -37,7 +37,7 @@ test "a party at its quota for a wagon can still correct and withdraw, and other
   var desk = Desk()
   unsigned = Unsigned { side: :gave, other: "sbb", place: "basel", time: desk.now }
   content = check(desk.state, Context { caller: "db", now: desk.now }, "r0", 1, "w1", unsigned)
-  for number in 0..max_reports_per_wagon {
+  for number in 0..max_filings_per_wagon {
     desk.state.filings.put(("db", Reference("r{number}")), Filing { revision: 1, content })
   }
 
@@ -48,6 +48,28 @@ test "a party at its quota for a wagon can still correct and withdraw, and other
     "db WITHDRAW r2 2",
     "db GAVE extra 1 w1 sbb basel 2027-01-05T10:00:00Z",
   ])
+}
+
+test "reports, offers and rulings share one quota for a wagon" {
+  var desk = Desk.after_january("w1")
+  kinds: List<Text> = [
+    "lessor GAVE REF w1 db basel 2026-01-01T00:00:00Z",
+    "lessor OFFER REF w1 {january(1, 2)} db",
+    "lessor RULE REF w1 {january(1, 2)} db",
+  ]
+  desk.accept([kinds[each(0..3)].replace("REF", "r1 1")])
+  sample = desk.state.filings.get(("lessor", "r1")) else panic("it was just filed")
+
+  // With the delivery, this leaves room for one more.
+  for number in 2..max_filings_per_wagon - 1 {
+    desk.state.filings.put(("lessor", Reference("r{number}")), sample)
+  }
+
+  expect desk.ask(kinds[1].replace("REF", "last 1")) == "OK filed"
+  for index, kind in kinds {
+    expect desk.ask(kind.replace("REF", "extra 1")) == "ERR quota"
+    expect desk.ask(kind.replace("REF", "last {index + 2}")) == "OK filed"
+  }
 }
 
 test "a party at its quota of adjustments can still report on open months" {

@@ -48,6 +48,16 @@ pub fn Period.overlap(self, other: Period) -> Period? {
   if start < end { Period { start, end } } else { none }
 }
 
+// Whether each of its hours is in one of the others.
+pub fn Period.is_covered_by(self, others: [Period]) -> Bool {
+  var reached = @start
+  for other in others.sorted_by(it => it.start) {
+    if other.start <= reached { reached = max(reached, other.end) }
+  }
+
+  reached >= @end
+}
+
 expect time.parse("1970-01-02T03:00:00+01:00") is some(moment) and starting_at(moment) == 26
 expect starting_at(start_of(26) + 1us) is none
 

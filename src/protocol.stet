@@ -3,6 +3,7 @@ import time
 import ./geography { Latitude, Longitude, Position }
 import ./hours { Hour, Month, Period }
 import ./names { Party, Place, Reference, Wagon }
+import ./proposal { Kind, Terms }
 import ./rejection { Rejection }
 import ./report { Side, Unsigned }
 import ./state { Revision }
@@ -15,6 +16,7 @@ pub type Query =
   | disputes(after: Wagon?)
   | reports(Wagon)
   | flagged(after: Wagon?)
+  | offers(Wagon)
   | hours(month: Month, after: Wagon?)
   | statement(month: Month, after: Wagon?)
   | adjustments(after: Int)
@@ -23,6 +25,7 @@ pub type Query =
 pub type Command =
   | manage(LessorCommand)
   | report(Reference, Revision, Wagon, Unsigned)
+  | propose(Reference, Revision, Wagon, Terms)
   | withdraw(Reference, Revision)
 
 pub type LessorCommand =
@@ -47,11 +50,14 @@ pub fn parse(line: [u8]) -> Request {
     ["CLOSE", name] => manage(:close(month(name)))
     ["GAVE", ..] => :command(parse_report(:gave, words[1..]))
     ["RECEIVED", ..] => :command(parse_report(:received, words[1..]))
+    ["OFFER", ..] => :command(parse_proposal(:offer, words[1..]))
+    ["RULE", ..] => :command(parse_proposal(:ruling, words[1..]))
     ["WITHDRAW", name, number] => :command(:withdraw(reference(name), revision(number)))
     ["TIMELINE", name] => :query(:timeline(wagon(name)))
     ["DISPUTES", ..] => :query(:disputes(optional_wagon(words[1..])))
     ["REPORTS", name] => :query(:reports(wagon(name)))
     ["FLAGGED", ..] => :query(:flagged(optional_wagon(words[1..])))
+    ["OFFERS", name] => :query(:offers(wagon(name)))
     ["HOURS", name, ..] => :query(:hours(month(name), optional_wagon(words[2..])))
     ["STATEMENT", name, ..] => :query(:statement(month(name), optional_wagon(words[2..])))
     ["ADJUSTMENTS"] => :query(:adjustments(0))
@@ -66,6 +72,12 @@ fn parse_report(side: Side, words: [Str]) -> Command {
   [name, number, wagon_name, other, place_name, at] = words else fail Rejection.bad_request
   unsigned = Unsigned { side, other: party(other), place: place(place_name), time: moment(at) }
   :report(reference(name), revision(number), wagon(wagon_name), unsigned)
+}
+
+fn parse_proposal(kind: Kind, words: [Str]) -> Command {
+  [name, number, wagon_name, start, end, railway] = words else fail Rejection.bad_request
+  terms = Terms { kind, period: period(start, end), railway: party(railway) }
+  :propose(reference(name), revision(number), wagon(wagon_name), terms)
 }
 
 // ## Words

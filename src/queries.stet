@@ -1,8 +1,9 @@
 // The requests that only read. Each shows the caller just what it's a party to.
 import ./custody { Span }
 import ./hours { Month, Period }
-import ./names { lessor, Party, Wagon }
+import ./names { lessor, Party, Reference, Wagon }
 import ./protocol { Query }
+import ./proposal { Proposal }
 import ./rejection { Rejection }
 import ./report { History }
 import ./review { Review, Status }
@@ -18,7 +19,7 @@ pub fn run(state: State, caller: Party, now: Moment, query: Query) -> Text {
   match query {
     :timeline(wagon) => {
       state.check_wagon(wagon)
-      listing(visible_spans(state, caller, wagon, past).map(span => span_line(wagon, span)))
+      listing(state.visible_spans(caller, wagon, past).map(span => span_line(wagon, span)))
     }
     :disputes(after) => page(state, after, wagon => dispute_lines(state, caller, wagon, past))
     :reports(wagon) => {
@@ -31,6 +32,10 @@ pub fn run(state: State, caller: Party, now: Moment, query: Query) -> Text {
         after,
         wagon => report_lines(state, caller, wagon, status => status is not :paired),
       )
+    }
+    :offers(wagon) => {
+      state.check_wagon(wagon)
+      listing(proposal_lines(state, wagon, proposal => proposal.stance.concerns(caller)))
     }
     :hours(month, after) => {
       period = hours.of_month(month).overlap(past) else return listing([])
@@ -67,12 +72,8 @@ fn page(state: State, after: Wagon?, lines_for: fn(Wagon) -> List<Text>) -> Text
 
 // ## Timelines
 
-fn visible_spans(state: State, caller: Party, wagon: Wagon, period: Period) -> List<Span> {
-  state.spans_in(wagon, period).filter(span => span.custody.concerns(caller))
-}
-
 fn dispute_lines(state: State, caller: Party, wagon: Wagon, past: Period) -> List<Text> {
-  visible_spans(state, caller, wagon, past)
+  state.visible_spans(caller, wagon, past)
     .filter(span => span.custody is :disputed(_, _))
     .map(span => span_line(wagon, span))
 }
@@ -85,9 +86,11 @@ fn span_line(wagon: Wagon, span: Span) -> Text {
     }
   }
 
-  start = hours.format(hours.start_of(span.period.start))
-  end = hours.format(hours.start_of(span.period.end))
-  "{wagon} {start} {end} {span.period.length()} {custody}"
+  "{wagon} {start_and_end(span.period)} {span.period.length()} {custody}"
+}
+
+fn start_and_end(period: Period) -> Text {
+  "{hours.format(hours.start_of(period.start))} {hours.format(hours.start_of(period.end))}"
 }
 
 // ## Reports
@@ -116,6 +119,21 @@ fn report_lines(
   }
 
   lines
+}
+
+// ## Offers and rulings
+
+fn proposal_lines(state: State, wagon: Wagon, is_wanted: fn(Proposal) -> Bool) -> List<Text> {
+  state.proposals_for(wagon)
+    .filter(((_, filing)) => is_wanted(filing.proposal()))
+    .sorted_by(((key, filing)) => (filing.proposal().period.start, Str(key.0), Str(key.1)))
+    .map(((key, filing)) => proposal_line(key.1, filing.revision, wagon, filing.proposal()))
+}
+
+fn proposal_line(reference: Reference, revision: Int, wagon: Wagon, proposal: Proposal) -> Text {
+  Proposal { stance, period } = proposal
+  request = "{stance.kind.verb} {reference} {revision} {wagon}"
+  "{stance.author} {request} {start_and_end(period)} {stance.railway}"
 }
 
 // ## Hours

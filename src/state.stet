@@ -8,6 +8,7 @@ import ./geography { Atlas }
 import ./hours { Hour, Month, Period }
 import ./leases { Leases }
 import ./names { Party, Reference, Wagon }
+import ./proposal { Proposal }
 import ./rejection { Rejection }
 import ./report { History, Report }
 import ./tally { Share }
@@ -15,16 +16,27 @@ import ./tally { Share }
 pub type Revision = Int where it >= 1
 
 // A withdrawal stays on file, so that a late copy of its report can't bring that back.
-pub type Content = report(Wagon, Report) | withdrawn
+pub type Content = report(Wagon, Report) | withdrawn | proposal(Wagon, Proposal)
+
+pub fn Content.wagon(self) -> Wagon? {
+  match self {
+    :report(wagon, _) | :proposal(wagon, _) => wagon
+    :withdrawn => none
+  }
+}
 
 pub data Filing { revision: Revision, content: Content }
 
-pub data FilingIndexes { wagon: store.Index<(Wagon, Party)> }
+pub data FilingIndexes {
+  wagon: store.Index<(Wagon, Party)>,  // just the reports
+  proposals: store.Index<(Wagon, Party)>,
+}
 
 pub FilingIndexes is store.Indexes<(Party, Reference), Filing> {
   fn add_keys(edit self, key: (Party, Reference), filing: Filing) {
     (author, _) = key
     if filing.content is :report(wagon, _) { @wagon.add((wagon, author)) }
+    if filing.content is :proposal(wagon, _) { @proposals.add((wagon, author)) }
   }
 }
 
@@ -42,7 +54,7 @@ pub AdjustmentIndexes is store.Indexes<Int, Adjustment> {
   }
 }
 
-// A party's new references, and the adjustments that its reports cause for anyone.
+// A party's new references, and the adjustments that its filings cause for anyone.
 pub data Usage { references: Int = 0, adjustments: Int = 0 }
 
 pub type Wagons = store.Table<Wagon, Leases>
@@ -83,10 +95,14 @@ pub State is saved_state.Stored {
     tx.guard_rule("the timelines have as many hours as the leases", accounted_for == leased)
 
     own_name = after.filings.all_changes(before.filings, ((party, _), _, filing) => {
-      if filing?.content is some(:report(_, report)) { report.author() == party } else { true }
+      match filing?.content {
+        some(:report(_, report)) => report.author() == party
+        some(:proposal(_, proposal)) => proposal.stance.author == party
+        some(:withdrawn) | none => true
+      }
     })
 
-    kept_own_name = tx.keeps_rule("a report is filed under its author's name", own_name)
+    kept_own_name = tx.keeps_rule("a filing is kept under its author's name", own_name)
     proved require kept_own_name
 
     stays_known = after.parties.all_old_rows(before.parties, _ => false)
@@ -155,6 +171,16 @@ pub fn Filing.report(self) -> Report {
   report
 }
 
+pub fn State.proposals_for(self, wagon: Wagon) -> List<((Party, Reference), Filing)> {
+  @filings.all_by(it => it.proposals).under(wagon).to_list()
+}
+
+// This is for a filing from `proposals_for`.
+pub fn Filing.proposal(self) -> Proposal {
+  :proposal(_, proposal) = @content else panic("the index of proposals has nothing else")
+  proposal
+}
+
 pub fn State.timeline(self, wagon: Wagon) -> List<Span> {
   claim if audit.is_orderly(@spans, wagon) { audit.lists_timeline(result, @spans, wagon) }
 
@@ -204,6 +230,11 @@ pub fn State.spans_in(self, wagon: Wagon, period: Period) -> List<Span> {
   }
 
   found
+}
+
+// Returns as much of that as the party may see.
+pub fn State.visible_spans(self, party: Party, wagon: Wagon, period: Period) -> List<Span> {
+  @spans_in(wagon, period).filter(span => span.custody.concerns(party))
 }
 
 // Returns each party's hours with the wagon in the period. HOURS and CLOSE both use this.

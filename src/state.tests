@@ -1,5 +1,5 @@
 // These tests break each rule in `State.rules` on purpose, which the commands never do.
-import ./desk { Desk }
+import ./desk { Desk, january }
 
 fn is_allowed(before: State, make_edit: fn(edit State)) -> Bool {
   var after = copy before, tx = saved_state.fake_tx("", Moment.epoch())
@@ -47,6 +47,14 @@ test "a report can't be filed under another party's name" {
   receipt = before.filings.get(("db", "lessor-db")) else panic("db has reported the delivery")
   expect is_allowed(before, state => state.filings.put(("db", "r1"), receipt))
   expect not is_allowed(before, state => state.filings.put(("lessor", "r1"), receipt))
+}
+
+test "an offer can't be filed under another party's name" {
+  var desk = Desk.after_january("w1")
+  desk.accept(["db OFFER o1 1 w1 {january(1, 2)} db"])
+  offer = desk.state.filings.get(("db", "o1")) else panic("it was just filed")
+  expect is_allowed(desk.state, state => state.filings.put(("db", "o2"), offer))
+  expect not is_allowed(desk.state, state => state.filings.put(("sbb", "o2"), offer))
 }
 
 test "a party can't be taken off the roster" {
