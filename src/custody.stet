@@ -1,4 +1,4 @@
-// Who has a wagon for a run of hours.
+// Who pays for a run of a wagon's hours.
 import ./hours { Period }
 import ./names { lessor, Party }
 
@@ -12,8 +12,12 @@ pub type Reason =
   | missing_link  // The wagon next turned up with someone that its holder never gave it to.
   | impossible_journey  // The holder couldn't have got the wagon to its next handover in time.
   | returned  // The wagon is back with the leasing firm, though its lease is still running.
+  | contested  // An offer or a ruling is at odds with who would otherwise pay.
 
-pub type Custody = held(Party) | disputed(reason: Reason, parties: List<Party>)
+pub type Custody =
+  | held(Party)  // by the reports
+  | disputed(reason: Reason, parties: List<Party>)
+  | settled(Party)  // by an offer from each party to the dispute
 
 pub data Span { period: Period, custody: Custody }
 
@@ -24,10 +28,18 @@ pub fn dispute(reason: Reason, parties: [Party]) -> Custody {
   :disputed(reason, sorted)
 }
 
+// Returns none if the hours are disputed.
+pub fn Custody.payer(self) -> read Party? {
+  match self {
+    :held(railway) | :settled(railway) => railway
+    :disputed(_, _) => none
+  }
+}
+
 // All of a wagon's hours concern the leasing firm.
 pub fn Custody.concerns(self, party: Party) -> Bool {
   party == lessor or match self {
-    :held(railway) => railway == party
+    :held(railway) | :settled(railway) => railway == party
     :disputed(_, parties) => parties.has(party)
   }
 }

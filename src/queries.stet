@@ -81,6 +81,7 @@ fn dispute_lines(state: State, caller: Party, wagon: Wagon, past: Period) -> Lis
 fn span_line(wagon: Wagon, span: Span) -> Text {
   custody = match span.custody {
     :held(railway) => "held {railway}"
+    :settled(railway) => "settled {railway}"
     :disputed(reason, parties) => {
       "disputed {reason.name} {parties.map(party => Text(party)).join(",")}"
     }

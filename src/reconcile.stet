@@ -1,4 +1,4 @@
-// Keeps the stored timelines in step with the reports, leases and places that they're built from.
+// Keeps the stored timelines in step with the filings, leases and places that they're built from.
 import ./accounts { is_difference }
 import ./audit {
   has_same_timeline, is_leased, is_orderly, is_sound, is_stored, is_up_to_date, lists_timeline,
@@ -8,6 +8,7 @@ import ./counting { are_disjoint }
 import ./custody { are_apart, has_hour, Span }
 import ./hours { Hour }
 import ./names { Wagon }
+import ./settlement
 import ./state { Spans, State }
 import ./statements
 import ./timeline { is_all_right }
@@ -59,7 +60,8 @@ fn rebuild(state: State, wagon: Wagon) -> List<Span> {
 
   // One timeline is cut to fit all of the leases, so that the reports are only read once.
   later_starts = leases.periods[1..].map(lease => lease.start)
-  spans = leases.parts_of(timeline.build(history, state.places, extent, later_starts))
+  reported = timeline.build(history, state.places, extent, later_starts)
+  spans = leases.parts_of(settlement.apply(reported, state.proposals(wagon)))
 
   spec on_file = reports_on(state.filings, wagon)
   prove every span in spans { is_all_right(on_file, state.places, span) } by {

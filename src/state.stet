@@ -175,6 +175,10 @@ pub fn State.proposals_for(self, wagon: Wagon) -> List<((Party, Reference), Fili
   @filings.all_by(it => it.proposals).under(wagon).to_list()
 }
 
+pub fn State.proposals(self, wagon: Wagon) -> List<Proposal> {
+  @proposals_for(wagon).map(((_, filing)) => filing.proposal())
+}
+
 // This is for a filing from `proposals_for`.
 pub fn Filing.proposal(self) -> Proposal {
   :proposal(_, proposal) = @content else panic("the index of proposals has nothing else")

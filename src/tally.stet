@@ -53,7 +53,7 @@ fn Share.minus(self, other: Share) -> Share {
 fn Share.is_empty(self) -> Bool { @agreed == 0 and @disputed == 0 }
 
 fn agreed_hours(span: Span, party: Party) -> Int {
-  if span.custody is :held(railway) and railway == party { span.period.length() } else { 0 }
+  if span.custody.payer() == party { span.period.length() } else { 0 }
 }
 
 fn disputed_hours(span: Span, party: Party) -> Int {
@@ -77,7 +77,7 @@ fn parties_to(spans: [Span]) -> List<Party> {
     }
 
     match span.custody {
-      :held(railway) => parties.add(railway)
+      :held(railway) | :settled(railway) => parties.add(railway)
       :disputed(_, involved) => parties.extend(involved)
     }
   }

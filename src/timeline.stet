@@ -99,7 +99,7 @@ pub fn build(
   spans
 }
 
-fn append(edit spans: List<Span>, take span: Span) {
+pub fn append(edit spans: List<Span>, take span: Span) {
   require if spans.last() is some(last) { last.period.end == span.period.start }
 
   claim spans.last()?.period.end == span.period.end

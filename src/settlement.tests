@@ -1,0 +1,98 @@
+// Disputes that end, or begin, by offers and rulings.
+import ./desk { Desk, january }
+
+// The start and end of a period, by their hours on 5 January.
+fn on_the_fifth(start: Int, end: Int) -> Text {
+  "2026-01-05T{start}:00:00Z 2026-01-05T{end}:00:00Z"
+}
+
+test "two railways split the difference between their times" {
+  var desk = Desk.after_january("w1")
+  desk.accept([
+    "db GAVE r1 1 w1 sbb basel 2026-01-05T10:00:00Z",
+    "sbb RECEIVED r1 1 w1 db basel 2026-01-05T13:00:00Z",
+  ])
+  (timeline, flagged) = (desk.lines("lessor TIMELINE w1"), desk.lines("lessor FLAGGED"))
+  expect desk.ask("db OFFER o1 1 w1 2026-01-05T11:00:00+01:00 2026-01-05T13:00:00Z sbb")
+    == "OK filed"
+  expect desk.lines("lessor TIMELINE w1") == timeline
+
+  desk.accept(["sbb OFFER o1 1 w1 {on_the_fifth(11, 13)} sbb"])
+  expect desk.lines("lessor TIMELINE w1") == [
+    "w1 2026-01-01T00:00:00Z 2026-01-05T10:00:00Z 106 held db",
+    "w1 2026-01-05T10:00:00Z 2026-01-05T11:00:00Z 1 disputed times_differ db,sbb",
+    "w1 2026-01-05T11:00:00Z 2026-01-05T13:00:00Z 2 settled sbb",
+    "w1 2026-01-05T13:00:00Z 2026-02-01T00:00:00Z 635 held sbb",
+  ]
+  expect desk.lines("lessor HOURS 2026-01") == ["w1 db 106 1", "w1 lessor 0 1", "w1 sbb 637 1"]
+  expect desk.timeline("db") == ["106 held db", "1 disputed times_differ db,sbb"]
+
+  expect desk.ask("db OFFER o1 2 w1 {on_the_fifth(11, 13)} sbb") == "OK filed"
+  for name in ["db", "sbb"] {
+    desk.accept(["{name} OFFER o2 1 w1 {on_the_fifth(10, 11)} db"])
+  }
+
+  expect desk.lines("lessor HOURS 2026-01") == ["w1 db 107 0", "w1 sbb 637 0"]
+  for name in ["lessor", "db", "sbb", "fs"] { expect desk.ask("{name} DISPUTES") == "OK 0" }
+
+  expect flagged.size == 2 and desk.lines("lessor FLAGGED") == flagged
+}
+
+test "a settlement outlasts a correction, but not a withdrawn offer" {
+  var desk = Desk.after_january("w2")
+  desk.accept([
+    "db GAVE r1 1 w2 sbb basel 2026-01-05T13:00:00Z",
+    "sbb RECEIVED r1 1 w2 db basel 2026-01-05T10:00:00Z",
+    "db OFFER o1 1 w2 {on_the_fifth(10, 13)} db",
+    "sbb OFFER o1 1 w2 {on_the_fifth(10, 13)} db",
+  ])
+  expect desk.timeline() == ["106 held db", "3 settled db", "635 held sbb"]
+  desk.accept(["db GAVE r1 2 w2 sbb basel 2026-01-05T10:00:00Z"])
+  expect desk.timeline() == ["106 held db", "3 settled db", "635 held sbb"]
+  desk.accept(["db WITHDRAW o1 2"])
+  expect desk.timeline() == ["106 held db", "3 disputed contested db,sbb", "635 held sbb"]
+  desk.accept(["sbb WITHDRAW o1 2"])
+  expect desk.timeline() == ["106 held db", "638 held sbb"]
+}
+
+test "a dispute among three parties takes an offer from each" {
+  var desk = Desk.after_january("w5")
+  offer = "OFFER o1 1 w5 {january(1, 32)} db"
+  desk.accept(["fs GAVE r1 1 w5 sncf basel 2026-01-21T00:00:00Z", "db {offer}", "fs {offer}"])
+  expect desk.timeline() == ["480 settled db", "264 disputed unconfirmed db,fs,sncf"]
+  expect desk.ask("sncf OFFERS w5") == "OK 0"
+
+  expect desk.ask("sncf {offer}") == "ERR unknown_hours"
+  expect desk.ask("sncf OFFER o1 1 w5 {january(21, 32)} db") == "OK filed"
+  expect desk.timeline() == ["744 settled db"]
+  expect desk.timeline("fs").is_empty()
+  expect desk.ask("fs {offer}") == "OK duplicate"
+}
+
+test "an offer contests hours that weren't in dispute, and counts for those that are leased" {
+  var desk = Desk.after_january("w7")
+  offer = "OFFER o1 1 w7 {january(20, 32)} sbb"
+  desk.accept(["db {offer}"])
+  expect desk.timeline() == ["456 held db", "288 disputed contested db,sbb"]
+  desk.accept(["sbb {offer}"])
+  expect desk.timeline() == ["456 held db", "288 settled sbb"]
+
+  desk.accept(["lessor LEASE w7 {january(1, 25)}"])
+  expect desk.timeline() == ["456 held db", "120 settled sbb"]
+  expect desk.ask("db {offer}") == "OK duplicate"
+  desk.accept(["lessor LEASE w7 {january(1, 32)}"])
+  expect desk.timeline() == ["456 held db", "288 settled sbb"]
+
+  desk.accept(["sbb OFFER o2 1 w7 {january(31, 32)} fs"])
+  expect desk.timeline() == ["456 held db", "264 settled sbb", "24 disputed contested db,fs,sbb"]
+}
+
+test "an offer that's corrected to another wagon mends both timelines" {
+  var desk = Desk.after_january("w1")
+  desk.accept([
+    "lessor LEASE w2 {january(1, 2)}",
+    "lessor OFFER o1 1 w1 {january(1, 2)} sbb",
+    "lessor OFFER o1 2 w2 {january(1, 2)} sbb",
+  ])
+  expect desk.lines("lessor DISPUTES") == ["w2 {january(1, 2)} 24 disputed unreported lessor,sbb"]
+}
