@@ -10,7 +10,7 @@ pub data Column { party: Party, is_agreed: Bool }
 
 pub spec fn Column.takes(self, custody: Custody) -> Bool {
   match custody {
-    :held(railway) | :settled(railway) => @is_agreed and @party == railway
+    :held(railway) | :settled(railway) | :ruled(railway) => @is_agreed and @party == railway
     :disputed(_, parties) => not @is_agreed and (@party == lessor or parties.has(@party))
   }
 }

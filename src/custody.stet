@@ -18,6 +18,7 @@ pub type Custody =
   | held(Party)  // by the reports
   | disputed(reason: Reason, parties: List<Party>)
   | settled(Party)  // by an offer from each party to the dispute
+  | ruled(Party)    // by the leasing firm
 
 pub data Span { period: Period, custody: Custody }
 
@@ -31,7 +32,7 @@ pub fn dispute(reason: Reason, parties: [Party]) -> Custody {
 // Returns none if the hours are disputed.
 pub fn Custody.payer(self) -> read Party? {
   match self {
-    :held(railway) | :settled(railway) => railway
+    :held(railway) | :settled(railway) | :ruled(railway) => railway
     :disputed(_, _) => none
   }
 }
@@ -39,7 +40,7 @@ pub fn Custody.payer(self) -> read Party? {
 // All of a wagon's hours concern the leasing firm.
 pub fn Custody.concerns(self, party: Party) -> Bool {
   party == lessor or match self {
-    :held(railway) | :settled(railway) => railway == party
+    :held(railway) | :settled(railway) | :ruled(railway) => railway == party
     :disputed(_, parties) => parties.has(party)
   }
 }

@@ -26,7 +26,7 @@ pub fn january(start: Int, end: Int) -> Text {
 
 fn enrolled_state() -> State {
   var state = State {}
-  roster.enroll(edit state, ["lessor", "db", "sbb", "fs", "sncf"], Moment.epoch())
+  roster.enroll(edit state, ["lessor", "db", "sbb", "fs", "sncf", "obb"], Moment.epoch())
   state
 }
 

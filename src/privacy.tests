@@ -81,7 +81,7 @@ fn known_to(state: State, railway: Party) -> State {
 
   for (key, span) in state.spans.all().to_list() {
     parties: List<Party> = match span.custody {
-      :held(payer) | :settled(payer) => [payer]
+      :held(payer) | :settled(payer) | :ruled(payer) => [payer]
       :disputed(_, involved) => involved
     }
 

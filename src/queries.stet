@@ -82,6 +82,7 @@ fn span_line(wagon: Wagon, span: Span) -> Text {
   custody = match span.custody {
     :held(railway) => "held {railway}"
     :settled(railway) => "settled {railway}"
+    :ruled(railway) => "ruled {railway}"
     :disputed(reason, parties) => {
       "disputed {reason.name} {parties.map(party => Text(party)).join(",")}"
     }

@@ -1,7 +1,7 @@
 // Decides who pays for each hour, once the reports have made it held or disputed.
 import ./custody { Custody, dispute, Span }
 import ./hours { Period }
-import ./names { Party }
+import ./names { lessor, Party }
 import ./proposal { Proposal, Stance }
 import ./sweep { Sweep }
 import ./timeline
@@ -26,7 +26,8 @@ pub fn apply(take reported: List<Span>, proposals: [Proposal]) -> List<Span> {
 }
 
 fn decide(reported: Custody, stances: [Stance]) -> Custody {
-  after_offers(reported, stances.filter(it => it.kind is :offer))
+  offered = after_offers(reported, stances.filter(it => it.kind is :offer))
+  after_rulings(offered, stances.filter(it => it.kind is :ruling))
 }
 
 fn after_offers(reported: Custody, offers: [Stance]) -> Custody {
@@ -45,4 +46,19 @@ fn agreed_payer(parties: [Party], offers: [Stance]) -> Party? {
   railway = (try offers.first_where(it => it.author != it.railway)).railway
   has_everyone = parties.all(party => offers.any(it => it.author == party))
   if has_everyone and offers.all(it => it.railway == railway) { railway } else { none }
+}
+
+fn after_rulings(offered: Custody, rulings: [Stance]) -> Custody {
+  railway = rulings.first()?.railway else return offered
+  is_clear = rulings.all(it => it.railway == railway)
+  involved: List<Party> = match offered {
+    :disputed(_, _) if is_clear => return :ruled(railway)
+    :disputed(_, parties) => parties
+    :held(payer) | :settled(payer) | :ruled(payer) => {
+      if is_clear and payer == railway { return offered }
+      [payer]
+    }
+  }
+
+  dispute(:contested, involved + rulings.map(it => it.railway) + [lessor])
 }

@@ -1,5 +1,6 @@
 // Disputes that end, or begin, by offers and rulings.
 import ./desk { Desk, january }
+import ./runs { number, rows }
 
 // The start and end of a period, by their hours on 5 January.
 fn on_the_fifth(start: Int, end: Int) -> Text {
@@ -95,4 +96,86 @@ test "an offer that's corrected to another wagon mends both timelines" {
     "lessor OFFER o1 2 w2 {january(1, 2)} sbb",
   ])
   expect desk.lines("lessor DISPUTES") == ["w2 {january(1, 2)} 24 disputed unreported lessor,sbb"]
+}
+
+// ## Rulings
+
+// db says that it gave w3 to obb, which says nothing. January closes, and then the lessor rules.
+fn desk_with_ruling() -> Desk {
+  var desk = Desk.after_january("w3")
+  desk.accept([
+    "db GAVE r1 1 w3 obb basel 2026-01-05T00:00:00Z",
+    "lessor CLOSE 2026-01",
+    "lessor RULE u1 1 w3 {january(5, 32)} obb",
+  ])
+  desk
+}
+
+test "a ruling bills a silent railway, and adjusts a closed month" {
+  var desk = desk_with_ruling()
+  expect desk.timeline() == ["96 held db", "648 ruled obb"]
+  expect desk.timeline("db") == ["96 held db"]
+  expect desk.lines("obb TIMELINE w3") == ["w3 {january(5, 32)} 648 ruled obb"]
+  expect desk.lines("lessor STATEMENT 2026-01")
+    == ["w3 db 96 648", "w3 lessor 0 648", "w3 obb 0 648"]
+  expect rows(edit desk, "lessor ADJUSTMENTS").map(row => row[3..].join(" "))
+    == ["w3 db 0 -648", "w3 lessor 0 -648", "w3 obb 648 -648"]
+  expect desk.lines("obb OFFERS w3") == ["lessor RULE u1 1 w3 {january(5, 32)} obb"]
+  expect desk.ask("db OFFERS w3") == "OK 0"
+
+  for request in ["obb OFFER o1 1 w3 {january(5, 32)} db", "obb WITHDRAW o1 2"] {
+    expect desk.ask(request) == "OK filed"
+    expect desk.timeline() == ["96 held db", "648 ruled obb"]
+  }
+}
+
+test "late reports that contradict a ruling put its hours back in dispute" {
+  var desk = desk_with_ruling()
+  desk.accept(["obb RECEIVED r1 1 w3 db basel 2026-01-05T00:00:00Z"])
+  expect desk.timeline() == ["96 held db", "648 held obb"]
+  desk.hand_over("obb", "fs", "basel 2026-01-20T00:00:00Z")
+  expect desk.timeline() == ["96 held db", "360 held obb", "288 disputed contested fs,lessor,obb"]
+
+  desk.accept(["lessor RULE u1 2 w3 {january(5, 20)} obb"])
+  expect desk.timeline() == ["96 held db", "360 held obb", "288 held fs"]
+  adjustments = rows(edit desk, "fs ADJUSTMENTS")
+  expect adjustments.sum(row => number(row[5])) == 288
+  expect adjustments.sum(row => number(row[6])) == 0
+}
+
+test "two rulings that name different railways contest the hours that they share" {
+  var desk = Desk.after_january("w6")
+  desk.hand_over("db", "lessor", "basel 2026-01-31T00:00:00Z")
+  desk.accept(["lessor RULE u1 1 w6 {january(31, 32)} db"])
+  expect desk.timeline() == ["720 held db", "24 ruled db"]
+  desk.accept(["lessor RULE u2 1 w6 2026-01-31T12:00:00Z 2026-02-01T00:00:00Z sbb"])
+  expect desk.timeline() == ["720 held db", "12 ruled db", "12 disputed contested db,lessor,sbb"]
+  desk.accept(["lessor WITHDRAW u1 2"])
+  expect desk.timeline() == ["720 held db", "12 disputed returned db,lessor", "12 ruled sbb"]
+}
+
+test "a ruling leaves a settlement that it agrees with, and contests any other" {
+  var desk = Desk.after_january("w1")
+  for name in ["db", "sbb"] { desk.accept(["{name} OFFER o1 1 w1 {january(1, 32)} sbb"]) }
+  desk.accept(["lessor RULE u1 1 w1 {january(1, 9)} sbb"])
+  expect desk.timeline() == ["744 settled sbb"]
+  desk.accept(["lessor RULE u1 2 w1 {january(1, 32)} fs"])
+  expect desk.timeline() == ["744 disputed contested fs,lessor,sbb"]
+}
+
+// NOTES.md puts this to the owner.
+test "a ruling decides held hours once the lessor's own offer has put them in dispute" {
+  var desk = Desk.after_january("w1")
+  desk.accept(["lessor RULE u1 1 w1 {january(1, 32)} sbb"])
+  expect desk.timeline() == ["744 disputed contested db,lessor,sbb"]
+  desk.accept(["lessor OFFER o1 1 w1 {january(1, 32)} sbb"])
+  expect desk.timeline() == ["744 ruled sbb"]
+}
+
+test "a ruling's adjustments come out of the lessor's allowance" {
+  var desk = desk_with_ruling()
+  desk.allowance.adjustments = 5
+  expect desk.ask("lessor RULE u1 2 w3 {january(5, 20)} obb") == "ERR quota"
+  desk.allowance.adjustments = 6
+  expect desk.ask("lessor RULE u1 2 w3 {january(5, 20)} obb") == "OK filed"
 }

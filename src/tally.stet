@@ -77,7 +77,7 @@ fn parties_to(spans: [Span]) -> List<Party> {
     }
 
     match span.custody {
-      :held(railway) | :settled(railway) => parties.add(railway)
+      :held(railway) | :settled(railway) | :ruled(railway) => parties.add(railway)
       :disputed(_, involved) => parties.extend(involved)
     }
   }

@@ -13,7 +13,7 @@ fn describe(reports: List<Report>, later_starts: [Hour] = []) -> List<Text> {
       custody = match span.custody {
         :held(railway) => "{railway}"
         :disputed(reason, parties) => "{reason.name} {parties.map(party => Text(party)).join(",")}"
-        :settled(_) => panic("reports alone only make an hour held or disputed")
+        :settled(_) | :ruled(_) => panic("reports alone only make an hour held or disputed")
       }
 
       "{span.period.start}-{span.period.end} {custody}"
