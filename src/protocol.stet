@@ -17,6 +17,7 @@ pub type Query =
   | reports(Wagon)
   | flagged(after: Wagon?)
   | offers(Wagon)
+  | pending(after: Wagon?)
   | hours(month: Month, after: Wagon?)
   | statement(month: Month, after: Wagon?)
   | adjustments(after: Int)
@@ -58,6 +59,7 @@ pub fn parse(line: [u8]) -> Request {
     ["REPORTS", name] => :query(:reports(wagon(name)))
     ["FLAGGED", ..] => :query(:flagged(optional_wagon(words[1..])))
     ["OFFERS", name] => :query(:offers(wagon(name)))
+    ["PENDING", ..] => :query(:pending(optional_wagon(words[1..])))
     ["HOURS", name, ..] => :query(:hours(month(name), optional_wagon(words[2..])))
     ["STATEMENT", name, ..] => :query(:statement(month(name), optional_wagon(words[2..])))
     ["ADJUSTMENTS"] => :query(:adjustments(0))

@@ -37,6 +37,7 @@ pub fn run(state: State, caller: Party, now: Moment, query: Query) -> Text {
       state.check_wagon(wagon)
       listing(proposal_lines(state, wagon, proposal => proposal.stance.concerns(caller)))
     }
+    :pending(after) => page(state, after, wagon => pending_lines(state, caller, wagon, past))
     :hours(month, after) => {
       period = hours.of_month(month).overlap(past) else return listing([])
       page(state, after, wagon => share_lines(caller, wagon, state.shares(wagon, period)))
@@ -72,10 +73,12 @@ fn page(state: State, after: Wagon?, lines_for: fn(Wagon) -> List<Text>) -> Text
 
 // ## Timelines
 
+fn disputes(state: State, caller: Party, wagon: Wagon, past: Period) -> List<Span> {
+  state.visible_spans(caller, wagon, past).filter(span => span.custody is :disputed(_, _))
+}
+
 fn dispute_lines(state: State, caller: Party, wagon: Wagon, past: Period) -> List<Text> {
-  state.visible_spans(caller, wagon, past)
-    .filter(span => span.custody is :disputed(_, _))
-    .map(span => span_line(wagon, span))
+  disputes(state, caller, wagon, past).map(span => span_line(wagon, span))
 }
 
 fn span_line(wagon: Wagon, span: Span) -> Text {
@@ -124,6 +127,16 @@ fn report_lines(
 }
 
 // ## Offers and rulings
+
+fn pending_lines(state: State, caller: Party, wagon: Wagon, past: Period) -> List<Text> {
+  open = disputes(state, caller, wagon, past)
+  proposal_lines(state, wagon, proposal => overlaps_any(proposal.period, open))
+}
+
+fn overlaps_any(period: Period, in_order: [Span]) -> Bool {
+  ended = in_order.partition_point(span => span.period.end <= period.start)
+  in_order.get(ended) is some(next) and next.period.start < period.end
+}
 
 fn proposal_lines(state: State, wagon: Wagon, is_wanted: fn(Proposal) -> Bool) -> List<Text> {
   state.proposals_for(wagon)

@@ -81,6 +81,21 @@ test "a long listing comes in pages" {
   expect desk.ask("lessor DISPUTES a1000").starts_with("OK 1\na1001 ")
 }
 
+test "PENDING comes in pages, each of which ends with a whole wagon" {
+  var desk = Desk.after_delivery()
+  day = "2027-02-01T00:00:00Z 2027-02-02T00:00:00Z"
+  for number in 1..=335 {
+    wagon = "a{number.zero_pad(3)}"
+    desk.accept(["lessor LEASE {wagon} {day}"])
+    for railway in ["db", "fs", "sbb"] {
+      desk.accept(["lessor OFFER {wagon}-{railway} 1 {wagon} {day} {railway}"])
+    }
+  }
+
+  expect desk.ask("fs PENDING").starts_with("OK 1002 more a334\nlessor OFFER a001-db ")
+  expect desk.ask("fs PENDING a334").starts_with("OK 3\nlessor OFFER a335-db ")
+}
+
 test "a railway sees the reports that name it, and which of them need attention" {
   var desk = desk_with_dispute()
   unpaired = "unpaired sbb GAVE r1 1 w1 fs chiasso 2027-01-30T00:00:00Z"

@@ -17,6 +17,9 @@ test "two railways split the difference between their times" {
   expect desk.ask("db OFFER o1 1 w1 2026-01-05T11:00:00+01:00 2026-01-05T13:00:00Z sbb")
     == "OK filed"
   expect desk.lines("lessor TIMELINE w1") == timeline
+  pending = "OK 1\ndb OFFER o1 1 w1 2026-01-05T10:00:00Z 2026-01-05T13:00:00Z sbb"
+  expect desk.ask("sbb PENDING") == pending
+  expect desk.ask("fs PENDING") == "OK 0"
 
   desk.accept(["sbb OFFER o1 1 w1 {on_the_fifth(11, 13)} sbb"])
   expect desk.lines("lessor TIMELINE w1") == [
@@ -27,6 +30,7 @@ test "two railways split the difference between their times" {
   ]
   expect desk.lines("lessor HOURS 2026-01") == ["w1 db 106 1", "w1 lessor 0 1", "w1 sbb 637 1"]
   expect desk.timeline("db") == ["106 held db", "1 disputed times_differ db,sbb"]
+  expect desk.ask("sbb PENDING") == pending
 
   expect desk.ask("db OFFER o1 2 w1 {on_the_fifth(11, 13)} sbb") == "OK filed"
   for name in ["db", "sbb"] {
@@ -34,7 +38,10 @@ test "two railways split the difference between their times" {
   }
 
   expect desk.lines("lessor HOURS 2026-01") == ["w1 db 107 0", "w1 sbb 637 0"]
-  for name in ["lessor", "db", "sbb", "fs"] { expect desk.ask("{name} DISPUTES") == "OK 0" }
+  for name in ["lessor", "db", "sbb", "fs"] {
+    expect desk.ask("{name} DISPUTES") == "OK 0"
+    expect desk.ask("{name} PENDING") == "OK 0"
+  }
 
   expect flagged.size == 2 and desk.lines("lessor FLAGGED") == flagged
 }
@@ -61,6 +68,7 @@ test "a dispute among three parties takes an offer from each" {
   offer = "OFFER o1 1 w5 {january(1, 32)} db"
   desk.accept(["fs GAVE r1 1 w5 sncf basel 2026-01-21T00:00:00Z", "db {offer}", "fs {offer}"])
   expect desk.timeline() == ["480 settled db", "264 disputed unconfirmed db,fs,sncf"]
+  expect desk.lines("sncf PENDING") == ["db {offer}", "fs {offer}"]
   expect desk.ask("sncf OFFERS w5") == "OK 0"
 
   expect desk.ask("sncf {offer}") == "ERR unknown_hours"
@@ -135,6 +143,7 @@ test "late reports that contradict a ruling put its hours back in dispute" {
   expect desk.timeline() == ["96 held db", "648 held obb"]
   desk.hand_over("obb", "fs", "basel 2026-01-20T00:00:00Z")
   expect desk.timeline() == ["96 held db", "360 held obb", "288 disputed contested fs,lessor,obb"]
+  expect desk.lines("fs PENDING") == ["lessor RULE u1 1 w3 {january(5, 32)} obb"]
 
   desk.accept(["lessor RULE u1 2 w3 {january(5, 20)} obb"])
   expect desk.timeline() == ["96 held db", "360 held obb", "288 held fs"]
