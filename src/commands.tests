@@ -5,8 +5,8 @@ import ./desk { Desk, moment }
 import ./runs { Car, desk_after, Name, new_desk, number, requests_for, rows, Step }
 import ./state { Usage }
 
-// Returns the railway for each hour of each wagon's timeline, or none if the hour is disputed.
-fn holders(edit desk: Desk) -> Map<(Car, Int), Text?> {
+// Returns who pays for each hour of each wagon's timeline, or none if the hour is disputed.
+fn payers(edit desk: Desk) -> Map<(Car, Int), Text?> {
   var found = Map<(Car, Int), Text?>()
   for wagon in Car.all {
     for row in rows(edit desk, "lessor TIMELINE {wagon.name}") {
@@ -14,7 +14,7 @@ fn holders(edit desk: Desk) -> Map<(Car, Int), Text?> {
       expect number(row[3]) == end - start
       for hour in start..end {
         expect not found.has((wagon, hour))
-        found[(wagon, hour)] = if row[4] == "held" { row[5] } else { none }
+        found[(wagon, hour)] = if row[4] == "disputed" { none } else { row[5] }
       }
     }
   }
@@ -43,7 +43,7 @@ test "every leased hour is counted once, for one railway or as disputed" (steps:
     if step is :unlease(wagon, shift) { leases.swap_remove((wagon, shift)) }
   }
 
-  hourly = holders(edit desk)
+  hourly = payers(edit desk)
   leased =
     leases.values().flat_map(it => List.filled_by(it.length, i => (it.wagon, it.start() + i)))
   expect hourly.size == leased.size and leased.all(hour => hourly.has(hour))
@@ -51,26 +51,33 @@ test "every leased hour is counted once, for one railway or as disputed" (steps:
   counted = rows(edit desk, "lessor HOURS 2027-01") + rows(edit desk, "lessor HOURS 2027-02")
   for wagon in Car.all {
     own = hourly.entry_list().filter(entry => entry.key.0 == wagon).map(entry => entry.value)
-    expect total(counted, wagon, :lessor) == (0, own.count(holder => holder is none))
+    expect total(counted, wagon, :lessor) == (0, own.count(payer => payer is none))
     for party in Name.all {
-      expect total(counted, wagon, party).0 == own.count(holder => holder == party.name)
+      expect total(counted, wagon, party).0 == own.count(payer => payer == party.name)
     }
   }
 }
 
-test "nothing that one party reports moves an hour from one holder to another" (
+fn rulings(edit desk: Desk) -> List<List<Text>> {
+  listed = rows(edit desk, "lessor OFFERS w1") + rows(edit desk, "lessor OFFERS w2")
+  listed.filter(row => row[1] == "RULE")
+}
+
+test "while the rulings stay the same, nothing that one party sends moves an hour to another" (
   steps: List<Step>,
   tricks: List<Step>,
   cheat: Name,
 ) {
   set_time_limit(240s)
   var desk = desk_after(requests_for(steps))
-  before = holders(edit desk)
-  requests = requests_for(tricks.filter(step => step.is_about_reports()), steps.size + 1)
+  var before = payers(edit desk)
+  requests = requests_for(tricks.filter(step => step.is_filing()), steps.size + 1)
   for request in requests.filter(line => line.starts_with("{cheat.name} ")) {
+    standing = rulings(edit desk)
     _ = desk.ask(request)
-    for hour, holder in holders(edit desk) {
-      expect holder is none or before[hour] is none or holder == before[hour]
+    if cheat == :lessor and rulings(edit desk) != standing { before = payers(edit desk) }
+    for hour, payer in payers(edit desk) {
+      expect payer is none or before[hour] is none or payer == before[hour]
     }
   }
 }
@@ -107,11 +114,20 @@ test "the order of reports, and repeats of them, make no difference" (
   rng.shuffle(edit jumbled)
 
   // Nor does it matter whether they come before the leasing firm's changes, or after them.
-  changes = requests_for(steps.filter(step => not step.is_about_reports()))
+  changes = requests_for(steps.filter(step => not step.is_filing()))
   var orderly = desk_after(changes + reports), messy = desk_after(jumbled + changes)
   for query in ["TIMELINE w1", "TIMELINE w2", "REPORTS w1", "REPORTS w2"] {
     expect messy.ask("lessor {query}") == orderly.ask("lessor {query}")
   }
+}
+
+test "every filing that got OK gets it again at the end, and changes nothing" (steps: List<Step>) {
+  set_time_limit(240s)
+  var desk = new_desk()
+  filed = requests_for(steps).filter(request => desk.ask(request) == "OK filed")
+  timelines = desk.state.spans.all().to_list()
+  for request in filed { expect desk.ask(request) is "OK duplicate" | "OK superseded" }
+  expect desk.state.spans.all().to_list() == timelines
 }
 
 // What the server's clock says. It may be set back between requests.
@@ -137,7 +153,7 @@ test "a request is refused just if it needs more than its caller has left of the
       var free = copy desk
       free.allowance = filing.full_allowance
       reply = free.ask(request)
-      if not (step.is_about_reports() and reply.starts_with("OK")) {
+      if not (step.is_filing() and reply.starts_with("OK")) {
         expect desk.ask(request) == reply
         continue
       }

@@ -161,6 +161,9 @@ fn expect_same_as_model(events: [Event]) {
   distinct = Set.of(words).keys()
   for hour, custody in real_custody(words) {
     expect (hour, custody) == (hour, model_custody(distinct, hour, lease_start: 0))
+
+    // No railway is alone in a dispute, so an offer from each party is always enough to settle one.
+    if custody is :disputed(_, [only]) { expect only == "lessor" }
   }
 }
 

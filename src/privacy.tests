@@ -16,6 +16,8 @@ const queries: List<Text> = [
   "REPORTS w2",
   "FLAGGED",
   "FLAGGED w1",
+  "OFFERS w1",
+  "OFFERS w2",
   "HOURS 2027-01",
   "HOURS 2027-02",
   "HOURS 2027-02 w1",
@@ -77,6 +79,10 @@ fn known_to(state: State, railway: Party) -> State {
     if filing.content is :report(_, it) and [it.giver, it.receiver].has(railway) {
       known.filings.put(key, filing)
     }
+
+    if filing.content is :proposal(_, it) and [it.stance.author, it.stance.railway].has(railway) {
+      known.filings.put(key, filing)
+    }
   }
 
   for (key, span) in state.spans.all().to_list() {
@@ -106,6 +112,18 @@ fn expect_no_leak(steps: [Step], railway: Railway) {
     request = "{railway.name} {query}"
     expect (request, whole.ask(request)) == (request, bare.ask(request))
   }
+
+  // Only PENDING may show more, and only the proposals about the railway's own disputes.
+  for (key, filing) in whole.state.filings.all().to_list() {
+    :proposal(wagon, proposal) = filing.content else continue
+    if bare.state.spans_in(wagon, proposal.period).any(span => span.custody is :disputed(_, _)) {
+      bare.state.filings.put(key, filing)
+    }
+  }
+
+  for request in ["{railway.name} PENDING", "{railway.name} PENDING w1"] {
+    expect whole.ask(request) == bare.ask(request)
+  }
 }
 
 test "erasing all that a railway isn't a party to changes no reply to its queries" (
@@ -133,7 +151,9 @@ test "a report's status says nothing of its author's dealings with others" {
 test "others' reports change no reply to a railway's own" (steps: List<Step>, railway: Railway) {
   set_time_limit(240s)
   var whole = runs.new_desk(), bare = runs.new_desk()
-  for index, step in steps {
+
+  // The reply to an offer goes by its author's timeline, which reconcile.tests checks.
+  for index, step in steps.filter(it => not it.is_proposal()) {
     // The revisions go round, so that some are superseded or refused.
     for request in step.requests(index % 3 + 1) {
       reply = whole.ask(request)

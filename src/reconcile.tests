@@ -6,13 +6,16 @@ import ./geography { Position }
 import ./hours { Period }
 import ./leases { Leases }
 import ./names { Party, Place }
+import ./payer_model
+import ./proposal { Kind, Proposal, Stance }
 import ./report { History, Report, Side }
-import ./runs { Car, Handover, Lease, Name, Site, Step }
+import ./runs { Bid, Car, Handover, Lease, Name, Site, Step }
 import ./samples
 
 data Books {
   leases: List<Lease> = runs.first_leases,
   reports: Map<(Name, Int), (Car, Report)> = Map(),
+  proposals: Map<(Name, Int), (Car, Proposal)> = Map(),
   chiasso: Site = :real,
 }
 
@@ -22,7 +25,11 @@ fn Books.enter(edit self, step: Step) -> List<Text> {
     :gave(it) => return [@file(:gave, it.from, it)]
     :received(it) => return [@file(:received, it.to, it)]
     :both(it) => return [@file(:gave, it.from, it), @file(:received, it.to, it)]
+    :offer(by, bid) => return [@propose(:offer, by, bid)]
+    :all_offer(bid) => return Name.all.map(by => @propose(:offer, by, bid))
+    :rule(bid) => return [@propose(:ruling, :lessor, bid)]
     :withdraw(by, reference) => {
+      @proposals.swap_remove((by, reference))
       @reports.swap_remove((by, reference))
       return ["OK filed"]
     }
@@ -57,7 +64,38 @@ fn Books.file(edit self, side: Side, by: Name, it: Handover) -> Text {
   }
 
   @reports[(by, it.reference)] = (it.wagon, report)
+  @proposals.swap_remove((by, it.reference))
   "OK filed"
+}
+
+fn Books.propose(edit self, kind: Kind, by: Name, bid: Bid) -> Text {
+  if bid.railway == :lessor { return "ERR not_railway" }
+  var known = @timeline(bid.wagon).filter(span => is_shown(span, by)).map(span => span.period)
+  if @proposals.get((by, bid.reference)) is some((wagon, replaced)) and wagon == bid.wagon {
+    known.push(replaced.period)
+  }
+
+  period = in_the_day(bid.start, bid.start + bid.length)
+  for hour in period.start..period.end {
+    if not known.any(it => it.start <= hour < it.end) { return "ERR unknown_hours" }
+  }
+
+  stance = Stance { kind, author: Party(by.name), railway: Party(bid.railway.name) }
+  @proposals[(by, bid.reference)] = (bid.wagon, Proposal { stance, period })
+  @reports.swap_remove((by, bid.reference))
+  "OK filed"
+}
+
+fn is_shown(span: Span, viewer: Name) -> Bool {
+  viewer == :lessor or match span.custody {
+    :held(payer) | :settled(payer) | :ruled(payer) => payer == Party(viewer.name)
+    :disputed(_, parties) => parties.has(Party(viewer.name))
+  }
+}
+
+fn in_the_day(start: Int, end: Int) -> Period {
+  day = runs.moment(0).seconds() / 3_600
+  Period { start: day + start, end: day + end }
 }
 
 fn Books.timeline(self, wagon: Car) -> List<Span> {
@@ -65,9 +103,18 @@ fn Books.timeline(self, wagon: Car) -> List<Span> {
   atlas.put("chiasso", Position { latitude: @chiasso.latitude, longitude: @chiasso.longitude })
   history = History(@reports.values().filter(it => it.0 == wagon).map(it => it.1))
   leases = @leases.filter(it => it.wagon == wagon).sorted_by(it => it.shift)
-  day = runs.moment(0).seconds() / 3_600
-  periods = leases.map(it => Period { start: day + it.start(), end: day + it.end() })
-  periods.flat_map(period => timeline.build(history, atlas, period))
+  periods = leases.map(it => in_the_day(it.start(), it.end()))
+  proposals = @proposals.values().filter(it => it.0 == wagon).map(it => it.1)
+  periods.flat_map(period => payer_model.judge(timeline.build(history, atlas, period), proposals))
+}
+
+// Returns the author and reference of each line that the viewer's PENDING has to have.
+fn Books.pending(self, viewer: Name) -> List<Text> {
+  @proposals.filter_map(((by, reference), (wagon, proposal)) => {
+    open = @timeline(wagon).filter(it => it.custody is :disputed(_, _) and is_shown(it, viewer))
+    _ = try open.find_where(span => span.period.overlap(proposal.period) is not none)
+    "{by.name} r{reference}"
+  })
 }
 
 fn expect_fresh_throughout(steps: [Step]) {
@@ -77,6 +124,11 @@ fn expect_fresh_throughout(steps: [Step]) {
     for wagon in Car.all {
       expect desk.state.timeline(Wagon(wagon.name)) == books.timeline(wagon)
     }
+  }
+
+  for viewer in Name.all {
+    shown = runs.rows(edit desk, "{viewer.name} PENDING").map(row => "{row[0]} {row[2]}")
+    expect shown.sorted() == books.pending(viewer).sorted()
   }
 }
 
@@ -98,6 +150,8 @@ test "no timeline is stale after any two changes to wagons that have traveled" {
     :both(Handover { ..onward, wagon: :w2 }),
     :gave(Handover { ..back, wagon: :w1 }),
     :withdraw(:fs, 0),
+    :all_offer(Bid { reference: 2, wagon: :w1, start: 0, length: 3, railway: :sbb }),
+    :rule(Bid { reference: 2, wagon: :w1, start: 1, length: 8, railway: :sbb }),
     :unlease(:w2, 0),
     :lease(Lease { wagon: :w2, shift: 0, length: 8 }),
     :lease(Lease { wagon: :w1, shift: 0, length: 2 }),

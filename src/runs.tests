@@ -24,10 +24,19 @@ pub fn Lease.start(self) -> Int { 8 * @shift }
 
 pub fn Lease.end(self) -> Int { @start() + @length }
 
+pub type HourOfDay = Int where 0 <= it < 24
+pub type FewHours = Int where 1 <= it <= 8
+
+// What an offer or a ruling says.
+pub data Bid { reference: Small, wagon: Car, start: HourOfDay, length: FewHours, railway: Name }
+
 pub type Step =
   | gave(Handover)
   | received(Handover)
   | both(Handover)
+  | offer(by: Name, bid: Bid)
+  | all_offer(Bid)
+  | rule(Bid)
   | withdraw(by: Name, reference: Small)
   | lease(Lease)
   | unlease(wagon: Car, shift: Small)
@@ -37,6 +46,10 @@ pub type Step =
 pub fn Step.is_about_reports(self) -> Bool {
   self is :gave(_) | :received(_) | :both(_) | :withdraw(_, _)
 }
+
+pub fn Step.is_proposal(self) -> Bool { self is :offer(_, _) | :all_offer(_) | :rule(_) }
+
+pub fn Step.is_filing(self) -> Bool { @is_about_reports() or @is_proposal() }
 
 pub const first_leases: List<Lease> = [
   Lease { wagon: :w1, shift: 0, length: 24 },
@@ -77,6 +90,9 @@ pub fn Step.requests(self, revision: Int) -> List<Text> {
     :gave(it) => [report("GAVE", it.from, it.to, it, revision)]
     :received(it) => [report("RECEIVED", it.to, it.from, it, revision)]
     :both(it) => Step.gave(it).requests(revision) + Step.received(it).requests(revision)
+    :offer(by, bid) => [proposal("OFFER", by, bid, revision)]
+    :all_offer(bid) => Name.all.map(by => proposal("OFFER", by, bid, revision))
+    :rule(bid) => [proposal("RULE", :lessor, bid, revision)]
     :withdraw(by, reference) => ["{by.name} WITHDRAW r{reference} {revision}"]
     :lease(lease) => [lease_request(lease)]
     :unlease(wagon, shift) => ["lessor UNLEASE {wagon.name} {timestamp(16 * shift)}"]
@@ -89,6 +105,12 @@ fn report(verb: Str, by: Name, other: Name, handover: Handover, revision: Int) -
   Handover { reference, wagon, is_far, at, .. } = handover
   place = if is_far { "chiasso" } else { "basel" }
   "{by.name} {verb} r{reference} {revision} {wagon.name} {other.name} {place} {timestamp(at)}"
+}
+
+fn proposal(verb: Str, by: Name, bid: Bid, revision: Int) -> Text {
+  Bid { reference, wagon, start, length, railway } = bid
+  period = "{timestamp(2 * start)} {timestamp(2 * (start + length))}"
+  "{by.name} {verb} r{reference} {revision} {wagon.name} {period} {railway.name}"
 }
 
 fn lease_request(lease: Lease) -> Text {
