@@ -6,9 +6,10 @@ import ./geography { Atlas }
 import ./hours { Hour }
 import ./liability { are_placed_alike, are_same_reports }
 import ./names { Party, Reference, Wagon }
+import ./payment { Evidence, is_all_fair }
+import ./proposal { Proposal }
 import ./report { Report }
 import ./state { Filings, Spans, State, Wagons }
-import ./timeline { is_all_right }
 
 pub spec fn is_valid(state: State) -> Bool {
   is_sound(state) and every wagon: Wagon { is_up_to_date(state, wagon) }
@@ -23,13 +24,15 @@ pub spec fn is_sound(state: State) -> Bool {
 
 pub proof fn new_state_is_valid() { claim is_valid(State {}) }
 
-// ## Reports
+// ## Filings
 
-// Each report is filed under its author's name, and its place is registered.
+// Each filing is under its author's name, and a report's place is registered.
 pub spec fn are_filings_sound(filings: Filings, places: Atlas) -> Bool {
   every key: (Party, Reference) {
     if filings.row(key)?.content is some(:report(_, report)) {
       consent.author_of(report) == key.0 and places.row(report.place) is not none
+    } else if filings.row(key)?.content is some(:proposal(_, proposal)) {
+      proposal.stance.author == key.0
     }
   }
 }
@@ -55,6 +58,28 @@ pub spec fn reports_on(filings: Filings, wagon: Wagon) -> [Report] {
   })
 }
 
+pub spec fn is_proposed(filings: Filings, wagon: Wagon, proposal: Proposal) -> Bool {
+  any key: (Party, Reference) {
+    filings.row(key) is some(filing) and filing.content == :proposal(wagon, proposal)
+  }
+}
+
+pub spec fn proposals_on(filings: Filings, wagon: Wagon) -> [Proposal] {
+  opaque
+
+  claim every proposal: Proposal {
+    result.has(proposal) == is_proposed(filings, wagon, proposal)
+  }
+
+  filings.entries().filter_map(((_, filing)) => {
+    if filing.content is :proposal(about, proposal) and about == wagon { proposal } else { none }
+  })
+}
+
+pub spec fn evidence_on(filings: Filings, wagon: Wagon) -> Evidence {
+  Evidence { reports: reports_on(filings, wagon), proposals: proposals_on(filings, wagon) }
+}
+
 // ## Timelines
 
 // Each span is stored under the hour that it ends, and no two overlap.
@@ -72,7 +97,7 @@ pub spec fn is_orderly(spans: Spans, wagon: Wagon) -> Bool {
 
 pub spec fn is_up_to_date(state: State, wagon: Wagon) -> Bool {
   covers_leases(state.spans, state.wagons, wagon)
-    and follows_reports(state.spans, reports_on(state.filings, wagon), state.places, wagon)
+    and follows_evidence(state.spans, evidence_on(state.filings, wagon), state.places, wagon)
 }
 
 // The spans have every leased hour, and no other.
@@ -94,12 +119,12 @@ pub spec fn is_leased(wagons: Wagons, wagon: Wagon, hour: Int) -> Bool {
   wagons.row(wagon) is some(leases) and any lease in leases.periods { lease.has(hour) }
 }
 
-// Each hour is held by the railway that owes for it, or is disputed if none does.
-pub spec fn follows_reports(spans: Spans, reports: [Report], atlas: Atlas, wagon: Wagon) -> Bool {
+// Each hour goes to the railway that has to pay for it, or is disputed if none does.
+pub spec fn follows_evidence(spans: Spans, evidence: Evidence, atlas: Atlas, wagon: Wagon) -> Bool {
   opaque
 
   every end: Hour {
-    if spans.row((wagon, end)) is some(span) { is_all_right(reports, atlas, span) }
+    if spans.row((wagon, end)) is some(span) { is_all_fair(evidence, atlas, span) }
   }
 }
 
@@ -132,6 +157,9 @@ pub spec fn has_same_timeline(a: Spans, b: Spans, wagon: Wagon) -> Bool {
 pub spec fn is_untouched(a: State, b: State, wagon: Wagon) -> Bool {
   has_same_timeline(a.spans, b.spans, wagon)
     and identical(a.wagons.row(wagon), b.wagons.row(wagon))
+    and (every proposal: Proposal {
+      is_proposed(a.filings, wagon, proposal) == is_proposed(b.filings, wagon, proposal)
+    })
     and every report: Report {
       is_on_file(a.filings, wagon, report) == is_on_file(b.filings, wagon, report)
         and if is_on_file(a.filings, wagon, report) {
@@ -144,12 +172,12 @@ pub proof fn untouched_stay_up_to_date(a: State, b: State) {
   claim every wagon: Wagon {
     if is_up_to_date(a, wagon) and is_untouched(a, b, wagon) { is_up_to_date(b, wagon) }
   } by {
-    (was, now) = (reports_on(a.filings, wagon), reports_on(b.filings, wagon))
+    (was, now) = (evidence_on(a.filings, wagon), evidence_on(b.filings, wagon))
     prove every end: Hour {
-      if a.spans.row((wagon, end)) is some(span) { is_all_right(now, b.places, span) }
+      if a.spans.row((wagon, end)) is some(span) { is_all_fair(now, b.places, span) }
     } by {
       if a.spans.row((wagon, end)) is some(stored) {
-        timeline.stays_right(was, now, a.places, b.places, stored)
+        payment.stays_fair(was, now, a.places, b.places, stored)
       }
     }
   }

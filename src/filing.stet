@@ -71,6 +71,7 @@ fn known_hours(state: State, context: Context, wagon: Wagon, replaced: Filing?) 
 }
 
 spec fn is_checked(state: State, caller: Party, content: Content) -> Bool {
+  if content is :proposal(_, proposal) { return proposal.stance.author == caller }
   :report(_, report) = content else return true
   report.author() == caller and state.places.row(report.place) is not none
 }

@@ -50,12 +50,23 @@ pub fn Period.overlap(self, other: Period) -> Period? {
 
 // Whether each of its hours is in one of the others.
 pub fn Period.is_covered_by(self, others: [Period]) -> Bool {
+  claim result == every hour in @start..@end { is_in_any(others, hour) }
+
+  in_order = others.sorted_by(it => it.start)
   var reached = @start
-  for other in others.sorted_by(it => it.start) {
+  for at, other in in_order {
+    invariant reached >= @start and every hour in @start..reached { is_in_any(others, hour) }
+    invariant every i in 0..at { not in_order[i].has(reached) }
+
     if other.start <= reached { reached = max(reached, other.end) }
   }
 
+  prove not is_in_any(others, reached)
   reached >= @end
+}
+
+spec fn is_in_any(periods: [Period], hour: Int) -> Bool {
+  any period in periods { period.has(hour) }
 }
 
 expect time.parse("1970-01-02T03:00:00+01:00") is some(moment) and starting_at(moment) == 26

@@ -75,7 +75,7 @@ pub spec fn owes(reports: [Report], atlas: Atlas, hour: Int, railway: Party) -> 
 pub spec fn is_right(reports: [Report], atlas: Atlas, hour: Int, custody: Custody) -> Bool {
   opaque
 
-  every railway: Party {
+  custody is :held(_) | :disputed(_, _) and every railway: Party {
     (custody == :held(railway)) == owes(reports, atlas, hour, railway)
   }
 }
@@ -98,7 +98,7 @@ pub spec fn are_placed_alike(reports: [Report], a: Atlas, b: Atlas) -> Bool {
 }
 
 // Who owes for an hour doesn't depend on the reports' order or repeats, or on other places.
-pub proof fn owes_alike(
+proof fn owes_alike(
   a: [Report],
   b: [Report],
   a_atlas: Atlas,
@@ -121,5 +121,26 @@ pub proof fn owes_alike(
     every gave in a {
       if stand_by(a, hour, gave, received) { stand_by(b, hour, gave, received) }
     }
+  }
+}
+
+pub proof fn stays_right(
+  a: [Report],
+  b: [Report],
+  a_atlas: Atlas,
+  b_atlas: Atlas,
+  hour: Int,
+  custody: Custody,
+) {
+  require are_same_reports(a, b), are_placed_alike(a, a_atlas, b_atlas)
+  require is_right(a, a_atlas, hour, custody)
+
+  claim is_right(b, b_atlas, hour, custody)
+
+  prove every railway: Party {
+    owes(a, a_atlas, hour, railway) == owes(b, b_atlas, hour, railway)
+  } by {
+    owes_alike(a, b, a_atlas, b_atlas, hour, railway)
+    owes_alike(b, a, b_atlas, a_atlas, hour, railway)
   }
 }

@@ -2,16 +2,17 @@
 import ./accounts { is_difference }
 import ./audit {
   has_same_timeline, is_leased, is_orderly, is_sound, is_stored, is_up_to_date, lists_timeline,
-  reports_on,
+  evidence_on,
 }
 import ./counting { are_disjoint }
 import ./custody { are_apart, has_hour, Span }
 import ./hours { Hour }
 import ./names { Wagon }
+import ./payment { Evidence, is_all_fair }
 import ./settlement
 import ./state { Spans, State }
 import ./statements
-import ./timeline { is_all_right }
+import ./timeline
 
 // Call this in every change that could alter the wagon's timeline.
 pub fn refresh(edit state: State, wagon: Wagon, now: Moment) {
@@ -50,7 +51,7 @@ fn rebuild(state: State, wagon: Wagon) -> List<Span> {
 
   claim if succeeds {
     every span in result {
-      is_all_right(reports_on(state.filings, wagon), state.places, span)
+      is_all_fair(evidence_on(state.filings, wagon), state.places, span)
     }
   }
 
@@ -61,11 +62,15 @@ fn rebuild(state: State, wagon: Wagon) -> List<Span> {
   // One timeline is cut to fit all of the leases, so that the reports are only read once.
   later_starts = leases.periods[1..].map(lease => lease.start)
   reported = timeline.build(history, state.places, extent, later_starts)
-  spans = leases.parts_of(settlement.apply(reported, state.proposals(wagon)))
+  proposals = state.proposals(wagon)
+  decided = settlement.apply(reported, proposals)
+  spans = leases.parts_of(decided)
 
-  spec on_file = reports_on(state.filings, wagon)
-  prove every span in spans { is_all_right(on_file, state.places, span) } by {
-    timeline.stays_right(history.reports, on_file, state.places, state.places, span)
+  spec used = Evidence { reports: history.reports, proposals }
+  spec on_file = evidence_on(state.filings, wagon)
+  prove every span in decided { is_all_fair(used, state.places, span) }
+  prove every span in spans { is_all_fair(on_file, state.places, span) } by {
+    payment.stays_fair(used, on_file, state.places, state.places, span)
   }
 
   spans

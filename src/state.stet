@@ -172,10 +172,26 @@ pub fn Filing.report(self) -> Report {
 }
 
 pub fn State.proposals_for(self, wagon: Wagon) -> List<((Party, Reference), Filing)> {
+  claim every (key, filing) in result {
+    @filings.row(key) == filing and filing.content is :proposal(about, _) and about == wagon
+  }
+
+  claim every key: (Party, Reference) {
+    if @filings.row(key) is some(filing)
+        and filing.content is :proposal(about, _)
+        and about == wagon {
+      result.has((key, filing))
+    }
+  }
+
   @filings.all_by(it => it.proposals).under(wagon).to_list()
 }
 
 pub fn State.proposals(self, wagon: Wagon) -> List<Proposal> {
+  claim every proposal: Proposal {
+    result.has(proposal) == audit.is_proposed(@filings, wagon, proposal)
+  }
+
   @proposals_for(wagon).map(((_, filing)) => filing.proposal())
 }
 

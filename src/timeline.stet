@@ -134,19 +134,3 @@ proof fn right_is_justified(reports: [Report], atlas: Atlas, span: Span) {
 
   claim is_justified(reports, span)
 }
-
-pub proof fn stays_right(a: [Report], b: [Report], a_atlas: Atlas, b_atlas: Atlas, span: Span) {
-  require liability.are_same_reports(a, b), liability.are_placed_alike(a, a_atlas, b_atlas)
-  require is_all_right(a, a_atlas, span)
-
-  claim is_all_right(b, b_atlas, span)
-
-  prove every hour in span.period.start..span.period.end {
-    every railway: Party {
-      owes(a, a_atlas, hour, railway) == owes(b, b_atlas, hour, railway)
-    }
-  } by {
-    liability.owes_alike(a, b, a_atlas, b_atlas, hour, railway)
-    liability.owes_alike(b, a, b_atlas, a_atlas, hour, railway)
-  }
-}

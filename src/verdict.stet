@@ -13,6 +13,7 @@ import ./report { is_in_order, pairing_window, Report }
 pub fn judge(testimony: Testimony, later: [Report], atlas: Atlas, lease_start: Hour) -> Custody {
   proved require is_in_order(later)
 
+  claim result is :held(_) | :disputed(_, _)
   claim if result is :held(railway) { railway != lessor and testimony.supports(railway) }
   claim every railway: Party {
     (result == :held(railway)) == is_holder(testimony, later, atlas, railway)
