@@ -4,6 +4,7 @@ import tasks
 import server/scenarios {
   checkpoint, close, move_clock, power_loss, send_sigterm, set_disk_fault, start, write_bytes,
 }
+import ./desk { january }
 import ./hours
 import ./state { Usage }
 
@@ -315,6 +316,53 @@ test "a report may name just those who have ever been listed, and an OK is never
         }
       }
     }
+  })
+}
+
+// ## Offers and rulings
+
+test "a ruling outlasts a power failure, and late reports then contest it" {
+  with_server(() => {
+    restart_with(["lessor", "db", "fs", "obb"])
+    deliver_in_2026("w3")
+    ruling = "RULE u1 1 w3 {january(5, 32)} obb"
+    expect send("db", "GAVE r1 1 w3 obb basel 2026-01-05T00:00:00Z") == "OK filed"
+    expect send("lessor", "CLOSE 2026-01") == "OK"
+    expect send("lessor", ruling) == "OK filed"
+
+    power_loss()
+    restart_with(["lessor", "db", "fs", "obb"])
+    expect send("obb", "TIMELINE w3") == "OK 1\nw3 {january(5, 32)} 648 ruled obb"
+    expect send("obb", "RECEIVED r1 1 w3 db basel 2026-01-05T00:00:00Z") == "OK filed"
+    expect send("obb", "TIMELINE w3") == "OK 1\nw3 {january(5, 32)} 648 held obb"
+    expect send("obb", "GAVE r2 1 w3 fs basel 2026-01-20T00:00:00Z") == "OK filed"
+    expect send("fs", "RECEIVED r1 1 w3 obb basel 2026-01-20T00:00:00Z") == "OK filed"
+    expect send("fs", "DISPUTES").ends_with(" 288 disputed contested fs,lessor,obb")
+    expect send("fs", "PENDING") == "OK 1\nlessor {ruling}"
+
+    restart_with(["lessor", "fs"])
+    expect send("lessor", ruling) == "OK duplicate"
+    expect send("lessor", "RULE u1 2 w3 {january(5, 20)} obb") == "OK filed"
+    expect send("fs", "HOURS 2026-01") == "OK 1\nw3 fs 288 0"
+  })
+}
+
+const offer = "OFFER o1 1 w1 2027-01-01T00:00:00Z 2027-02-01T00:00:00Z db"
+
+test "offers that race each other, a ruling and the month's closing are charged once" {
+  with_server(() => {
+    deliver()
+    others = crowd("lessor", 2)
+    calls: List<(Text, Text)> = [
+      ("db", offer),
+      ("lessor", offer),
+      (others[0], "CLOSE 2027-01"),
+      (others[1], offer.replace("OFFER o1", "RULE u1")),
+    ]
+    replies = simulate(only: [], () => tasks.map(calls, ((name, request)) => send(name, request)))
+    expect replies == ["OK filed", "OK filed", "OK", "OK filed"]
+    expect send("db", "TIMELINE w1").ends_with(" 744 settled db")
+    expect_charged_once()
   })
 }
 

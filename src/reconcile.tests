@@ -5,12 +5,13 @@ import ./custody { Span }
 import ./geography { Position }
 import ./hours { Period }
 import ./leases { Leases }
-import ./names { Party, Place }
+import ./names { Party, Place, Reference }
 import ./payer_model
 import ./proposal { Kind, Proposal, Stance }
 import ./report { History, Report, Side }
 import ./runs { Bid, Car, Handover, Lease, Name, Site, Step }
 import ./samples
+import ./state { Filing }
 
 data Books {
   leases: List<Lease> = runs.first_leases,
@@ -172,8 +173,13 @@ fn daily_leases(count: Size, length: Int) -> Leases {
 }
 
 // Every other write waits for a refresh. A test counts CPU time in steps, so this is exact.
-fn expect_quick_refresh(take leases: Leases, reports: [Report]) {
-  state = samples.state_with(leases, reports)
+fn expect_quick_refresh(take leases: Leases, reports: [Report], proposals: [Proposal] = []) {
+  var state = samples.state_with(leases, reports)
+  for number, proposal in proposals {
+    filing = Filing { revision: 1, content: :proposal("w1", proposal) }
+    state.filings.put((proposal.stance.author, Reference("o{number}")), filing)
+  }
+
   tasks.isolated(limits: tasks.Limits { cpu: :total(1s) }, () => {
     var draft = copy state
     refresh(edit draft, "w1", Moment.epoch())
@@ -203,4 +209,19 @@ test "a refresh stays quick at the quota of reports, however they and the leases
   leases = daily_leases(each(1, 2_000), each(1, 24))
   reports = List.filled_by(10_000, number => traffic.reports(number)).flat_map(it => it)
   expect_quick_refresh(leases, samples.both("lessor", "db", 0h) + reports)
+}
+
+test "a refresh stays quick when four railways are at the quota of offers, which all overlap" {
+  railways: List<Party> = ["db", "sbb", "fs", "sncf"]
+  offers = List.filled_by(40_000, number => {
+    stance = Stance {
+      kind: :offer,
+      author: railways[number % 4],
+      railway: railways[number / 4 % 4],
+    }
+
+    Proposal { stance, period: Period { start: number, end: 80_000 - number } }
+  })
+
+  expect_quick_refresh(daily_leases(1, 80_000), samples.both("lessor", "db", 0h), offers)
 }

@@ -2,7 +2,7 @@
 """Fills the built server from many connections at once, and checks and times each command.
 
 The test runner sets PROGRAM and PORT. The arguments are the number of wagons, the number of
-handovers of the busiest one, and the number of references that one more railway uses.
+handovers or offers on the busiest ones, and the number of references that one more railway uses.
 slow/largest.sh passes the quotas.
 """
 import os
@@ -113,6 +113,34 @@ def check_shuttle():
     assert [row[0] for row in listing("db", "REPORTS shuttle")] == ["paired"] * 2 * HANDOVERS
 
 
+def check_fleet_rulings(fleet):
+    """db and sbb disagree about each wagon's first day, and the lessor rules on it."""
+    day = f"{hour(0)} {hour(24)}"
+    send_all("db", [f"OFFER o-{w[-9:]} 1 {w} {day} sbb" for w in fleet])
+    assert [row[4] for row in listing("sbb", "PENDING")] == fleet
+    send_all("lessor", [f"RULE u-{w[-9:]} 1 {w} {day} sbb" for w in fleet])
+    assert listing("lessor", "PENDING") == []
+    assert [row[-2:] for row in listing("sbb", "HOURS 2024-01")] == [["68", "0"]] * len(fleet)
+
+
+def check_haggling():
+    """Three parties each file on one wagon, for periods that all overlap."""
+    wagon, end = "h" * 40, hour(HANDOVERS)
+    send_all("lessor", [f"LEASE {wagon} {hour(0)} {end}"], "OK")
+
+    def propose(party, verb, railway, revision=1):
+        terms = [f"{revision} {wagon} {hour(n)} {end} {railway}" for n in range(HANDOVERS)]
+        send_all(party, [f"{verb} h{n:039} {rest}" for n, rest in enumerate(terms)])
+        return [" ".join(row[3:]) for row in listing("lessor", f"TIMELINE {wagon}")]
+
+    assert propose("lessor", "OFFER", "db") == [f"{HANDOVERS} disputed unreported db,lessor"]
+    for party in ["db", "sbb"]:
+        assert propose(party, "OFFER", "sbb") == [f"{HANDOVERS} disputed unreported db,lessor,sbb"]
+    assert len(listing("sbb", "PENDING")) == 3 * HANDOVERS
+    assert propose("lessor", "RULE", "sbb", revision=2) == [f"{HANDOVERS} ruled sbb"]
+    assert len(listing("lessor", f"OFFERS {wagon}")) == 3 * HANDOVERS
+
+
 def check_allowance():
     month = time.gmtime().tm_mon
     send_all("fs", [f"WITHDRAW {n} 1" for n in range(REFERENCES)])
@@ -129,10 +157,12 @@ def main():
     try:
         assert server.stdout.readline().startswith(b"listening")
         send_all("lessor", ["PLACE basel 47.55 7.59"], "OK")
-        fleet = [f"{number:040}" for number in range(WAGONS - 1)]
+        fleet = [f"{number:040}" for number in range(WAGONS - 2)]
         check_fleet(fleet)
         check_misplaced_station(fleet)
+        check_fleet_rulings(fleet)
         check_shuttle()
+        check_haggling()
         send_all("lessor", ["PLACE basel 47.56 7.6"], "OK")  # This rebuilds every timeline.
         check_allowance()
     finally:
