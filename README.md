@@ -1,5 +1,5 @@
 # Wagon Custody Reconciler
-A leasing firm's server, with a line protocol over TCP. Railways report giving and receiving leased wagons. The server pairs the two sides of each handover, builds a timeline for each wagon, and tells callers their agreed hours, their open disputes, and the adjustments to months that have closed.
+A leasing firm's server, with a line protocol over TCP. Railways report giving and receiving leased wagons. The server pairs the two sides of each handover, builds a timeline for each wagon, and tells callers their agreed hours, their open disputes, and the adjustments to months that have closed. Parties can settle a dispute by offers, and the leasing firm can rule where they don't.
 
 ## Running it
     stet build
@@ -26,9 +26,21 @@ The two railways are three hours apart, so that ends with:
     w1 2026-01-05T10:00:00Z 2026-01-05T13:00:00Z 3 disputed times_differ db,sbb
     w1 2026-01-05T13:00:00Z 2026-02-01T00:00:00Z 635 held sbb
 
-Now sbb corrects its report. Its statement still says `w1 sbb 635 3`, and it gets an adjustment that ends with `2026-01 w1 sbb 3 -3`.
+Now db offers that sbb pays for those hours. sbb finds the offer in PENDING, and accepts by sending its own.
 
-    call sbb-demo-token-003 'RECEIVED c1 2 w1 db basel 2026-01-05T10:00:00Z' 'STATEMENT 2026-01' ADJUSTMENTS
+    offer='OFFER o1 1 w1 2026-01-05T10:00:00Z 2026-01-05T13:00:00Z sbb'
+    call db-demo-token-0002 "$offer"
+    call sbb-demo-token-003 PENDING "$offer" 'TIMELINE w1' 'STATEMENT 2026-01' ADJUSTMENTS
+
+The 3 hours are now `settled sbb`. sbb's statement still says `w1 sbb 635 3`, and it gets an adjustment that ends with `2026-01 w1 sbb 3 -3`.
+
+**A withdrawn offer reopens the dispute,** even in a closed month. Here the hours go back to `disputed times_differ db,sbb`, with another adjustment.
+
+    call db-demo-token-0002 'WITHDRAW o1 2' DISPUTES
+
+A corrected report can end a dispute too. This one leaves 638 hours `held sbb`.
+
+    call sbb-demo-token-003 'RECEIVED c1 2 w1 db basel 2026-01-05T10:00:00Z' 'TIMELINE w1'
 
 ## The protocol
 A request is one line of words, and the first has to be `LOGIN token`. A name is 1 to 40 ASCII letters, digits or any of `-_.`, a time is in RFC 3339, and a month is written as `2026-01`.
@@ -37,27 +49,33 @@ A request is one line of words, and the first has to be `LOGIN token`. A name is
 |-|-|
 | `GAVE ref revision wagon to place time` | Reports giving a wagon to another party. |
 | `RECEIVED ref revision wagon from place time` | Reports receiving one. |
-| `WITHDRAW ref revision` | Takes a report back. |
-| `PLACE name latitude longitude` | Registers or moves a place. Only for the lessor, as are the next three. |
+| `OFFER ref revision wagon start end railway` | Proposes that the railway pays for those whole hours. To accept an offer, send your own. |
+| `WITHDRAW ref revision` | Takes back a report, an offer or a ruling. |
+| `RULE ref revision wagon start end railway` | Rules that the railway pays for those whole hours. Only for the lessor, as are the next four. |
+| `PLACE name latitude longitude` | Registers or moves a place. |
 | `LEASE wagon start end` | Adds a lease of whole hours, or moves the end of the one with that start. |
 | `UNLEASE wagon start` | Removes a lease that was entered by mistake. |
 | `CLOSE month` | Fixes the statement of a month that's over. |
 
 `ref` is the caller's own name for the report, and revisions count from 1. To correct a report, send it with a higher revision. The highest counts, whenever it arrives, and the reply is `OK filed`, `OK duplicate` or `OK superseded`. A wagon's delivery and its return are handovers like any other, with `lessor` as one side.
 
+Offers and rulings share those references, revisions and replies, and a higher revision may replace any kind with another. They can't name `lessor` as the railway. A new or corrected one gets `ERR unknown_hours` unless each of its hours is in the caller's own TIMELINE, or in the offer or ruling that it replaces on that wagon. Once filed, it counts for whichever of its hours are leased.
+
 In each calendar month, in UTC, a party may use 1,000,000 new references and cause 1,000,000 adjustments. A request that needs more gets `ERR quota`, and can be sent again next month.
 
 | Query | Each line of the reply |
 |-|-|
-| `TIMELINE wagon` | `wagon start end hours held railway`, or `wagon start end hours disputed reason parties` |
+| `TIMELINE wagon` | `wagon start end hours held railway`, the same with `settled` or `ruled`, or `wagon start end hours disputed reason parties` |
 | `DISPUTES [after]` | The same, for the disputed hours of all wagons |
 | `REPORTS wagon` | `status author request`, where the status is `paired`, `unpaired`, `times_differ`, `missing_link` or `impossible_journey` |
 | `FLAGGED [after]` | The same, for all wagons' reports whose status isn't `paired` |
+| `OFFERS wagon` | `author request`, for each offer and ruling, in order of start, author and reference |
+| `PENDING [after]` | The same, for all wagons' offers and rulings that cover an hour in the caller's DISPUTES |
 | `HOURS month [after]` | `wagon party agreed disputed`, as the hours stand now |
 | `STATEMENT month [after]` | The same, as they stood when the month was closed |
 | `ADJUSTMENTS [after]` | `number made-at month wagon party agreed disputed`, to be added to that month's statement |
 
-The reply is `OK n` and then n lines. If it's `OK n more x`, ask again with x as `after`. A railway gets only the lines that name it, and the lessor gets them all. Each caller's adjustments are numbered from 1 with no gaps, so the lessor's number for one may differ from the railway's. A disputed hour counts for each party to the dispute, and the line for `lessor` counts every disputed hour once.
+The reply is `OK n` and then n lines. If it's `OK n more x`, ask again with x as `after`. A railway gets only the lines that name it, except from PENDING, and the lessor gets them all. Each caller's adjustments are numbered from 1 with no gaps, so the lessor's number for one may differ from the railway's. A disputed hour counts for each party to the dispute, and the line for `lessor` counts every disputed hour once.
 
 A report's status goes by just the reports that the caller can see, and is the first of these that fits:
 - `impossible_journey` if it's too far from its author's previous or next report.
@@ -68,7 +86,7 @@ A report's status goes by just the reports that the caller can see, and is the f
 A rejected request gets `ERR word`, and changes nothing. src/rejection.stet explains the words, apart from `bad_login` and `try_later`. After `ERR try_later` or no reply, a write may or may not have been saved, and it's safe to send again.
 
 ## Who holds an hour
-Take each party's latest report, by the time of the handover, as of the hour's start. A railway holds the hour if its report says that it received the wagon, the giver's names the same parties and place with a time within 24 hours, and none of the last four rows below applies. Otherwise the hour is disputed.
+Take each party's latest report, by the time of the handover, as of the hour's start. A railway holds the hour if its report says that it received the wagon, the giver's names the same parties and place with a time within 24 hours, and none of the last four rows below applies. Otherwise the hour is disputed. Offers and rulings may then change that, as the next section says.
 
 | Reason | Meaning |
 |-|-|
@@ -83,22 +101,32 @@ Take each party's latest report, by the time of the handover, as of the hour's s
 
 One wrong time can dispute whole stays, and not just the hours between the two sides' times. Say that sbb gets a wagon from db at 10:00 and passes it to fs at 12:00, but db dates its giving 15:00. All of db's stay and all of fs's are disputed until that's corrected. FLAGGED shows the two reports to compare, as `times_differ`.
 
-A railway may report on a wagon that it never had, since a true report has to count while the giver is silent. So a false report makes its author a party to a dispute, and lets it read that dispute's lines. They tell it who last held the wagon, which other railways are involved, and for which leased hours. It can try other times and other wagons, and then withdraw the report, which leaves no sign unless a closed month was touched.
+A railway may report on a wagon that it never had, since a true report has to count while the giver is silent. So a false report makes its author a party to a dispute, and lets it read that dispute's lines. They tell it who last held the wagon, which other railways are involved, and for which leased hours. It can try other times and other wagons, and then withdraw the report, which leaves no sign unless a closed month was touched. While it's a party, it can also read those hours' offers and rulings in PENDING, and make an offer that outlasts the report.
+
+## Who pays for an hour
+Each hour is judged in three steps, from what's on file, however it arrived.
+1. The reports make it held or disputed, as above.
+2. If it's held, and an offer names another railway, it's disputed as `contested`, with its holder as a party. Every disputed hour gains as parties its offers' authors and the railways that they name. If every party has made an offer, and all the offers name one railway, it's `settled` on that railway.
+3. If it's still disputed, and its rulings name one railway, it's `ruled` to that railway, party or not. If they name several, or if another railway holds it or has it settled, it's disputed as `contested`. Its parties are then the lessor, the railways that the rulings name, and its railway or parties from step 2. A ruling that agrees with step 2 changes nothing.
+
+Held, settled and ruled hours all count as agreed. Within a lease, neighboring hours that read alike make one line. REPORTS and FLAGGED ignore offers and rulings.
 
 ## What's proved, and what isn't
 These are proved of the stored data, after any run of requests to a new server. src/promises.stet states them.
-- Each leased hour is in its wagon's timeline exactly once, as held by one railway or as disputed, and no other hour is.
-- A railway holds a leased hour if, and only if, the reports and places now on file give it that hour by the rules above. So a holder is never out of date, and no hour is disputed without cause.
-- Whatever one party adds, corrects or withdraws, no hour passes from one railway to another. It can only go into dispute or come out of it.
+- Each leased hour is in its wagon's timeline exactly once, as one railway's or as disputed, and no other hour is.
+- A railway holds a leased hour if, and only if, the reports and places now on file give it that hour by the rules above, and no offer or ruling for it names another. So a holder is never out of date, and loses no hour without cause.
+- A railway pays for an hour only on its own report and another party's, on its own offer and another party's, or by the lessor's ruling. It never pays while a ruling for the hour names another railway, nor, unless the hour is ruled, while an offer does.
+- Given who the reports make parties to a dispute, an hour is settled or ruled just when the three steps say so, except that a railway never settles with itself alone. That the reports never leave one alone in a dispute is only tested.
+- While an hour's rulings stay the same, nothing that one party adds, corrects or withdraws passes it from one railway to another, whether it's held, settled or ruled.
 - A closed month's statement plus its adjustments equals its hours now, agreed and disputed, for each wagon and party.
 
 These are proved of every request:
-- It runs in the name of the party that signed in, and counts toward that party's limit on requests at once. It files, changes or withdraws only that party's reports.
-- Only the lessor changes a lease or a place, or closes a month, and a report never does.
+- It runs in the name of the party that signed in, and counts toward that party's limit on requests at once. It files, changes or withdraws only that party's reports, offers and rulings.
+- Only the lessor changes a lease or a place, or closes a month, and a report, an offer or a ruling never does.
 - Unless it's rejected, it does what it asks: the place or lease is saved as it was sent, the lease is removed, or the month is closed.
-- A report or a withdrawal that isn't rejected is kept as it was sent if its revision is the highest so far, and otherwise changes nothing.
-- An accepted report or withdrawal is charged for just the new reference and the adjustments that it adds, to its caller's allowance for that month, and never overdraws it.
-- A report or a withdrawal that was accepted is accepted again, and then changes nothing, whatever requests and changes to TOKENS came between, and whatever allowance is left. The exception is a report that's in the future because the server's clock has been set back.
+- A filing, which is a report, an offer, a ruling or a withdrawal, is kept as it was sent if it isn't rejected and its revision is the highest so far, and otherwise changes nothing.
+- An accepted filing is charged for just the new reference and the adjustments that it adds, to its caller's allowance for that month, and never overdraws it.
+- A filing that was accepted is accepted again, and then changes nothing, whatever requests and changes to TOKENS came between, and whatever allowance is left. The exception is a report that's in the future because the server's clock has been set back.
 - It doesn't change a closed month's statement, reopen the month, or change or remove an adjustment.
 
 The proofs take the store's library on trust, and nothing rechecks data that an earlier version saved. They also take the code's word for which hours and moments a month has, for whether one place can be reached from another in time, and for who a dispute's parties are. Those three are only tested.
@@ -107,14 +135,15 @@ Every change is also checked, as it runs, to leave the stored timelines with as 
 
 The rest is only tested. That includes:
 - a dispute's reason and its parties, by comparison with a slow model, and that the stored ones are up to date whatever the order of arrival
-- that a railway is a party to the dispute if another's word takes an hour from it
+- that a railway is a party to the dispute if another's report takes an hour from it
+- when an offer or a ruling gets `ERR unknown_hours`, what OFFERS and PENDING list, and that hours which read alike make one line
 - a report's status, including that no name decides it, that a time that's over 2 hours out is flagged, and that a link left out of a journey is either disputed or flagged
 - that only four of a party's requests run at once, so that one can't crowd out the others
 - that each start records the names in TOKENS, that a report can't name any other, and that reports saved before those were recorded can still be sent again
 - that an allowance is 1,000,000, outlasts a restart, and refuses only a request that it has no room for
 - that valid requests are accepted, and that a change to one lease, place or report leaves the caller's others alone
 - checking a token, reading requests and writing replies
-- that a railway gets all of its lines, and that erasing whatever it isn't a party to changes no reply to its queries. NOTES.md lists what it can still learn, and how long a reply takes isn't tested.
+- that a railway gets all of its lines, and that erasing whatever it isn't a party to changes no reply to its queries. For PENDING, it's a party to the offers and rulings on its disputes. NOTES.md lists what it can still learn, and how long a reply takes isn't tested.
 - that a request answered with OK survives a crash or a power failure
 
-slow/largest.sh runs the built server with the most wagons, the most reports on one wagon and the most references in a month that the quotas in NOTES.md allow. It also corrects a place that all of those wagons have visited.
+slow/largest.sh runs the built server with the most wagons, the most reports, offers and rulings on one wagon and the most references in a month that the quotas in NOTES.md allow. It also corrects a place that all of those wagons have visited. It takes about half an hour.
