@@ -61,7 +61,6 @@ pub fn Period.is_covered_by(self, others: [Period]) -> Bool {
     if other.start <= reached { reached = max(reached, other.end) }
   }
 
-  prove not is_in_any(others, reached)
   reached >= @end
 }
 

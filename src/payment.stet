@@ -93,14 +93,11 @@ pub proof fn follows_alike(reported: Custody, a: [Stance], b: [Stance], custody:
 
   claim if follows(reported, a, custody) { follows(reported, b, custody) }
 
-  prove every party: Party { has_offered(a, party) == has_offered(b, party) }
   prove every party: Party { all_name(a, :offer, party) == all_name(b, :offer, party) }
   prove every party: Party { all_name(a, :ruling, party) == all_name(b, :ruling, party) }
   prove every party: Party {
     is_agreed(reported, a, party) == is_agreed(reported, b, party)
   }
-
-  prove is_open(reported, a) == is_open(reported, b)
 }
 
 // Who pays doesn't depend on the order or repeats of what's on file, or on other places.
@@ -115,7 +112,6 @@ pub proof fn stays_fair(a: Evidence, b: Evidence, a_atlas: Atlas, b_atlas: Atlas
   prove every hour in span.period.start..span.period.end {
     is_fair(b, b_atlas, hour, span.custody)
   } by {
-    prove is_fair(a, a_atlas, hour, span.custody)
     (was, now) = (stances_at(a.proposals, hour), stances_at(b.proposals, hour))
     prove every reported: Custody {
       if is_right(a.reports, a_atlas, hour, reported) and follows(reported, was, span.custody) {

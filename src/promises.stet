@@ -56,7 +56,6 @@ pub proof fn stored_hour_is_fair(state: State, wagon: Wagon, hour: Int, custody:
   }
 
   prove audit.is_up_to_date(state, wagon)
-  prove payment.is_fair(evidence_on(state.filings, wagon), state.places, hour, custody)
 }
 
 // **Never stale.** A railway holds just the leased hours that it owes for, going by the reports and

@@ -17,14 +17,8 @@ pub fn apply(take reported: List<Span>, proposals: [Proposal]) -> List<Span> {
 
   var spans = List<Span>(), sweep = Sweep(proposals)
   for at, whole in reported {
-    invariant is_permutation(sweep.proposals, proposals)
-    invariant are_in_order(spans)
-    invariant every hour: Int { has_hour(spans, hour) == has_hour(reported[..at], hour) }
-    invariant every span in spans { is_decided(reported, proposals, span) }
-
     var start = whole.period.start
     while start < whole.period.end {
-      invariant is_permutation(sweep.proposals, proposals)
       invariant are_in_order(spans) and whole.period.start <= start <= whole.period.end
       invariant every hour: Int {
         has_hour(spans, hour)
@@ -40,11 +34,6 @@ pub fn apply(take reported: List<Span>, proposals: [Proposal]) -> List<Span> {
       prove every hour in start..end {
         is_outcome(whole.custody, stances_at(proposals, hour), span.custody)
       } by {
-        prove every stance: Stance {
-          stances.has(stance) == is_taken(sweep.proposals, hour, stance)
-        }
-
-        prove every stance: Stance { stances.has(stance) == is_taken(proposals, hour, stance) }
         payment.follows_alike(whole.custody, stances, stances_at(proposals, hour), span.custody)
       }
 
@@ -57,6 +46,7 @@ pub fn apply(take reported: List<Span>, proposals: [Proposal]) -> List<Span> {
   spans
 }
 
+// These are the second and third of README.md's three steps, for one hour.
 fn decide(reported: Custody, stances: [Stance]) -> Custody {
   claim is_outcome(reported, stances, result)
 
