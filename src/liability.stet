@@ -98,7 +98,7 @@ pub spec fn are_placed_alike(reports: [Report], a: Atlas, b: Atlas) -> Bool {
 }
 
 // Who owes for an hour doesn't depend on the reports' order or repeats, or on other places.
-proof fn owes_alike(
+pub proof fn owes_alike(
   a: [Report],
   b: [Report],
   a_atlas: Atlas,

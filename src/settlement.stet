@@ -2,7 +2,7 @@
 import ./custody { are_apart, Custody, dispute, has_hour, Span }
 import ./hours { Period }
 import ./names { lessor, Party }
-import ./payment { follows, is_agreed, is_taken, is_uncontested, stances_at }
+import ./payment { follows, is_agreed, is_uncontested, stances_at }
 import ./proposal { Proposal, Stance }
 import ./sweep { Sweep }
 import ./timeline
