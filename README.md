@@ -109,6 +109,8 @@ Each hour is judged in three steps, from what's on file, however it arrived.
 2. If it's held, and an offer names another railway, it's disputed as `contested`, with its holder as a party. Every disputed hour gains as parties its offers' authors and the railways that they name. If every party has made an offer, and all the offers name one railway, it's `settled` on that railway.
 3. If it's still disputed, and its rulings name one railway, it's `ruled` to that railway, party or not. If they name several, or if another railway holds it or has it settled, it's disputed as `contested`. Its parties are then the lessor, the railways that the rulings name, and its railway or parties from step 2. A ruling that agrees with step 2 changes nothing.
 
+**The lessor may overrule a held or settled hour by sending both an offer and a ruling.** Its offer puts the hour in dispute at step 2, and its ruling decides it at step 3.
+
 Held, settled and ruled hours all count as agreed. Within a lease, neighboring hours that read alike make one line. REPORTS and FLAGGED ignore offers and rulings.
 
 ## What's proved, and what isn't

@@ -172,7 +172,6 @@ test "a ruling leaves a settlement that it agrees with, and contests any other" 
   expect desk.timeline() == ["744 disputed contested fs,lessor,sbb"]
 }
 
-// NOTES.md puts this to the owner.
 test "a ruling decides held hours once the lessor's own offer has put them in dispute" {
   var desk = Desk.after_january("w1")
   desk.accept(["lessor RULE u1 1 w1 {january(1, 32)} sbb"])
