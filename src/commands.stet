@@ -34,8 +34,8 @@ pub fn run(edit state: State, context: Context, command: Command) -> Text {
   // A request that isn't rejected has done what it asked.
   claim if succeeds { is_carried_out(command, context.caller, old state, state) }
 
-  // **An OK stands.** A report, a proposal or a withdrawal that got one gets it again after any
-  // other request, unless the clock has been set back so far that the report is in the future.
+  // **An OK stands.** A filing of any kind that got one gets it again after any other request,
+  // unless it's a report, and the clock has been set back so far that it's in the future.
   claim if succeeds and command is not :manage(_) { is_answered(state, context.caller, command) }
   claim if succeeds { keeps_answers(old state, state) }
   claim if is_answered(old state, context.caller, command) and not is_early(command, context.now) {
@@ -55,6 +55,9 @@ pub fn run(edit state: State, context: Context, command: Command) -> Text {
     :propose(reference, revision, wagon, terms) => {
       content = filing.check_proposal(state, context, reference, revision, wagon, terms)
       "OK {filing.file(edit state, context, reference, revision, content).name}"
+    }
+    :accept(reference, revision, picked) => {
+      "OK {filing.accept(edit state, context, reference, revision, picked).name}"
     }
     :withdraw(reference, revision) => {
       "OK {filing.file(edit state, context, reference, revision, :withdrawn).name}"
@@ -86,6 +89,12 @@ spec fn is_carried_out(command: Command, caller: Party, before: State, after: St
           and kept.revision == revision
           and proposes_the_same(kept.content, caller, wagon, sent))
     }
+    :accept(reference, revision, picked) => {
+      revision < (before.filings.row((caller, reference))?.revision else 0)
+        or (after.filings.row((caller, reference)) is some(kept)
+          and kept.revision == revision
+          and kept.accepted == picked)
+    }
   }
 }
 
@@ -108,7 +117,7 @@ spec fn proposes_the_same(content: Content, caller: Party, wagon: Wagon, sent: T
 spec fn is_answered(state: State, caller: Party, command: Command) -> Bool {
   is_carried_out(command, caller, state, state) and match command {
     :manage(_) => false
-    :withdraw(_, _) => true
+    :withdraw(_, _) | :accept(_, _, _) => true
     :report(reference, revision, wagon, sent) => {
       state.wagons.row(wagon) is not none
         and state.places.row(sent.place) is not none

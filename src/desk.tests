@@ -24,6 +24,11 @@ pub fn january(start: Int, end: Int) -> Text {
   [start, end].map(day => hours.format(moment("2025-12-31T00:00:00Z") + 24h * day)).join(" ")
 }
 
+// The start and end of a period, by their hours on 5 January.
+pub fn on_the_fifth(start: Int, end: Int) -> Text {
+  "2026-01-05T{start.zero_pad(2)}:00:00Z 2026-01-05T{end.zero_pad(2)}:00:00Z"
+}
+
 fn enrolled_state() -> State {
   var state = State {}
   roster.enroll(edit state, ["lessor", "db", "sbb", "fs", "sncf", "obb"], Moment.epoch())

@@ -3,11 +3,12 @@ import ./audit { is_sound, is_up_to_date, is_valid }
 import ./hours { Month, Period }
 import ./names { Party, Reference, Wagon }
 import ./proposal { Terms }
+import ./queries
 import ./reconcile
 import ./rejection { Rejection }
 import ./report { clock_tolerance, Unsigned }
 import ./roster
-import ./state { Content, Filing, Revision, State, Usage }
+import ./state { Content, Filing, OfferId, Revision, State, Usage }
 
 // These quotas are for each party, so that one can't use up another's room. The allowance is for
 // each calendar month.
@@ -70,6 +71,37 @@ fn known_hours(state: State, context: Context, wagon: Wagon, replaced: Filing?) 
   known
 }
 
+// Files a copy of another party's offer, as the caller's own.
+pub fn accept(
+  edit state: State,
+  context: Context,
+  reference: Reference,
+  revision: Revision,
+  picked: OfferId,
+) -> Outcome {
+  // A repeat has to get its OK even if the offer has since been settled, corrected or withdrawn.
+  if state.filings.get((context.caller, reference)) is some(current) {
+    if revision < current.revision { return :superseded }
+    if revision == current.revision {
+      if current.accepted != picked { fail Rejection.revision_used }
+      return :duplicate
+    }
+  }
+
+  (wagon, terms) = pending_offer(state, context, picked) else fail Rejection.unknown_offer
+  content = check_proposal(state, context, reference, revision, wagon, terms)
+  file(edit state, context, reference, revision, content, picked)
+}
+
+fn pending_offer(state: State, context: Context, picked: OfferId) -> (Wagon, Terms)? {
+  theirs = try state.filings.get((picked.author, picked.reference))
+  if picked.author == context.caller or theirs.revision != picked.revision { return none }
+  :proposal(wagon, proposal) = theirs.content else return none
+  if proposal.stance.kind is not :offer { return none }
+  if not queries.is_pending(state, context.caller, context.now, wagon, proposal) { return none }
+  (wagon, Terms { kind: :offer, period: proposal.period, railway: proposal.stance.railway })
+}
+
 spec fn is_checked(state: State, caller: Party, content: Content) -> Bool {
   if content is :proposal(_, proposal) { return proposal.stance.author == caller }
   :report(_, report) = content else return true
@@ -97,6 +129,7 @@ pub fn file(
   reference: Reference,
   revision: Revision,
   content: Content,
+  accepted: OfferId? = none,
 ) -> Outcome {
   claim if succeeds and is_valid(old state) and is_checked(old state, context.caller, content) {
     is_valid(state)
@@ -107,7 +140,7 @@ pub fn file(
   spec is_newer = revision > (on_file?.revision else 0)
   claim if succeeds and is_newer {
     result == :filed
-      and state.filings.row((context.caller, reference)) == Filing { revision, content }
+      and state.filings.row((context.caller, reference)) == Filing { revision, content, accepted }
   }
 
   claim if succeeds and not is_newer { result != :filed and identical(state, old state) }
@@ -128,7 +161,7 @@ pub fn file(
     spend(edit state, context, Usage { references: 1 })
   }
 
-  state.filings.put((author, reference), Filing { revision, content })
+  state.filings.put((author, reference), Filing { revision, content, accepted })
   if content.wagon() is some(wagon) {
     count = state.filings.count_by(it => it.wagon, (wagon, author))
       + state.filings.count_by(it => it.proposals, (wagon, author))

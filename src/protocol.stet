@@ -6,7 +6,7 @@ import ./names { Party, Place, Reference, Wagon }
 import ./proposal { Kind, Terms }
 import ./rejection { Rejection }
 import ./report { Side, Unsigned }
-import ./state { Revision }
+import ./state { OfferId, Revision }
 
 pub type Request = command(Command) | query(Query)
 
@@ -27,6 +27,7 @@ pub type Command =
   | manage(LessorCommand)
   | report(Reference, Revision, Wagon, Unsigned)
   | propose(Reference, Revision, Wagon, Terms)
+  | accept(Reference, Revision, OfferId)
   | withdraw(Reference, Revision)
 
 pub type LessorCommand =
@@ -53,6 +54,7 @@ pub fn parse(line: [u8]) -> Request {
     ["RECEIVED", ..] => :command(parse_report(:received, words[1..]))
     ["OFFER", ..] => :command(parse_proposal(:offer, words[1..]))
     ["RULE", ..] => :command(parse_proposal(:ruling, words[1..]))
+    ["ACCEPT", ..] => :command(parse_acceptance(words[1..]))
     ["WITHDRAW", name, number] => :command(:withdraw(reference(name), revision(number)))
     ["TIMELINE", name] => :query(:timeline(wagon(name)))
     ["DISPUTES", ..] => :query(:disputes(optional_wagon(words[1..])))
@@ -80,6 +82,15 @@ fn parse_proposal(kind: Kind, words: [Str]) -> Command {
   [name, number, wagon_name, start, end, railway] = words else fail Rejection.bad_request
   terms = Terms { kind, period: period(start, end), railway: party(railway) }
   :propose(reference(name), revision(number), wagon(wagon_name), terms)
+}
+
+fn parse_acceptance(words: [Str]) -> Command {
+  [name, number, author, their_name, their_number] = words else fail Rejection.bad_request
+  :accept(reference(name), revision(number), OfferId {
+    author: party(author),
+    reference: reference(their_name),
+    revision: revision(their_number),
+  })
 }
 
 // ## Words

@@ -133,6 +133,17 @@ fn pending_lines(state: State, caller: Party, wagon: Wagon, past: Period) -> Lis
   proposal_lines(state, wagon, proposal => overlaps_any(proposal.period, open))
 }
 
+// Whether the caller's PENDING lists this proposal, which is on file.
+pub fn is_pending(
+  state: State,
+  caller: Party,
+  now: Moment,
+  wagon: Wagon,
+  proposal: Proposal,
+) -> Bool {
+  overlaps_any(proposal.period, disputes(state, caller, wagon, hours.ended_by(now)))
+}
+
 fn overlaps_any(period: Period, in_order: [Span]) -> Bool {
   ended = in_order.partition_point(span => span.period.end <= period.start)
   in_order.get(ended) is some(next) and next.period.start < period.end

@@ -9,6 +9,7 @@ pub type Rejection =
   | unknown_lease  // None of the wagon's leases starts at that hour.
   | unknown_party  // That name has never been in TOKENS.
   | unknown_place  // The place hasn't been registered.
+  | unknown_offer  // The caller's PENDING has no such offer from another party, at that revision.
   | unknown_hours  // An hour is in neither the caller's timeline nor the proposal being replaced.
   | not_railway    // The leasing firm can't be the one who pays.
   | same_party     // The caller can't hand a wagon to itself.

@@ -1,11 +1,6 @@
 // Disputes that end, or begin, by offers and rulings.
-import ./desk { Desk, january }
+import ./desk { Desk, january, on_the_fifth }
 import ./runs { number, rows }
-
-// The start and end of a period, by their hours on 5 January.
-fn on_the_fifth(start: Int, end: Int) -> Text {
-  "2026-01-05T{start}:00:00Z 2026-01-05T{end}:00:00Z"
-}
 
 test "two railways split the difference between their times" {
   var desk = Desk.after_january("w1")

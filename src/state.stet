@@ -25,7 +25,13 @@ pub fn Content.wagon(self) -> Wagon? {
   }
 }
 
-pub data Filing { revision: Revision, content: Content }
+// One revision of an offer, as its line in PENDING gives it.
+pub data OfferId { author: Party, reference: Reference, revision: Revision }
+
+// An acceptance has its own copy of the terms. `accepted` only serves to recognize a repeat, since
+// that offer may be gone by then.
+pub data Filing { revision: Revision, content: Content, accepted: OfferId? = none }
+  where accepted is none or content is :proposal(_, _)
 
 pub data FilingIndexes {
   wagon: store.Index<(Wagon, Party)>,  // just the reports
