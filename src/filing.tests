@@ -72,6 +72,18 @@ test "reports, offers and rulings share one quota for a wagon" {
   }
 }
 
+test "an acceptance counts toward the quota for its wagon" {
+  var desk = Desk.after_january("w1")
+  desk.accept(["lessor OFFER o1 1 w1 {january(1, 2)} sbb"])
+  receipt = desk.state.filings.get(("db", "lessor-db")) else panic("db has reported the delivery")
+  for number in 1..max_filings_per_wagon {
+    desk.state.filings.put(("db", Reference("r{number}")), receipt)
+  }
+
+  expect desk.ask("db ACCEPT extra 1 lessor o1 1") == "ERR quota"
+  expect desk.ask("db ACCEPT r1 2 lessor o1 1") == "OK filed"
+}
+
 test "a party at its quota of adjustments can still report on open months" {
   var desk = Desk.after_delivery()
   desk.accept(["lessor CLOSE 2027-01"])

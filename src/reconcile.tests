@@ -9,7 +9,7 @@ import ./names { Party, Place, Reference }
 import ./payer_model
 import ./proposal { Kind, Proposal, Stance }
 import ./report { History, Report, Side }
-import ./runs { Bid, Car, Handover, Lease, Name, Site, Step }
+import ./runs { Bid, Car, Handover, Lease, Name, Pick, Site, Step }
 import ./samples
 import ./state { Filing }
 
@@ -17,18 +17,23 @@ data Books {
   leases: List<Lease> = runs.first_leases,
   reports: Map<(Name, Int), (Car, Report)> = Map(),
   proposals: Map<(Name, Int), (Car, Proposal)> = Map(),
+  bids: Map<(Name, Int), (Bid, Int)> = Map(),  // the last one filed, and its revision
   chiasso: Site = :real,
 }
 
 // Returns the replies that the step has to get.
-fn Books.enter(edit self, step: Step) -> List<Text> {
+fn Books.enter(edit self, step: Step, revision: Int) -> List<Text> {
   match step {
     :gave(it) => return [@file(:gave, it.from, it)]
     :received(it) => return [@file(:received, it.to, it)]
     :both(it) => return [@file(:gave, it.from, it), @file(:received, it.to, it)]
-    :offer(by, bid) => return [@propose(:offer, by, bid)]
-    :all_offer(bid) => return Name.all.map(by => @propose(:offer, by, bid))
-    :rule(bid) => return [@propose(:ruling, :lessor, bid)]
+    :offer(by, bid) => return [@propose(:offer, by, bid, revision)]
+    :all_offer(bid) => return Name.all.map(by => @propose(:offer, by, bid, revision))
+    :all_accept(from, bid) => {
+      offered = @propose(:offer, from, bid, revision)
+      return [offered] + Name.all.map(by => @accept(by, bid.pick(from, revision), revision))
+    }
+    :rule(bid) => return [@propose(:ruling, :lessor, bid, revision)]
     :withdraw(by, reference) => {
       @proposals.swap_remove((by, reference))
       @reports.swap_remove((by, reference))
@@ -69,7 +74,7 @@ fn Books.file(edit self, side: Side, by: Name, it: Handover) -> Text {
   "OK filed"
 }
 
-fn Books.propose(edit self, kind: Kind, by: Name, bid: Bid) -> Text {
+fn Books.propose(edit self, kind: Kind, by: Name, bid: Bid, revision: Int) -> Text {
   if bid.railway == :lessor { return "ERR not_railway" }
   var known = @timeline(bid.wagon).filter(span => is_shown(span, by)).map(span => span.period)
   if @proposals.get((by, bid.reference)) is some((wagon, replaced)) and wagon == bid.wagon {
@@ -83,8 +88,24 @@ fn Books.propose(edit self, kind: Kind, by: Name, bid: Bid) -> Text {
 
   stance = Stance { kind, author: Party(by.name), railway: Party(bid.railway.name) }
   @proposals[(by, bid.reference)] = (bid.wagon, Proposal { stance, period })
+  @bids[(by, bid.reference)] = (bid, revision)
   @reports.swap_remove((by, bid.reference))
   "OK filed"
+}
+
+fn Books.accept(edit self, by: Name, pick: Pick, revision: Int) -> Text {
+  if @bids.get((by, pick.reference)) is some((_, own)) and own == revision {
+    return "ERR revision_used"
+  }
+
+  key = (pick.author, Int(pick.their_reference))
+  (bid, their_revision) = @bids.get(key) else return "ERR unknown_offer"
+  is_acceptable = @pending(by).has("{pick.author.name} r{pick.their_reference}")
+    and @proposals[key].1.stance.kind == :offer
+    and pick.author != by
+    and pick.their_revision == their_revision
+  if not is_acceptable { return "ERR unknown_offer" }
+  @propose(:offer, by, Bid { ..bid, reference: pick.reference }, revision)
 }
 
 fn is_shown(span: Span, viewer: Name) -> Bool {
@@ -121,7 +142,8 @@ fn Books.pending(self, viewer: Name) -> List<Text> {
 fn expect_fresh_throughout(steps: [Step]) {
   var desk = runs.new_desk(), books = Books {}
   for index, step in steps {
-    expect step.requests(index + 1).map(request => desk.ask(request)) == books.enter(step)
+    expect step.requests(index + 1).map(request => desk.ask(request))
+      == books.enter(step, index + 1)
     for wagon in Car.all {
       expect desk.state.timeline(Wagon(wagon.name)) == books.timeline(wagon)
     }
@@ -138,6 +160,27 @@ test "every valid request is accepted, and no stored timeline is ever stale" (st
   expect_fresh_throughout(steps)
 }
 
+test "a party can accept just the others' offers in its PENDING, at the revision on file" (
+  steps: List<Step>,
+  by: Name,
+  reference: runs.Small,
+) {
+  set_time_limit(240s)
+  var desk = runs.desk_after(runs.requests_for(steps)), books = Books {}
+  for index, step in steps { _ = books.enter(step, index + 1) }
+
+  var revision = steps.size
+  for (author, _), (bid, on_file) in copy books.bids {
+    for their_revision in max(on_file - 1, 1)..=on_file + 1 {
+      pick = Pick { ..bid.pick(author, their_revision), reference }
+      revision += 1
+      expect desk.ask(runs.acceptance(by, pick, revision)) == books.accept(by, pick, revision)
+    }
+
+    expect desk.state.timeline(Wagon(bid.wagon.name)) == books.timeline(bid.wagon)
+  }
+}
+
 // Generated runs seldom have a journey that a place's move makes impossible.
 test "no timeline is stale after any two changes to wagons that have traveled" {
   delivery = Handover { from: :lessor, to: :db, reference: 0, wagon: :w1, is_far: false, at: 0 }
@@ -152,6 +195,7 @@ test "no timeline is stale after any two changes to wagons that have traveled" {
     :gave(Handover { ..back, wagon: :w1 }),
     :withdraw(:fs, 0),
     :all_offer(Bid { reference: 2, wagon: :w1, start: 0, length: 3, railway: :sbb }),
+    :all_accept(:lessor, Bid { reference: 2, wagon: :w1, start: 2, length: 4, railway: :fs }),
     :rule(Bid { reference: 2, wagon: :w1, start: 1, length: 8, railway: :sbb }),
     :unlease(:w2, 0),
     :lease(Lease { wagon: :w2, shift: 0, length: 8 }),

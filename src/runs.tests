@@ -30,12 +30,21 @@ pub type FewHours = Int where 1 <= it <= 8
 // What an offer or a ruling says.
 pub data Bid { reference: Small, wagon: Car, start: HourOfDay, length: FewHours, railway: Name }
 
+// An ACCEPT, which picks what `author` has under `their_reference`.
+pub data Pick { reference: Small, author: Name, their_reference: Small, their_revision: Int }
+
+// Picks the offer that the author makes of this bid.
+pub fn Bid.pick(self, author: Name, revision: Int) -> Pick {
+  Pick { reference: @reference, author, their_reference: @reference, their_revision: revision }
+}
+
 pub type Step =
   | gave(Handover)
   | received(Handover)
   | both(Handover)
   | offer(by: Name, bid: Bid)
   | all_offer(Bid)
+  | all_accept(from: Name, bid: Bid)  // One party offers, and then each tries to accept.
   | rule(Bid)
   | withdraw(by: Name, reference: Small)
   | lease(Lease)
@@ -47,7 +56,9 @@ pub fn Step.is_about_reports(self) -> Bool {
   self is :gave(_) | :received(_) | :both(_) | :withdraw(_, _)
 }
 
-pub fn Step.is_proposal(self) -> Bool { self is :offer(_, _) | :all_offer(_) | :rule(_) }
+pub fn Step.is_proposal(self) -> Bool {
+  self is :offer(_, _) | :all_offer(_) | :all_accept(_, _) | :rule(_)
+}
 
 pub fn Step.is_filing(self) -> Bool { @is_about_reports() or @is_proposal() }
 
@@ -92,6 +103,10 @@ pub fn Step.requests(self, revision: Int) -> List<Text> {
     :both(it) => Step.gave(it).requests(revision) + Step.received(it).requests(revision)
     :offer(by, bid) => [proposal("OFFER", by, bid, revision)]
     :all_offer(bid) => Name.all.map(by => proposal("OFFER", by, bid, revision))
+    :all_accept(from, bid) => {
+      acceptances = Name.all.map(by => acceptance(by, bid.pick(from, revision), revision))
+      [proposal("OFFER", from, bid, revision)] + acceptances
+    }
     :rule(bid) => [proposal("RULE", :lessor, bid, revision)]
     :withdraw(by, reference) => ["{by.name} WITHDRAW r{reference} {revision}"]
     :lease(lease) => [lease_request(lease)]
@@ -111,6 +126,11 @@ fn proposal(verb: Str, by: Name, bid: Bid, revision: Int) -> Text {
   Bid { reference, wagon, start, length, railway } = bid
   period = "{timestamp(2 * start)} {timestamp(2 * (start + length))}"
   "{by.name} {verb} r{reference} {revision} {wagon.name} {period} {railway.name}"
+}
+
+pub fn acceptance(by: Name, pick: Pick, revision: Int) -> Text {
+  theirs = "{pick.author.name} r{pick.their_reference} {pick.their_revision}"
+  "{by.name} ACCEPT r{pick.reference} {revision} {theirs}"
 }
 
 fn lease_request(lease: Lease) -> Text {
