@@ -11,7 +11,7 @@ import ./reconcile
 import ./rejection { Rejection }
 import ./report { Unsigned }
 import ./roster
-import ./state { Content, Filing, Filings, State }
+import ./state { Content, Filing, Filings, OfferId, State }
 import ./statements
 
 const max_wagons = 50_000
@@ -33,6 +33,15 @@ pub fn run(edit state: State, context: Context, command: Command) -> Text {
 
   // A request that isn't rejected has done what it asked.
   claim if succeeds { is_carried_out(command, context.caller, old state, state) }
+
+  // An acceptance with a new revision files a copy of the offer. Any other changes nothing.
+  claim if succeeds and command is :accept(reference, revision, picked) {
+    if revision > ((old state).filings.row((context.caller, reference))?.revision else 0) {
+      is_copied(picked, (context.caller, reference), old state.filings, state.filings)
+    } else {
+      identical(state, old state)
+    }
+  }
 
   // **An OK stands.** A filing of any kind that got one gets it again after any other request,
   // unless it's a report, and the clock has been set back so far that it's in the future.
@@ -111,6 +120,22 @@ spec fn proposes_the_same(content: Content, caller: Party, wagon: Wagon, sent: T
   (about, kept.period) == (wagon, sent.period)
     and (kept.stance.kind, kept.stance.author) == (sent.kind, caller)
     and kept.stance.railway == sent.railway
+}
+
+// The only change is that the key now has an offer with the terms of another party's.
+pub spec fn is_copied(
+  picked: OfferId,
+  key: (Party, Reference),
+  before: Filings,
+  after: Filings,
+) -> Bool {
+  theirs = before.row((picked.author, picked.reference)) else return false
+  :proposal(wagon, offer) = theirs.content else return false
+  terms = Terms { kind: :offer, period: offer.period, railway: offer.stance.railway }
+  picked.author != key.0
+    and (theirs.revision, offer.stance.kind) == (picked.revision, :offer)
+    and (after.row(key) is some(kept) and proposes_the_same(kept.content, key.0, wagon, terms))
+    and every other: (Party, Reference) { other == key or after.row(other) == before.row(other) }
 }
 
 // Nothing here depends on who is in TOKENS now, or on an allowance.

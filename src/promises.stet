@@ -1,7 +1,8 @@
-// Rules 1, 2, 4, 9 and 10 in NOTES.md, proved of the stored data. A new server's State is valid,
+// Rules 1, 2, 4 and 9 to 11 in NOTES.md, proved of the stored data. A new server's State is valid,
 // and `State.rules` proves that every change keeps it so.
 import ./accounts { Account }
 import ./audit { evidence_on, is_leased, is_valid, proposals_on, reports_on }
+import ./commands
 import ./consent { may_charge }
 import ./custody { Custody }
 import ./hours { Hour }
@@ -10,7 +11,7 @@ import ./names { lessor, Party, Reference, Wagon }
 import ./payment { all_name, has_offered, is_paid_by }
 import ./proposal { Stance }
 import ./report { Report }
-import ./state { State }
+import ./state { OfferId, State }
 
 spec fn is_in_span(state: State, wagon: Wagon, hour: Int, end: Hour) -> Bool {
   state.spans.row((wagon, end)) is some(span) and span.period.has(hour)
@@ -175,6 +176,40 @@ pub proof fn one_caller_never_changes_who_pays(
     if stance.author != caller {
       stances_on(before, wagon, hour).has(stance) == stances_on(after, wagon, hour).has(stance)
     }
+  }
+}
+
+// **Just what it accepted.** After an acceptance, and whatever others send later, its sender has
+// offered nothing new but the picked offer's railway for that offer's hours. `commands.run` claims
+// what this requires.
+pub proof fn acceptance_commits_to_nothing_else(
+  before: State,
+  after: State,
+  later: State,
+  key: (Party, Reference),
+  picked: OfferId,
+  wagon: Wagon,
+  hour: Int,
+) {
+  require is_valid(later), commands.is_copied(picked, key, before.filings, after.filings)
+  require every own: (Party, Reference) {
+    if own.0 == key.0 { later.filings.row(own) == after.filings.row(own) }
+  }
+
+  spec theirs = before.filings.row((picked.author, picked.reference))
+  claim every stance in stances_on(later, wagon, hour) {
+    if stance.author == key.0 and not stances_on(before, wagon, hour).has(stance) {
+      theirs?.content is some(:proposal(about, offer))
+        and about == wagon
+        and offer.period.has(hour)
+        and (stance.kind, stance.railway) == (:offer, offer.stance.railway)
+    }
+  }
+
+  prove every proposal in proposals_on(later.filings, wagon) {
+    proposal.stance.author != key.0
+      or proposals_on(before.filings, wagon).has(proposal)
+      or after.filings.row(key)?.content == :proposal(wagon, proposal)
   }
 }
 
