@@ -4,7 +4,7 @@ import tasks
 import server/scenarios {
   checkpoint, close, move_clock, power_loss, send_sigterm, set_disk_fault, start, write_bytes,
 }
-import ./desk { january }
+import ./desk { january, on_the_fifth }
 import ./hours
 import ./state { Usage }
 
@@ -363,6 +363,62 @@ test "offers that race each other, a ruling and the month's closing are charged 
     expect replies == ["OK filed", "OK filed", "OK", "OK filed"]
     expect send("db", "TIMELINE w1").ends_with(" 744 settled db")
     expect_charged_once()
+  })
+}
+
+// db and sbb dispute three hours, and db offers that sbb pays.
+fn offer_three_hours() {
+  sign_in(["lessor", "db", "sbb"])
+  deliver_in_2026("w1")
+  expect send("db", "GAVE r1 1 w1 sbb basel 2026-01-05T10:00:00Z") == "OK filed"
+  expect send("sbb", "RECEIVED r1 1 w1 db basel 2026-01-05T13:00:00Z") == "OK filed"
+  expect send("db", "OFFER o1 1 w1 {on_the_fifth(10, 13)} sbb") == "OK filed"
+}
+
+const acceptance = "ACCEPT a1 1 db o1 1"
+
+test "an acceptance outlasts a power failure, and so does the OK to its repeat" {
+  with_server(() => {
+    offer_three_hours()
+    expect send("lessor", "CLOSE 2026-01") == "OK"
+    expect send("sbb", acceptance) == "OK filed"
+    queries = [
+      ("lessor", "TIMELINE w1"),
+      ("sbb", "OFFERS w1"),
+      ("sbb", "STATEMENT 2026-01"),
+      ("sbb", "ADJUSTMENTS"),
+    ]
+    before = queries.map(((name, query)) => send(name, query))
+    expect before.map(reply => reply.lines().size) == [4, 3, 2, 2]
+
+    power_loss()
+    restart_with(["lessor", "db", "sbb"])
+    expect queries.map(((name, query)) => send(name, query)) == before
+    expect send("db", "WITHDRAW o1 2") == "OK filed"
+
+    restart_with(["lessor", "sbb"])
+    expect send("sbb", acceptance) == "OK duplicate"
+    expect send("sbb", "ACCEPT a1 1 db o1 2") == "ERR revision_used"
+  })
+}
+
+test "copies of an acceptance that race the offer's correction get the old terms, or none" {
+  with_server(() => {
+    offer_three_hours()
+    correction = "OFFER o1 2 w1 {on_the_fifth(9, 13)} sbb"
+    calls: List<(Text, Text)> = [
+      ("sbb", acceptance),
+      ("db", correction),
+      (crowd("sbb", 1)[0], acceptance),
+    ]
+    replies = simulate(only: [], () => tasks.map(calls, ((name, request)) => send(name, request)))
+    offers = send("sbb", "OFFERS w1")
+    if offers == "OK 1\ndb {correction}" {
+      expect replies == ["ERR unknown_offer", "OK filed", "ERR unknown_offer"]
+    } else {
+      expect offers == "OK 2\ndb {correction}\nsbb OFFER a1 1 w1 {on_the_fifth(10, 13)} sbb"
+      expect replies.sorted() == ["OK duplicate", "OK filed", "OK filed"]
+    }
   })
 }
 

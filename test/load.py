@@ -123,6 +123,17 @@ def check_fleet_rulings(fleet):
     assert [row[-2:] for row in listing("sbb", "HOURS 2024-01")] == [["68", "0"]] * len(fleet)
 
 
+def check_fleet_acceptances(fleet):
+    """db offers each wagon's second day to sbb, which accepts all that's in its PENDING."""
+    send_all("db", [f"OFFER p-{w[-9:]} 1 {w} {hour(24)} {hour(48)} sbb" for w in fleet])
+    pending = listing("sbb", "PENDING")
+    acceptances = [f"ACCEPT {ref} 1 {by} {ref} {revision}" for by, _, ref, revision, *_ in pending]
+    send_all("sbb", acceptances)
+    assert listing("lessor", "PENDING") == []
+    send_all("sbb", acceptances, "OK duplicate")
+    assert [row[-2:] for row in listing("sbb", "HOURS 2024-01")] == [["92", "0"]] * len(fleet)
+
+
 def check_haggling():
     """Three parties each file on one wagon, for periods that all overlap."""
     wagon, end = "h" * 40, hour(HANDOVERS)
@@ -136,6 +147,7 @@ def check_haggling():
     assert propose("lessor", "OFFER", "db") == [f"{HANDOVERS} disputed unreported db,lessor"]
     for party in ["db", "sbb"]:
         assert propose(party, "OFFER", "sbb") == [f"{HANDOVERS} disputed unreported db,lessor,sbb"]
+    send_all("sbb", [f"ACCEPT h{n:039} 2 db h{n:039} 1" for n in range(0, HANDOVERS, 10)])
     assert len(listing("sbb", "PENDING")) == 3 * HANDOVERS
     assert propose("lessor", "RULE", "sbb", revision=2) == [f"{HANDOVERS} ruled sbb"]
     assert len(listing("lessor", f"OFFERS {wagon}")) == 3 * HANDOVERS
@@ -161,6 +173,7 @@ def main():
         check_fleet(fleet)
         check_misplaced_station(fleet)
         check_fleet_rulings(fleet)
+        check_fleet_acceptances(fleet)
         check_shuttle()
         check_haggling()
         send_all("lessor", ["PLACE basel 47.56 7.6"], "OK")  # This rebuilds every timeline.
