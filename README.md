@@ -26,11 +26,11 @@ The two railways are three hours apart, so that ends with:
     w1 2026-01-05T10:00:00Z 2026-01-05T13:00:00Z 3 disputed times_differ db,sbb
     w1 2026-01-05T13:00:00Z 2026-02-01T00:00:00Z 635 held sbb
 
-Now db offers that sbb pays for those hours. sbb finds the offer in PENDING, and accepts by sending its own.
+Now db offers that sbb pays for those hours. sbb finds the offer in PENDING, on a line that begins `db OFFER o1 1`, and accepts it.
 
-    offer='OFFER o1 1 w1 2026-01-05T10:00:00Z 2026-01-05T13:00:00Z sbb'
-    call db-demo-token-0002 "$offer"
-    call sbb-demo-token-003 PENDING "$offer" 'TIMELINE w1' 'STATEMENT 2026-01' ADJUSTMENTS
+    call db-demo-token-0002 'OFFER o1 1 w1 2026-01-05T10:00:00Z 2026-01-05T13:00:00Z sbb'
+    call sbb-demo-token-003 PENDING 'ACCEPT a1 1 db o1 1' \
+      'TIMELINE w1' 'STATEMENT 2026-01' ADJUSTMENTS
 
 The 3 hours are now `settled sbb`. sbb's statement still says `w1 sbb 635 3`, and it gets an adjustment that ends with `2026-01 w1 sbb 3 -3`.
 
@@ -49,7 +49,8 @@ A request is one line of words, and the first has to be `LOGIN token`. A name is
 |-|-|
 | `GAVE ref revision wagon to place time` | Reports giving a wagon to another party. |
 | `RECEIVED ref revision wagon from place time` | Reports receiving one. |
-| `OFFER ref revision wagon start end railway` | Proposes that the railway pays for those whole hours. To accept an offer, send your own. |
+| `OFFER ref revision wagon start end railway` | Proposes that the railway pays for those whole hours. |
+| `ACCEPT ref revision author their-ref their-revision` | Files an offer of the caller's own, with the wagon, hours and railway of the one that the last three words pick. |
 | `WITHDRAW ref revision` | Takes back a report, an offer or a ruling. |
 | `RULE ref revision wagon start end railway` | Rules that the railway pays for those whole hours. Only for the lessor, as are the next four. |
 | `PLACE name latitude longitude` | Registers or moves a place. |
@@ -60,6 +61,8 @@ A request is one line of words, and the first has to be `LOGIN token`. A name is
 `ref` is the caller's own name for the report, and revisions count from 1. To correct a report, send it with a higher revision. The highest counts, whenever it arrives, and the reply is `OK filed`, `OK duplicate` or `OK superseded`. A wagon's delivery and its return are handovers like any other, with `lessor` as one side.
 
 Offers and rulings share those references, revisions and replies, and a higher revision may replace any kind with another. They can't name `lessor` as the railway. A new or corrected one gets `ERR unknown_hours` unless each of its hours is in the caller's own TIMELINE, or in the offer or ruling that it replaces on that wagon. Once filed, it counts for whichever of its hours are leased.
+
+ACCEPT shares all of that with OFFER. To be filed, it needs another party's offer, at exactly that revision, in the caller's PENDING. Otherwise it gets `ERR unknown_offer`, which comes after `revision_used` and before `unknown_hours`. What it files is an offer like any other, and stays as it is if the original is corrected or withdrawn. To accept only some of an offer's hours, send an OFFER for those.
 
 In each calendar month, in UTC, a party may use 1,000,000 new references and cause 1,000,000 adjustments. A request that needs more gets `ERR quota`, and can be sent again next month.
 
@@ -126,9 +129,10 @@ These are proved of every request:
 - It runs in the name of the party that signed in, and counts toward that party's limit on requests at once. It files, changes or withdraws only that party's reports, offers and rulings.
 - Only the lessor changes a lease or a place, or closes a month, and a report, an offer or a ruling never does.
 - Unless it's rejected, it does what it asks: the place or lease is saved as it was sent, the lease is removed, or the month is closed.
-- A filing, which is a report, an offer, a ruling or a withdrawal, is kept as it was sent if it isn't rejected and its revision is the highest so far, and otherwise changes nothing.
-- An accepted filing is charged for just the new reference and the adjustments that it adds, to its caller's allowance for that month, and never overdraws it.
-- A filing that was accepted is accepted again, and then changes nothing, whatever requests and changes to TOKENS came between, and whatever allowance is left. The exception is a report that's in the future because the server's clock has been set back.
+- A filing, which is a report, an offer, an acceptance, a ruling or a withdrawal, is kept as it was sent if it isn't rejected and its revision is the highest so far, and otherwise changes nothing.
+- What an ACCEPT files is one offer, with the wagon, hours and railway that another party's offer has at the revision that it picked. It commits its sender to nothing else, whatever others send later.
+- A filing that gets OK is charged for just the new reference and the adjustments that it adds, to its caller's allowance for that month, and never overdraws it.
+- A filing that got OK gets it again, and then changes nothing, whatever requests and changes to TOKENS came between, and whatever allowance is left. The exception is a report that's in the future because the server's clock has been set back.
 - It doesn't change a closed month's statement, reopen the month, or change or remove an adjustment.
 
 The proofs take the store's library on trust, and nothing rechecks data that an earlier version saved. They also take the code's word for which hours and moments a month has, for whether one place can be reached from another in time, and for who a dispute's parties are. Those three are only tested.
@@ -138,7 +142,7 @@ Every change is also checked, as it runs, to leave the stored timelines with as 
 The rest is only tested. That includes:
 - a dispute's reason and its parties, by comparison with a slow model, and that the stored ones are up to date whatever the order of arrival
 - that a railway is a party to the dispute if another's report takes an hour from it
-- when an offer or a ruling gets `ERR unknown_hours`, what OFFERS and PENDING list, and that hours which read alike make one line
+- when a request gets `ERR unknown_hours`, that ACCEPT takes just the offers in its caller's PENDING, what OFFERS and PENDING list, and that hours which read alike make one line
 - a report's status, including that no name decides it, that a time that's over 2 hours out is flagged, and that a link left out of a journey is either disputed or flagged
 - that only four of a party's requests run at once, so that one can't crowd out the others
 - that each start records the names in TOKENS, that a report can't name any other, and that reports saved before those were recorded can still be sent again
