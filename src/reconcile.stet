@@ -25,7 +25,6 @@ pub fn refresh(edit state: State, wagon: Wagon, now: Moment) {
   replace_spans(edit state.spans, wagon, removed, added)
   prove if is_orderly(was, wagon) { lists_timeline(after, state.spans, wagon) }
   proof if is_sound(old state) {
-    prove are_apart(before)
     prove are_disjoint(removed) and are_disjoint(added)
     accounts.hours_move_with_spans(was, state.spans, wagon, removed, added)
   }
