@@ -119,23 +119,24 @@ Held, settled and ruled hours all count as agreed. Within a lease, neighboring h
 ## What's proved, and what isn't
 These are proved of the stored data, after any run of requests to a new server. src/promises.stet states them.
 - Each leased hour is in its wagon's timeline exactly once, as one railway's or as disputed, and no other hour is.
-- A railway holds a leased hour if, and only if, the reports and places now on file give it that hour by the rules above, and no offer or ruling for it names another. So a holder is never out of date, and loses no hour without cause.
-- A railway pays for an hour only on its own report and another party's, on its own offer and another party's, or by the lessor's ruling. It never pays while a ruling for the hour names another railway, nor, unless the hour is ruled, while an offer does.
-- Given who the reports make parties to a dispute, an hour is settled or ruled just when the three steps say so, except that a railway never settles with itself alone. That the reports never leave one alone in a dispute is only tested.
-- While an hour's rulings stay the same, nothing that one party adds, corrects or withdraws passes it from one railway to another, whether it's held, settled or ruled.
+- A railway holds a leased hour if, and only if, the reports and places now on file give it that hour by the rules above, and no offer or ruling for it names another railway.
+- A railway pays for an hour only on its own report and another party's, on its own offer and another party's, or by the lessor's ruling.
+- A railway never pays for an hour while a ruling for it names another. While an offer names another, it pays only by a ruling.
+- Offers and rulings decide who pays as steps 2 and 3 say, except that a railway never settles with itself alone. **Who the reports make parties to a dispute is only tested, and so is whether its settlement waits for the right ones.** REVIEWS.md has cases where they're wrong.
+- While an hour's rulings stay the same, nothing that one party sends passes the hour from one railway to another. One party can still put it in dispute, and then nobody pays for it.
 - A closed month's statement plus its adjustments equals its hours now, agreed and disputed, for each wagon and party.
 
-These are proved of every request:
-- It runs in the name of the party that signed in, and counts toward that party's limit on requests at once. It files, changes or withdraws only that party's reports, offers and rulings.
-- Only the lessor changes a lease or a place, or closes a month, and a report, an offer or a ruling never does.
-- Unless it's rejected, it does what it asks: the place or lease is saved as it was sent, the lease is removed, or the month is closed.
-- A filing, which is a report, an offer, an acceptance, a ruling or a withdrawal, is kept as it was sent if it isn't rejected and its revision is the highest so far, and otherwise changes nothing.
-- What an ACCEPT files is one offer, with the wagon, hours and railway that another party's offer has at the revision that it picked. It commits its sender to nothing else, whatever others send later.
-- A filing that gets OK is charged for just the new reference and the adjustments that it adds, to its caller's allowance for that month, and never overdraws it.
+These are proved of every request. A filing is a report, an offer, an acceptance, a ruling or a withdrawal.
+- A request runs in the name of the party that signed in, and counts toward that party's limit on requests at once. It changes no other party's filings.
+- Only the lessor changes a lease or a place, or closes a month, and a filing never does.
+- Unless the request is rejected, the place or lease is saved as it was sent, the lease is removed, or the month is closed.
+- A filing that gets OK is kept as it was sent if its revision is the highest so far. A repeat or an older revision changes nothing.
+- An ACCEPT files one offer, with the wagon, hours and railway of the revision that it picked. Nothing that others send later changes that offer. Like any filing, it replaces what its sender had under that reference, even a report.
+- A filing that gets OK takes from its caller's allowance for the month just the new reference and the adjustments that it adds, and never overdraws it.
 - A filing that got OK gets it again, and then changes nothing, whatever requests and changes to TOKENS came between, and whatever allowance is left. The exception is a report that's in the future because the server's clock has been set back.
-- It doesn't change a closed month's statement, reopen the month, or change or remove an adjustment.
+- No request changes a closed month's statement, reopens the month, or changes or removes an adjustment.
 
-The proofs take the store's library on trust, and nothing rechecks data that an earlier version saved. They also take the code's word for which hours and moments a month has, for whether one place can be reached from another in time, and for who a dispute's parties are. Those three are only tested.
+The proofs trust the store's library to save a change whole, and to discard a rejected one. Nothing rechecks data that an earlier version saved. The proofs also take the code's word for which hours and moments a month has, and for whether one place can be reached from another in time. Those two are only tested.
 
 Every change is also checked, as it runs, to leave the stored timelines with as many hours in total as the leases.
 
@@ -148,7 +149,7 @@ The rest is only tested. That includes:
 - that each start records the names in TOKENS, that a report can't name any other, and that reports saved before those were recorded can still be sent again
 - that an allowance is 1,000,000, outlasts a restart, and refuses only a request that it has no room for
 - that valid requests are accepted, and that a change to one lease, place or report leaves the caller's others alone
-- checking a token, reading requests and writing replies
+- checking a token, reading requests, and that a reply shows what's stored
 - that a railway gets all of its lines, and that erasing whatever it isn't a party to changes no reply to its queries. For PENDING, it's a party to the offers and rulings on its disputes. NOTES.md lists what it can still learn, and how long a reply takes isn't tested.
 - that a request answered with OK survives a crash or a power failure
 
