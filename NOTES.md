@@ -1,7 +1,7 @@
 # Notes
 
 ## Open questions for the owner
-- **Is an ACCEPT a duplicate if its revision is on file with the same terms, but from an OFFER or from accepting a different offer?** No, it gets `ERR revision_used`. An OK would have to be given again once the picked offer had changed (rule 8), so the alternative is to save the pick of every such duplicate.
+None.
 
 ## Rules that must always hold
 1. Every hour of a wagon's lease belongs to exactly one railway, or is marked as disputed.
@@ -22,7 +22,7 @@
 - While only one side has reported a handover, the hours from that report on are disputed, even if it comes from a railway that never had the wagon.
 - No settlement is final. A later report or offer that adds a party to the hour reopens it, even one from a railway that never had the wagon, until that party offers the same or the lessor rules.
 - An offer or a ruling with several faults gets the first of `lessor_only`, `not_railway`, `unknown_wagon`, `unknown_party`, `revision_used`, `unknown_hours` and `quota`. A malformed word comes before all of those.
-- An ACCEPT under the revision on file gets `OK duplicate` if that was filed by accepting the same offer, and otherwise `ERR revision_used`. Under a lower revision it gets `OK superseded`, whatever it picks. An OFFER that spells out what an ACCEPT filed gets `OK duplicate`.
+- An ACCEPT under the revision on file gets `OK duplicate` if that was filed by accepting the same offer, and otherwise `ERR revision_used`, even if an OFFER or another acceptance filed the same terms. Under a lower revision it gets `OK superseded`, whatever it picks. An OFFER that spells out what an ACCEPT filed gets `OK duplicate`.
 - A new version rebuilds no stored timeline, so a dispute keeps the parties that an earlier version gave it until the wagon's next change. Sending one of its leases again is such a change.
 - A report may be dated from 1970 up to 2 hours ahead of the server's clock. That goes for a repeat too, so one can get `ERR future` while the clock is set back. A report may fall outside the wagon's leases.
 - A report has to name a wagon that has been leased, a registered place, and a party that has been in TOKENS at any start on this data. In data from a version that didn't record those, each name in a report on file counts too. Names are case-sensitive.

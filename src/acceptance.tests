@@ -167,7 +167,6 @@ test "an acceptance's revision can be repeated as an OFFER, but can't pick anoth
   expect desk.ask("sbb ACCEPT a1 1 db o1 1") == "OK duplicate"
 }
 
-// NOTES.md puts this to the owner.
 test "an OFFER's revision can't be repeated as an ACCEPT" {
   var desk = desk_with_offer(railway: "fs")
   desk.accept(["sbb ACCEPT a1 1 db o1 1", "sbb OFFER a1 2 w1 {on_the_fifth(10, 13)} fs"])
