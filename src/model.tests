@@ -17,8 +17,8 @@ type Sides = both | both_exactly | only_giver | only_receiver
 
 data Event { from: Name, to: Name, town: Town, at: HalfHour, skew: Skew, sides: Sides }
 
-// The times here are in half hours.
-data Word { by: Name, from: Name, to: Name, town: Town, at: Int }
+// The times here are in half hours. `came_first` is set by `as_judged`.
+data Word { by: Name, from: Name, to: Name, town: Town, at: Int, came_first: Bool = false }
 
 fn words_about(event: Event) -> List<Word> {
   Event { from, to, town, at, skew, sides } = event
@@ -36,9 +36,24 @@ fn is_alike(a: Word, b: Word) -> Bool {
   (a.from, a.to, a.town) == (b.from, b.to, b.town) and (a.at - b.at).abs() <= 48
 }
 
-fn order(word: Word) -> (Int, Bool) { (word.at, word.by == word.from) }
+fn order(word: Word) -> (Int, Bool, Bool) { (word.at, not word.came_first, word.by == word.from) }
 
 fn is_receipt(word: Word) -> Bool { word.by == word.to }
+
+// Drops exact copies, and marks each return that came before a delivery at the same moment.
+fn as_judged(words: [Word]) -> List<Word> {
+  var judged = List<Word>()
+  for word in Set.of(words).keys().sorted_by(word => word.at) {
+    before = newest(judged.filter(other => other.by == word.by and other.at < word.at))
+    came_first = word.by == word.from
+      and word.to == :lessor
+      and words.any(it => (it.by, it.from, it.to, it.at) == (word.by, :lessor, word.by, word.at))
+      and before.any(other => is_receipt(other))
+    judged.push(Word { ..word, came_first })
+  }
+
+  judged
+}
 
 // Each party's latest word, or words if they tie.
 fn last_words(words: [Word]) -> List<Word> {
@@ -158,9 +173,9 @@ fn real_custody(words: [Word]) -> List<Custody> {
 
 fn expect_same_as_model(events: [Event]) {
   words = events.flat_map(event => words_about(event))
-  distinct = Set.of(words).keys()
+  judged = as_judged(words)
   for hour, custody in real_custody(words) {
-    expect (hour, custody) == (hour, model_custody(distinct, hour, lease_start: 0))
+    expect (hour, custody) == (hour, model_custody(judged, hour, lease_start: 0))
 
     // No railway is alone in a dispute, so an offer from each party is always enough to settle one.
     if custody is :disputed(_, [only]) { expect only == "lessor" }
@@ -190,6 +205,20 @@ test "a timeline matches the model, for reports of a real journey" (events: List
 // Here there are only four moments, so that many reports tie.
 test "a timeline matches the model, for reports of the same moments" (events: List<Event>) {
   expect_same_as_model(events.map(it => Event { ..it, at: it.at % 4 * 4, skew: it.skew / 4 * 4 }))
+}
+
+// Here each return is followed at once by a delivery to the same railway.
+fn with_renewals(events: [Event]) -> List<Event> {
+  events.flat_map(it => {
+    if it.at % 2 == 0 { return [it] }
+    [Event { ..it, to: :lessor }, Event { ..it, from: :lessor, to: it.from }]
+  })
+}
+
+test "a timeline matches the model, for renewals among other reports" (events: List<Event>) {
+  renewed = with_renewals(as_journey(events))
+  expect_same_as_model(renewed)
+  expect_same_as_model(renewed.map(it => Event { ..it, at: it.at / 16, skew: it.skew / 4 }))
 }
 
 // The model could share a mistake about who the parties are, so this doesn't use it.
@@ -240,7 +269,7 @@ fn model_spans(words: [Word], lease: Period) -> List<Span> {
 }
 
 fn expect_stored_as_model(events: [Event], leases: Leases) {
-  words = Set.of(events.flat_map(event => words_about(event))).keys()
+  words = as_judged(events.flat_map(event => words_about(event)))
   var state = samples.state_with(leases, words.map(word => real_report(word)))
   reconcile.refresh(edit state, "w1", Moment.epoch())
   expect state.timeline("w1") == leases.periods.flat_map(lease => model_spans(words, lease))
