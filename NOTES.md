@@ -27,7 +27,7 @@ None.
 - A report may be dated from 1970 up to 2 hours ahead of the server's clock. That goes for a repeat too, so one can get `ERR future` while the clock is set back. A report may fall outside the wagon's leases.
 - A report has to name a wagon that has been leased, a registered place, and a party that has been in TOKENS at any start on this data. In data from a version that didn't record those, each name in a report on file counts too. Names are case-sensitive.
 - A revision that was superseded before the server recorded its parties may name anybody. It gets `OK superseded`, which changes nothing.
-- If a party reports receiving and giving a wagon at the same moment, it received it first.
+- If a party reports receiving and giving a wagon at the same moment, it received it first. The exception is a renewal: if a railway reports both a return to the lessor and a delivery from it for one moment, and its last report before that moment is a receipt, the return came before all its other reports for that moment. That goes for timelines and statuses, but not for the order of the lines in REPORTS and FLAGGED.
 - The parties that the reports give a dispute depend on its reason. For `missing_link` they're the holder and whoever next handed the wagon over; for `impossible_journey`, the holder and the parties on either side; for `returned`, the lessor, and also whoever returned it if the lease started before that railway's own time for the return; and for `unreported`, the lessor. Otherwise they're the receiver of the last confirmed handover, and everyone named in a party's latest report that follows or contradicts it. If reports tie, they all count.
 - A railway's own time for a return is that of its latest report as the hour begins, even if that's a repeat under another reference. A lease that touches the one before is a lease of its own, but one whose end is moved keeps its start.
 - A report that's repeated under another reference, with a time within 24 hours of both the first copy's and the other side's, is taken for the same handover. If its time differs, one of the copies is flagged as unpaired, since two reports pair only if each is the other's nearest. If both sides repeat it and the repeats pair too, all four are flagged as `missing_link`.

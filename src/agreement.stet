@@ -40,7 +40,8 @@ pub type Testimony {
 
 pub fn Testimony.new() -> Testimony { Testimony {} }
 
-// Reports have to be heard in the order of their times.
+// Reports have to be heard in a History's order. A renewal's delivery then follows its return, so
+// two reports in a row tie just if their ranks are equal.
 pub fn Testimony.hear(edit self, report: Report) {
   if @newest.last() is some(last) and last.rank() != report.rank() {
     handovers = @newly_confirmed()
@@ -100,22 +101,22 @@ pub fn Testimony.agreement(self) -> Handover? {
 // ## Proofs
 
 // The testimony has the latest of each author's reports in `heard`, and nothing else.
-pub spec fn Testimony.sums_up(self, heard: [Report]) -> Bool {
+pub spec fn Testimony.sums_up(self, all: [Report], heard: [Report]) -> Bool {
   (every _, report in @latest { heard.has(report) })
-    and @doubts_fairly(heard)
+    and @doubts_fairly(all, heard)
     and every report in heard {
       @latest.get(author_of(report)) is some(last)
-        and not is_after(report, last)
-        and (report == last or is_after(last, report) or @ambiguous.has(author_of(report)))
+        and not is_after(all, report, last)
+        and (report == last or is_after(all, last, report) or @ambiguous.has(author_of(report)))
     }
 }
 
 // Each party that it takes for ambiguous has a report in `heard` that ties with its latest.
-spec fn Testimony.doubts_fairly(self, heard: [Report]) -> Bool {
+spec fn Testimony.doubts_fairly(self, all: [Report], heard: [Report]) -> Bool {
   every party: Party {
     if @ambiguous.has(party) {
       @latest.get(party) is some(last) and any rival in heard {
-        author_of(rival) == party and rival != last and not is_after(last, rival)
+        author_of(rival) == party and rival != last and not is_after(all, last, rival)
       }
     }
   }
@@ -145,7 +146,7 @@ pub proof fn support_is_consent(
   gave: Report,
   received: Report,
 ) {
-  require 0 <= heard <= reports.size, testimony.sums_up(reports[..heard])
+  require 0 <= heard <= reports.size, testimony.sums_up(reports, reports[..heard])
   require every i, report in reports { has_happened(report, hour) == (i < heard) }
 
   claim testimony.upholds(gave, received) == stand_by(reports, hour, gave, received)

@@ -1,6 +1,6 @@
 // What the reports have to say before a railway is charged for an hour. This is only for proofs,
 // and on purpose it shares no function or constant with the code that it judges.
-import ./names { Party }
+import ./names { lessor, Party }
 import ./report { Report }
 
 pub spec fn author_of(report: Report) -> Party {
@@ -11,8 +11,43 @@ pub spec fn has_happened(report: Report, hour: Int) -> Bool {
   report.time.micros() <= hour * 3_600_000_000
 }
 
-pub spec fn is_after(a: Report, b: Report) -> Bool {
-  a.time > b.time or (a.time == b.time and a.side is :gave and b.side is :received)
+// The report is of a return, and its author also reports a delivery for that moment.
+pub spec fn is_turnaround(reports: [Report], giving: Report) -> Bool {
+  giving.side is :gave and giving.receiver == lessor and any other in reports {
+    other.side is :received
+      and (other.giver, other.receiver, other.time) == (lessor, giving.giver, giving.time)
+  }
+}
+
+// Between the receipt and the moment, its author only gave the wagon away to get it straight back.
+pub spec fn is_kept(reports: [Report], receipt: Report, until: Moment) -> Bool {
+  every other in reports {
+    if other.side is :gave and other.giver == receipt.receiver and other.time < until {
+      other.time < receipt.time or (other.time > receipt.time and is_turnaround(reports, other))
+    }
+  }
+}
+
+// The report is the return in a renewal. Its author's last report before that moment is a receipt,
+// which may be the delivery in an earlier renewal.
+pub spec fn is_renewed(reports: [Report], giving: Report) -> Bool {
+  opaque
+
+  is_turnaround(reports, giving) and any receipt in reports {
+    receipt.side is :received
+      and receipt.receiver == giving.giver
+      and receipt.time < giving.time
+      and is_kept(reports, receipt, giving.time)
+  }
+}
+
+// A moment's renewed returns come first, then its receipts, and then its other givings.
+pub spec fn turn(reports: [Report], report: Report) -> Int {
+  if report.side is :received { 1 } else if is_renewed(reports, report) { 0 } else { 2 }
+}
+
+pub spec fn is_after(reports: [Report], a: Report, b: Report) -> Bool {
+  a.time > b.time or (a.time == b.time and turn(reports, a) > turn(reports, b))
 }
 
 // The report is the latest of its author's, when the hour begins.
@@ -20,7 +55,7 @@ pub spec fn is_last_word(reports: [Report], hour: Int, report: Report) -> Bool {
   reports.has(report) and has_happened(report, hour) and every other in reports {
     not (author_of(other) == author_of(report)
       and has_happened(other, hour)
-      and is_after(other, report))
+      and is_after(reports, other, report))
   }
 }
 

@@ -1,21 +1,25 @@
 // Checks that a wagon's stay with one holder joins up with what was reported next.
 import ./geography { Atlas }
+import ./history { History }
 import ./liability { is_departure, is_elsewhere, is_linked, is_possible, is_reachable, joins_up }
 import ./names { Party }
-import ./report { clock_tolerance, is_in_order, Report }
+import ./report { clock_tolerance, Report }
 
 pub type Fault =
   | missing_link(givers: List<Party>)  // They handed it over, though the holder never let it go.
   | too_far(receivers: List<Party>)    // The holder gave it to them where it couldn't have been.
 
-// Looks through the later reports for how the stay that began with this receipt ends.
-pub fn fault(atlas: Atlas, receipt: Report, later: [Report]) -> Fault? {
-  proved require is_in_order(later), receipt.side is :received
+// Looks through the reports after the first `heard` for how the stay that began with this receipt
+// ends.
+pub fn fault(atlas: Atlas, receipt: Report, history: History, heard: Size) -> Fault? {
+  proved require heard <= history.reports.size, receipt.side is :received
 
   // It finds every missing link and impossible journey, and makes none up.
-  claim (result is some(:missing_link(_))) == not is_linked(later, receipt)
-  claim (result is none) == joins_up(later, atlas, receipt)
+  spec all = history.reports
+  claim (result is some(:missing_link(_))) == not is_linked(all, all[heard..], receipt)
+  claim (result is none) == joins_up(all, all[heard..], atlas, receipt)
 
+  later = history.reports[heard..]
   holder = receipt.receiver
   var elsewhere: Report? = none
   for at, report in later {
@@ -47,14 +51,17 @@ pub fn fault(atlas: Atlas, receipt: Report, later: [Report]) -> Fault? {
 
 // Several reports may tie as the first to have someone else handing the wagon over.
 fn givers_elsewhere(receipt: Report, later: [Report], first: Report) -> List<Party> {
-  later[..later.partition_point(report => report.rank() <= first.rank())]
+  rest = later[(later.find(first) else panic("it's one of the later reports"))..]
+  rest[..(rest.find_where(report => report.rank() != first.rank()) else rest.size)]
     .filter(report => report.giver != receipt.receiver and not report.is_same_handover(receipt))
     .map(report => report.giver)
 }
 
 // The holder may have reported several departures for this moment, and each has to be possible.
 fn departure_fault(atlas: Atlas, receipt: Report, later: [Report], time: Moment) -> Fault? {
-  proved require is_in_order(later)
+  proved require every i in 0..later.size {
+    every j in 0..i { later[j].time <= later[i].time }
+  }
 
   claim result is not some(:missing_link(_))
   claim (result is none) == every report in later {

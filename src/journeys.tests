@@ -1,9 +1,10 @@
 // Draws journeys that really happened, and compares what the reports give with the truth. Unlike
 // the slow model, this knows none of the rules.
 import ./custody { Custody }
+import ./history { History }
 import ./hours { Period }
 import ./names { lessor, Party }
-import ./report { History, Report }
+import ./report { Report }
 import ./review { Review }
 import ./samples
 import ./timeline

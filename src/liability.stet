@@ -21,9 +21,9 @@ pub spec fn is_elsewhere(report: Report, receipt: Report) -> Bool {
 }
 
 // The departure came first, allowing 2 hours for another party's clock.
-pub spec fn explains(departure: Report, report: Report) -> Bool {
+pub spec fn explains(all: [Report], departure: Report, report: Report) -> Bool {
   departure.time - report.time <= 2h
-    and not (author_of(report) == departure.giver and is_after(departure, report))
+    and not (author_of(report) == departure.giver and is_after(all, departure, report))
 }
 
 pub spec fn is_reachable(atlas: Atlas, receipt: Report, departure: Report) -> Bool {
@@ -33,11 +33,11 @@ pub spec fn is_reachable(atlas: Atlas, receipt: Report, departure: Report) -> Bo
 }
 
 // No link is missing: wherever else the wagon turns up later, the receiver had given it away.
-pub spec fn is_linked(later: [Report], receipt: Report) -> Bool {
+pub spec fn is_linked(all: [Report], later: [Report], receipt: Report) -> Bool {
   every report in later {
     if is_elsewhere(report, receipt) {
       any departure in later {
-        is_departure(departure, receipt) and explains(departure, report)
+        is_departure(departure, receipt) and explains(all, departure, report)
       }
     }
   }
@@ -52,8 +52,8 @@ pub spec fn is_possible(later: [Report], atlas: Atlas, receipt: Report) -> Bool 
   }
 }
 
-pub spec fn joins_up(later: [Report], atlas: Atlas, receipt: Report) -> Bool {
-  is_linked(later, receipt) and is_possible(later, atlas, receipt)
+pub spec fn joins_up(all: [Report], later: [Report], atlas: Atlas, receipt: Report) -> Bool {
+  is_linked(all, later, receipt) and is_possible(later, atlas, receipt)
 }
 
 pub spec fn still_to_come(reports: [Report], hour: Int) -> [Report] {
@@ -66,7 +66,7 @@ pub spec fn owes(reports: [Report], atlas: Atlas, hour: Int, railway: Party) -> 
 
   railway != lessor and any received in reports {
     received.receiver == railway
-      and joins_up(still_to_come(reports, hour), atlas, received)
+      and joins_up(reports, still_to_come(reports, hour), atlas, received)
       and any gave in reports { stand_by(reports, hour, gave, received) }
   }
 }
@@ -86,10 +86,16 @@ pub spec fn are_same_reports(a: [Report], b: [Report]) -> Bool {
   (every report in a { b.has(report) }) and every report in b { a.has(report) }
 }
 
-pub proof fn order_joins_nothing(a: [Report], b: [Report], atlas: Atlas, receipt: Report) {
+pub proof fn order_joins_nothing(
+  all: [Report],
+  a: [Report],
+  b: [Report],
+  atlas: Atlas,
+  receipt: Report,
+) {
   require are_same_reports(a, b)
 
-  claim joins_up(a, atlas, receipt) == joins_up(b, atlas, receipt)
+  claim joins_up(all, a, atlas, receipt) == joins_up(all, b, atlas, receipt)
 }
 
 // The atlases agree on each place that the reports name.
@@ -112,9 +118,9 @@ pub proof fn owes_alike(
 
   (a_later, b_later) = (still_to_come(a, hour), still_to_come(b, hour))
   prove every receipt in a {
-    if joins_up(a_later, a_atlas, receipt) { joins_up(b_later, b_atlas, receipt) }
+    if joins_up(a, a_later, a_atlas, receipt) { joins_up(b, b_later, b_atlas, receipt) }
   } by {
-    order_joins_nothing(a_later, b_later, b_atlas, receipt)
+    order_joins_nothing(b, a_later, b_later, b_atlas, receipt)
   }
 
   prove every received in a {

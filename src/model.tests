@@ -1,11 +1,12 @@
 // Compares timelines with a slow model, which follows README.md's words for one hour at a time and
 // shares no logic with the real code. It never picks one of several words, so no name breaks a tie.
 import ./custody { Custody, Reason, Span }
+import ./history { History }
 import ./hours { Period }
 import ./leases { Leases }
 import ./names { Party, Place }
 import ./reconcile
-import ./report { History, Report }
+import ./report { Report }
 import ./samples
 import ./timeline
 

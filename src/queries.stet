@@ -1,11 +1,11 @@
 // The requests that only read. Each shows the caller just what it's a party to.
 import ./custody { Span }
+import ./history { History }
 import ./hours { Month, Period }
 import ./names { lessor, Party, Reference, Wagon }
 import ./protocol { Query }
 import ./proposal { Proposal }
 import ./rejection { Rejection }
-import ./report { History }
 import ./review { Review, Status }
 import ./state { Adjustment, State }
 import ./tally { Share }

@@ -3,12 +3,13 @@
 import tasks
 import ./custody { Span }
 import ./geography { Position }
+import ./history { History }
 import ./hours { Period }
 import ./leases { Leases }
 import ./names { Party, Place, Reference }
 import ./payer_model
 import ./proposal { Kind, Proposal, Stance }
-import ./report { History, Report, Side }
+import ./report { Report, Side }
 import ./runs { Bid, Car, Handover, Lease, Name, Pick, Site, Step }
 import ./samples
 import ./state { Filing }

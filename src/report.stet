@@ -40,29 +40,9 @@ pub fn Report.names(self, party: Party) -> Bool { party == @giver or party == @r
 pub fn Report.first_hour(self) -> Int { hours.first_from(@time) }
 
 // Orders reports by time. If a party received and gave at one moment, the wagon passed through it.
+// A History makes an exception for renewals.
 pub fn Report.rank(self) -> Int {
   2 * @time.micros() + if @side is :gave { 1 } else { 0 }
-}
-
-// All the reports about one wagon, in order.
-pub type History { pub readonly reports: List<Report> }
-  claim is_in_order(@reports)
-
-pub spec fn is_in_order(reports: [Report]) -> Bool {
-  every i in 0..reports.size {
-    every j in 0..i { reports[j].rank() <= reports[i].rank() }
-  }
-}
-
-// Ties go by what the reports say, so that their references and order of arrival never matter.
-pub fn History.new(reports: [Report]) -> History {
-  claim is_permutation(result.reports, reports)
-
-  History {
-    reports: reports.sorted_by(
-      report => (report.rank(), Str(report.giver), Str(report.receiver), Str(report.place))
-    ),
-  }
 }
 
 // A report as its author sends it. It can't name its author, who is whoever signed in.

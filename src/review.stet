@@ -1,9 +1,10 @@
 // Finds the reports that need someone's attention. A timeline can't show all of those, since the
 // trouble may lie within a single hour.
 import ./geography { Atlas }
+import ./history { History }
 import ./journey
 import ./names { lessor, Party }
-import ./report { clock_tolerance, History, Report }
+import ./report { clock_tolerance, Report }
 
 pub type Status =
   | paired
@@ -22,8 +23,7 @@ pub type Review {
 // The history has just the reports that the viewer can see.
 pub fn Review.new(history: History, atlas: Atlas, viewer: Party) -> Review {
   var review = Review {}
-  var reports = copy history.reports
-  reports.dedup()
+  reports = history.reports
   for _, alike in reports.group_by(report => (report.giver, report.receiver, report.place)) {
     review.pair(alike)
   }

@@ -5,12 +5,13 @@ import ./audit
 import ./counting { Column }
 import ./custody { Span }
 import ./geography { Atlas }
+import ./history { History }
 import ./hours { Hour, Month, Period }
 import ./leases { Leases }
 import ./names { Party, Reference, Wagon }
 import ./proposal { Proposal }
 import ./rejection { Rejection }
-import ./report { History, Report }
+import ./report { Report }
 import ./tally { Share }
 
 pub type Revision = Int where it >= 1

@@ -3,10 +3,11 @@ import ./agreement { Testimony }
 import ./consent { may_charge }
 import ./custody { are_apart, has_hour, Span }
 import ./geography { Atlas }
+import ./history { History }
 import ./hours { Hour, Period }
 import ./liability { is_right, owes }
 import ./names { lessor, Party }
-import ./report { History, Report }
+import ./report { Report }
 import ./verdict
 
 // Each hour goes by what had been reported to have happened when it began. The first lease starts
@@ -54,11 +55,11 @@ pub fn build(
 
     invariant every span in spans { is_justified(reports, span) }
     invariant every span in spans { is_all_right(reports, atlas, span) }
-    invariant heard <= reports.size and testimony.sums_up(reports[..heard])
+    invariant heard <= reports.size and testimony.sums_up(reports, reports[..heard])
     invariant every i in 0..heard { consent.has_happened(reports[i], start) }
 
     while heard < reports.size and reports[heard].first_hour() <= start {
-      invariant heard <= reports.size and testimony.sums_up(reports[..heard])
+      invariant heard <= reports.size and testimony.sums_up(reports, reports[..heard])
       invariant every i in 0..heard { consent.has_happened(reports[i], start) }
 
       testimony.hear(reports[heard])
@@ -74,7 +75,7 @@ pub fn build(
 
     begun = later_starts.partition_point(hour => hour <= start)
     lease_start = later_starts[..begun].last() else extent.start
-    custody = verdict.judge(testimony, reports[heard..], atlas, lease_start)
+    custody = verdict.judge(testimony, history, heard, atlas, lease_start)
 
     // Only returned hours depend on their lease, so no others are judged again for the next one.
     if custody is :disputed(:returned, _) and later_starts.get(begun) is some(next_start) {

@@ -3,27 +3,34 @@ import ./agreement { Testimony }
 import ./consent { has_happened, may_charge, stand_by }
 import ./custody { Custody, dispute, Reason }
 import ./geography { Atlas }
+import ./history { History }
 import ./hours { Hour }
 import ./journey
 import ./liability { joins_up, owes, still_to_come }
 import ./names { lessor, Party }
-import ./report { is_in_order, pairing_window, Report }
+import ./report { pairing_window, Report }
 
-// `testimony` has heard the reports up to the moment, and `later` has the rest, in order.
-pub fn judge(testimony: Testimony, later: [Report], atlas: Atlas, lease_start: Hour) -> Custody {
-  proved require is_in_order(later)
+// `testimony` has heard the history's first `heard` reports, which are those up to the moment.
+pub fn judge(
+  testimony: Testimony,
+  history: History,
+  heard: Size,
+  atlas: Atlas,
+  lease_start: Hour,
+) -> Custody {
+  proved require heard <= history.reports.size
 
   claim result is :held(_) | :disputed(_, _)
   claim if result is :held(railway) { railway != lessor and testimony.supports(railway) }
   claim every railway: Party {
-    (result == :held(railway)) == is_holder(testimony, later, atlas, railway)
+    (result == :held(railway)) == is_holder(testimony, history.reports, heard, atlas, railway)
   }
 
-  handover = testimony.agreement() else return disagreement(testimony, later)
+  handover = testimony.agreement() else return disagreement(testimony, history.reports[heard..])
   holder = handover.holder()
   if holder == lessor { return after_return(handover.gave, lease_start) }
 
-  fault = journey.fault(atlas, handover.received, later) else return :held(holder)
+  fault = journey.fault(atlas, handover.received, history, heard) else return :held(holder)
   match fault {
     :missing_link(givers) => dispute(:missing_link, givers + [holder])
     :too_far(receivers) => dispute(:impossible_journey, receivers + [handover.gave.giver, holder])
@@ -78,13 +85,20 @@ fn involved(testimony: Testimony) -> List<Party> {
 
 // ## Proofs
 
-pub spec fn is_holder(testimony: Testimony, later: [Report], atlas: Atlas, railway: Party) -> Bool {
+pub spec fn is_holder(
+  testimony: Testimony,
+  reports: [Report],
+  heard: Int,
+  atlas: Atlas,
+  railway: Party,
+) -> Bool {
   opaque
 
   railway != lessor
     and testimony.supports(railway)
     and testimony.latest.get(railway) is some(receipt)
-    and joins_up(later, atlas, receipt)
+    and 0 <= heard <= reports.size
+    and joins_up(reports, reports[heard..], atlas, receipt)
 }
 
 pub proof fn holder_is_who_owes(
@@ -95,11 +109,10 @@ pub proof fn holder_is_who_owes(
   hour: Int,
   railway: Party,
 ) {
-  require 0 <= heard <= reports.size, testimony.sums_up(reports[..heard])
+  require 0 <= heard <= reports.size, testimony.sums_up(reports, reports[..heard])
   require every i, report in reports { has_happened(report, hour) == (i < heard) }
 
-  claim is_holder(testimony, reports[heard..], atlas, railway)
-    == owes(reports, atlas, hour, railway)
+  claim is_holder(testimony, reports, heard, atlas, railway) == owes(reports, atlas, hour, railway)
 
   prove every gave: Report {
     every received: Report {
@@ -111,8 +124,9 @@ pub proof fn holder_is_who_owes(
 
   to_come = still_to_come(reports, hour)
   prove every receipt: Report {
-    joins_up(reports[heard..], atlas, receipt) == joins_up(to_come, atlas, receipt)
+    joins_up(reports, reports[heard..], atlas, receipt)
+      == joins_up(reports, to_come, atlas, receipt)
   } by {
-    liability.order_joins_nothing(reports[heard..], to_come, atlas, receipt)
+    liability.order_joins_nothing(reports, reports[heard..], to_come, atlas, receipt)
   }
 }
