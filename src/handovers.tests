@@ -33,3 +33,45 @@ test "a railway that didn't have the wagon received it before it returned it" {
   both(edit desk, "sbb", "lessor", "02-01 00:00")
   expect desk.timeline() == ["744 held db", "672 disputed unconfirmed lessor,sbb"]
 }
+
+// ## Shuttles
+
+test "a receipt from the day before doesn't confirm a new trip" {
+  var desk = Desk.after_january("w1")
+  both(edit desk, "db", "sbb", "01-05 08:00")
+  report(edit desk, "db", "RECEIVED", "sbb", "01-05 16:00")
+  report(edit desk, "db", "GAVE", "sbb", "01-06 08:00")
+  desk.accept(["lessor CLOSE 2026-01"])
+  expect desk.timeline() == ["104 held db", "8 held sbb", "632 disputed unconfirmed db,sbb"]
+  expect desk.lines("sbb STATEMENT 2026-01") == ["w1 sbb 8 632"]
+
+  report(edit desk, "sbb", "GAVE", "db", "01-05 16:00")
+  report(edit desk, "sbb", "RECEIVED", "db", "01-06 08:00")
+  expect desk.timeline() == ["104 held db", "8 held sbb", "16 held db", "616 held sbb"]
+  expect desk.lines("sbb STATEMENT 2026-01") == ["w1 sbb 8 632"]
+  expect desk.lines("sbb HOURS 2026-01") == ["w1 sbb 624 0"]
+}
+
+test "a second giving with no receipt between is a repeat" {
+  var desk = Desk.after_january("w1")
+  both(edit desk, "db", "sbb", "01-05 08:00")
+  report(edit desk, "db", "GAVE", "sbb", "01-06 08:00")
+  expect desk.timeline() == ["104 held db", "640 held sbb"]
+}
+
+test "a lost receipt is unconfirmed, though the next trip follows within a day" {
+  var desk = Desk.after_january("w1")
+  report(edit desk, "db", "GAVE", "sbb", "01-05 08:00")
+  both(edit desk, "sbb", "db", "01-05 16:00")
+  both(edit desk, "db", "sbb", "01-06 08:00")
+  expect desk.timeline()
+    == ["104 held db", "8 disputed unconfirmed db,sbb", "16 held db", "616 held sbb"]
+}
+
+test "a new trip to another place isn't compared with the last trip's receipt" {
+  var desk = Desk.after_january("w1")
+  both(edit desk, "db", "sbb", "01-05 08:00")
+  report(edit desk, "db", "RECEIVED", "sbb", "01-05 16:00")
+  desk.accept(["lessor PLACE weil 47.59 7.61", "db GAVE b1 1 w1 sbb weil 2026-01-06T08:00:00Z"])
+  expect desk.timeline() == ["104 held db", "8 held sbb", "632 disputed unconfirmed db,sbb"]
+}
