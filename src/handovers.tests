@@ -73,5 +73,6 @@ test "a new trip to another place isn't compared with the last trip's receipt" {
   both(edit desk, "db", "sbb", "01-05 08:00")
   report(edit desk, "db", "RECEIVED", "sbb", "01-05 16:00")
   desk.accept(["lessor PLACE weil 47.59 7.61", "db GAVE b1 1 w1 sbb weil 2026-01-06T08:00:00Z"])
-  expect desk.timeline() == ["104 held db", "8 held sbb", "632 disputed unconfirmed db,sbb"]
+  expect desk.timeline()
+    == ["104 held db", "8 disputed missing_link db,sbb", "632 disputed unconfirmed db,sbb"]
 }

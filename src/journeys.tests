@@ -1,6 +1,6 @@
 // Draws journeys that really happened, and compares what the reports give with the truth. Unlike
 // the slow model, this knows none of the rules.
-import ./custody { Custody }
+import ./custody { Custody, dispute }
 import ./history { History }
 import ./hours { Period }
 import ./names { lessor, Party }
@@ -56,16 +56,16 @@ fn hourly(reports: [Report]) -> List<Custody> {
   custodies
 }
 
-fn holder_at(journey: [Move], hour: Int) -> Party {
-  last = journey.last_where(move => move.at <= 1h * hour) else panic("it's delivered at hour 0")
-  parties[last.receiver]
+// Returns the index of the last move before the hour began.
+fn move_at(journey: [Move], hour: Int) -> Int {
+  journey.find_last_where(move => move.at <= 1h * hour) else panic("it's delivered at hour 0")
 }
 
 test "if both sides report every handover exactly, nothing is in doubt" (legs: List<Leg>) {
   journey = moves(legs)
   reports = journey.flat_map(move => move.reports())
   for hour, custody in hourly(reports) {
-    holder = holder_at(journey, hour)
+    holder = parties[journey[move_at(journey, hour)].receiver]
     if holder == lessor {
       expect custody is :disputed(:returned, _)
     } else {
@@ -75,4 +75,41 @@ test "if both sides report every handover exactly, nothing is in doubt" (legs: L
 
   review = Review(History(reports), samples.atlas(), lessor)
   for report in reports { expect review.status(report) == :paired }
+}
+
+// ## Missing reports
+
+// Each stay is over 2 hours, so that the trips can be told apart. Many of them go back and forth.
+fn unhurried_moves(legs: [Leg]) -> List<Move> {
+  moves(legs.map(leg => Leg { ..leg, stay: 4 + leg.stay % 3, onward: 1 + leg.onward % 2 * 3 }))
+}
+
+test "while one party's reports are late, nobody holds an hour on one side's word" (
+  legs: [Leg; 6],
+  late: Onward,
+) {
+  journey = unhurried_moves(legs)
+  for silent_from in 0..journey.size {
+    filed = journey[..silent_from].flat_map(move => move.reports())
+      + journey[silent_from..]
+        .flat_map(move => move.reports())
+        .filter(report => report.author() != parties[late])
+    for hour, custody in hourly(filed) {
+      :held(railway) = custody else continue
+      move = journey[move_at(journey, hour)]
+      expect (hour, railway) == (hour, parties[move.receiver])
+      expect move.reports().all(report => filed.has(report))
+    }
+  }
+}
+
+test "the hours after a lost report are unconfirmed, between its two sides" (legs: [Leg; 6]) {
+  journey = unhurried_moves(legs)
+  reports = journey.flat_map(move => move.reports())
+  for index, lost in reports {
+    for hour, custody in hourly(reports.filter(report => report != lost)) {
+      if move_at(journey, hour) != index / 2 { continue }
+      expect (hour, custody) == (hour, dispute(:unconfirmed, [lost.giver, lost.receiver]))
+    }
+  }
 }

@@ -56,6 +56,26 @@ fn as_judged(words: [Word]) -> List<Word> {
   judged
 }
 
+fn are_one_trip(words: [Word], a: Word, b: Word) -> Bool {
+  (first, last) = (min(order(a), order(b)), max(order(a), order(b)))
+  turns = words.filter(word => word.by == a.by and is_receipt(word) != is_receipt(a))
+  not turns.any(word => first < order(word) < last)
+}
+
+// Whether the answer confirms the word's trip, among its author's with the same parties and town.
+fn confirms(words: [Word], answer: Word, word: Word) -> Bool {
+  like =
+    words.filter(it => (it.by, it.from, it.to, it.town) == (word.by, word.from, word.to, word.town))
+  nearest = like.min_by(it => ((it.at - answer.at).abs(), it.at))
+  like.any(
+    it => (it == nearest or (it.at - answer.at).abs() <= 4) and are_one_trip(words, it, word)
+  )
+}
+
+fn are_sides(words: [Word], a: Word, b: Word) -> Bool {
+  a.by != b.by and is_alike(a, b) and confirms(words, a, b) and confirms(words, b, a)
+}
+
 // Each party's latest word, or words if they tie.
 fn last_words(words: [Word]) -> List<Word> {
   words.filter(word => words.all(other => other.by != word.by or order(other) <= order(word)))
@@ -75,10 +95,10 @@ fn unambiguous(latest: [Word]) -> List<Word> {
 }
 
 // The handovers, as a giving and a receipt, that are both sides' last word.
-fn confirmed(latest: [Word]) -> List<(Word, Word)> {
+fn confirmed(words: [Word], latest: [Word]) -> List<(Word, Word)> {
   clear = unambiguous(latest)
   clear.filter(word => is_receipt(word)).filter_map(receipt => {
-    (try clear.first_where(word => word.by == receipt.from and is_alike(word, receipt)), receipt)
+    (try clear.first_where(word => are_sides(words, word, receipt)), receipt)
   })
 }
 
@@ -99,9 +119,10 @@ fn model_custody(words: [Word], hour: Int, lease_start: Int) -> Custody {
   if past.is_empty() { return disputed(:unreported, [:lessor]) }
 
   latest = last_words(past)
-  accepted = confirmed(latest).filter(it => not latest.any(word => contradicts(word, it)))
+  accepted = confirmed(words, latest).filter(it => not latest.any(word => contradicts(word, it)))
   expect accepted.size <= 1
-  (giving, receipt) = accepted.first() else return disputed(reason(latest, later), involved(past))
+  (giving, receipt) =
+    accepted.first() else return disputed(reason(words, latest, later), involved(words, past))
   if receipt.by != :lessor { return stay(receipt, later) }
   if 2 * lease_start >= giving.at { return disputed(:returned, [:lessor]) }
   disputed(:returned, [giving.by, :lessor])
@@ -122,32 +143,37 @@ fn stay(receipt: Word, later: [Word]) -> Custody {
   disputed(:impossible_journey, too_far.map(word => word.to) + [receipt.from, holder])
 }
 
-fn reason(latest: [Word], later: [Word]) -> Reason {
+fn reason(words: [Word], latest: [Word], later: [Word]) -> Reason {
   clear = unambiguous(latest)
   last = newest(latest).filter(word => clear.has(word))
-  if is_answered(last, clear) { return :conflict }
-  if is_answered(last, later) { return :times_differ }
-  anywhere = clear.flat_map(word => Town.all.map(town => Word { ..word, town }))
-  if is_answered(last, anywhere) { :places_differ } else { :unconfirmed }
+  if is_answered(words, last, clear) { return :conflict }
+  if is_answered(words, last, later) { return :times_differ }
+  if is_answered(in_one_town(words), in_one_town(last), in_one_town(clear)) {
+    return :places_differ
+  }
+
+  :unconfirmed
 }
 
-fn is_answered(words: [Word], answers: [Word]) -> Bool {
-  words.any(word => answers.any(answer => answer.by != word.by and is_alike(answer, word)))
+fn in_one_town(words: [Word]) -> List<Word> { words.map(word => Word { ..word, town: :basel }) }
+
+fn is_answered(words: [Word], last: [Word], answers: [Word]) -> Bool {
+  last.any(word => answers.any(answer => are_sides(words, answer, word)))
 }
 
-fn involved(past: [Word]) -> List<Name> {
-  handovers = last_confirmed(past)
+fn involved(words: [Word], past: [Word]) -> List<Name> {
+  handovers = last_confirmed(words, past)
   open = last_words(past)
     .filter(word => handovers.is_empty() or handovers.any(it => contradicts(word, it)))
   handovers.map(it => it.1.by) + open.map(word => word.from) + open.map(word => word.to)
 }
 
 // Goes back to the last time that a word completed a handover.
-fn last_confirmed(past: [Word]) -> List<(Word, Word)> {
+fn last_confirmed(words: [Word], past: [Word]) -> List<(Word, Word)> {
   last = newest(past)
-  found = confirmed(last_words(past)).filter(it => last.has(it.0) or last.has(it.1))
+  found = confirmed(words, last_words(past)).filter(it => last.has(it.0) or last.has(it.1))
   if past.is_empty() or not found.is_empty() { return found }
-  last_confirmed(past.filter(word => not last.has(word)))
+  last_confirmed(words, past.filter(word => not last.has(word)))
 }
 
 fn real_report(word: Word) -> Report {
@@ -206,6 +232,16 @@ test "a timeline matches the model, for reports of a real journey" (events: List
 // Here there are only four moments, so that many reports tie.
 test "a timeline matches the model, for reports of the same moments" (events: List<Event>) {
   expect_same_as_model(events.map(it => Event { ..it, at: it.at % 4 * 4, skew: it.skew / 4 * 4 }))
+}
+
+// Here two railways pass the wagon back and forth, so that there are many trips to tell apart.
+fn as_shuttle(events: [Event]) -> List<Event> {
+  as_journey(events.map(it => Event { ..it, to: if Int(it.to) % 2 == 0 { :db } else { :sbb } }))
+}
+
+test "a timeline matches the model, for reports of a shuttle" (events: List<Event>) {
+  expect_same_as_model(as_shuttle(events))
+  expect_same_as_model(as_shuttle(events).map(it => Event { ..it, town: :basel }))
 }
 
 // Here each return is followed at once by a delivery to the same railway.
