@@ -89,7 +89,7 @@ A report's status goes by just the reports that the caller can see, and is the f
 A rejected request gets `ERR word`, and changes nothing. src/rejection.stet explains the words, apart from `bad_login` and `try_later`. After `ERR try_later` or no reply, a write may or may not have been saved, and it's safe to send again.
 
 ## Who holds an hour
-Take each party's latest report, by the time of the handover, as of the hour's start. A railway holds the hour if its report says that it received the wagon, the giver's names the same parties and place with a time within 24 hours, and none of the last four rows below applies. Otherwise the hour is disputed. Offers and rulings may then change that, as the next section says.
+Take each party's latest report, by the time of the handover, as of the hour's start. A railway holds the hour if its report says that it received the wagon, the giver's names the same parties and place with a time within 24 hours, the two confirm each other's trips, and none of the last four rows below applies. Otherwise the hour is disputed. Offers and rulings may then change that, as the next section says.
 
 | Reason | Meaning |
 |-|-|
@@ -101,6 +101,13 @@ Take each party's latest report, by the time of the handover, as of the hour's s
 | `missing_link` | A later report has someone else handing the wagon over, and the holder didn't report giving it away by then, allowing 2 hours for others' clocks. |
 | `impossible_journey` | The holder next gave the wagon away at a place that it couldn't reach at 160 km/h in a straight line. |
 | `returned` | The wagon is back with the lessor, but is still leased. The railway that returned it is a party only in a lease that started before its own time for the return. |
+
+A party's two givings are of different trips if it reported a receipt between them, and so are two receipts with a giving between. Among its trips with the same parties and place, the other side's report confirms only the nearest, the earlier on a tie, and any within 2 hours of that report. A trip is as near as the nearest of its reports. So on a daily shuttle, yesterday's receipt doesn't confirm today's giving.
+
+**Some trips still can't be told apart,** if they have the same parties and place. One side's report can then make an hour held for a trip that it never reported.
+- Trips within 2 hours of the other side's report, since clocks may be that far apart.
+- Trips within 24 hours whose author didn't report the wagon's way back between them. The second is taken for a repeat. That includes a wagon that came back at the very moment that it left, unless that was a renewal.
+- Trips within 24 hours, of which one side reported only the first, and the other only the second. They're taken for one handover whose times differ.
 
 One wrong time can dispute whole stays, and not just the hours between the two sides' times. Say that sbb gets a wagon from db at 10:00 and passes it to fs at 12:00, but db dates its giving 15:00. All of db's stay and all of fs's are disputed until that's corrected. FLAGGED shows the two reports to compare, as `times_differ`.
 

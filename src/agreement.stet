@@ -1,5 +1,6 @@
 // Decides whether the parties agree on who has a wagon, from the latest report of each.
-import ./consent { are_two_sides, author_of, fits, has_happened, is_after, stand_by }
+import ./consent { author_of, confirm_each_other, fits, has_happened, is_after, stand_by }
+import ./history { History }
 import ./names { Party }
 import ./report { clock_tolerance, Report }
 
@@ -40,11 +41,10 @@ pub type Testimony {
 
 pub fn Testimony.new() -> Testimony { Testimony {} }
 
-// Reports have to be heard in a History's order. A renewal's delivery then follows its return, so
-// two reports in a row tie just if their ranks are equal.
-pub fn Testimony.hear(edit self, report: Report) {
-  if @newest.last() is some(last) and last.rank() != report.rank() {
-    handovers = @newly_confirmed()
+// Reports have to be heard in the history's order.
+pub fn Testimony.hear(edit self, history: History, report: Report) {
+  if @newest.last() is some(last) and history.rank(last) != history.rank(report) {
+    handovers = @newly_confirmed(history)
     if not handovers.is_empty() { @confirmed_before_newest = handovers }
     @newest.clear()
   }
@@ -52,7 +52,7 @@ pub fn Testimony.hear(edit self, report: Report) {
   author = report.author()
   if @latest.get(author) is some(previous) {
     if previous == report { return }
-    if previous.rank() == report.rank() {
+    if history.rank(previous) == history.rank(report) {
       sides = [previous.counterparty(), report.counterparty()]
       @ambiguous.get_or_insert(author, Set()).extend(sides)
     } else {
@@ -65,20 +65,20 @@ pub fn Testimony.hear(edit self, report: Report) {
 }
 
 // Returns the last handover that both sides reported, or all of those that tie for last.
-pub fn Testimony.last_confirmed(self) -> List<Handover> {
-  handovers = @newly_confirmed()
+pub fn Testimony.last_confirmed(self, history: History) -> List<Handover> {
+  handovers = @newly_confirmed(history)
   if handovers.is_empty() { @confirmed_before_newest } else { handovers }
 }
 
-fn Testimony.newly_confirmed(self) -> List<Handover> {
-  @newest.filter_map(report => @confirmation(report))
+fn Testimony.newly_confirmed(self, history: History) -> List<Handover> {
+  @newest.filter_map(report => @confirmation(history, report))
 }
 
 // Returns the handover, if this report and the other side's latest one describe the same.
-pub fn Testimony.confirmation(self, report: Report) -> Handover? {
+pub fn Testimony.confirmation(self, history: History, report: Report) -> Handover? {
   if @ambiguous.has(report.giver) or @ambiguous.has(report.receiver) { return none }
   other = try @latest.get(report.counterparty())
-  if not other.is_same_handover(report) { return none }
+  if not history.are_two_sides(other, report) { return none }
   match report.side {
     :gave => Handover { gave: report, received: other }
     :received => Handover { gave: other, received: report }
@@ -86,15 +86,15 @@ pub fn Testimony.confirmation(self, report: Report) -> Handover? {
 }
 
 // Returns the handover that both sides still stand by, and that nobody else contradicts.
-pub fn Testimony.agreement(self) -> Handover? {
-  claim if result is some(found) { @upholds(found.gave, found.received) }
+pub fn Testimony.agreement(self, history: History) -> Handover? {
+  claim if result is some(found) { @upholds(history.reports, found.gave, found.received) }
   claim every railway: Party {
-    if @supports(railway) { result is some(found) and found.holder() == railway }
+    if @supports(history.reports, railway) { result is some(found) and found.holder() == railway }
   }
 
   // The last receipt would contradict any earlier one, so it's the only candidate.
   receipts = @latest.values().filter(report => report.side is :received)
-  handover = try @confirmation(try receipts.max_by(report => report.time))
+  handover = try @confirmation(history, try receipts.max_by(report => report.time))
   if @latest.any((_, report) => handover.is_contradicted_by(report)) { none } else { handover }
 }
 
@@ -122,8 +122,8 @@ spec fn Testimony.doubts_fairly(self, all: [Report], heard: [Report]) -> Bool {
   }
 }
 
-pub spec fn Testimony.upholds(self, gave: Report, received: Report) -> Bool {
-  are_two_sides(gave, received)
+pub spec fn Testimony.upholds(self, all: [Report], gave: Report, received: Report) -> Bool {
+  confirm_each_other(all, gave, received)
     and not (@ambiguous.has(gave.giver) or @ambiguous.has(gave.receiver))
     and @latest.get(gave.giver) == gave
     and @latest.get(gave.receiver) == received
@@ -132,10 +132,10 @@ pub spec fn Testimony.upholds(self, gave: Report, received: Report) -> Bool {
     }
 }
 
-pub spec fn Testimony.supports(self, railway: Party) -> Bool {
+pub spec fn Testimony.supports(self, all: [Report], railway: Party) -> Bool {
   @latest.get(railway) is some(received)
     and @latest.get(received.giver) is some(gave)
-    and @upholds(gave, received)
+    and @upholds(all, gave, received)
 }
 
 pub proof fn support_is_consent(
@@ -149,5 +149,5 @@ pub proof fn support_is_consent(
   require 0 <= heard <= reports.size, testimony.sums_up(reports, reports[..heard])
   require every i, report in reports { has_happened(report, hour) == (i < heard) }
 
-  claim testimony.upholds(gave, received) == stand_by(reports, hour, gave, received)
+  claim testimony.upholds(reports, gave, received) == stand_by(reports, hour, gave, received)
 }

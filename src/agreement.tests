@@ -1,9 +1,10 @@
 import ./samples { both, gave, received }
 
 fn holder(reports: [Report]) -> Party? {
+  history = History(reports)
   var testimony = Testimony()
-  for report in reports { testimony.hear(report) }
-  testimony.agreement().map(handover => handover.holder())
+  for report in reports { testimony.hear(history, report) }
+  testimony.agreement(history).map(handover => handover.holder())
 }
 
 test "a handover takes both sides' word" {

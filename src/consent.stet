@@ -68,13 +68,58 @@ pub spec fn are_two_sides(gave: Report, received: Report) -> Bool {
     and -24h <= gave.time - received.time <= 24h
 }
 
+pub spec fn is_like(a: Report, b: Report) -> Bool {
+  (a.side, a.giver, a.receiver, a.place) == (b.side, b.giver, b.receiver, b.place)
+}
+
+// Their author reported no receipt between two givings, or no giving between two receipts.
+pub spec fn are_one_trip(reports: [Report], a: Report, b: Report) -> Bool {
+  every other in reports {
+    if author_of(other) == author_of(a) and other.side != a.side {
+      not (is_after(reports, other, a) and is_after(reports, b, other))
+        and not (is_after(reports, other, b) and is_after(reports, a, other))
+    }
+  }
+}
+
+pub spec fn distance(report: Report, time: Moment) -> Int {
+  (report.time.micros() - time.micros()).abs()
+}
+
+// No report like this one is nearer to the moment, or as near and earlier.
+pub spec fn is_nearest(reports: [Report], report: Report, time: Moment) -> Bool {
+  every other in reports {
+    if is_like(other, report) {
+      distance(report, time) < distance(other, time)
+        or (distance(report, time) == distance(other, time) and report.time <= other.time)
+    }
+  }
+}
+
+// The report's trip is the nearest to the other side's answer, or is within 2 hours of that answer.
+pub spec fn confirms(reports: [Report], answer: Report, report: Report) -> Bool {
+  opaque
+
+  any other in reports {
+    is_like(other, report)
+      and are_one_trip(reports, other, report)
+      and (distance(other, answer.time) <= 7_200_000_000 or is_nearest(reports, other, answer.time))
+  }
+}
+
+pub spec fn confirm_each_other(reports: [Report], gave: Report, received: Report) -> Bool {
+  are_two_sides(gave, received)
+    and confirms(reports, gave, received)
+    and confirms(reports, received, gave)
+}
+
 // A third party's receipt came clearly before this side's report, or its giving not clearly after.
 pub spec fn fits(third: Report, side: Report) -> Bool {
   if third.side is :received { side.time - third.time > 2h } else { third.time - side.time <= 2h }
 }
 
 pub spec fn stand_by(reports: [Report], hour: Int, gave: Report, received: Report) -> Bool {
-  are_two_sides(gave, received)
+  confirm_each_other(reports, gave, received)
     and is_last_word(reports, hour, gave)
     and is_last_word(reports, hour, received)
     and every other in reports {

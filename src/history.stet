@@ -1,11 +1,15 @@
-// All the reports about one wagon, in the order that things happened.
+// All the reports about one wagon, in the order that things happened, and which trips they confirm.
 import ./consent { is_after, is_renewed, is_turnaround }
 import ./names { lessor, Party }
-import ./report { Report }
+import ./report { around, clock_tolerance, gap, nearest, pairing_window, Report, Route, Side }
 
 pub type History {
   pub readonly reports: List<Report>,  // with no exact copies
   renewals: Set<Report>,               // the returns that came before a delivery at their moment
+
+  // These have the same reports in groups, each of which is in order.
+  by_route: Map<Route, List<Report>>,
+  by_side: Map<(Party, Side), List<Report>>,
 }
   claim is_in_order(@reports, @reports)
   claim every report in @reports { @renewals.has(report) == is_renewed(@reports, report) }
@@ -27,10 +31,16 @@ pub fn History.new(filed: [Report]) -> History {
   reports.dedup()
   renewals = find_renewals(reports)
   if not renewals.is_empty() { reports.sort_by(report => rank_with(renewals, report)) }
-  History { reports, renewals }
+  by_route = reports.group_by(report => report.route())
+  by_side = reports.group_by(report => (report.author(), report.side))
+  History { reports, renewals, by_route, by_side }
 }
 
-// This is `Report.rank`, except that a renewal's return comes first at its moment.
+// ## Renewals
+
+// This orders reports as `Report.rank` does, but a renewal's return comes first at its moment.
+pub fn History.rank(self, report: Report) -> Int { rank_with(@renewals, report) }
+
 fn rank_with(renewals: Set<Report>, report: Report) -> Int {
   2 * report.rank() - if is_return(report) and renewals.has(report) { 3 } else { 0 }
 }
@@ -58,4 +68,51 @@ fn find_renewals(reports: [Report]) -> Set<Report> {
   }
 
   renewals
+}
+
+// ## Trips
+
+// Whether two of the history's reports are the two sides of one handover, and confirm each other.
+pub fn History.are_two_sides(self, a: Report, b: Report) -> Bool {
+  a.side != b.side
+    and a.is_same_handover(b)
+    and (are_close(a, b)
+      or (@confirms(a, b, @on_route(b.route())) and @confirms(b, a, @on_route(a.route()))))
+}
+
+// Whether they name different places, but would be the two sides of a handover if no place counted.
+pub fn History.differ_in_place(self, a: Report, b: Report) -> Bool {
+  a.side != b.side
+    and a.place != b.place
+    and Report { ..a, place: b.place }.is_same_handover(b)
+    and (are_close(a, b)
+      or (@confirms(a, b, @anywhere(b, a.time)) and @confirms(b, a, @anywhere(a, b.time))))
+}
+
+fn are_close(a: Report, b: Report) -> Bool { gap(a.time, b.time) <= clock_tolerance }
+
+// The answer confirms the nearest of the trips in `like`, and any within the clocks' tolerance.
+// Returns whether the report's is one of those, given that the report itself isn't that close.
+fn History.confirms(self, answer: Report, report: Report, like: [Report]) -> Bool {
+  close = around(like, answer.time, clock_tolerance)
+  outermost = if report.time < answer.time { close.first() } else { close.last() }
+  confirmed = outermost else (nearest(like, answer.time) else return false)
+  @are_one_trip(confirmed, report)
+}
+
+// A party's two givings are of different trips if it received the wagon between, and the reverse.
+fn History.are_one_trip(self, a: Report, b: Report) -> Bool {
+  turns = @by_side.get((a.author(), a.side.opposite())) else return true
+  (a_rank, b_rank) = (@rank(a), @rank(b))
+  passed = turns.partition_point(turn => @rank(turn) <= min(a_rank, b_rank))
+  next = turns.get(passed) else return true
+  @rank(next) >= max(a_rank, b_rank)
+}
+
+fn History.on_route(self, route: Route) -> [Report] { @by_route.get(route) else [] }
+
+// Returns the reports around the moment that are like this one, at any place.
+fn History.anywhere(self, report: Report, time: Moment) -> List<Report> {
+  own = @by_side.get((report.author(), report.side)) else return []
+  around(own, time, pairing_window).filter(it => it.counterparty() == report.counterparty())
 }

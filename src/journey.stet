@@ -39,41 +39,42 @@ pub fn fault(atlas: Atlas, receipt: Report, history: History, heard: Size) -> Fa
 
     is_by_holder = report.author() == holder
     if report.giver == holder {
-      if is_by_holder { return departure_fault(atlas, receipt, later, report.time) }
+      if is_by_holder {
+        return departure_fault(atlas, receipt, through(history, later, report))
+      }
     } else if not report.is_same_handover(receipt) {
       if elsewhere is none { elsewhere = report }
       if is_by_holder { break }
     }
   }
 
-  :missing_link(givers_elsewhere(receipt, later, try elsewhere))
+  :missing_link(givers_elsewhere(receipt, through(history, later, try elsewhere)))
 }
 
 // Several reports may tie as the first to have someone else handing the wagon over.
-fn givers_elsewhere(receipt: Report, later: [Report], first: Report) -> List<Party> {
-  rest = later[(later.find(first) else panic("it's one of the later reports"))..]
-  rest[..(rest.find_where(report => report.rank() != first.rank()) else rest.size)]
+fn givers_elsewhere(receipt: Report, by_then: [Report]) -> List<Party> {
+  by_then
     .filter(report => report.giver != receipt.receiver and not report.is_same_handover(receipt))
     .map(report => report.giver)
 }
 
-// The holder may have reported several departures for this moment, and each has to be possible.
-fn departure_fault(atlas: Atlas, receipt: Report, later: [Report], time: Moment) -> Fault? {
-  proved require every i in 0..later.size {
-    every j in 0..i { later[j].time <= later[i].time }
-  }
-
+// The holder may have reported several departures that tie, and each has to be possible.
+fn departure_fault(atlas: Atlas, receipt: Report, by_then: [Report]) -> Fault? {
   claim result is not some(:missing_link(_))
-  claim (result is none) == every report in later {
-    if is_departure(report, receipt) and report.time <= time {
-      is_reachable(atlas, receipt, report)
-    }
+  claim (result is none) == every report in by_then {
+    if is_departure(report, receipt) { is_reachable(atlas, receipt, report) }
   }
 
-  by_then = later[..later.partition_point(report => report.time <= time)]
   departures = by_then.filter(report => report.side is :gave and report.giver == receipt.receiver)
   too_far = departures.filter(departure => is_impossible(atlas, receipt, departure))
   if too_far.is_empty() { none } else { :too_far(too_far.map(departure => departure.receiver)) }
+}
+
+// Returns the later reports up to this one, and those that tie with it.
+fn through(history: History, later: [Report], last: Report) -> [Report] {
+  from later
+
+  later[..later.partition_point(report => history.rank(report) <= history.rank(last))]
 }
 
 // Whether the wagon couldn't have got from the one report's place to the other's in time.

@@ -44,16 +44,18 @@ pub spec fn is_linked(all: [Report], later: [Report], receipt: Report) -> Bool {
 }
 
 // The journey is possible: any departure that's out of reach isn't the receiver's first.
-pub spec fn is_possible(later: [Report], atlas: Atlas, receipt: Report) -> Bool {
+pub spec fn is_possible(all: [Report], later: [Report], atlas: Atlas, receipt: Report) -> Bool {
   every report in later {
     if is_departure(report, receipt) and not is_reachable(atlas, receipt, report) {
-      any other in later { is_departure(other, receipt) and other.time < report.time }
+      any other in later {
+        is_departure(other, receipt) and is_after(all, report, other)
+      }
     }
   }
 }
 
 pub spec fn joins_up(all: [Report], later: [Report], atlas: Atlas, receipt: Report) -> Bool {
-  is_linked(all, later, receipt) and is_possible(later, atlas, receipt)
+  is_linked(all, later, receipt) and is_possible(all, later, atlas, receipt)
 }
 
 pub spec fn still_to_come(reports: [Report], hour: Int) -> [Report] {

@@ -148,11 +148,12 @@ fn reason(words: [Word], latest: [Word], later: [Word]) -> Reason {
   last = newest(latest).filter(word => clear.has(word))
   if is_answered(words, last, clear) { return :conflict }
   if is_answered(words, last, later) { return :times_differ }
-  if is_answered(in_one_town(words), in_one_town(last), in_one_town(clear)) {
-    return :places_differ
-  }
+  is_elsewhere = last.any(word => {
+    answers = clear.filter(answer => answer.town != word.town)
+    is_answered(in_one_town(words), in_one_town([word]), in_one_town(answers))
+  })
 
-  :unconfirmed
+  if is_elsewhere { :places_differ } else { :unconfirmed }
 }
 
 fn in_one_town(words: [Word]) -> List<Word> { words.map(word => Word { ..word, town: :basel }) }

@@ -236,7 +236,7 @@ test "ten years of daily leases don't each go through the wagon's reports again"
   expect_quick_refresh(daily_leases(3_650, 24), reports)
 }
 
-type Traffic = shuttle | tied | repeated | unanswered_later | returned
+type Traffic = shuttle | tied | repeated | unanswered_later | returned | renewed | far_apart
 
 fn Traffic.reports(self, number: Int) -> List<Report> {
   (from, to): (Party, Party) = if number % 2 == 0 { ("db", "sbb") } else { ("sbb", "db") }
@@ -246,6 +246,19 @@ fn Traffic.reports(self, number: Int) -> List<Report> {
     :repeated => samples.both("db", "sbb", 1s * number)
     :unanswered_later => [samples.received("db", "fs", 100_000h + 1h * number)]
     :returned => samples.both(from, "lessor", 5h * number)
+    :renewed => {
+      (giver, receiver): (Party, Party) = if from == "db" {
+        ("db", "lessor")
+      } else {
+        ("lessor", "db")
+      }
+
+      samples.both(giver, receiver, 8h * (1 + number / 2))
+    }
+    :far_apart => [
+      samples.gave(from, to, 1s * number),
+      samples.received(from, to, 20h + 1s * number),
+    ]
   }
 }
 

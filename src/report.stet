@@ -10,6 +10,10 @@ pub const pairing_window = 24h
 
 pub type Side = gave | received
 
+pub fn Side.opposite(self) -> Side {
+  if self is :gave { :received } else { :gave }
+}
+
 pub data Report { side: Side, giver: Party, receiver: Party, place: Place, time: Moment }
   where giver != receiver
 
@@ -27,6 +31,14 @@ pub fn Report.counterparty(self) -> Party {
   }
 }
 
+// What a party's reports share if they're of like trips.
+pub data Route { side: Side, giver: Party, receiver: Party, place: Place }
+
+pub fn Report.route(self) -> Route {
+  Route { side: @side, giver: @giver, receiver: @receiver, place: @place }
+}
+
+// This goes by the two reports alone. `History.are_two_sides` also tells trips apart.
 pub fn Report.is_same_handover(self, other: Report) -> Bool {
   @giver == other.giver
     and @receiver == other.receiver
@@ -43,6 +55,22 @@ pub fn Report.first_hour(self) -> Int { hours.first_from(@time) }
 // A History makes an exception for renewals.
 pub fn Report.rank(self) -> Int {
   2 * @time.micros() + if @side is :gave { 1 } else { 0 }
+}
+
+pub fn gap(a: Moment, b: Moment) -> Duration { max(a - b, b - a) }
+
+// The reports are in order of time. Of two that are equally near, this returns the earlier.
+pub fn nearest(sorted: [Report], time: Moment) -> read Report? {
+  split = sorted.partition_point(report => report.time < time)
+  before = sorted.get(split - 1) else return sorted.first()
+  after = sorted.get(split) else return before
+  if time - before.time <= after.time - time { before } else { after }
+}
+
+// Returns those of the reports, which are in order of time, that are no further from the moment.
+pub fn around(sorted: [Report], time: Moment, reach: Duration) -> [Report] {
+  by_then = sorted[..sorted.partition_point(report => report.time - time <= reach)]
+  by_then[by_then.partition_point(report => time - report.time > reach)..]
 }
 
 // A report as its author sends it. It can't name its author, who is whoever signed in.

@@ -4,7 +4,7 @@ import ./geography { Atlas }
 import ./history { History }
 import ./journey
 import ./names { lessor, Party }
-import ./report { clock_tolerance, Report }
+import ./report { clock_tolerance, gap, nearest, Report }
 
 pub type Status =
   | paired
@@ -83,12 +83,3 @@ fn Review.pair(edit self, alike: [Report]) {
     }
   }
 }
-
-// Of two that are equally near, this returns the earlier.
-fn nearest(sorted: [Report], time: Moment) -> Report? {
-  split = sorted.partition_point(report => report.time < time)
-  neighbors = sorted[..split].last_items(1) + sorted[split..].first_items(1)
-  neighbors.min_by(report => gap(report.time, time))
-}
-
-fn gap(a: Moment, b: Moment) -> Duration { max(a - b, b - a) }

@@ -62,7 +62,7 @@ pub fn build(
       invariant heard <= reports.size and testimony.sums_up(reports, reports[..heard])
       invariant every i in 0..heard { consent.has_happened(reports[i], start) }
 
-      testimony.hear(reports[heard])
+      testimony.hear(history, reports[heard])
       heard += 1
     }
 

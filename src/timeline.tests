@@ -157,3 +157,27 @@ test "when reports tie, the reason doesn't depend on their authors' names" {
   expect describe(both(first, second, 0h) + onward)
     == ["0-1 times_differ db,sbb,sncf", "1-100 sncf"]
 }
+
+// db gives the wagon to sbb at 10h and at `second`, and says that it had it back at 11h.
+fn last_of_two_trips(second: Duration, receipt: Duration) -> Text {
+  db: List<Report> = [gave("db", "sbb", 10h), received("sbb", "db", 11h), gave("db", "sbb", second)]
+  after_delivery(db + [received("db", "sbb", receipt)]).last() else panic("it has 100 hours")
+}
+
+test "a report confirms the nearest trip, the earlier on a tie, and any within 2 hours of it" {
+  expect last_of_two_trips(20h, 15h + 1us) == "20-100 sbb"
+  expect last_of_two_trips(20h, 15h) == "11-100 unconfirmed db,sbb"
+  expect last_of_two_trips(12h, 10h) == "12-100 sbb"
+  expect last_of_two_trips(12h, 10h - 1us) == "11-100 unconfirmed db,sbb"
+}
+
+test "a trip is as near as the nearest of its repeats" {
+  db: List<Report> = [gave("db", "sbb", 10h), received("sbb", "db", 11h), gave("db", "sbb", 16h)]
+  reports = db + [received("db", "sbb", 15h), gave("db", "sbb", 30h)]
+  expect after_delivery(reports).last() == "16-100 sbb"
+}
+
+test "a stay ends with a renewal's return, wherever the wagon is given away after that" {
+  renewal = both("db", "lessor", 2h) + both("lessor", "db", 2h)
+  expect after_delivery(renewal + both("db", "sbb", 2h, "hamburg")) == ["0-2 db", "2-100 sbb"]
+}

@@ -21,12 +21,16 @@ pub fn judge(
   proved require heard <= history.reports.size
 
   claim result is :held(_) | :disputed(_, _)
-  claim if result is :held(railway) { railway != lessor and testimony.supports(railway) }
+  claim if result is :held(railway) {
+    railway != lessor and testimony.supports(history.reports, railway)
+  }
+
   claim every railway: Party {
     (result == :held(railway)) == is_holder(testimony, history.reports, heard, atlas, railway)
   }
 
-  handover = testimony.agreement() else return disagreement(testimony, history.reports[heard..])
+  handover = testimony.agreement(history)
+    else return disagreement(testimony, history, history.reports[heard..])
   holder = handover.holder()
   if holder == lessor { return after_return(handover.gave, lease_start) }
 
@@ -43,33 +47,33 @@ fn after_return(giving: Report, lease_start: Hour) -> Custody {
   dispute(:returned, [giving.giver, lessor])
 }
 
-fn disagreement(testimony: Testimony, later: [Report]) -> Custody {
+fn disagreement(testimony: Testimony, history: History, later: [Report]) -> Custody {
   if testimony.latest.is_empty() { return dispute(:unreported, [lessor]) }
-  dispute(reason(testimony, later), involved(testimony))
+  dispute(reason(testimony, history, later), involved(testimony, history))
 }
 
-fn reason(testimony: Testimony, later: [Report]) -> Reason {
+fn reason(testimony: Testimony, history: History, later: [Report]) -> Reason {
   newest = testimony.newest.filter(report => not testimony.ambiguous.has(report.author()))
-  if newest.any(report => testimony.confirmation(report) is not none) { return :conflict }
-  if newest.any(report => is_confirmed_later(report, later)) { return :times_differ }
-  if newest.any(report => is_placed_elsewhere(report, testimony)) { return :places_differ }
+  if newest.any(report => testimony.confirmation(history, report) is not none) { return :conflict }
+  if newest.any(report => is_confirmed_later(report, history, later)) { return :times_differ }
+  if newest.any(report => is_placed_elsewhere(report, history, testimony)) { return :places_differ }
   :unconfirmed
 }
 
-fn is_confirmed_later(report: Report, later: [Report]) -> Bool {
+fn is_confirmed_later(report: Report, history: History, later: [Report]) -> Bool {
   soon = later[..later.partition_point(other => other.time <= report.time + pairing_window)]
-  soon.any(other => other.side != report.side and other.is_same_handover(report))
+  soon.any(other => history.are_two_sides(other, report))
 }
 
-fn is_placed_elsewhere(report: Report, testimony: Testimony) -> Bool {
+fn is_placed_elsewhere(report: Report, history: History, testimony: Testimony) -> Bool {
   if testimony.ambiguous.has(report.counterparty()) { return false }
   other = testimony.latest.get(report.counterparty()) else return false
-  other.place != report.place and Report { ..other, place: report.place }.is_same_handover(report)
+  history.differ_in_place(other, report)
 }
 
 // The last confirmed holder, and everyone who is named in a report that doesn't fit with that.
-fn involved(testimony: Testimony) -> List<Party> {
-  handovers = testimony.last_confirmed()
+fn involved(testimony: Testimony, history: History) -> List<Party> {
+  handovers = testimony.last_confirmed(history)
   var parties = handovers.map(handover => handover.holder())
   for author, report in testimony.latest {
     is_open = handovers.is_empty()
@@ -95,7 +99,7 @@ pub spec fn is_holder(
   opaque
 
   railway != lessor
-    and testimony.supports(railway)
+    and testimony.supports(reports, railway)
     and testimony.latest.get(railway) is some(receipt)
     and 0 <= heard <= reports.size
     and joins_up(reports, reports[heard..], atlas, receipt)
@@ -116,7 +120,7 @@ pub proof fn holder_is_who_owes(
 
   prove every gave: Report {
     every received: Report {
-      testimony.upholds(gave, received) == stand_by(reports, hour, gave, received)
+      testimony.upholds(reports, gave, received) == stand_by(reports, hour, gave, received)
     }
   } by {
     agreement.support_is_consent(testimony, reports, heard, hour, gave, received)
