@@ -76,3 +76,50 @@ test "a new trip to another place isn't compared with the last trip's receipt" {
   expect desk.timeline()
     == ["104 held db", "8 disputed missing_link db,sbb", "632 disputed unconfirmed db,sbb"]
 }
+
+// ## Quick handovers
+
+test "the last lessee isn't drawn into a lease that starts as it returns the wagon" {
+  var desk = Desk.after_january("w1")
+  desk.accept(["lessor LEASE {february}"])
+  both(edit desk, "db", "lessor", "02-01 00:00")
+  report(edit desk, "lessor", "GAVE", "sbb", "02-01 00:00")
+  desk.accept(["lessor CLOSE 2026-02"])
+  expect desk.timeline() == ["744 held db", "672 disputed unconfirmed lessor,sbb"]
+
+  desk.accept(["lessor OFFER o1 1 {february} sbb"])
+  expect desk.ask("db PENDING") == "OK 0"
+  desk.accept(["sbb ACCEPT a1 1 lessor o1 1"])
+  expect desk.timeline() == ["744 held db", "672 settled sbb"]
+  expect desk.ask("db STATEMENT 2026-02") == "OK 0"
+}
+
+// By sbb's clock, it passes the wagon on before db has let it go.
+fn desk_with_clocks_apart() -> Desk {
+  var desk = Desk.after_january("w1")
+  report(edit desk, "db", "GAVE", "sbb", "01-05 10:25")
+  report(edit desk, "sbb", "RECEIVED", "db", "01-05 10:00")
+  report(edit desk, "sbb", "GAVE", "fs", "01-05 10:20")
+  desk
+}
+
+test "the next handover's settlement doesn't wait for a giver whose clock is ahead" {
+  var desk = desk_with_clocks_apart()
+  expect desk.timeline()
+    == ["106 held db", "1 disputed times_differ db,sbb", "637 disputed unconfirmed fs,sbb"]
+
+  desk.accept([
+    "sbb OFFER o1 1 w1 2026-01-05T11:00:00Z 2026-02-01T00:00:00Z fs",
+    "fs ACCEPT a1 1 sbb o1 1",
+  ])
+  expect desk.timeline()[2..] == ["637 settled fs"]
+}
+
+test "a railway that's said to have got a wagon as it passed through is a party" {
+  var desk = Desk.after_january("w1")
+  both(edit desk, "db", "sbb", "01-01 01:00")
+  report(edit desk, "sbb", "GAVE", "fs", "01-01 01:00")
+  expect desk.timeline() == ["1 held db", "743 disputed unconfirmed fs,sbb"]
+  expect desk.lines("fs DISPUTES") == desk.lines("lessor DISPUTES")
+  expect desk.ask("fs OFFER o1 1 w1 2026-01-01T02:00:00Z 2026-02-01T00:00:00Z fs") == "OK filed"
+}
