@@ -113,3 +113,38 @@ test "the hours after a lost report are unconfirmed, between its two sides" (leg
     }
   }
 }
+
+// ## Clocks
+
+// How far each party's clock is ahead, in steps of 10 minutes.
+type Lead = Int where 0 <= it <= 12
+type Clocks = [Lead; 5]
+
+// Returns the giving and then the receipt, each by its author's clock.
+fn Move.reports_by(self, clocks: Clocks) -> List<Report> {
+  (giver, receiver) = (parties[@giver], parties[@receiver])
+  [
+    samples.gave(giver, receiver, @at + 10m * clocks[@giver]),
+    samples.received(giver, receiver, @at + 10m * clocks[@receiver]),
+  ]
+}
+
+// No stay is over 25 minutes, so the wagon often makes the same trip twice within 2 hours.
+fn hurried_moves(legs: [Leg]) -> List<Move> {
+  moves(legs.map(leg => Leg { ..leg, stay: leg.stay % 3 }))
+}
+
+test "if only one side reports the last handover, just its two sides dispute it" (
+  legs: [Leg; 8],
+  clocks: Clocks,
+) {
+  for journey in [moves(legs), hurried_moves(legs)] {
+    for count, last in journey {
+      earlier = journey[..count].flat_map(move => move.reports_by(clocks))
+      for lone in last.reports_by(clocks) {
+        expect hourly(earlier + [lone]).last() is some(:disputed(_, involved))
+          and involved == [lone.giver, lone.receiver].sorted()
+      }
+    }
+  }
+}
