@@ -2,6 +2,7 @@
 
 ## Open questions for the owner
 - **In the rule for trips, does "any within 2 hours of it" count from the other side's report, or from the nearest trip?** From the report. Otherwise a true report whose clock is under 2 hours out could fail to confirm its own trip.
+- **Does rule 13 cover a party that gives a wagon away and has it back at the very same moment?** Only in a renewal. Other ties stay as they were, so its reports say that it received the wagon first, and the journey isn't truly reported.
 
 ## Rules that must always hold
 1. Every hour of a wagon's lease belongs to exactly one railway, or is marked as disputed.
@@ -16,6 +17,7 @@
 10. While the rulings stay the same, nothing that one party sends passes an hour from one railway to another, whether it's held, settled or ruled.
 11. An acceptance commits its sender to just the hours and the railway that it accepted.
 12. A railway holds an hour only on two reports that confirm each other, by README.md's rule for trips.
+13. If a journey is truly reported, with clocks within 2 hours of each other, but its last handover by only one side, the final dispute is between exactly that handover's two sides.
 
 ## Other rules
 - Hours and months are in UTC. An hour goes to the railway that had the wagon when it began.
@@ -30,6 +32,7 @@
 - A revision that was superseded before the server recorded its parties may name anybody. It gets `OK superseded`, which changes nothing.
 - If a party reports receiving and giving a wagon at the same moment, it received it first. The exception is a renewal: if a railway reports both a return to the lessor and a delivery from it for one moment, and its last report before that moment is a receipt, the return came before all its other reports for that moment. That goes for timelines and statuses, but not for the order of the lines in REPORTS and FLAGGED.
 - The parties that the reports give a dispute depend on its reason. For `missing_link` they're the holder and whoever next handed the wagon over; for `impossible_journey`, the holder and the parties on either side; for `returned`, the lessor, and also whoever returned it if the lease started before that railway's own time for the return; and for `unreported`, the lessor. Otherwise they're the receiver of the last confirmed handover, and everyone named in a party's latest report that follows or contradicts it. If reports tie, they all count.
+- For a dispute's parties, a handover is confirmed once the hour starts at or after both sides' times, however soon the wagon was passed on, and whichever clock is ahead. Like trips are paired off in order, and a side's two different reports for one moment confirm nothing. Of confirmed handovers in a chain, the last goes by each party's own order. If those orders make a circle, its handovers all count.
 - Two reports at different places give `places_differ` only if they would confirm each other by the rule for trips, were all places one.
 - A railway's own time for a return is that of its latest report as the hour begins, even if that's a repeat under another reference. A lease that touches the one before is a lease of its own, but one whose end is moved keeps its start.
 - A report that's repeated under another reference, with a time within 24 hours of both the first copy's and the other side's, is taken for the same handover, unless the two copies are of different trips. If its time differs, one of the copies is flagged as unpaired, since two reports pair only if each is the other's nearest. If both sides repeat it and the repeats pair too, all four are flagged as `missing_link`.

@@ -7,6 +7,15 @@ import ./report { clock_tolerance, Report }
 // A handover that both sides have reported.
 pub data Handover { gave: Report, received: Report }
 
+// The two sides' reports may come in either order.
+pub fn Handover.of(a: Report, b: Report) -> Handover {
+  if a.side is :gave {
+    Handover { gave: a, received: b }
+  } else {
+    Handover { gave: b, received: a }
+  }
+}
+
 pub fn Handover.holder(self) -> Party { @received.receiver }
 
 // Whether another party's latest report casts doubt on the wagon's still being with the receiver.
@@ -20,11 +29,6 @@ pub fn Handover.is_contradicted_by(self, report: Report) -> Bool {
   }
 }
 
-// Whether this report is by one of the two sides, who has moved on to another handover.
-pub fn Handover.is_followed_by(self, report: Report) -> Bool {
-  @received.names(report.author()) and report != @gave and report != @received
-}
-
 // What each party last said about a wagon, up to some moment.
 pub type Testimony {
   pub readonly latest: Map<Party, Report> = Map(),
@@ -33,9 +37,8 @@ pub type Testimony {
   // Each has the other sides of those reports.
   pub readonly ambiguous: Map<Party, Set<Party>> = Map(),
 
-  // These two only serve to explain a dispute. Each has several items if they tie.
+  // This only serves to explain a dispute. It has several reports if they tie.
   pub readonly newest: List<Report> = [],
-  confirmed_before_newest: List<Handover> = [],
 }
   claim every party, report in @latest { author_of(report) == party }
 
@@ -43,11 +46,7 @@ pub fn Testimony.new() -> Testimony { Testimony {} }
 
 // Reports have to be heard in the history's order.
 pub fn Testimony.hear(edit self, history: History, report: Report) {
-  if @newest.last() is some(last) and history.rank(last) != history.rank(report) {
-    handovers = @newly_confirmed(history)
-    if not handovers.is_empty() { @confirmed_before_newest = handovers }
-    @newest.clear()
-  }
+  if @newest.last() is some(last) and history.rank(last) != history.rank(report) { @newest.clear() }
 
   author = report.author()
   if @latest.get(author) is some(previous) {
@@ -64,25 +63,11 @@ pub fn Testimony.hear(edit self, history: History, report: Report) {
   @newest.push(report)
 }
 
-// Returns the last handover that both sides reported, or all of those that tie for last.
-pub fn Testimony.last_confirmed(self, history: History) -> List<Handover> {
-  handovers = @newly_confirmed(history)
-  if handovers.is_empty() { @confirmed_before_newest } else { handovers }
-}
-
-fn Testimony.newly_confirmed(self, history: History) -> List<Handover> {
-  @newest.filter_map(report => @confirmation(history, report))
-}
-
 // Returns the handover, if this report and the other side's latest one describe the same.
 pub fn Testimony.confirmation(self, history: History, report: Report) -> Handover? {
   if @ambiguous.has(report.giver) or @ambiguous.has(report.receiver) { return none }
   other = try @latest.get(report.counterparty())
-  if not history.are_two_sides(other, report) { return none }
-  match report.side {
-    :gave => Handover { gave: report, received: other }
-    :received => Handover { gave: other, received: report }
-  }
+  if history.are_two_sides(other, report) { Handover.of(other, report) } else { none }
 }
 
 // Returns the handover that both sides still stand by, and that nobody else contradicts.

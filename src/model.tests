@@ -37,7 +37,9 @@ fn is_alike(a: Word, b: Word) -> Bool {
   (a.from, a.to, a.town) == (b.from, b.to, b.town) and (a.at - b.at).abs() <= 48
 }
 
-fn order(word: Word) -> (Int, Bool, Bool) { (word.at, not word.came_first, word.by == word.from) }
+type Order = (Int, Bool, Bool)
+
+fn order(word: Word) -> Order { (word.at, not word.came_first, word.by == word.from) }
 
 fn is_receipt(word: Word) -> Bool { word.by == word.to }
 
@@ -56,6 +58,10 @@ fn as_judged(words: [Word]) -> List<Word> {
   judged
 }
 
+fn is_like(a: Word, b: Word) -> Bool {
+  (a.by, a.from, a.to, a.town) == (b.by, b.from, b.to, b.town)
+}
+
 fn are_one_trip(words: [Word], a: Word, b: Word) -> Bool {
   (first, last) = (min(order(a), order(b)), max(order(a), order(b)))
   turns = words.filter(word => word.by == a.by and is_receipt(word) != is_receipt(a))
@@ -64,8 +70,7 @@ fn are_one_trip(words: [Word], a: Word, b: Word) -> Bool {
 
 // Whether the answer confirms the word's trip, among its author's with the same parties and town.
 fn confirms(words: [Word], answer: Word, word: Word) -> Bool {
-  like =
-    words.filter(it => (it.by, it.from, it.to, it.town) == (word.by, word.from, word.to, word.town))
+  like = words.filter(it => is_like(it, word))
   nearest = like.min_by(it => ((it.at - answer.at).abs(), it.at))
   like.any(
     it => (it == nearest or (it.at - answer.at).abs() <= 4) and are_one_trip(words, it, word)
@@ -113,7 +118,7 @@ fn disputed(reason: Reason, names: [Name]) -> Custody {
   :disputed(reason, Set.of(names).map(name => Party(name.name)).sorted())
 }
 
-fn model_custody(words: [Word], hour: Int, lease_start: Int) -> Custody {
+fn model_custody(words: [Word], links: Links, hour: Int, lease_start: Int) -> Custody {
   past = words.filter(word => word.at <= 2 * hour)
   later = words.filter(word => word.at > 2 * hour)
   if past.is_empty() { return disputed(:unreported, [:lessor]) }
@@ -121,8 +126,11 @@ fn model_custody(words: [Word], hour: Int, lease_start: Int) -> Custody {
   latest = last_words(past)
   accepted = confirmed(words, latest).filter(it => not latest.any(word => contradicts(word, it)))
   expect accepted.size <= 1
-  (giving, receipt) =
-    accepted.first() else return disputed(reason(words, latest, later), involved(words, past))
+  (giving, receipt) = accepted.first() else {
+    handovers = links.by_hour(hour).last_confirmed()
+    return disputed(reason(words, latest, later), involved(words, latest, handovers))
+  }
+
   if receipt.by != :lessor { return stay(receipt, later) }
   if 2 * lease_start >= giving.at { return disputed(:returned, [:lessor]) }
   disputed(:returned, [giving.by, :lessor])
@@ -162,19 +170,72 @@ fn is_answered(words: [Word], last: [Word], answers: [Word]) -> Bool {
   last.any(word => answers.any(answer => are_sides(words, answer, word)))
 }
 
-fn involved(words: [Word], past: [Word]) -> List<Name> {
-  handovers = last_confirmed(words, past)
-  open = last_words(past)
-    .filter(word => handovers.is_empty() or handovers.any(it => contradicts(word, it)))
-  handovers.map(it => it.1.by) + open.map(word => word.from) + open.map(word => word.to)
+// A handover that both sides reported. It's known once the word at `done` is, and counts from
+// `since`.
+data Link { giving: Word, receipt: Word, done: Order, since: Order }
+
+// The links that come of pairing words off in order, and those that were both sides' last word.
+data Links { paired: List<Link>, standing: List<Link> }
+
+fn links_in(words: [Word]) -> Links {
+  var links = Links { paired: [], standing: [] }, free = List<Word>()
+  for word in words.sorted_by(word => order(word)) {
+    if words.count(other => other.by == word.by and order(other) == order(word)) > 1 { continue }
+    done = order(word)
+    if free.find_where(other => are_sides(words, other, word)) is some(index) {
+      first = free.remove(index)
+      (giving, receipt) = if is_receipt(word) { (first, word) } else { (word, first) }
+      links.paired.push(Link { giving, receipt, done, since: order(first) })
+    } else {
+      free.push(word)
+    }
+
+    for (giving, receipt) in confirmed(words, last_words(words.filter(it => order(it) <= done))) {
+      if word != giving and word != receipt { continue }
+      links.standing.push(Link { giving, receipt, done, since: done })
+    }
+  }
+
+  links
 }
 
-// Goes back to the last time that a word completed a handover.
-fn last_confirmed(words: [Word], past: [Word]) -> List<(Word, Word)> {
-  last = newest(past)
-  found = confirmed(words, last_words(past)).filter(it => last.has(it.0) or last.has(it.1))
-  if past.is_empty() or not found.is_empty() { return found }
-  last_confirmed(words, past.filter(word => not last.has(word)))
+fn Links.by_hour(self, hour: Int) -> Links {
+  Links {
+    paired: @paired.filter(link => link.done.0 <= 2 * hour),
+    standing: @standing.filter(link => link.done.0 <= 2 * hour),
+  }
+}
+
+// The party's last link by its own order, with any later repeats that both sides stood by.
+fn Links.last_of(self, name: Name) -> Link {
+  last = @paired
+      .filter(link => link.giving.by == name or link.receipt.by == name)
+      .max_by(link => order(if link.giving.by == name { link.giving } else { link.receipt }))
+    else panic("a party with a link has one that's paired")
+  repeat = @standing.last_where(it => it.done >= last.done and is_like(it.giving, last.giving))
+  if last.receipt.by == name and repeat is some(link) { link } else { last }
+}
+
+// Goes on from the most recent links to those that the wagon never left, or keeps coming back to.
+fn Links.last_confirmed(self) -> List<Link> {
+  all = @paired + @standing
+  all.filter(link => all.all(other => other.since <= link.since)).flat_map(link => {
+    var walk: List<Link> = [link]
+    for _ in 0..2 * Name.all.size { walk.push(@last_of(walk[walk.size - 1].receipt.by)) }
+    walk.last_items(Name.all.size)
+  })
+}
+
+fn involved(words: [Word], latest: [Word], handovers: [Link]) -> List<Name> {
+  open = latest.filter(
+    word => handovers.is_empty() or handovers.any(it => {
+      is_its_own = unambiguous(latest).has(word)
+        and (are_sides(words, word, it.giving) or are_sides(words, word, it.receipt))
+      not is_its_own and contradicts(word, (it.giving, it.receipt))
+    })
+  )
+
+  handovers.map(it => it.receipt.by) + open.map(word => word.from) + open.map(word => word.to)
 }
 
 fn real_report(word: Word) -> Report {
@@ -202,8 +263,9 @@ fn real_custody(words: [Word]) -> List<Custody> {
 fn expect_same_as_model(events: [Event]) {
   words = events.flat_map(event => words_about(event))
   judged = as_judged(words)
+  links = links_in(judged)
   for hour, custody in real_custody(words) {
-    expect (hour, custody) == (hour, model_custody(judged, hour, lease_start: 0))
+    expect (hour, custody) == (hour, model_custody(judged, links, hour, lease_start: 0))
 
     // No railway is alone in a dispute, so an offer from each party is always enough to settle one.
     if custody is :disputed(_, [only]) { expect only == "lessor" }
@@ -243,6 +305,12 @@ fn as_shuttle(events: [Event]) -> List<Event> {
 test "a timeline matches the model, for reports of a shuttle" (events: List<Event>) {
   expect_same_as_model(as_shuttle(events))
   expect_same_as_model(as_shuttle(events).map(it => Event { ..it, town: :basel }))
+}
+
+// Here all the handovers are within 4 hours, and there are few enough for many runs.
+test "a timeline matches the model, for quick handovers" (events: [Event; 7]) {
+  quick = events.map(it => Event { ..it, town: :basel, at: it.at % 8 })
+  for reported in [quick, as_journey(quick), as_shuttle(quick)] { expect_same_as_model(reported) }
 }
 
 // Here each return is followed at once by a delivery to the same railway.
@@ -296,10 +364,10 @@ fn leases_for(terms: [Term]) -> Leases {
   leases
 }
 
-fn model_spans(words: [Word], lease: Period) -> List<Span> {
+fn model_spans(words: [Word], links: Links, lease: Period) -> List<Span> {
   hourly = List
     .filled_by(lease.length(), i => lease.start + i)
-    .map(hour => (hour, model_custody(words, hour, lease.start)))
+    .map(hour => (hour, model_custody(words, links, hour, lease.start)))
   hourly.chunks_by(it => it.1).map(run => {
     (start, custody) = run[0]
     Span { period: Period { start, end: start + run.size }, custody }
@@ -310,7 +378,8 @@ fn expect_stored_as_model(events: [Event], leases: Leases) {
   words = as_judged(events.flat_map(event => words_about(event)))
   var state = samples.state_with(leases, words.map(word => real_report(word)))
   reconcile.refresh(edit state, "w1", Moment.epoch())
-  expect state.timeline("w1") == leases.periods.flat_map(lease => model_spans(words, lease))
+  links = links_in(words)
+  expect state.timeline("w1") == leases.periods.flat_map(lease => model_spans(words, links, lease))
 }
 
 test "a stored timeline matches the model, wherever leases start around the returns" (

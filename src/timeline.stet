@@ -8,6 +8,7 @@ import ./hours { Hour, Period }
 import ./liability { is_right, owes }
 import ./names { lessor, Party }
 import ./report { Report }
+import ./trail { Trail }
 import ./verdict
 
 // Each hour goes by what had been reported to have happened when it began. The first lease starts
@@ -37,7 +38,8 @@ pub fn build(
   claim every span in result { is_all_right(history.reports, atlas, span) }
 
   reports = history.reports
-  var spans = List<Span>(), testimony = Testimony(), heard: Size = 0, start: Hour = extent.start
+  var spans = List<Span>(), start: Hour = extent.start
+  var testimony = Testimony(), trail = Trail(), heard: Size = 0, traced: Size = 0
   while start < extent.end {
     invariant extent.start <= start <= extent.end
     invariant if spans.last() is some(last) { last.period.end == start }
@@ -64,6 +66,10 @@ pub fn build(
 
       testimony.hear(history, reports[heard])
       heard += 1
+      if heard == reports.size or history.rank(reports[heard]) != history.rank(reports[traced]) {
+        trail.extend(history, testimony, reports[traced..heard])
+        traced = heard
+      }
     }
 
     // Nothing changes until the next report takes effect.
@@ -75,7 +81,7 @@ pub fn build(
 
     begun = later_starts.partition_point(hour => hour <= start)
     lease_start = later_starts[..begun].last() else extent.start
-    custody = verdict.judge(testimony, history, heard, atlas, lease_start)
+    custody = verdict.judge(testimony, trail, history, heard, atlas, lease_start)
 
     // Only returned hours depend on their lease, so no others are judged again for the next one.
     if custody is :disputed(:returned, _) and later_starts.get(begun) is some(next_start) {

@@ -147,15 +147,18 @@ test "when reports tie, everyone that they involve is a party to the dispute" {
     == "0-30 missing_link db,fs,sbb"
   expect after_delivery([gave("db", "fs", 2h, "hamburg"), gave("db", "sbb", 2h, "hamburg")])[0]
     == "0-2 impossible_journey db,fs,lessor,sbb"
-  expect describe(both("fs", "db", 0h) + both("db", "fs", 0h) + [gave("sbb", "db", 0h)])
-    == ["0-100 unconfirmed db,fs,sbb"]
+
+  // Both of these handovers are confirmed, so a third party counts only if it contradicts them.
+  circle = both("fs", "db", 0h) + both("db", "fs", 0h)
+  expect describe(circle + [gave("sbb", "db", 0h)]) == ["0-100 unconfirmed db,fs"]
+  expect describe(circle + [received("db", "sbb", 0h)]) == ["0-100 unconfirmed db,fs,sbb"]
 }
 
 test "when reports tie, the reason doesn't depend on their authors' names" {
   (first, second) = each((Party("sbb"), Party("db")), (Party("db"), Party("sbb")))
   onward = [gave(second, "sncf", 0h), received(second, "sncf", 30m)]
   expect describe(both(first, second, 0h) + onward)
-    == ["0-1 times_differ db,sbb,sncf", "1-100 sncf"]
+    == ["0-1 times_differ {second},sncf", "1-100 sncf"]
 }
 
 // db gives the wagon to sbb at 10h and at `second`, and says that it had it back at 11h.
@@ -180,4 +183,18 @@ test "a trip is as near as the nearest of its repeats" {
 test "a stay ends with a renewal's return, wherever the wagon is given away after that" {
   renewal = both("db", "lessor", 2h) + both("lessor", "db", 2h)
   expect after_delivery(renewal + both("db", "sbb", 2h, "hamburg")) == ["0-2 db", "2-100 sbb"]
+}
+
+test "a giver's repeat doesn't draw it into the next dispute, unless it's a contradiction" {
+  quick = both("db", "sbb", 10h) + [gave("sbb", "fs", 10h + 20m), gave("db", "sbb", 10h + 25m)]
+  expect after_delivery(quick) == ["0-10 db", "10-11 sbb", "11-100 unconfirmed fs,sbb"]
+
+  late = both("db", "sbb", 10h) + both("sbb", "fs", 14h) + [gave("db", "sbb", 17h)]
+  expect after_delivery(late)[2..] == ["14-17 missing_link db,fs", "17-100 unconfirmed db,fs,sbb"]
+}
+
+test "a receipt that was lost on a quick shuttle doesn't draw its giver into the next dispute" {
+  shuttle = [gave("db", "sbb", 10h)] + both("sbb", "db", 10h + 30m) + both("db", "sbb", 11h)
+  expect after_delivery(shuttle + [gave("sbb", "fs", 50h)])[2..]
+    == ["11-50 sbb", "50-100 unconfirmed fs,sbb"]
 }

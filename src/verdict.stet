@@ -1,5 +1,5 @@
 // Decides who has a wagon at one moment, or else why that's disputed, and between whom.
-import ./agreement { Testimony }
+import ./agreement { Handover, Testimony }
 import ./consent { has_happened, may_charge, stand_by }
 import ./custody { Custody, dispute, Reason }
 import ./geography { Atlas }
@@ -9,10 +9,12 @@ import ./journey
 import ./liability { joins_up, owes, still_to_come }
 import ./names { lessor, Party }
 import ./report { pairing_window, Report }
+import ./trail { Trail }
 
-// `testimony` has heard the history's first `heard` reports, which are those up to the moment.
+// The testimony and the trail have the history's first `heard` reports, those up to the moment.
 pub fn judge(
   testimony: Testimony,
+  trail: Trail,
   history: History,
   heard: Size,
   atlas: Atlas,
@@ -30,7 +32,7 @@ pub fn judge(
   }
 
   handover = testimony.agreement(history)
-    else return disagreement(testimony, history, history.reports[heard..])
+    else return disagreement(testimony, trail, history, history.reports[heard..])
   holder = handover.holder()
   if holder == lessor { return after_return(handover.gave, lease_start) }
 
@@ -47,9 +49,9 @@ fn after_return(giving: Report, lease_start: Hour) -> Custody {
   dispute(:returned, [giving.giver, lessor])
 }
 
-fn disagreement(testimony: Testimony, history: History, later: [Report]) -> Custody {
+fn disagreement(testimony: Testimony, trail: Trail, history: History, later: [Report]) -> Custody {
   if testimony.latest.is_empty() { return dispute(:unreported, [lessor]) }
-  dispute(reason(testimony, history, later), involved(testimony, history))
+  dispute(reason(testimony, history, later), involved(testimony, trail, history))
 }
 
 fn reason(testimony: Testimony, history: History, later: [Report]) -> Reason {
@@ -72,12 +74,14 @@ fn is_placed_elsewhere(report: Report, history: History, testimony: Testimony) -
 }
 
 // The last confirmed holder, and everyone who is named in a report that doesn't fit with that.
-fn involved(testimony: Testimony, history: History) -> List<Party> {
-  handovers = testimony.last_confirmed(history)
+fn involved(testimony: Testimony, trail: Trail, history: History) -> List<Party> {
+  handovers = trail.last_confirmed()
   var parties = handovers.map(handover => handover.holder())
   for author, report in testimony.latest {
     is_open = handovers.is_empty()
-      or handovers.any(it => it.is_contradicted_by(report) or it.is_followed_by(report))
+      or handovers.any(
+        it => it.is_contradicted_by(report) or follows(report, it, testimony, history)
+      )
     if not is_open { continue }
 
     parties.extend([report.giver, report.receiver])
@@ -85,6 +89,13 @@ fn involved(testimony: Testimony, history: History) -> List<Party> {
   }
 
   parties
+}
+
+// Whether this latest report is by one of the two sides, who has moved on to another handover.
+fn follows(report: Report, handover: Handover, testimony: Testimony, history: History) -> Bool {
+  if not handover.received.names(report.author()) { return false }
+  other_side = if report.side is :gave { handover.received } else { handover.gave }
+  testimony.ambiguous.has(report.author()) or not history.are_two_sides(report, other_side)
 }
 
 // ## Proofs
