@@ -123,3 +123,20 @@ test "a railway that's said to have got a wagon as it passed through is a party"
   expect desk.lines("fs DISPUTES") == desk.lines("lessor DISPUTES")
   expect desk.ask("fs OFFER o1 1 w1 2026-01-01T02:00:00Z 2026-02-01T00:00:00Z fs") == "OK filed"
 }
+
+test "the handover after a quick one isn't unconfirmed if both sides have reported it" {
+  var desk = desk_with_clocks_apart()
+  desk.accept(["lessor PLACE weil 47.59 7.61", "fs RECEIVED f1 1 w1 sbb weil 2026-01-05T10:20:00Z"])
+  expect desk.timeline()[2..] == ["637 disputed places_differ fs,sbb"]
+
+  desk.accept(["fs RECEIVED f1 2 w1 sbb basel 2026-01-05T12:00:00Z"])
+  expect desk.timeline()[2..] == ["1 disputed times_differ fs,sbb", "636 held fs"]
+}
+
+test "a giving that's dated well after the next handover is a conflict, and not a missing report" {
+  var desk = Desk.after_january("w1")
+  report(edit desk, "db", "GAVE", "sbb", "01-05 15:00")
+  report(edit desk, "sbb", "RECEIVED", "db", "01-05 10:00")
+  both(edit desk, "sbb", "fs", "01-05 12:00")
+  expect desk.timeline().last() == "633 disputed conflict db,fs,sbb"
+}
