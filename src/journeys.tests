@@ -148,3 +148,25 @@ test "if only one side reports the last handover, just its two sides dispute it"
     }
   }
 }
+
+test "no hour is unconfirmed if both sides report every handover" (legs: [Leg; 8], clocks: Clocks) {
+  for journey in [moves(legs), hurried_moves(legs)] {
+    for hour, custody in hourly(journey.flat_map(move => move.reports_by(clocks))) {
+      expect (hour, custody) is not (_, :disputed(:unconfirmed, _))
+    }
+  }
+}
+
+test "if the last handover's sides name different places, that's what they dispute" (
+  legs: [Leg; 8],
+  clocks: Clocks,
+) {
+  for journey in [moves(legs), hurried_moves(legs)] {
+    for count in 1..=journey.size {
+      var reports = journey[..count].flat_map(move => move.reports_by(clocks))
+      receipt = reports.pop() else panic("each move has two reports")
+      reports.push(Report { ..receipt, place: "chiasso" })
+      expect hourly(reports).last() == dispute(:places_differ, [receipt.giver, receipt.receiver])
+    }
+  }
+}
