@@ -33,6 +33,7 @@
 - If a party reports receiving and giving a wagon at the same moment, it received it first. The exception is a renewal: if a railway reports both a return to the lessor and a delivery from it for one moment, and its last report before that moment is a receipt, the return came before all its other reports for that moment. That goes for timelines and statuses, but not for the order of the lines in REPORTS and FLAGGED.
 - The parties that the reports give a dispute depend on its reason. For `missing_link` they're the holder and whoever next handed the wagon over; for `impossible_journey`, the holder and the parties on either side; for `returned`, the lessor, and also whoever returned it if the lease started before that railway's own time for the return; and for `unreported`, the lessor. Otherwise they're the receiver of the last confirmed handover, and everyone named in a party's latest report that follows or contradicts it. If reports tie, they all count.
 - For a dispute's parties, a handover is confirmed once the hour starts at or after both sides' times, however soon the wagon was passed on, and whichever clock is ahead. Like trips are paired off in order, and a side's two different reports for one moment confirm nothing. Of confirmed handovers in a chain, the last goes by each party's own order. If those orders make a circle, its handovers all count.
+- When the reports agree on no holder, the reason goes by the newest of the parties' latest reports. That leaves out one whose handover is confirmed, or a repeat of it within 2 hours, once the other side has reported something else. So a giving that's dated over 2 hours after the next confirmed handover is a `conflict`.
 - Two reports at different places give `places_differ` only if they would confirm each other by the rule for trips, were all places one.
 - A railway's own time for a return is that of its latest report as the hour begins, even if that's a repeat under another reference. A lease that touches the one before is a lease of its own, but one whose end is moved keeps its start.
 - A report that's repeated under another reference, with a time within 24 hours of both the first copy's and the other side's, is taken for the same handover, unless the two copies are of different trips. If its time differs, one of the copies is flagged as unpaired, since two reports pair only if each is the other's nearest. If both sides repeat it and the repeats pair too, all four are flagged as `missing_link`.

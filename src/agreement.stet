@@ -36,9 +36,6 @@ pub type Testimony {
   // The parties whose latest reports are several different ones, for the same moment and side.
   // Each has the other sides of those reports.
   pub readonly ambiguous: Map<Party, Set<Party>> = Map(),
-
-  // This only serves to explain a dispute. It has several reports if they tie.
-  pub readonly newest: List<Report> = [],
 }
   claim every party, report in @latest { author_of(report) == party }
 
@@ -46,8 +43,6 @@ pub fn Testimony.new() -> Testimony { Testimony {} }
 
 // Reports have to be heard in the history's order.
 pub fn Testimony.hear(edit self, history: History, report: Report) {
-  if @newest.last() is some(last) and history.rank(last) != history.rank(report) { @newest.clear() }
-
   author = report.author()
   if @latest.get(author) is some(previous) {
     if previous == report { return }
@@ -60,7 +55,6 @@ pub fn Testimony.hear(edit self, history: History, report: Report) {
   }
 
   @latest[author] = report
-  @newest.push(report)
 }
 
 // Returns the handover, if this report and the other side's latest one describe the same.

@@ -101,7 +101,7 @@ fn History.confirms(self, answer: Report, report: Report, like: [Report]) -> Boo
 }
 
 // A party's two givings are of different trips if it received the wagon between, and the reverse.
-fn History.are_one_trip(self, a: Report, b: Report) -> Bool {
+pub fn History.are_one_trip(self, a: Report, b: Report) -> Bool {
   turns = @by_side.get((a.author(), a.side.opposite())) else return true
   (a_rank, b_rank) = (@rank(a), @rank(b))
   passed = turns.partition_point(turn => @rank(turn) <= min(a_rank, b_rank))

@@ -127,8 +127,9 @@ fn model_custody(words: [Word], links: Links, hour: Int, lease_start: Int) -> Cu
   accepted = confirmed(words, latest).filter(it => not latest.any(word => contradicts(word, it)))
   expect accepted.size <= 1
   (giving, receipt) = accepted.first() else {
-    handovers = links.by_hour(hour).last_confirmed()
-    return disputed(reason(words, latest, later), involved(words, latest, handovers))
+    known = links.by_hour(hour)
+    names = involved(words, latest, known.last_confirmed())
+    return disputed(reason(words, known, latest, later), names)
   }
 
   if receipt.by != :lessor { return stay(receipt, later) }
@@ -151,9 +152,11 @@ fn stay(receipt: Word, later: [Word]) -> Custody {
   disputed(:impossible_journey, too_far.map(word => word.to) + [receipt.from, holder])
 }
 
-fn reason(words: [Word], latest: [Word], later: [Word]) -> Reason {
+fn reason(words: [Word], links: Links, latest: [Word], later: [Word]) -> Reason {
   clear = unambiguous(latest)
-  last = newest(latest).filter(word => clear.has(word))
+  left_behind =
+    clear.filter(word => links.accounts_for(words, word) and not is_answered(words, [word], clear))
+  last = newest(latest.filter(word => not left_behind.has(word))).filter(word => clear.has(word))
   if is_answered(words, last, clear) { return :conflict }
   if is_answered(words, last, later) { return :times_differ }
   is_elsewhere = last.any(word => {
@@ -214,6 +217,12 @@ fn Links.last_of(self, name: Name) -> Link {
     else panic("a party with a link has one that's paired")
   repeat = @standing.last_where(it => it.done >= last.done and is_like(it.giving, last.giving))
   if last.receipt.by == name and repeat is some(link) { link } else { last }
+}
+
+fn Links.accounts_for(self, words: [Word], word: Word) -> Bool {
+  sides = @paired.flat_map(link => [link.giving, link.receipt])
+  own = sides.filter(it => it.by == word.by).max_by(it => order(it)) else return false
+  is_like(own, word) and word.at <= own.at + 4 and are_one_trip(words, own, word)
 }
 
 // Goes on from the most recent links to those that the wagon never left, or keeps coming back to.

@@ -198,3 +198,10 @@ test "a receipt that was lost on a quick shuttle doesn't draw its giver into the
   expect after_delivery(shuttle + [gave("sbb", "fs", 50h)])[2..]
     == ["11-50 sbb", "50-100 unconfirmed fs,sbb"]
 }
+
+test "a trip isn't taken for a repeat of the last one when a dispute is explained" {
+  db = [received("fs", "db", 1h), gave("db", "fs", 2h + 50m), received("fs", "db", 2h + 55m)]
+  fs = [gave("fs", "db", 1h), received("db", "fs", 2h + 58m), gave("fs", "db", 3h + 3m)]
+  expect describe(db[..] + fs)
+    == ["0-1 unreported lessor", "1-3 db", "3-4 times_differ db,fs", "4-100 db"]
+}

@@ -3,10 +3,10 @@
 import ./agreement { Handover, Testimony }
 import ./history { History }
 import ./names { Party }
-import ./report { Report, Route }
+import ./report { clock_tolerance, Report, Route }
 
-// A handover, and the rank of one side's report of it.
-data Step { handover: Handover, rank: Int }
+// A handover, and the report of it that one side was paired by.
+data Step { handover: Handover, own: Report }
 
 pub type Trail {
   waiting: Map<Route, Deque<Report>> = Map(),  // for the other side's report, in order
@@ -58,9 +58,12 @@ fn Trail.take_partner(edit self, history: History, report: Report) -> Report? {
 
 fn Trail.advance(edit self, history: History, handover: Handover) {
   for report in [handover.gave, handover.received] {
-    rank = history.rank(report)
-    if @steps.get(report.author()) is some(last) and last.rank > rank { continue }
-    @steps[report.author()] = Step { handover, rank }
+    author = report.author()
+    if @steps.get(author) is some(last) and history.rank(last.own) > history.rank(report) {
+      continue
+    }
+
+    @steps[author] = Step { handover, own: report }
   }
 }
 
@@ -69,6 +72,15 @@ fn Trail.note_recent(edit self, receiver: Party, rank: Int) {
   if rank > @recent_rank { @recent.clear() }
   @recent.add(receiver)
   @recent_rank = rank
+}
+
+// Whether this latest report is of its author's last confirmed handover, or repeats that soon
+// after.
+pub fn Trail.has_confirmed(self, history: History, report: Report) -> Bool {
+  own = @steps.get(report.author())?.own else return false
+  own.route() == report.route()
+    and report.time - own.time <= clock_tolerance
+    and history.are_one_trip(own, report)
 }
 
 // Returns the last handover that both sides reported, or all of those that tie for last.

@@ -51,15 +51,28 @@ fn after_return(giving: Report, lease_start: Hour) -> Custody {
 
 fn disagreement(testimony: Testimony, trail: Trail, history: History, later: [Report]) -> Custody {
   if testimony.latest.is_empty() { return dispute(:unreported, [lessor]) }
-  dispute(reason(testimony, history, later), involved(testimony, trail, history))
+  dispute(reason(testimony, trail, history, later), involved(testimony, trail, history))
 }
 
-fn reason(testimony: Testimony, history: History, later: [Report]) -> Reason {
-  newest = testimony.newest.filter(report => not testimony.ambiguous.has(report.author()))
+fn reason(testimony: Testimony, trail: Trail, history: History, later: [Report]) -> Reason {
+  newest = newest_at_issue(testimony, trail, history)
   if newest.any(report => testimony.confirmation(history, report) is not none) { return :conflict }
   if newest.any(report => is_confirmed_later(report, history, later)) { return :times_differ }
   if newest.any(report => is_placed_elsewhere(report, history, testimony)) { return :places_differ }
   :unconfirmed
+}
+
+// A fast clock can make the newest report one of a confirmed handover that the other side has moved
+// on from. That explains nothing, so it's passed over. Several reports may tie.
+fn newest_at_issue(testimony: Testimony, trail: Trail, history: History) -> List<Report> {
+  at_issue = testimony.latest.values().filter(report => {
+    testimony.ambiguous.has(report.author())
+      or not trail.has_confirmed(history, report)
+      or testimony.confirmation(history, report) is not none
+  })
+
+  rank = at_issue.map(report => history.rank(report)).max()
+  at_issue.filter(it => history.rank(it) == rank and not testimony.ambiguous.has(it.author()))
 }
 
 fn is_confirmed_later(report: Report, history: History, later: [Report]) -> Bool {
