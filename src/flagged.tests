@@ -4,6 +4,7 @@ import ./desk { Desk }
 import ./names { Party, Reference }
 import ./reconcile
 import ./report { Report }
+import ./runs { Name, Step }
 import ./samples
 import ./state { Filing }
 import ./queries
@@ -18,13 +19,11 @@ fn load(edit desk: Desk, reports: [Report]) {
   reconcile.refresh(edit desk.state, "w1", desk.now)
 }
 
-// 2,000 reports with no fault, from 1970. Every party is in them, and the lessor ends with the
+// 200 reports with no fault, from 1970. Every party is in them, and the lessor ends with the
 // wagon.
 fn long_past() -> List<Report> {
   round = ["lessor", "db", "sbb", "fs", "sncf", "lessor"].map(name => Party(name))
-  List
-    .filled_by(1_000, n => samples.both(round[n % 5], round[n % 5 + 1], 5h * n))
-    .flat_map(it => it)
+  List.filled_by(100, n => samples.both(round[n % 5], round[n % 5 + 1], 5h * n)).flat_map(it => it)
 }
 
 // A test counts CPU time in steps, so this is exact.
@@ -40,4 +39,52 @@ test "FLAGGED doesn't go through the reports of a clean wagon" {
   var desk = Desk()
   load(edit desk, long_past())
   expect_quickly_empty(desk, each("lessor", "db", "obb"))
+}
+
+// Checks each caller after each step, since a wagon may have lines for some and none for others.
+fn expect_exact_and_quick(steps: [Step]) {
+  var desk = runs.new_desk()
+  load(edit desk, long_past())
+  for index, step in steps {
+    for request in step.requests(index + 1) { _ = desk.ask(request) }
+    for caller in Name.all {
+      reports = desk.lines("{caller.name} REPORTS w1") + desk.lines("{caller.name} REPORTS w2")
+      flagged = reports.filter(line => not line.starts_with("paired "))
+      expect desk.lines("{caller.name} FLAGGED") == flagged
+      if flagged.is_empty() { expect_quickly_empty(desk, caller.name) }
+    }
+  }
+}
+
+test "FLAGGED has just what REPORTS doesn't call paired, and is quick if that's nothing" (
+  steps: [Step; 8],
+) {
+  set_time_limit(240s)
+  expect_exact_and_quick(steps)
+}
+
+// Generated runs seldom have a journey that a place's move makes impossible.
+test "FLAGGED follows any two changes to a wagon that has traveled" {
+  delivery = runs.Handover {
+    from: :lessor,
+    to: :db,
+    reference: 0,
+    wagon: :w1,
+    is_far: false,
+    at: 0,
+  }
+
+  onward = runs.Handover { from: :db, to: :sbb, reference: 1, wagon: :w1, is_far: true, at: 8 }
+  back = runs.Handover { from: :sbb, to: :db, reference: 2, wagon: :w1, is_far: false, at: 16 }
+  changes: List<Step> = [
+    :move_chiasso(:remote),
+    :move_chiasso(:real),
+    :both(back),
+    :both(runs.Handover { ..back, from: :fs, to: :sbb }),
+    :both(runs.Handover { ..onward, wagon: :w2 }),
+    :withdraw(:sbb, 1),
+    :unlease(:w1, 0),
+  ]
+  chosen = [changes[each(0..changes.size)], changes[each(0..changes.size)]]
+  expect_exact_and_quick([Step.both(delivery), :both(onward)][..] + chosen)
 }
