@@ -288,6 +288,17 @@ test "the server starts on a full disk, and answers queries and repeats" {
   })
 }
 
+test "the server starts on a full disk after a power failure, and answers queries" {
+  with_server(() => {
+    deliver()
+    expect send("db", receipt) == "OK filed"
+    set_disk_fault(:full)
+    power_loss()
+    restart_with(["lessor", "db"])
+    expect send("db", "HOURS 2027-01") == "OK 1\nw1 db 744 0"
+  })
+}
+
 type Railway = sbb | fs | obb | sncf
 
 // One run of the server: who else is in TOKENS, and whom db then names in new reports.
