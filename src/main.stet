@@ -53,6 +53,10 @@ fn read_identity(options: Options) -> tls.Identity? {
 
 fn enroll_parties(tokens: config.Tokens) {
   listed = tokens.names().map(name => talk.party_named(name))
+
+  // On a full disk the store may be read-only, and then even an empty change fails.
+  known = database.state().parties
+  if listed.all(party => known.has(party)) { return }
   database.change(rules.no_caller(), (state, tx) => {
     tx.allow_when_full()  // so that a server that's short of room can start, and answer queries
     roster.enroll(edit state, listed, tx.now)
