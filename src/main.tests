@@ -288,7 +288,7 @@ test "the server starts on a full disk, and answers queries and repeats" {
   })
 }
 
-test "the server starts on a full disk after a power failure, and answers queries" {
+test "the server starts on a full disk after a power failure, and answers queries and repeats" {
   with_server(() => {
     deliver()
     expect send("db", receipt) == "OK filed"
@@ -296,6 +296,8 @@ test "the server starts on a full disk after a power failure, and answers querie
     power_loss()
     restart_with(["lessor", "db"])
     expect send("db", "HOURS 2027-01") == "OK 1\nw1 db 744 0"
+    expect send("db", receipt) == "OK duplicate"
+    expect send("db", "WITHDRAW r1 2") == "ERR try_later"
   })
 }
 
