@@ -11,7 +11,7 @@ import server/store
 import ./commands
 import ./filing { Context }
 import ./names { Party }
-import ./protocol { Request }
+import ./protocol { Command, Request }
 import ./queries
 import ./rejection { Rejection }
 import ./state { database }
@@ -125,11 +125,26 @@ fn carry_out(caller: Party, request: Request) -> Text {
     :command(command) => {
       database.change(rules.no_caller(), (state, tx) => {
         commands.run(edit state, Context { caller, now: tx.now }, command)
-      })
+      }) catch error.Error(failure) {
+        reply_to_repeat(caller, command) else fail failure
+      }
     }
     :query(query) => {
       now = Clock.now()
       store.read_state(database.state(), state => queries.run(state, caller, now, query))
     }
   }
+}
+
+// A repeat changes nothing, so it gets its OK even while the store refuses every change.
+fn reply_to_repeat(caller: Party, command: Command) -> Text? {
+  if command is :manage(_) { return none }
+  var draft = copy database.state().value
+
+  // allow(lost-edit): This is a dry run.
+  reply = commands.run(edit draft, Context { caller, now: Clock.now() }, command) catch _ {
+    return none
+  }
+
+  if reply is "OK duplicate" | "OK superseded" { reply } else { none }
 }
