@@ -18,6 +18,7 @@
 11. An acceptance commits its sender to just the hours and the railway that it accepted.
 12. A railway holds an hour only on two reports that confirm each other, by README.md's rule for trips.
 13. If a journey is truly reported, with clocks within 2 hours of each other, but its last handover by only one side, the final dispute is between exactly that handover's two sides.
+14. FLAGGED lists exactly the reports that REPORTS shows that caller as not `paired`.
 
 ## Other rules
 - Hours and months are in UTC. An hour goes to the railway that had the wagon when it began.
@@ -26,7 +27,8 @@
 - No settlement is final. A later report or offer that adds a party to the hour reopens it, even one from a railway that never had the wagon, until that party offers the same or the lessor rules.
 - An offer or a ruling with several faults gets the first of `lessor_only`, `not_railway`, `unknown_wagon`, `unknown_party`, `revision_used`, `unknown_hours` and `quota`. A malformed word comes before all of those.
 - An ACCEPT under the revision on file gets `OK duplicate` if that was filed by accepting the same offer, and otherwise `ERR revision_used`, even if an OFFER or another acceptance filed the same terms. Under a lower revision it gets `OK superseded`, whatever it picks. An OFFER that spells out what an ACCEPT filed gets `OK duplicate`.
-- A new version rebuilds no stored timeline, so a dispute keeps the parties that an earlier version gave it until the wagon's next change. Sending one of its leases again is such a change.
+- A new version rebuilds no stored timeline, so hours keep the holder, reason and parties that an earlier version gave them until the wagon's next change. A closed month then gets adjustments. Sending one of its leases again is such a change. Statuses follow the new version at once.
+- FLAGGED's time doesn't grow with the reports on wagons that give its caller no line, since the server saves who has lines on each wagon. The first start on data from before that reviews every wagon, and an earlier version can't open the data afterward. If there's no room to save that, the server still starts, and FLAGGED is slow until a start that has room.
 - A report may be dated from 1970 up to 2 hours ahead of the server's clock. That goes for a repeat too, so one can get `ERR future` while the clock is set back. A report may fall outside the wagon's leases.
 - A report has to name a wagon that has been leased, a registered place, and a party that has been in TOKENS at any start on this data. In data from a version that didn't record those, each name in a report on file counts too. Names are case-sensitive.
 - A revision that was superseded before the server recorded its parties may name anybody. It gets `OK superseded`, which changes nothing.
@@ -47,4 +49,4 @@
 - A line may have 1,024 bytes. The connection is closed after `ERR bad_login` or `ERR bad_request`, and after 5 minutes of silence.
 - Four of a party's requests run at a time, across all of its connections, and each counts until its reply is sent. The rest wait their turn, and get `ERR try_later` after 2 minutes.
 - A public address gets 30 wrong tokens, and then one every 2 seconds. Beyond that, a token under 16 bytes gets `ERR try_later` and the connection is closed.
-- A change to TOKENS takes a restart. If a new name can't be saved, the server doesn't start.
+- A change to TOKENS takes a restart. If a new name can't be saved, the server doesn't start. Otherwise it starts even on a full disk, and answers queries and repeats.

@@ -47,7 +47,7 @@ pub fn Testimony.hear(edit self, history: History, report: Report) {
   if @latest.get(author) is some(previous) {
     if previous == report { return }
     if history.rank(previous) == history.rank(report) {
-      sides = [previous.counterparty(), report.counterparty()]
+      sides: [Party] = [previous.counterparty(), report.counterparty()]
       @ambiguous.get_or_insert(author, Set()).extend(sides)
     } else {
       @ambiguous.swap_remove(author)
@@ -72,7 +72,7 @@ pub fn Testimony.agreement(self, history: History) -> Handover? {
   }
 
   // The last receipt would contradict any earlier one, so it's the only candidate.
-  receipts = @latest.values().filter(report => report.side is :received)
+  receipts = @latest.filter_map((_, report) => if report.side is :received { report } else { none })
   handover = try @confirmation(history, try receipts.max_by(report => report.time))
   if @latest.any((_, report) => handover.is_contradicted_by(report)) { none } else { handover }
 }

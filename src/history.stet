@@ -7,9 +7,9 @@ pub type History {
   pub readonly reports: List<Report>,  // with no exact copies
   renewals: Set<Report>,               // the returns that came before a delivery at their moment
 
-  // These have the same reports in groups, each of which is in order.
-  by_route: Map<Route, List<Report>>,
-  by_side: Map<(Party, Side), List<Report>>,
+  // Each group is in order.
+  pub readonly by_route: Map<Route, List<Report>>,
+  ranks: Map<(Party, Side), List<Int>>,  // of each party's givings, and of its receipts
 }
   claim is_in_order(@reports, @reports)
   claim every report in @reports { @renewals.has(report) == is_renewed(@reports, report) }
@@ -22,18 +22,27 @@ pub spec fn is_in_order(all: [Report], part: [Report]) -> Bool {
 }
 
 // Ties go by what the reports say, so that their references and order of arrival never matter.
-pub fn History.new(filed: [Report]) -> History {
-  claim every report: Report { result.reports.has(report) == filed.has(report) }
+pub fn History.new(take reports: List<Report>) -> History {
+  claim every report: Report { result.reports.has(report) == (old reports).has(report) }
 
-  var reports = filed.sorted_by(
+  reports.sort_by(
     it => (it.rank(), not is_return(it), Str(it.giver), Str(it.receiver), Str(it.place))
   )
   reports.dedup()
   renewals = find_renewals(reports)
   if not renewals.is_empty() { reports.sort_by(report => rank_with(renewals, report)) }
   by_route = reports.group_by(report => report.route())
-  by_side = reports.group_by(report => (report.author(), report.side))
-  History { reports, renewals, by_route, by_side }
+  ranks = ranks_by_side(reports, renewals)
+  History { reports, renewals, by_route, ranks }
+}
+
+fn ranks_by_side(reports: [Report], renewals: Set<Report>) -> Map<(Party, Side), List<Int>> {
+  var ranks = Map<(Party, Side), List<Int>>()
+  for report in reports {
+    ranks.get_or_insert((report.author(), report.side), []).push(rank_with(renewals, report))
+  }
+
+  ranks
 }
 
 // ## Renewals
@@ -102,17 +111,17 @@ fn History.confirms(self, answer: Report, report: Report, like: [Report]) -> Boo
 
 // A party's two givings are of different trips if it received the wagon between, and the reverse.
 pub fn History.are_one_trip(self, a: Report, b: Report) -> Bool {
-  turns = @by_side.get((a.author(), a.side.opposite())) else return true
+  turns = @ranks.get((a.author(), a.side.opposite())) else return true
   (a_rank, b_rank) = (@rank(a), @rank(b))
-  passed = turns.partition_point(turn => @rank(turn) <= min(a_rank, b_rank))
-  next = turns.get(passed) else return true
-  @rank(next) >= max(a_rank, b_rank)
+  next = turns.get(turns.partition_point(turn => turn <= min(a_rank, b_rank))) else return true
+  next >= max(a_rank, b_rank)
 }
 
-fn History.on_route(self, route: Route) -> [Report] { @by_route.get(route) else [] }
+pub fn History.on_route(self, route: Route) -> [Report] { @by_route.get(route) else [] }
 
 // Returns the reports around the moment that are like this one, at any place.
 fn History.anywhere(self, report: Report, time: Moment) -> List<Report> {
-  own = @by_side.get((report.author(), report.side)) else return []
-  around(own, time, pairing_window).filter(it => it.counterparty() == report.counterparty())
+  around(@reports, time, pairing_window).filter(
+    it => it.side == report.side and it.giver == report.giver and it.receiver == report.receiver
+  )
 }

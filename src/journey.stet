@@ -65,8 +65,9 @@ fn departure_fault(atlas: Atlas, receipt: Report, by_then: [Report]) -> Fault? {
     if is_departure(report, receipt) { is_reachable(atlas, receipt, report) }
   }
 
-  departures = by_then.filter(report => report.side is :gave and report.giver == receipt.receiver)
-  too_far = departures.filter(departure => is_impossible(atlas, receipt, departure))
+  too_far = by_then.filter(
+    it => it.side is :gave and it.giver == receipt.receiver and is_impossible(atlas, receipt, it)
+  )
   if too_far.is_empty() { none } else { :too_far(too_far.map(departure => departure.receiver)) }
 }
 

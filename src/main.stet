@@ -13,6 +13,7 @@ import server/rules
 import server/saved_state
 import server/slots
 import ./commands
+import ./flags
 import ./names { lessor, Party }
 import ./promises  // so that they're proved along with the program
 import ./queries
@@ -63,6 +64,14 @@ fn enroll_parties(tokens: config.Tokens) {
   })
 }
 
+// FLAGGED is right without these, so a server that can't save them still starts.
+fn fill_in_flags() {
+  if flags.are_complete(database.state()) { return }
+  database.change(rules.no_caller(), (state, _) => flags.fill_in(edit state)) catch failure {
+    Log.line("FLAGGED will be slow, as its notes can't be saved: {failure}")
+  }
+}
+
 fn run_listener(address: net.Address, tokens: config.Tokens, identity: tls.Identity?) {
   has_listened = listener.serve(
     address.host,
@@ -84,6 +93,7 @@ fn main() {
   identity = read_identity(options)
   with saved_state.Store = database.open(store_options) {
     enroll_parties(tokens)
+    fill_in_flags()
     database.upkeep().run(() => run_listener(options.listen, tokens, identity))
   }
 }

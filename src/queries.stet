@@ -1,5 +1,6 @@
 // The requests that only read. Each shows the caller just what it's a party to.
 import ./custody { Span }
+import ./flags
 import ./history { History }
 import ./hours { Month, Period }
 import ./names { lessor, Party, Reference, Wagon }
@@ -26,13 +27,7 @@ pub fn run(state: State, caller: Party, now: Moment, query: Query) -> Text {
       state.check_wagon(wagon)
       listing(report_lines(state, caller, wagon, _ => true))
     }
-    :flagged(after) => {
-      page(
-        state,
-        after,
-        wagon => report_lines(state, caller, wagon, status => status is not :paired),
-      )
-    }
+    :flagged(after) => page(state, after, wagon => flagged_lines(state, caller, wagon))
     :offers(wagon) => {
       state.check_wagon(wagon)
       listing(proposal_lines(state, wagon, proposal => proposal.stance.concerns(caller)))
@@ -99,6 +94,11 @@ fn start_and_end(period: Period) -> Text {
 }
 
 // ## Reports
+
+fn flagged_lines(state: State, caller: Party, wagon: Wagon) -> List<Text> {
+  if not flags.may_have_lines(state, caller, wagon) { return [] }
+  report_lines(state, caller, wagon, status => status is not :paired)
+}
 
 fn report_lines(
   state: State,

@@ -1,4 +1,5 @@
-// Keeps the stored timelines in step with the filings, leases and places that they're built from.
+// Keeps the stored timelines and flags in step with the filings, leases and places that they're
+// built from.
 import ./accounts { is_difference }
 import ./audit {
   has_same_timeline, is_leased, is_orderly, is_sound, is_stored, is_up_to_date, lists_timeline,
@@ -6,20 +7,26 @@ import ./audit {
 }
 import ./counting { are_disjoint }
 import ./custody { are_apart, has_hour, Span }
+import ./flags
+import ./history { History }
 import ./hours { Hour }
 import ./names { Wagon }
 import ./payment { Evidence, is_all_fair }
+import ./report { Report }
 import ./settlement
 import ./state { Spans, State }
 import ./statements
 import ./timeline
 
-// Call this in every change that could alter the wagon's timeline.
+// Call this in every change that could alter the wagon's timeline, or its reports' statuses.
 pub fn refresh(edit state: State, wagon: Wagon, now: Moment) {
   claim if succeeds and is_sound(old state) { is_refreshed(old state, state, wagon) }
 
+  history = state.history(wagon)
+  flags.update(edit state, wagon, history)
+
   before = state.timeline(wagon)
-  after = rebuild(state, wagon)
+  after = rebuild(state, wagon, history)
   (removed, added) = differences(before, after)
   spec was = state.spans
   replace_spans(edit state.spans, wagon, removed, added)
@@ -40,7 +47,11 @@ pub spec fn is_refreshed(before: State, after: State, wagon: Wagon) -> Bool {
   }
 }
 
-fn rebuild(state: State, wagon: Wagon) -> List<Span> {
+fn rebuild(state: State, wagon: Wagon, history: History) -> List<Span> {
+  proved require every report: Report {
+    history.reports.has(report) == audit.is_on_file(state.filings, wagon, report)
+  }
+
   claim if succeeds { are_apart(result) }
   claim if succeeds {
     every hour: Int {
@@ -54,7 +65,6 @@ fn rebuild(state: State, wagon: Wagon) -> List<Span> {
     }
   }
 
-  history = state.history(wagon)
   leases = state.leases(wagon)
   extent = leases.extent() else return []
 

@@ -17,14 +17,14 @@ pub fn Side.opposite(self) -> Side {
 pub data Report { side: Side, giver: Party, receiver: Party, place: Place, time: Moment }
   where giver != receiver
 
-pub fn Report.author(self) -> Party {
+pub fn Report.author(self) -> read Party {
   match @side {
     :gave => @giver
     :received => @receiver
   }
 }
 
-pub fn Report.counterparty(self) -> Party {
+pub fn Report.counterparty(self) -> read Party {
   match @side {
     :gave => @receiver
     :received => @giver
@@ -34,9 +34,20 @@ pub fn Report.counterparty(self) -> Party {
 // What a party's reports share if they're of like trips.
 pub data Route { side: Side, giver: Party, receiver: Party, place: Place }
 
-pub fn Report.route(self) -> Route {
+pub inline fn Report.route(self) -> Route {
   Route { side: @side, giver: @giver, receiver: @receiver, place: @place }
 }
+
+// Whether the two have the same route.
+pub fn Report.is_like(self, other: Report) -> Bool {
+  @side == other.side
+    and @giver == other.giver
+    and @receiver == other.receiver
+    and @place == other.place
+}
+
+// The route of the other side's reports.
+pub inline fn Route.answered(self) -> Route { Route { ..self, side: @side.opposite() } }
 
 // This goes by the two reports alone. `History.are_two_sides` also tells trips apart.
 pub fn Report.is_same_handover(self, other: Report) -> Bool {

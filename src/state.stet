@@ -61,6 +61,9 @@ pub AdjustmentIndexes is store.Indexes<Int, Adjustment> {
   }
 }
 
+// The callers for whom some report on a wagon isn't `paired`, in order of name.
+pub data Flags { viewers: List<Party> }
+
 // A party's new references, and the adjustments that its filings cause for anyone.
 pub data Usage { references: Int = 0, adjustments: Int = 0 }
 
@@ -79,6 +82,9 @@ pub data State {
 
   // The timelines, which are built from the tables above. A span's key has the hour that it ends.
   spans: Spans = store.Table(),
+
+  // These are built from them too. A version that changes any report's status has to drop them.
+  flags: store.Table<Wagon, Flags> = store.Table(),
 
   closed_months: store.Table<Month, Moment> = store.Table(),  // when each was closed
   statements: store.Table<(Month, Wagon), Statement> = store.Table(),
@@ -169,7 +175,9 @@ pub fn State.history(self, wagon: Wagon) -> History {
     result.reports.has(report) == audit.is_on_file(@filings, wagon, report)
   }
 
-  History(@filings_for(wagon).map(((_, filing)) => filing.report()))
+  var reports = List<Report>()
+  for row in @filings.all_by(it => it.wagon).under(wagon) { reports.push(row.value().report()) }
+  History(reports)
 }
 
 // This is for a filing from `filings_for`.

@@ -39,7 +39,7 @@ pub fn build(
 
   reports = history.reports
   var spans = List<Span>(), start: Hour = extent.start
-  var testimony = Testimony(), trail = Trail(), heard: Size = 0, traced: Size = 0
+  var testimony = Testimony(), trail = Trail(), heard: Size = 0
   while start < extent.end {
     invariant extent.start <= start <= extent.end
     invariant if spans.last() is some(last) { last.period.end == start }
@@ -66,10 +66,7 @@ pub fn build(
 
       testimony.hear(history, reports[heard])
       heard += 1
-      if heard == reports.size or history.rank(reports[heard]) != history.rank(reports[traced]) {
-        trail.extend(history, testimony, reports[traced..heard])
-        traced = heard
-      }
+      trail.catch_up(history, testimony, heard)
     }
 
     // Nothing changes until the next report takes effect.

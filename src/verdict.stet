@@ -65,14 +65,23 @@ fn reason(testimony: Testimony, trail: Trail, history: History, later: [Report])
 // A fast clock can make the newest report one of a confirmed handover that the other side has moved
 // on from. That explains nothing, so it's passed over. Several reports may tie.
 fn newest_at_issue(testimony: Testimony, trail: Trail, history: History) -> List<Report> {
-  at_issue = testimony.latest.values().filter(report => {
-    testimony.ambiguous.has(report.author())
-      or not trail.has_confirmed(history, report)
-      or testimony.confirmation(history, report) is not none
-  })
+  var newest = List<Report>(), newest_rank = Int.min_value()
+  for author, report in testimony.latest {
+    rank = history.rank(report)
+    is_clear = not testimony.ambiguous.has(author)
+    if rank < newest_rank { continue }
+    if is_clear
+        and trail.has_confirmed(history, report)
+        and testimony.confirmation(history, report) is none {
+      continue
+    }
 
-  rank = at_issue.map(report => history.rank(report)).max()
-  at_issue.filter(it => history.rank(it) == rank and not testimony.ambiguous.has(it.author()))
+    if rank > newest_rank { newest.clear() }
+    newest_rank = rank
+    if is_clear { newest.push(report) }
+  }
+
+  newest
 }
 
 fn is_confirmed_later(report: Report, history: History, later: [Report]) -> Bool {
@@ -88,7 +97,7 @@ fn is_placed_elsewhere(report: Report, history: History, testimony: Testimony) -
 
 // The last confirmed holder, and everyone who is named in a report that doesn't fit with that.
 fn involved(testimony: Testimony, trail: Trail, history: History) -> List<Party> {
-  handovers = trail.last_confirmed()
+  handovers = trail.last_confirmed(history)
   var parties = handovers.map(handover => handover.holder())
   for author, report in testimony.latest {
     is_open = handovers.is_empty()
