@@ -66,6 +66,8 @@ pub fn Testimony.confirmation(self, history: History, report: Report) -> Handove
 
 // Returns the handover that both sides still stand by, and that nobody else contradicts.
 pub fn Testimony.agreement(self, history: History) -> Handover? {
+  proved require every _, report in @latest { history.reports.has(report) }
+
   claim if result is some(found) { @upholds(history.reports, found.gave, found.received) }
   claim every railway: Party {
     if @supports(history.reports, railway) { result is some(found) and found.holder() == railway }

@@ -145,6 +145,30 @@ pub spec fn differ_only_by(party: Party, before: [Report], after: [Report]) -> B
     and every report in after { author_of(report) == party or before.has(report) }
 }
 
+// The order of a party's reports goes by its own reports alone.
+pub proof fn same_reports_take_same_turns(a: [Report], b: [Report], party: Party) {
+  require every report in a { author_of(report) != party or b.has(report) }
+  require every report in b { author_of(report) != party or a.has(report) }
+
+  claim every report: Report {
+    if author_of(report) == party { turn(a, report) == turn(b, report) }
+  }
+
+  prove every giving: Report {
+    if giving.giver == party { is_turnaround(a, giving) == is_turnaround(b, giving) }
+  }
+
+  prove every receipt: Report {
+    every until: Moment {
+      if receipt.receiver == party { is_kept(a, receipt, until) == is_kept(b, receipt, until) }
+    }
+  }
+
+  prove every giving: Report {
+    if giving.giver == party { is_renewed(a, giving) == is_renewed(b, giving) }
+  }
+}
+
 // **One word alone.** Whatever one party adds, corrects or withdraws, an hour that could be charged
 // to one railway can't then be charged to a different one.
 pub proof fn one_party_never_shifts_an_hour(
@@ -190,6 +214,15 @@ proof fn same_receiver(
 
   claim first.1.receiver == second.1.receiver
 
-  prove is_last_word(a, hour, second.1)
-  prove is_last_word(b, hour, first.0) or is_last_word(b, hour, first.1)
+  last_word_stays(party, b, a, hour, second.1)
+  if first.0.giver != party { last_word_stays(party, a, b, hour, first.0) }
+  if first.1.receiver != party { last_word_stays(party, a, b, hour, first.1) }
+}
+
+proof fn last_word_stays(party: Party, a: [Report], b: [Report], hour: Int, report: Report) {
+  require differ_only_by(party, a, b), author_of(report) != party, is_last_word(a, hour, report)
+
+  claim is_last_word(b, hour, report)
+
+  same_reports_take_same_turns(a, b, author_of(report))
 }

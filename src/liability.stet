@@ -1,6 +1,6 @@
 // Exactly when a railway owes for an hour. Like consent.stet, this is only for proofs. All that it
 // shares with the code is `is_within_reach`, which compares a distance with a time.
-import ./consent { author_of, has_happened, is_after, stand_by }
+import ./consent { author_of, confirms, has_happened, is_after, stand_by, turn }
 import ./custody { Custody }
 import ./geography { Atlas }
 import ./names { lessor, Party }
@@ -100,6 +100,29 @@ pub proof fn order_joins_nothing(
   claim joins_up(all, a, atlas, receipt) == joins_up(all, b, atlas, receipt)
 }
 
+proof fn same_reports_have_same_order(a: [Report], b: [Report]) {
+  require are_same_reports(a, b)
+
+  claim every report: Report { turn(a, report) == turn(b, report) } by {
+    consent.same_reports_take_same_turns(a, b, author_of(report))
+  }
+}
+
+proof fn confirms_alike(a: [Report], b: [Report], answer: Report, report: Report) {
+  require are_same_reports(a, b), confirms(a, answer, report)
+
+  claim confirms(b, answer, report)
+
+  same_reports_have_same_order(a, b)
+  prove every other in a {
+    if consent.are_one_trip(a, other, report) { consent.are_one_trip(b, other, report) }
+  }
+
+  prove every other in a {
+    if consent.is_nearest(a, other, answer.time) { consent.is_nearest(b, other, answer.time) }
+  }
+}
+
 // The atlases agree on each place that the reports name.
 pub spec fn are_placed_alike(reports: [Report], a: Atlas, b: Atlas) -> Bool {
   every report in reports { identical(a.row(report.place), b.row(report.place)) }
@@ -118,10 +141,13 @@ pub proof fn owes_alike(
 
   claim if owes(a, a_atlas, hour, railway) { owes(b, b_atlas, hour, railway) }
 
+  same_reports_have_same_order(a, b)
   (a_later, b_later) = (still_to_come(a, hour), still_to_come(b, hour))
   prove every receipt in a {
     if joins_up(a, a_later, a_atlas, receipt) { joins_up(b, b_later, b_atlas, receipt) }
   } by {
+    prove are_same_reports(a_later, b_later)
+    prove joins_up(b, a_later, b_atlas, receipt)
     order_joins_nothing(b, a_later, b_later, b_atlas, receipt)
   }
 
@@ -129,6 +155,9 @@ pub proof fn owes_alike(
     every gave in a {
       if stand_by(a, hour, gave, received) { stand_by(b, hour, gave, received) }
     }
+  } by {
+    confirms_alike(a, b, gave, received)
+    confirms_alike(a, b, received, gave)
   }
 }
 

@@ -1,4 +1,5 @@
 // One party's word on one handover of a wagon.
+import ./consent { distance }
 import ./hours
 import ./names { Party, Place }
 
@@ -70,8 +71,22 @@ pub fn Report.rank(self) -> Int {
 
 pub fn gap(a: Moment, b: Moment) -> Duration { max(a - b, b - a) }
 
+pub spec fn is_by_time(reports: [Report]) -> Bool {
+  every i in 0..reports.size {
+    every j in 0..i { reports[j].time <= reports[i].time }
+  }
+}
+
 // The reports are in order of time. Of two that are equally near, this returns the earlier.
 pub fn nearest(sorted: [Report], time: Moment) -> read Report? {
+  claim (result is none) == sorted.is_empty()
+  claim if is_by_time(sorted) and result is some(found) {
+    sorted.has(found) and every other in sorted {
+      distance(found, time) < distance(other, time)
+        or (distance(found, time) == distance(other, time) and found.time <= other.time)
+    }
+  }
+
   split = sorted.partition_point(report => report.time < time)
   before = sorted.get(split - 1) else return sorted.first()
   after = sorted.get(split) else return before
@@ -80,6 +95,12 @@ pub fn nearest(sorted: [Report], time: Moment) -> read Report? {
 
 // Returns those of the reports, which are in order of time, that are no further from the moment.
 pub fn around(sorted: [Report], time: Moment, reach: Duration) -> [Report] {
+  claim if is_by_time(sorted) {
+    is_by_time(result) and every report: Report {
+      result.has(report) == (sorted.has(report) and distance(report, time) <= reach.micros())
+    }
+  }
+
   by_then = sorted[..sorted.partition_point(report => report.time - time <= reach)]
   by_then[by_then.partition_point(report => time - report.time > reach)..]
 }

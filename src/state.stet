@@ -176,7 +176,17 @@ pub fn State.history(self, wagon: Wagon) -> History {
   }
 
   var reports = List<Report>()
-  for row in @filings.all_by(it => it.wagon).under(wagon) { reports.push(row.value().report()) }
+  for row in @filings.all_by(it => it.wagon).under(wagon) {
+    invariant every report in reports { audit.is_on_file(@filings, wagon, report) }
+    invariant every key: (Party, Reference) {
+      if @filings.row(key)?.content is some(:report(about, report)) and about == wagon {
+        _rest.rows_left().has(key) or reports.has(report)
+      }
+    }
+
+    reports.push(row.value().report())
+  }
+
   History(reports)
 }
 

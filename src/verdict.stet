@@ -21,6 +21,7 @@ pub fn judge(
   lease_start: Hour,
 ) -> Custody {
   proved require heard <= history.reports.size
+  proved require every _, report in testimony.latest { history.reports.has(report) }
 
   claim result is :held(_) | :disputed(_, _)
   claim if result is :held(railway) {
