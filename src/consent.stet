@@ -154,18 +154,10 @@ pub proof fn same_reports_take_same_turns(a: [Report], b: [Report], party: Party
     if author_of(report) == party { turn(a, report) == turn(b, report) }
   }
 
-  prove every giving: Report {
-    if giving.giver == party { is_turnaround(a, giving) == is_turnaround(b, giving) }
-  }
-
   prove every receipt: Report {
     every until: Moment {
       if receipt.receiver == party { is_kept(a, receipt, until) == is_kept(b, receipt, until) }
     }
-  }
-
-  prove every giving: Report {
-    if giving.giver == party { is_renewed(a, giving) == is_renewed(b, giving) }
   }
 }
 

@@ -171,10 +171,6 @@ pub fn History.are_two_sides(self, a: Report, b: Report) -> Bool {
       == (consent.confirm_each_other(@reports, a, b) or consent.confirm_each_other(@reports, b, a))
   }
 
-  prove if @reports.has(a) and @reports.has(b) and are_close(a, b) {
-    consent.confirms(@reports, a, b) and consent.confirms(@reports, b, a)
-  }
-
   a.side != b.side
     and a.is_same_handover(b)
     and (are_close(a, b)
@@ -208,6 +204,8 @@ fn History.confirms(self, answer: Report, report: Report, like: [Report]) -> Boo
       and not are_close(answer, report)
       and are_like(like, @reports, report) {
     prove like.has(confirmed) and is_confirmed(@reports, answer, confirmed)
+
+    // This is why one report is enough to try: it lies between this one and any other confirmed.
     prove every other in @reports {
       if is_like(other, report) and is_confirmed(@reports, answer, other) {
         report.time <= confirmed.time <= other.time or other.time <= confirmed.time <= report.time
@@ -220,8 +218,6 @@ fn History.confirms(self, answer: Report, report: Report, like: [Report]) -> Boo
           and consent.are_one_trip(@reports, other, report) {
         consent.are_one_trip(@reports, confirmed, report)
       }
-    } by {
-      trip_has_no_gap(@reports, other, confirmed, report)
     }
   }
 
@@ -315,14 +311,4 @@ spec fn are_like(like: [Report], reports: [Report], report: Report) -> Bool {
 
 spec fn is_confirmed(reports: [Report], answer: Report, report: Report) -> Bool {
   distance(report, answer.time) <= 7_200_000_000 or consent.is_nearest(reports, report, answer.time)
-}
-
-proof fn trip_has_no_gap(reports: [Report], first: Report, middle: Report, last: Report) {
-  require is_like(first, last), is_like(middle, last), consent.are_one_trip(reports, first, last)
-  require first.time <= middle.time <= last.time or last.time <= middle.time <= first.time
-
-  claim consent.are_one_trip(reports, middle, last)
-
-  prove if middle.time == first.time { middle == first }
-  prove if middle.time == last.time { middle == last }
 }

@@ -114,13 +114,6 @@ proof fn confirms_alike(a: [Report], b: [Report], answer: Report, report: Report
   claim confirms(b, answer, report)
 
   same_reports_have_same_order(a, b)
-  prove every other in a {
-    if consent.are_one_trip(a, other, report) { consent.are_one_trip(b, other, report) }
-  }
-
-  prove every other in a {
-    if consent.is_nearest(a, other, answer.time) { consent.is_nearest(b, other, answer.time) }
-  }
 }
 
 // The atlases agree on each place that the reports name.
@@ -147,7 +140,6 @@ pub proof fn owes_alike(
     if joins_up(a, a_later, a_atlas, receipt) { joins_up(b, b_later, b_atlas, receipt) }
   } by {
     prove are_same_reports(a_later, b_later)
-    prove joins_up(b, a_later, b_atlas, receipt)
     order_joins_nothing(b, a_later, b_later, b_atlas, receipt)
   }
 
