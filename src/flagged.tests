@@ -88,3 +88,17 @@ test "FLAGGED follows any two changes to a wagon that has traveled" {
   chosen = [changes[each(0..changes.size)], changes[each(0..changes.size)]]
   expect_exact_and_quick([Step.both(delivery), :both(onward)][..] + chosen)
 }
+
+test "a railway's FLAGGED has the other side's impossible journey, though its own times allow it" {
+  var desk = Desk.after_delivery()
+  desk.accept([
+    "db GAVE out 1 w1 sbb basel 2027-01-05T09:00:00Z",
+    "sbb RECEIVED out 1 w1 db basel 2027-01-05T10:00:00Z",
+    "sbb GAVE back 1 w1 db chiasso 2027-01-05T11:00:00Z",
+    "db RECEIVED back 1 w1 sbb chiasso 2027-01-05T12:00:00Z",
+  ])
+  expect desk.lines("db FLAGGED") == [
+    "impossible_journey sbb RECEIVED out 1 w1 db basel 2027-01-05T10:00:00Z",
+    "impossible_journey sbb GAVE back 1 w1 db chiasso 2027-01-05T11:00:00Z",
+  ]
+}
