@@ -109,6 +109,8 @@ A party's two givings are of different trips if it reported a receipt between th
 - Trips within 24 hours whose author didn't report the wagon's way back between them. The second is taken for a repeat. That includes a wagon that came back at the very moment that it left, unless that was a renewal.
 - Trips within 24 hours, of which one side reported only the first, and the other only the second. They're taken for one handover whose times differ.
 
+To renew a lease, both sides can report the return and the new delivery for the same moment. If the railway's last report before that moment is a receipt, the return came first, and it holds the hours on both sides.
+
 One wrong time can dispute whole stays, and not just the hours between the two sides' times. Say that sbb gets a wagon from db at 10:00 and passes it to fs at 12:00, but db dates its giving 15:00. All of db's stay and all of fs's are disputed until that's corrected. FLAGGED shows the two reports to compare, as `times_differ`.
 
 A railway may report on a wagon that it never had, since a true report has to count while the giver is silent. So a false report makes its author a party to a dispute, and lets it read that dispute's lines. They tell it who last held the wagon, which other railways are involved, and for which leased hours. It can try other times and other wagons, and then withdraw the report, which leaves no sign unless a closed month was touched. While it's a party, it can also read those hours' offers and rulings in PENDING, and make an offer that outlasts the report.
@@ -126,10 +128,10 @@ Held, settled and ruled hours all count as agreed. Within a lease, neighboring h
 ## What's proved, and what isn't
 These are proved of the stored data, after any run of requests to a new server. src/promises.stet states them.
 - Each leased hour is in its wagon's timeline exactly once, as one railway's or as disputed, and no other hour is.
-- A railway holds a leased hour if, and only if, the reports and places now on file give it that hour by the rules above, and no offer or ruling for it names another railway.
+- A railway holds a leased hour if, and only if, the reports and places now on file give it that hour by the rules above, and no offer or ruling for it names another railway. That includes the rules for trips and renewals, so it holds an hour only on two reports that confirm each other.
 - A railway pays for an hour only on its own report and another party's, on its own offer and another party's, or by the lessor's ruling.
 - A railway never pays for an hour while a ruling for it names another. While an offer names another, it pays only by a ruling.
-- Offers and rulings decide who pays as steps 2 and 3 say, except that a railway never settles with itself alone. **Who the reports make parties to a dispute is only tested, and so is whether its settlement waits for the right ones.** REVIEWS.md has cases where they're wrong.
+- Offers and rulings decide who pays as steps 2 and 3 say, except that a railway never settles with itself alone. **Who the reports make parties to a dispute is only tested, and so is whether its settlement waits for the right ones.**
 - While an hour's rulings stay the same, nothing that one party sends passes the hour from one railway to another. One party can still put it in dispute, and then nobody pays for it.
 - A closed month's statement plus its adjustments equals its hours now, agreed and disputed, for each wagon and party.
 
@@ -149,15 +151,17 @@ Every change is also checked, as it runs, to leave the stored timelines with as 
 
 The rest is only tested. That includes:
 - a dispute's reason and its parties, by comparison with a slow model, and that the stored ones are up to date whatever the order of arrival
+- that a true journey, with clocks within 2 hours of each other, has no `unconfirmed` hour if both sides report it all, and that just its two sides dispute a last handover that only one has reported
 - that a railway is a party to the dispute if another's report takes an hour from it
 - when a request gets `ERR unknown_hours`, that ACCEPT takes just the offers in its caller's PENDING, what OFFERS and PENDING list, and that hours which read alike make one line
 - a report's status, including that no name decides it, that a time that's over 2 hours out is flagged, and that a link left out of a journey is either disputed or flagged
+- that FLAGGED has just the lines of REPORTS that aren't `paired`, on old data too, and that it doesn't read the reports of a wagon that gives its caller no line
 - that only four of a party's requests run at once, so that one can't crowd out the others
 - that each start records the names in TOKENS, that a report can't name any other, and that reports saved before those were recorded can still be sent again
 - that an allowance is 1,000,000, outlasts a restart, and refuses only a request that it has no room for
 - that valid requests are accepted, and that a change to one lease, place or report leaves the caller's others alone
 - checking a token, reading requests, and that a reply shows what's stored
 - that a railway gets all of its lines, and that erasing whatever it isn't a party to changes no reply to its queries. For PENDING, it's a party to the offers and rulings on its disputes. NOTES.md lists what it can still learn, and how long a reply takes isn't tested.
-- that a request answered with OK survives a crash or a power failure
+- that a request answered with OK survives a crash or a power failure, and that a server on a full disk starts, and answers queries and repeats
 
-slow/largest.sh runs the built server with the most wagons, the most reports, offers and rulings on one wagon and the most references in a month that the quotas in NOTES.md allow. It also corrects a place that all of those wagons have visited. It takes about half an hour.
+slow/largest.sh runs the built server with the most wagons, the most reports, offers and rulings on one wagon and the most references in a month that the quotas in NOTES.md allow. It also corrects a place that all of those wagons have visited, and times FLAGGED on a clean fleet with 1,560,000 reports. It takes about half an hour.

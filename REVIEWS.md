@@ -1,4 +1,5 @@
 # Reviews
+Each review says what was seen at its commit. Bugs 1 to 3, and the owner's points 1 and 9, have since been fixed.
 
 ## 2027-01-08, at 46d28b4
 There are two bugs, in a dispute's parties and its reason. I found none in ACCEPT, the accounts or the saved data.
