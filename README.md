@@ -164,4 +164,4 @@ The rest is only tested. That includes:
 - that a railway gets all of its lines, and that erasing whatever it isn't a party to changes no reply to its queries. For PENDING, it's a party to the offers and rulings on its disputes. NOTES.md lists what it can still learn, and how long a reply takes isn't tested.
 - that a request answered with OK survives a crash or a power failure, and that a server on a full disk starts, and answers queries and repeats
 
-slow/largest.sh runs the built server with the most wagons, the most reports, offers and rulings on one wagon and the most references in a month that the quotas in NOTES.md allow. It also corrects a place that all of those wagons have visited, and times FLAGGED on a clean fleet with 1,560,000 reports. It takes about half an hour.
+slow/largest.sh runs the built server with the most wagons, the most reports, offers and rulings on one wagon and the most references in a month that the quotas in NOTES.md allow. It also corrects a place that all of those wagons have visited, and times FLAGGED on a clean fleet with 1,560,000 reports. It takes about an hour.
