@@ -1,24 +1,17 @@
 # Notes
 
-## Open questions for the owner
-- **In the rule for trips, does "any within 2 hours of it" count from the other side's report, or from the nearest trip?** From the report. Otherwise a true report whose clock is under 2 hours out could fail to confirm its own trip.
-- **Does rule 13 cover a party that gives a wagon away and has it back at the very same moment?** Only in a renewal. Other ties stay as they were, so its reports say that it received the wagon first, and the journey isn't truly reported.
-
 ## Rules that must always hold
 1. Every hour of a wagon's lease belongs to exactly one railway, or is marked as disputed.
-2. One railway's word alone never shifts hours to another.
-3. A closed statement never changes.
-4. Later corrections appear as separate adjustments, and a statement plus its adjustments equals the hours as they now stand.
-5. It makes no difference to a timeline how often, or in what order, the reports, offers and rulings on file arrived.
-6. A request that was answered with OK is never lost.
-7. A railway reports and offers only in its own name, and sees only what it's a party to. Only PENDING shows it an offer or a ruling that it didn't make and that doesn't name it.
+2. One railway's word alone never shifts hours to another. While the rulings stay the same, nothing that any one party sends passes an hour from one railway to another, whether it's held, settled or ruled.
+3. A closed statement never changes. Later corrections appear as separate adjustments, and a statement plus its adjustments equals the hours as they now stand.
+4. A railway pays for an hour only on its own word and another party's, or by a ruling that names it. Only the lessor rules. A railway holds an hour only on two reports that confirm each other, by README.md's rule for trips, whose 2 hours count from the other side's report and not from the nearest trip.
+5. An acceptance commits its sender to just the hours and the railway that it accepted.
+6. It makes no difference to a timeline how often, or in what order, the reports, offers and rulings on file arrived.
+7. A request that was answered with OK is never lost.
 8. A report, an offer, an acceptance or a ruling that was answered with OK gets OK when it's sent again, whoever else has left, whatever allowance is used up, and whatever has become of the offer that was accepted.
-9. A railway pays for an hour only on its own word and another party's, or by a ruling that names it. Only the lessor rules.
-10. While the rulings stay the same, nothing that one party sends passes an hour from one railway to another, whether it's held, settled or ruled.
-11. An acceptance commits its sender to just the hours and the railway that it accepted.
-12. A railway holds an hour only on two reports that confirm each other, by README.md's rule for trips.
-13. If a journey is truly reported, with clocks within 2 hours of each other, but its last handover by only one side, the final dispute is between exactly that handover's two sides.
-14. FLAGGED lists exactly the reports that REPORTS shows that caller as not `paired`.
+9. A railway reports and offers only in its own name, and sees only what it's a party to. Only PENDING shows it an offer or a ruling that it didn't make and that doesn't name it.
+10. If a journey is truly reported, with clocks within 2 hours of each other, but its last handover by only one side, the final dispute is between exactly that handover's two sides. This covers a wagon that's back with a party at the very moment that it left only if that's a renewal.
+11. FLAGGED lists exactly the reports that REPORTS shows that caller as not `paired`.
 
 ## Other rules
 - Hours and months are in UTC. An hour goes to the railway that had the wagon when it began.

@@ -1,5 +1,5 @@
-// Rules 1, 2, 4 and 9 to 11 in NOTES.md, proved of the stored data. A new server's State is valid,
-// and `State.rules` proves that every change keeps it so.
+// Rules 1 to 5 in NOTES.md, proved of the stored data. A new server's State is valid, and
+// `State.rules` proves that every change keeps it so, and that none alters a closed statement.
 import ./accounts { Account }
 import ./audit { evidence_on, is_leased, is_valid, proposals_on, reports_on }
 import ./commands
