@@ -5,7 +5,7 @@ import ./state { Usage }
 // db and sbb dispute 10:00 to 13:00, and db offers the hours from `start` to 13:00 to the railway.
 fn desk_with_offer(start: Int = 10, railway: Str = "sbb") -> Desk {
   var desk = Desk.after_january("w1")
-  desk.accept([
+  desk.expect_ok([
     "db GAVE r1 1 w1 sbb basel 2026-01-05T10:00:00Z",
     "sbb RECEIVED r1 1 w1 db basel 2026-01-05T13:00:00Z",
     "db OFFER o1 1 w1 {on_the_fifth(start, 13)} {railway}",
@@ -15,7 +15,7 @@ fn desk_with_offer(start: Int = 10, railway: Str = "sbb") -> Desk {
 
 test "an acceptance is listed as an offer, settles its hours and adjusts a closed month" {
   var desk = desk_with_offer()
-  desk.accept(["lessor CLOSE 2026-01"])
+  desk.expect_ok(["lessor CLOSE 2026-01"])
   expect desk.ask("sbb ACCEPT a1 1 db o1 1") == "OK filed"
   expect desk.timeline() == ["106 held db", "3 settled sbb", "635 held sbb"]
   terms = "w1 2026-01-05T10:00:00Z 2026-01-05T13:00:00Z sbb"
@@ -26,7 +26,7 @@ test "an acceptance is listed as an offer, settles its hours and adjusts a close
 
 test "an offer can only be accepted at the revision on file" {
   var desk = desk_with_offer()
-  desk.accept(["db OFFER o1 2 w1 {on_the_fifth(10, 13)} db"])
+  desk.expect_ok(["db OFFER o1 2 w1 {on_the_fifth(10, 13)} db"])
   expect desk.ask("sbb ACCEPT a1 1 db o1 {each(1, 3)}") == "ERR unknown_offer"
   expect desk.ask("sbb ACCEPT a1 1 db o1 2") == "OK filed"
   expect desk.timeline() == ["106 held db", "3 settled db", "635 held sbb"]
@@ -34,12 +34,12 @@ test "an offer can only be accepted at the revision on file" {
 
 test "an acceptance doesn't follow an offer that's widened, and can be replaced or withdrawn" {
   var desk = desk_with_offer()
-  desk.accept(["sbb ACCEPT a1 1 db o1 1", "db OFFER o1 2 w1 {on_the_fifth(9, 13)} sbb"])
+  desk.expect_ok(["sbb ACCEPT a1 1 db o1 1", "db OFFER o1 2 w1 {on_the_fifth(9, 13)} sbb"])
   contested = "1 disputed contested db,sbb"
   expect desk.timeline() == ["105 held db", contested, "3 settled sbb", "635 held sbb"]
   expect desk.ask("sbb ACCEPT a1 2 db o1 2") == "OK filed"
   expect desk.timeline() == ["105 held db", "4 settled sbb", "635 held sbb"]
-  desk.accept(["sbb WITHDRAW a1 3"])
+  desk.expect_ok(["sbb WITHDRAW a1 3"])
   expect desk.timeline()
     == ["105 held db", contested, "3 disputed times_differ db,sbb", "635 held sbb"]
 }
@@ -64,7 +64,7 @@ test "an offer with hours that the caller can't see has to be answered by OFFER"
 
 test "an acceptance that's refused changes nothing" {
   var desk = desk_with_offer()
-  desk.accept(["lessor RULE r1 1 w1 {january(20, 21)} db"])
+  desk.expect_ok(["lessor RULE r1 1 w1 {january(20, 21)} db"])
   expect desk.lines("sbb PENDING").size == 2
   queries = ["lessor TIMELINE w1", "lessor OFFERS w1", "lessor REPORTS w1"]
   before = queries.map(query => desk.ask(query))
@@ -90,7 +90,7 @@ test "an acceptance that's refused changes nothing" {
 test "an offer can't be accepted once it has left the caller's PENDING" {
   var desk = desk_with_offer()
   terms = "w1 {on_the_fifth(10, 13)} sbb"
-  desk.accept([each("sbb OFFER o1 1 {terms}", "lessor RULE u1 1 {terms}", "db WITHDRAW o1 2")])
+  desk.expect_ok([each("sbb OFFER o1 1 {terms}", "lessor RULE u1 1 {terms}", "db WITHDRAW o1 2")])
   expect desk.ask("sbb PENDING") == "OK 0"
   expect desk.ask("sbb ACCEPT a1 1 db o1 1") == "ERR unknown_offer"
 }
@@ -110,20 +110,20 @@ test "an offer for hours that haven't ended can't be accepted, but a repeat isn'
 
 test "the lessor may accept an offer, and have its own accepted" {
   var desk = desk_with_offer()
-  desk.accept(["lessor ACCEPT a1 1 db o1 1", "sbb ACCEPT a1 1 lessor a1 1"])
+  desk.expect_ok(["lessor ACCEPT a1 1 db o1 1", "sbb ACCEPT a1 1 lessor a1 1"])
   expect desk.timeline() == ["106 held db", "3 settled sbb", "635 held sbb"]
 }
 
 test "an acceptance may keep the hidden hours of the offer that it replaces" {
   var desk = desk_with_offer(railway: "db")
-  desk.accept(["sbb OFFER a1 1 w1 {on_the_fifth(10, 11)} db"])
+  desk.expect_ok(["sbb OFFER a1 1 w1 {on_the_fifth(10, 11)} db"])
   expect desk.ask("sbb ACCEPT a2 1 db o1 1") == "ERR unknown_hours"
   expect desk.ask("sbb ACCEPT a1 2 db o1 1") == "OK filed"
 }
 
 test "an acceptance uses its sender's allowance, and a repeat doesn't" {
   var desk = desk_with_offer()
-  desk.accept(["lessor CLOSE 2026-01"])
+  desk.expect_ok(["lessor CLOSE 2026-01"])
   for (references, adjustments, reply) in [
     (1, 3, "ERR quota"),
     (2, 2, "ERR quota"),
@@ -140,19 +140,19 @@ test "an acceptance uses its sender's allowance, and a repeat doesn't" {
 test "a repeat gets OK and keeps its terms, whatever has become of the offer" {
   var desk = desk_with_offer()
   acceptance = "sbb ACCEPT a1 1 db o1 1"
-  desk.accept([acceptance])
+  desk.expect_ok([acceptance])
   expect desk.ask(acceptance) == "OK duplicate"
   for change in [
     "db OFFER o1 2 w1 {on_the_fifth(9, 13)} db",
     "db WITHDRAW o1 3",
     "db GAVE o1 4 w1 fs basel 2026-01-20T00:00:00Z",
   ] {
-    desk.accept([change])
+    desk.expect_ok([change])
     expect desk.ask(acceptance) == "OK duplicate"
     expect desk.lines("sbb OFFERS w1") == ["sbb OFFER a1 1 w1 {on_the_fifth(10, 13)} sbb"]
   }
 
-  desk.accept(["sbb WITHDRAW a1 2"])
+  desk.expect_ok(["sbb WITHDRAW a1 2"])
   expect desk.ask(acceptance) == "OK superseded"
   expect desk.ask("sbb OFFERS w1") == "OK 0"
 }
@@ -160,7 +160,7 @@ test "a repeat gets OK and keeps its terms, whatever has become of the offer" {
 test "an acceptance's revision can be repeated as an OFFER, but can't pick another offer" {
   var desk = desk_with_offer(railway: "fs")
   terms = "w1 {on_the_fifth(10, 13)} fs"
-  desk.accept(["sbb ACCEPT a1 1 db o1 1", "db OFFER o1 2 {terms}", "db OFFER o2 1 {terms}"])
+  desk.expect_ok(["sbb ACCEPT a1 1 db o1 1", "db OFFER o1 2 {terms}", "db OFFER o2 1 {terms}"])
   expect desk.ask("sbb ACCEPT a1 1 {each("db o1 2", "db o2 1", "fs o1 1")}") == "ERR revision_used"
   expect desk.ask("sbb OFFER a1 1 w1 {on_the_fifth(10, 12)} fs") == "ERR revision_used"
   expect desk.ask("sbb OFFER a1 1 {terms}") == "OK duplicate"
@@ -169,6 +169,6 @@ test "an acceptance's revision can be repeated as an OFFER, but can't pick anoth
 
 test "an OFFER's revision can't be repeated as an ACCEPT" {
   var desk = desk_with_offer(railway: "fs")
-  desk.accept(["sbb ACCEPT a1 1 db o1 1", "sbb OFFER a1 2 w1 {on_the_fifth(10, 13)} fs"])
+  desk.expect_ok(["sbb ACCEPT a1 1 db o1 1", "sbb OFFER a1 2 w1 {on_the_fifth(10, 13)} fs"])
   expect desk.ask("sbb ACCEPT a1 2 db o1 1") == "ERR revision_used"
 }

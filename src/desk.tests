@@ -38,7 +38,7 @@ fn enrolled_state() -> State {
 // It's 2027-03-10, and the wagon w1 is leased for all of 2027.
 pub fn Desk.new() -> Desk {
   var desk = Desk { state: enrolled_state(), now: moment("2027-03-10T00:00:00Z") }
-  desk.accept([
+  desk.expect_ok([
     "lessor PLACE hamburg 53.55 9.99",
     "lessor PLACE basel 47.55 7.59",
     "lessor PLACE chiasso 45.83 9.03",
@@ -57,7 +57,7 @@ pub fn Desk.after_delivery() -> Desk {
 // The only wagon is leased for January 2026, and was delivered to db as that began.
 pub fn Desk.after_january(wagon: Str) -> Desk {
   var desk = Desk { state: enrolled_state(), now: moment("2026-06-01T00:00:00Z"), wagon }
-  desk.accept([
+  desk.expect_ok([
     "lessor PLACE basel 47.55 7.59",
     "lessor LEASE {wagon} 2026-01-01T00:00:00Z 2026-02-01T00:00:00Z",
   ])
@@ -73,7 +73,7 @@ pub fn Desk.hand_over(
   place_and_time: Str,
   revision: Int = 1,
 ) {
-  @accept([
+  @expect_ok([
     "{giver} GAVE {giver}-{receiver} {revision} {@wagon} {receiver} {place_and_time}",
     "{receiver} RECEIVED {giver}-{receiver} {revision} {@wagon} {giver} {place_and_time}",
   ])
@@ -85,7 +85,7 @@ pub fn Desk.ask(edit self, line: Str) -> Text {
   @carry_out(Party(name), request else "") catch reason { "ERR {reason.name}" }
 }
 
-pub fn Desk.accept(edit self, lines: [Str]) {
+pub fn Desk.expect_ok(edit self, lines: [Str]) {
   for line in lines {
     reply = @ask(line)
     if not reply.starts_with("OK") { expect (line, reply) == (line, "OK") }

@@ -18,7 +18,7 @@ test "a correction or a withdrawal wins even if it overtakes the original" {
 
 test "one party can't touch another's report by using its reference" {
   var desk = Desk()
-  desk.accept(["db GAVE r1 1 w1 sbb basel 2027-01-05T10:00:00Z", "sbb WITHDRAW r1 2"])
+  desk.expect_ok(["db GAVE r1 1 w1 sbb basel 2027-01-05T10:00:00Z", "sbb WITHDRAW r1 2"])
   expect desk.ask("db GAVE r1 1 w1 sbb basel 2027-01-05T10:00:00Z") == "OK duplicate"
 }
 
@@ -42,7 +42,7 @@ test "a party at its quota for a wagon can still correct and withdraw, and other
   }
 
   expect desk.ask("db GAVE extra 1 w1 sbb basel 2027-01-05T10:00:00Z") == "ERR quota"
-  desk.accept([
+  desk.expect_ok([
     "sbb RECEIVED r1 1 w1 db basel 2027-01-05T10:00:00Z",
     "db GAVE r1 2 w1 sbb basel 2027-01-05T10:00:00Z",
     "db WITHDRAW r2 2",
@@ -57,7 +57,7 @@ test "reports, offers and rulings share one quota for a wagon" {
     "lessor OFFER REF w1 {january(1, 2)} db",
     "lessor RULE REF w1 {january(1, 2)} db",
   ]
-  desk.accept([kinds[each(0..3)].replace("REF", "r1 1")])
+  desk.expect_ok([kinds[each(0..3)].replace("REF", "r1 1")])
   sample = desk.state.filings.get(("lessor", "r1")) else panic("it was just filed")
 
   // With the delivery, this leaves room for one more.
@@ -74,7 +74,7 @@ test "reports, offers and rulings share one quota for a wagon" {
 
 test "an acceptance counts toward the quota for its wagon" {
   var desk = Desk.after_january("w1")
-  desk.accept(["lessor OFFER o1 1 w1 {january(1, 2)} sbb"])
+  desk.expect_ok(["lessor OFFER o1 1 w1 {january(1, 2)} sbb"])
   receipt = desk.state.filings.get(("db", "lessor-db")) else panic("db has reported the delivery")
   for number in 1..max_filings_per_wagon {
     desk.state.filings.put(("db", Reference("r{number}")), receipt)
@@ -86,7 +86,7 @@ test "an acceptance counts toward the quota for its wagon" {
 
 test "a party at its quota of adjustments can still report on open months" {
   var desk = Desk.after_delivery()
-  desk.accept(["lessor CLOSE 2027-01"])
+  desk.expect_ok(["lessor CLOSE 2027-01"])
   desk.state.usage.put(("db", hours.month_at(desk.now)), Usage { adjustments: 1_000_000 })
   expect desk.ask("db GAVE r1 1 w1 sbb basel 2027-01-05T10:00:00Z") == "ERR quota"
   expect desk.ask("db WITHDRAW lessor-db 2") == "ERR quota"
@@ -116,7 +116,7 @@ test "a party that has caused its last adjustment of the month can withdraw in t
   var desk = Desk.after_january("w7")
   desk.allowance.adjustments = 3
   desk.now = moment("2026-07-31T00:00:00Z")
-  desk.accept(["lessor CLOSE 2026-01", "db GAVE r1 1 w7 sbb basel 2026-01-05T00:00:00Z"])
+  desk.expect_ok(["lessor CLOSE 2026-01", "db GAVE r1 1 w7 sbb basel 2026-01-05T00:00:00Z"])
   queries = ["lessor REPORTS w7", "lessor TIMELINE w7", "lessor ADJUSTMENTS"]
   before = queries.map(query => desk.ask(query))
   expect desk.ask("db WITHDRAW r1 2") == "ERR quota"

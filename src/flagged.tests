@@ -91,7 +91,7 @@ test "FLAGGED follows any two changes to a wagon that has traveled" {
 
 test "a railway's FLAGGED has the other side's impossible journey, though its own times allow it" {
   var desk = Desk.after_delivery()
-  desk.accept([
+  desk.expect_ok([
     "db GAVE out 1 w1 sbb basel 2027-01-05T09:00:00Z",
     "sbb RECEIVED out 1 w1 db basel 2027-01-05T10:00:00Z",
     "sbb GAVE back 1 w1 db chiasso 2027-01-05T11:00:00Z",

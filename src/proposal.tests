@@ -39,7 +39,7 @@ test "an offer can't be for an hour that hasn't ended, but a repeat isn't checke
 
 test "a correction may keep hours that have left the timeline, but only on the same wagon" {
   var desk = Desk.after_january("w1")
-  desk.accept([
+  desk.expect_ok([
     "db OFFER o1 2 w1 {january(10, 20)} db",
     "lessor LEASE w1 {january(1, 10)}",
     "lessor LEASE w2 {january(1, 32)}",
@@ -54,7 +54,7 @@ test "a correction may keep hours that have left the timeline, but only on the s
 
 test "a ruling may run across leases that touch, but not across a gap" {
   var desk = Desk.after_january("w1")
-  desk.accept(["lessor LEASE w1 {january(32, 34)}", "lessor LEASE w1 {january(35, 36)}"])
+  desk.expect_ok(["lessor LEASE w1 {january(32, 34)}", "lessor LEASE w1 {january(35, 36)}"])
   expect desk.ask("lessor RULE o1 1 w1 {january(30, 36)} db") == "ERR unknown_hours"
   expect desk.ask("lessor RULE o1 1 w1 {january(30, 34)} db") == "OK filed"
 }
@@ -85,7 +85,7 @@ test "a railway's OFFERS has those that it made or that name it, by start, autho
     "db OFFER c 1 w1 {january(5, 7)} fs",
     "lessor OFFER a 1 w1 {january(5, 6)} db",
   ]
-  desk.accept(sent.reversed())
+  desk.expect_ok(sent.reversed())
   expect desk.lines("lessor OFFERS w1") == sent
   expect desk.lines("db OFFERS w1") == sent[1..]
   expect desk.lines("fs OFFERS w1") == [sent[0], sent[2]]

@@ -4,7 +4,7 @@ import ./desk { Desk }
 fn desk_with_dispute() -> Desk {
   var desk = Desk.after_delivery()
   desk.hand_over("db", "sbb", "basel 2027-01-05T10:00:00Z")
-  desk.accept(["sbb GAVE r1 1 w1 fs chiasso 2027-01-30T00:00:00Z"])
+  desk.expect_ok(["sbb GAVE r1 1 w1 fs chiasso 2027-01-30T00:00:00Z"])
   desk
 }
 
@@ -32,7 +32,7 @@ test "a railway sees only its own hours and its own disputes" {
 
 test "a dispute closes when the report is confirmed or withdrawn, or the lease is canceled" {
   var desk = desk_with_dispute()
-  desk.accept([
+  desk.expect_ok([
     each(
       "fs RECEIVED r1 1 w1 sbb chiasso 2027-01-30T00:00:00Z",
       "sbb WITHDRAW r1 2",
@@ -44,7 +44,7 @@ test "a dispute closes when the report is confirmed or withdrawn, or the lease i
 
 test "correcting a report's wagon mends both timelines" {
   var desk = desk_with_dispute()
-  desk.accept([
+  desk.expect_ok([
     "lessor LEASE w2 2027-02-01T00:00:00Z 2027-02-02T00:00:00Z",
     "sbb GAVE r1 2 w2 fs chiasso 2027-01-30T00:00:00Z",
   ])
@@ -59,22 +59,22 @@ test "sending a lease again mends a dispute that an earlier version saved" {
   _ = desk.state.spans.update(key, span => { span.custody = :disputed(:unconfirmed, ["sbb"]) })
   expect desk.ask("fs DISPUTES") == "OK 0"
 
-  desk.accept(["lessor LEASE w1 2027-01-01T00:00:00Z 2028-01-01T00:00:00Z"])
+  desk.expect_ok(["lessor LEASE w1 2027-01-01T00:00:00Z 2028-01-01T00:00:00Z"])
   expect desk.ask("fs DISPUTES") == right
 }
 
 test "moving a place rechecks the journeys that touch it" {
   var desk = desk_with_dispute()
-  desk.accept(["lessor PLACE hamburg -47.55 -170"])
+  desk.expect_ok(["lessor PLACE hamburg -47.55 -170"])
   expect desk.ask("db DISPUTES").ends_with("106 disputed impossible_journey db,lessor,sbb")
-  desk.accept(["lessor PLACE hamburg 53.55 9.99"])
+  desk.expect_ok(["lessor PLACE hamburg 53.55 9.99"])
   expect desk.ask("db DISPUTES") == "OK 0"
 }
 
 test "a long listing comes in pages" {
   var desk = Desk.after_delivery()
   for number in 1..=1_001 {
-    desk.accept(["lessor LEASE a{number.zero_pad(4)} 2027-02-01T00:00:00Z 2027-02-02T00:00:00Z"])
+    desk.expect_ok(["lessor LEASE a{number.zero_pad(4)} 2027-02-01T00:00:00Z 2027-02-02T00:00:00Z"])
   }
 
   expect desk.ask("lessor DISPUTES").starts_with("OK 1000 more a1000\na0001 ")
@@ -86,9 +86,9 @@ test "PENDING comes in pages, each of which ends with a whole wagon" {
   day = "2027-02-01T00:00:00Z 2027-02-02T00:00:00Z"
   for number in 1..=335 {
     wagon = "a{number.zero_pad(3)}"
-    desk.accept(["lessor LEASE {wagon} {day}"])
+    desk.expect_ok(["lessor LEASE {wagon} {day}"])
     for railway in ["db", "fs", "sbb"] {
-      desk.accept(["lessor OFFER {wagon}-{railway} 1 {wagon} {day} {railway}"])
+      desk.expect_ok(["lessor OFFER {wagon}-{railway} 1 {wagon} {day} {railway}"])
     }
   }
 
@@ -128,7 +128,7 @@ test "a link isn't missing just because the caller can't see it" {
   desk.hand_over("db", "sbb", "basel 2027-01-05T10:00:00Z")
   desk.hand_over("sbb", "fs", "basel 2027-01-06T10:00:00Z")
   desk.hand_over("fs", "db", "basel 2027-01-07T10:00:00Z")
-  desk.accept([
+  desk.expect_ok([
     "db GAVE again 1 w1 sbb basel 2027-01-08T10:00:00Z",
     "sbb RECEIVED again 1 w1 db basel 2027-01-08T10:00:00Z",
   ])
@@ -137,11 +137,11 @@ test "a link isn't missing just because the caller can't see it" {
 
 test "a wrong time that disputes a whole month is flagged, until it's within 2 hours" {
   var desk = Desk.after_january("w1")
-  desk.accept(["sbb RECEIVED r1 1 w1 db basel 2026-01-05T10:00:00Z"])
+  desk.expect_ok(["sbb RECEIVED r1 1 w1 db basel 2026-01-05T10:00:00Z"])
   desk.hand_over("sbb", "fs", "basel 2026-01-05T12:00:00Z")
   for (revision, at, disputed) in [(1, "15:00:00", 744), (2, "12:00:01", 3)] {
     giving = "db GAVE r1 {revision} w1 sbb basel 2026-01-05T{at}Z"
-    desk.accept([giving])
+    desk.expect_ok([giving])
     expect desk.ask("lessor HOURS 2026-01").lines().has("w1 lessor 0 {disputed}")
     expect desk.ask("fs FLAGGED") == "OK 0"
     for caller in ["lessor", "db", "sbb"] {
@@ -153,7 +153,7 @@ test "a wrong time that disputes a whole month is flagged, until it's within 2 h
     }
   }
 
-  desk.accept(["db GAVE r1 3 w1 sbb basel 2026-01-05T12:00:00Z"])
+  desk.expect_ok(["db GAVE r1 3 w1 sbb basel 2026-01-05T12:00:00Z"])
   expect desk.ask("{each("lessor", "db", "sbb", "fs")} FLAGGED") == "OK 0"
   expect desk.ask("lessor TIMELINE w1").lines() == [
     "OK 3",
@@ -165,7 +165,7 @@ test "a wrong time that disputes a whole month is flagged, until it's within 2 h
 
 test "a pair whose times differ still shows a missing link, which comes first" {
   var desk = Desk.after_january("w2")
-  desk.accept([
+  desk.expect_ok([
     "db GAVE r1 1 w2 sbb basel 2026-01-05T10:00:00Z",
     "sbb RECEIVED r1 1 w2 db basel 2026-01-05T13:00:00Z",
   ])

@@ -70,8 +70,8 @@ pub const first_leases: List<Lease> = [
 
 pub fn new_desk() -> Desk {
   var desk = Desk()
-  desk.accept(["lessor UNLEASE w1 2027-01-01T00:00:00Z"])
-  for lease in first_leases { desk.accept([lease_request(lease)]) }
+  desk.expect_ok(["lessor UNLEASE w1 2027-01-01T00:00:00Z"])
+  for lease in first_leases { desk.expect_ok([lease_request(lease)]) }
   desk
 }
 

@@ -23,7 +23,7 @@ test "a timeline can't lose or gain hours" {
 
 test "a closed month can't be reopened, and its statement can't be edited or added to" {
   var desk = Desk()
-  desk.accept(["lessor CLOSE 2027-01"])
+  desk.expect_ok(["lessor CLOSE 2027-01"])
   month = desk.state.closed_months.all().keys()[0]
   wagon = Wagon(each("w1", "w2"))
   expect not is_allowed(desk.state, state => state.closed_months.remove(month))
@@ -35,7 +35,7 @@ test "a closed month can't be reopened, and its statement can't be edited or add
 
 test "an adjustment can't be edited or removed" {
   var desk = Desk()
-  desk.accept(["lessor CLOSE 2027-01", "lessor UNLEASE w1 2027-01-01T00:00:00Z"])
+  desk.expect_ok(["lessor CLOSE 2027-01", "lessor UNLEASE w1 2027-01-01T00:00:00Z"])
   expect not is_allowed(desk.state, state => state.adjustments.remove(1))
   expect not is_allowed(desk.state, state => {
     _ = state.adjustments.update(1, adjustment => { adjustment.change.agreed = 1 })
@@ -51,7 +51,7 @@ test "a report can't be filed under another party's name" {
 
 test "an offer can't be filed under another party's name" {
   var desk = Desk.after_january("w1")
-  desk.accept(["db OFFER o1 1 w1 {january(1, 2)} db"])
+  desk.expect_ok(["db OFFER o1 1 w1 {january(1, 2)} db"])
   offer = desk.state.filings.get(("db", "o1")) else panic("it was just filed")
   expect is_allowed(desk.state, state => state.filings.put(("db", "o2"), offer))
   expect not is_allowed(desk.state, state => state.filings.put(("sbb", "o2"), offer))

@@ -4,7 +4,7 @@ import ./runs { number, rows }
 // In January, db has 106 hours and sbb has 635. They dispute the 3 in between.
 fn desk_in_march() -> Desk {
   var desk = Desk.after_delivery()
-  desk.accept([
+  desk.expect_ok([
     "db GAVE r1 1 w1 sbb basel 2027-01-05T10:00:00Z",
     "sbb RECEIVED r1 1 w1 db basel 2027-01-05T13:00:00Z",
   ])
@@ -49,7 +49,7 @@ test "a closed statement never changes" {
     "lessor LEASE w2 2027-01-01T00:00:00Z 2027-02-01T00:00:00Z",
     "lessor PLACE hamburg -47.55 -170",
   )
-  desk.accept(["lessor CLOSE 2027-01", correction, "lessor CLOSE 2027-01"])
+  desk.expect_ok(["lessor CLOSE 2027-01", correction, "lessor CLOSE 2027-01"])
   expect desk.ask("lessor HOURS 2027-01") != at_closing
   expect desk.ask("lessor STATEMENT 2027-01") == at_closing
 }
@@ -57,7 +57,7 @@ test "a closed statement never changes" {
 test "a correction to a closed month appears as adjustments, once" {
   var desk = desk_in_march()
   correction = "sbb RECEIVED r1 2 w1 db basel 2027-01-05T10:00:00Z"
-  desk.accept(["lessor CLOSE 2027-01", correction, correction])
+  desk.expect_ok(["lessor CLOSE 2027-01", correction, correction])
   expect desk.ask("lessor ADJUSTMENTS").lines() == [
     "OK 3",
     "1 2027-03-10T00:00:00Z 2027-01 w1 db 0 -3",
@@ -71,14 +71,14 @@ test "a correction to a closed month appears as adjustments, once" {
 
 test "a report that changes only open months makes no adjustment" {
   var desk = desk_in_march()
-  desk.accept(["lessor CLOSE 2027-01"])
+  desk.expect_ok(["lessor CLOSE 2027-01"])
   desk.hand_over("sbb", "fs", "chiasso 2027-02-01T00:00:00Z")
   expect desk.ask("lessor ADJUSTMENTS") == "OK 0"
 }
 
 test "a missing link that's found later adjusts each closed month that it reaches back to" {
   var desk = desk_in_march()
-  desk.accept(["lessor CLOSE 2027-02", "lessor CLOSE 2027-01"])
+  desk.expect_ok(["lessor CLOSE 2027-02", "lessor CLOSE 2027-01"])
   desk.hand_over("fs", "sncf", "chiasso 2027-03-02T00:00:00Z")
   expect desk.ask("sbb ADJUSTMENTS").lines() == [
     "OK 2",
@@ -89,9 +89,9 @@ test "a missing link that's found later adjusts each closed month that it reache
 
 test "adjustments come in pages" {
   var desk = desk_in_march()
-  desk.accept(["lessor CLOSE 2027-01"])
+  desk.expect_ok(["lessor CLOSE 2027-01"])
   for revision in 2..=335 {
-    desk.accept(["sbb RECEIVED r1 {revision} w1 db basel 2027-01-05T1{revision % 2}:00:00Z"])
+    desk.expect_ok(["sbb RECEIVED r1 {revision} w1 db basel 2027-01-05T1{revision % 2}:00:00Z"])
   }
 
   expect desk.ask("lessor ADJUSTMENTS").starts_with("OK 1000 more 1000\n1 ")
@@ -100,9 +100,9 @@ test "adjustments come in pages" {
 
 test "a railway's pages of adjustments go by its own numbers" {
   var desk = desk_in_march()
-  desk.accept(["lessor CLOSE 2027-01"])
+  desk.expect_ok(["lessor CLOSE 2027-01"])
   for revision in 2..=1_002 {
-    desk.accept(["sbb RECEIVED r1 {revision} w1 db basel 2027-01-05T1{revision % 2}:00:00Z"])
+    desk.expect_ok(["sbb RECEIVED r1 {revision} w1 db basel 2027-01-05T1{revision % 2}:00:00Z"])
   }
 
   expect desk.ask("sbb ADJUSTMENTS").starts_with("OK 1000 more 1000\n1 ")
@@ -116,7 +116,7 @@ test "a railway's pages of adjustments go by its own numbers" {
 fn desk_with_next_lease() -> Desk {
   var desk = Desk.after_january("w3")
   desk.hand_over("db", "lessor", "basel 2026-01-31T00:00:00Z")
-  desk.accept(["lessor LEASE w3 2026-03-01T00:00:00Z 2026-04-01T00:00:00Z"])
+  desk.expect_ok(["lessor LEASE w3 2026-03-01T00:00:00Z 2026-04-01T00:00:00Z"])
   desk.hand_over("lessor", "sbb", "basel 2026-03-11T00:00:00Z")
   desk
 }
@@ -137,14 +137,14 @@ test "a railway that returned a wagon is no party to its next lease" {
 
 test "a return that's corrected to the start of a lease takes the railway out of that lease" {
   var desk = Desk.after_january("w4")
-  desk.accept(["lessor LEASE w4 2026-02-01T00:00:00Z 2026-03-01T00:00:00Z"])
+  desk.expect_ok(["lessor LEASE w4 2026-02-01T00:00:00Z 2026-03-01T00:00:00Z"])
   desk.hand_over("db", "lessor", "basel 2026-02-02T00:00:00Z")
   expect desk.ask("lessor TIMELINE w4").lines()[2..] == [
     "w4 2026-02-01T00:00:00Z 2026-02-02T00:00:00Z 24 held db",
     "w4 2026-02-02T00:00:00Z 2026-03-01T00:00:00Z 648 disputed returned db,lessor",
   ]
 
-  desk.accept(["lessor CLOSE 2026-02"])
+  desk.expect_ok(["lessor CLOSE 2026-02"])
   desk.hand_over("db", "lessor", "basel 2026-02-01T00:00:00Z", revision: 2)
   expect desk.ask("lessor TIMELINE w4").lines()[2..]
     == ["w4 2026-02-01T00:00:00Z 2026-03-01T00:00:00Z 672 disputed returned lessor"]
@@ -162,10 +162,10 @@ test "returned hours that an earlier version saved are adjusted at the wagon's n
     span.custody = :disputed(:returned, ["db", "lessor"])
   })
 
-  desk.accept(["lessor CLOSE 2026-03"])
+  desk.expect_ok(["lessor CLOSE 2026-03"])
   expect desk.ask("db HOURS 2026-03") == "OK 1\nw3 db 0 240"
 
-  desk.accept(["lessor LEASE w3 2026-03-01T00:00:00Z 2026-04-01T00:00:00Z"])
+  desk.expect_ok(["lessor LEASE w3 2026-03-01T00:00:00Z 2026-04-01T00:00:00Z"])
   expect desk.ask("db HOURS 2026-03") == "OK 0"
   expect desk.ask("db STATEMENT 2026-03") == "OK 1\nw3 db 0 240"
   expect desk.ask("db ADJUSTMENTS") == "OK 1\n1 2026-06-01T00:00:00Z 2026-03 w3 db 0 -240"
