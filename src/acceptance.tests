@@ -1,15 +1,13 @@
 // ACCEPT files a copy of another party's offer.
 import ./desk { Desk, january, moment, on_the_fifth }
+import ./setups { three_hour_dispute }
 import ./state { Usage }
 
 // db and sbb dispute 10:00 to 13:00, and db offers the hours from `start` to 13:00 to the railway.
 fn desk_with_offer(start: Int = 10, railway: Str = "sbb") -> Desk {
   var desk = Desk.after_january("w1")
-  desk.expect_ok([
-    "db GAVE r1 1 w1 sbb basel 2026-01-05T10:00:00Z",
-    "sbb RECEIVED r1 1 w1 db basel 2026-01-05T13:00:00Z",
-    "db OFFER o1 1 w1 {on_the_fifth(start, 13)} {railway}",
-  ])
+  desk.expect_ok(three_hour_dispute("w1"))
+  desk.expect_ok(["db OFFER o1 1 w1 {on_the_fifth(start, 13)} {railway}"])
   desk
 }
 

@@ -4,17 +4,18 @@ import server/saved_state
 import ./commands
 import ./filing { Context }
 import ./hours
-import ./names { Party }
+import ./names { Party, Reference }
 import ./protocol
 import ./queries
 import ./roster
+import ./setups
 import ./state { State, Usage }
 
 pub type Desk {
   pub state: State,
   pub now: Moment,
   pub allowance: Usage = filing.full_allowance,
-  pub wagon: Text = "w1",  // the one that `hand_over` and `timeline` are about
+  pub wagon: Text = "w1",  // the one that its handovers and `timeline` are about
 }
 
 pub fn moment(text: Str) -> Moment { time.parse(text) else panic("it's a valid time") }
@@ -57,26 +58,30 @@ pub fn Desk.after_delivery() -> Desk {
 // The only wagon is leased for January 2026, and was delivered to db as that began.
 pub fn Desk.after_january(wagon: Str) -> Desk {
   var desk = Desk { state: enrolled_state(), now: moment("2026-06-01T00:00:00Z"), wagon }
-  desk.expect_ok([
-    "lessor PLACE basel 47.55 7.59",
-    "lessor LEASE {wagon} 2026-01-01T00:00:00Z 2026-02-01T00:00:00Z",
-  ])
-  desk.hand_over("lessor", "db", "basel 2026-01-01T00:00:00Z")
+  desk.expect_ok(setups.january_delivery(wagon))
   desk
 }
 
-// Has both sides report a handover, under a reference such as db-sbb.
-pub fn Desk.hand_over(
-  edit self,
-  giver: Str,
-  receiver: Str,
-  place_and_time: Str,
-  revision: Int = 1,
-) {
-  @expect_ok([
-    "{giver} GAVE {giver}-{receiver} {revision} {@wagon} {receiver} {place_and_time}",
-    "{receiver} RECEIVED {giver}-{receiver} {revision} {@wagon} {giver} {place_and_time}",
-  ])
+// Has both sides report a handover.
+pub fn Desk.hand_over(edit self, giver: Str, receiver: Str, place_and_time: Str) {
+  @report_giving(giver, receiver, place_and_time)
+  @report_receipt(giver, receiver, place_and_time)
+}
+
+pub fn Desk.report_giving(edit self, giver: Str, receiver: Str, place_and_time: Str) {
+  reference = @unused_reference(giver, "{giver}-{receiver}")
+  @expect_ok(["{giver} GAVE {reference} 1 {@wagon} {receiver} {place_and_time}"])
+}
+
+pub fn Desk.report_receipt(edit self, giver: Str, receiver: Str, place_and_time: Str) {
+  reference = @unused_reference(receiver, "{giver}-{receiver}")
+  @expect_ok(["{receiver} RECEIVED {reference} 1 {@wagon} {giver} {place_and_time}"])
+}
+
+// A handover's reference is one such as db-sbb, with a number after it if that's taken.
+fn Desk.unused_reference(self, author: Str, name: Str) -> Text {
+  is_taken = @state.filings.has((Party(author), Reference(name)))
+  if is_taken { "{name}-{@state.filings.size()}" } else { name }
 }
 
 // Takes the caller's name and then the request, and returns the reply.

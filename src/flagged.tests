@@ -1,29 +1,19 @@
 // FLAGGED takes no longer for reports on wagons that give its caller no line.
 import tasks
 import ./desk { Desk }
-import ./names { Party, Reference }
+import ./names { Party }
+import ./queries
 import ./reconcile
-import ./report { Report }
 import ./runs { Name, Step }
 import ./samples
-import ./state { Filing }
-import ./queries
 
-// Files the reports at once, since each request would go through all of those before it.
-fn load(edit desk: Desk, reports: [Report]) {
-  for number, report in reports {
-    filing = Filing { revision: 1, content: :report("w1", report) }
-    desk.state.filings.put((report.author(), Reference("old{number}")), filing)
-  }
-
-  reconcile.refresh(edit desk.state, "w1", desk.now)
-}
-
-// 200 reports with no fault, from 1970. Every party is in them, and the lessor ends with the
-// wagon.
-fn long_past() -> List<Report> {
+// Gives w1 200 reports with no fault, from 1970. Every party is in them, and the lessor ends with
+// the wagon.
+fn add_long_past(edit desk: Desk) {
   round = ["lessor", "db", "sbb", "fs", "sncf", "lessor"].map(name => Party(name))
-  List.filled_by(100, n => samples.both(round[n % 5], round[n % 5 + 1], 5h * n)).flat_map(it => it)
+  handovers = List.filled_by(100, n => samples.both(round[n % 5], round[n % 5 + 1], 5h * n))
+  samples.put_reports(edit desk.state, handovers.flat_map(it => it))
+  reconcile.refresh(edit desk.state, "w1", desk.now)
 }
 
 // A test counts CPU time in steps, so this is exact.
@@ -37,14 +27,14 @@ fn expect_quickly_empty(desk: Desk, caller: Str) {
 
 test "FLAGGED doesn't go through the reports of a clean wagon" {
   var desk = Desk()
-  load(edit desk, long_past())
+  add_long_past(edit desk)
   expect_quickly_empty(desk, each("lessor", "db", "obb"))
 }
 
 // Checks each caller after each step, since a wagon may have lines for some and none for others.
 fn expect_exact_and_quick(steps: [Step]) {
   var desk = runs.new_desk()
-  load(edit desk, long_past())
+  add_long_past(edit desk)
   for index, step in steps {
     for request in step.requests(index + 1) { _ = desk.ask(request) }
     for caller in Name.all {

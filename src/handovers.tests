@@ -1,16 +1,5 @@
-// Renewals, shuttles and quick handovers, from the requests to the replies. Dates are in 2026.
+// Renewals, shuttles and quick handovers, from the requests to the replies.
 import ./desk { Desk }
-
-// Files a report under a new reference. `when` is a day and a time, as in "01-05 08:00".
-fn report(edit desk: Desk, by: Str, verb: Str, other: Str, when: Str) {
-  reference = "r{desk.state.filings.size()}"
-  desk.expect_ok(["{by} {verb} {reference} 1 w1 {other} basel 2026-{when.replace(" ", "T")}:00Z"])
-}
-
-fn both(edit desk: Desk, giver: Str, receiver: Str, when: Str) {
-  report(edit desk, giver, "GAVE", receiver, when)
-  report(edit desk, receiver, "RECEIVED", giver, when)
-}
 
 const february = "w1 2026-02-01T00:00:00Z 2026-03-01T00:00:00Z"
 
@@ -19,8 +8,8 @@ const february = "w1 2026-02-01T00:00:00Z 2026-03-01T00:00:00Z"
 test "a return and a new delivery at one moment renew the lease" {
   var desk = Desk.after_january("w1")
   desk.expect_ok(["lessor LEASE {february}"])
-  both(edit desk, "db", "lessor", "02-01 00:00")
-  both(edit desk, "lessor", "db", "02-01 00:00")
+  desk.hand_over("db", "lessor", "basel 2026-02-01T00:00:00Z")
+  desk.hand_over("lessor", "db", "basel 2026-02-01T00:00:00Z")
   expect desk.timeline() == ["744 held db", "672 held db"]
   expect desk.ask("{each("lessor", "db", "sbb", "fs", "obb")} FLAGGED") == "OK 0"
 }
@@ -29,8 +18,8 @@ test "a railway that didn't have the wagon received it before it returned it" {
   var desk = Desk.after_january("w1")
   desk.expect_ok(["lessor LEASE {february}"])
   desk.hand_over("db", "lessor", "basel 2026-01-31T23:59:59Z")
-  both(edit desk, "lessor", "sbb", "02-01 00:00")
-  both(edit desk, "sbb", "lessor", "02-01 00:00")
+  desk.hand_over("lessor", "sbb", "basel 2026-02-01T00:00:00Z")
+  desk.hand_over("sbb", "lessor", "basel 2026-02-01T00:00:00Z")
   expect desk.timeline() == ["744 held db", "672 disputed unconfirmed lessor,sbb"]
 }
 
@@ -38,15 +27,15 @@ test "a railway that didn't have the wagon received it before it returned it" {
 
 test "a receipt from the day before doesn't confirm a new trip" {
   var desk = Desk.after_january("w1")
-  both(edit desk, "db", "sbb", "01-05 08:00")
-  report(edit desk, "db", "RECEIVED", "sbb", "01-05 16:00")
-  report(edit desk, "db", "GAVE", "sbb", "01-06 08:00")
+  desk.hand_over("db", "sbb", "basel 2026-01-05T08:00:00Z")
+  desk.report_receipt("sbb", "db", "basel 2026-01-05T16:00:00Z")
+  desk.report_giving("db", "sbb", "basel 2026-01-06T08:00:00Z")
   desk.expect_ok(["lessor CLOSE 2026-01"])
   expect desk.timeline() == ["104 held db", "8 held sbb", "632 disputed unconfirmed db,sbb"]
   expect desk.lines("sbb STATEMENT 2026-01") == ["w1 sbb 8 632"]
 
-  report(edit desk, "sbb", "GAVE", "db", "01-05 16:00")
-  report(edit desk, "sbb", "RECEIVED", "db", "01-06 08:00")
+  desk.report_giving("sbb", "db", "basel 2026-01-05T16:00:00Z")
+  desk.report_receipt("db", "sbb", "basel 2026-01-06T08:00:00Z")
   expect desk.timeline() == ["104 held db", "8 held sbb", "16 held db", "616 held sbb"]
   expect desk.lines("sbb STATEMENT 2026-01") == ["w1 sbb 8 632"]
   expect desk.lines("sbb HOURS 2026-01") == ["w1 sbb 624 0"]
@@ -54,24 +43,24 @@ test "a receipt from the day before doesn't confirm a new trip" {
 
 test "a second giving with no receipt between is a repeat" {
   var desk = Desk.after_january("w1")
-  both(edit desk, "db", "sbb", "01-05 08:00")
-  report(edit desk, "db", "GAVE", "sbb", "01-06 08:00")
+  desk.hand_over("db", "sbb", "basel 2026-01-05T08:00:00Z")
+  desk.report_giving("db", "sbb", "basel 2026-01-06T08:00:00Z")
   expect desk.timeline() == ["104 held db", "640 held sbb"]
 }
 
 test "a lost receipt is unconfirmed, though the next trip follows within a day" {
   var desk = Desk.after_january("w1")
-  report(edit desk, "db", "GAVE", "sbb", "01-05 08:00")
-  both(edit desk, "sbb", "db", "01-05 16:00")
-  both(edit desk, "db", "sbb", "01-06 08:00")
+  desk.report_giving("db", "sbb", "basel 2026-01-05T08:00:00Z")
+  desk.hand_over("sbb", "db", "basel 2026-01-05T16:00:00Z")
+  desk.hand_over("db", "sbb", "basel 2026-01-06T08:00:00Z")
   expect desk.timeline()
     == ["104 held db", "8 disputed unconfirmed db,sbb", "16 held db", "616 held sbb"]
 }
 
 test "a new trip to another place isn't compared with the last trip's receipt" {
   var desk = Desk.after_january("w1")
-  both(edit desk, "db", "sbb", "01-05 08:00")
-  report(edit desk, "db", "RECEIVED", "sbb", "01-05 16:00")
+  desk.hand_over("db", "sbb", "basel 2026-01-05T08:00:00Z")
+  desk.report_receipt("sbb", "db", "basel 2026-01-05T16:00:00Z")
   desk.expect_ok(["lessor PLACE weil 47.59 7.61", "db GAVE b1 1 w1 sbb weil 2026-01-06T08:00:00Z"])
   expect desk.timeline()
     == ["104 held db", "8 disputed missing_link db,sbb", "632 disputed unconfirmed db,sbb"]
@@ -82,8 +71,8 @@ test "a new trip to another place isn't compared with the last trip's receipt" {
 test "the last lessee isn't drawn into a lease that starts as it returns the wagon" {
   var desk = Desk.after_january("w1")
   desk.expect_ok(["lessor LEASE {february}"])
-  both(edit desk, "db", "lessor", "02-01 00:00")
-  report(edit desk, "lessor", "GAVE", "sbb", "02-01 00:00")
+  desk.hand_over("db", "lessor", "basel 2026-02-01T00:00:00Z")
+  desk.report_giving("lessor", "sbb", "basel 2026-02-01T00:00:00Z")
   desk.expect_ok(["lessor CLOSE 2026-02"])
   expect desk.timeline() == ["744 held db", "672 disputed unconfirmed lessor,sbb"]
 
@@ -97,9 +86,9 @@ test "the last lessee isn't drawn into a lease that starts as it returns the wag
 // By sbb's clock, it passes the wagon on before db has let it go.
 fn desk_with_clocks_apart() -> Desk {
   var desk = Desk.after_january("w1")
-  report(edit desk, "db", "GAVE", "sbb", "01-05 10:25")
-  report(edit desk, "sbb", "RECEIVED", "db", "01-05 10:00")
-  report(edit desk, "sbb", "GAVE", "fs", "01-05 10:20")
+  desk.report_giving("db", "sbb", "basel 2026-01-05T10:25:00Z")
+  desk.report_receipt("db", "sbb", "basel 2026-01-05T10:00:00Z")
+  desk.report_giving("sbb", "fs", "basel 2026-01-05T10:20:00Z")
   desk
 }
 
@@ -117,8 +106,8 @@ test "the next handover's settlement doesn't wait for a giver whose clock is ahe
 
 test "a railway that's said to have got a wagon as it passed through is a party" {
   var desk = Desk.after_january("w1")
-  both(edit desk, "db", "sbb", "01-01 01:00")
-  report(edit desk, "sbb", "GAVE", "fs", "01-01 01:00")
+  desk.hand_over("db", "sbb", "basel 2026-01-01T01:00:00Z")
+  desk.report_giving("sbb", "fs", "basel 2026-01-01T01:00:00Z")
   expect desk.timeline() == ["1 held db", "743 disputed unconfirmed fs,sbb"]
   expect desk.lines("fs DISPUTES") == desk.lines("lessor DISPUTES")
   expect desk.ask("fs OFFER o1 1 w1 2026-01-01T02:00:00Z 2026-02-01T00:00:00Z fs") == "OK filed"
@@ -138,8 +127,8 @@ test "the handover after a quick one isn't unconfirmed if both sides have report
 
 test "a giving that's dated well after the next handover is a conflict, and not a missing report" {
   var desk = Desk.after_january("w1")
-  report(edit desk, "db", "GAVE", "sbb", "01-05 15:00")
-  report(edit desk, "sbb", "RECEIVED", "db", "01-05 10:00")
-  both(edit desk, "sbb", "fs", "01-05 12:00")
+  desk.report_giving("db", "sbb", "basel 2026-01-05T15:00:00Z")
+  desk.report_receipt("db", "sbb", "basel 2026-01-05T10:00:00Z")
+  desk.hand_over("sbb", "fs", "basel 2026-01-05T12:00:00Z")
   expect desk.timeline().last() == "633 disputed conflict db,fs,sbb"
 }

@@ -6,6 +6,7 @@ import server/scenarios {
 }
 import ./desk { january, on_the_fifth }
 import ./hours
+import ./setups { january_delivery, january_lease, three_hour_dispute }
 import ./state { Usage }
 
 with scenarios
@@ -30,6 +31,15 @@ fn send(connection: Str, request: Str) -> Text {
 // Opens a new connection for each party, under the party's name.
 fn sign_in(parties: [Str]) {
   for party in parties { expect send(party, "LOGIN {token(party)}") == "OK {party}" }
+}
+
+// Each line is the name of a party that has signed in, and then a request that's not a repeat.
+fn expect_ok(lines: [Str]) {
+  for line in lines {
+    (party, request) = line.cut(' ')
+    is_filing = line.words().get(1) is not some("PLACE" | "LEASE")
+    expect (line, send(party, request else "")) == (line, if is_filing { "OK filed" } else { "OK" })
+  }
 }
 
 test "only the leasing firm registers places" {
@@ -110,14 +120,12 @@ test "a shutdown doesn't wait for an idle caller" {
 
 // ## Crashes and races
 
-const receipt = "RECEIVED r1 1 w1 lessor basel 2027-01-01T00:00:00Z"
+const receipt = "RECEIVED lessor-db 1 w1 lessor basel 2026-01-01T00:00:00Z"
 
 // Leases w1 for January. All that's missing is db's receipt.
-fn deliver() {
+fn await_receipt() {
   sign_in(["lessor", "db"])
-  expect send("lessor", "PLACE basel 47.55 7.59") == "OK"
-  expect send("lessor", "LEASE w1 2027-01-01T00:00:00Z 2027-02-01T00:00:00Z") == "OK"
-  expect send("lessor", "GAVE r1 1 w1 db basel 2027-01-01T00:00:00Z") == "OK filed"
+  expect_ok(january_lease("w1"))
 }
 
 fn sign_in_again(party: Str) {
@@ -129,19 +137,19 @@ fn sign_in_again(party: Str) {
 fn expect_charged_once() {
   adjustments = send("db", "ADJUSTMENTS")
   if adjustments == "OK 0" {
-    expect send("db", "STATEMENT 2027-01") == "OK 1\nw1 db 744 0"
+    expect send("db", "STATEMENT 2026-01") == "OK 1\nw1 db 744 0"
   } else {
-    expect send("db", "STATEMENT 2027-01") == "OK 1\nw1 db 0 744"
-    expect adjustments.starts_with("OK 1\n") and adjustments.ends_with(" 2027-01 w1 db 744 -744")
+    expect send("db", "STATEMENT 2026-01") == "OK 1\nw1 db 0 744"
+    expect adjustments.starts_with("OK 1\n") and adjustments.ends_with(" 2026-01 w1 db 744 -744")
   }
 }
 
 test "reports, statements and adjustments survive a power failure" {
   with_server(() => {
-    deliver()
-    expect send("lessor", "CLOSE 2027-01") == "OK"
+    await_receipt()
+    expect send("lessor", "CLOSE 2026-01") == "OK"
     expect send("db", receipt) == "OK filed"
-    queries = ["REPORTS w1", "TIMELINE w1", "STATEMENT 2027-01", "ADJUSTMENTS"]
+    queries = ["REPORTS w1", "TIMELINE w1", "STATEMENT 2026-01", "ADJUSTMENTS"]
     before = queries.map(query => send("db", query))
     expect before.map(reply => reply.lines().size) == [3, 2, 2, 2]
 
@@ -154,10 +162,10 @@ test "reports, statements and adjustments survive a power failure" {
 
 test "a report that can't be saved changes nothing, and can be sent again" {
   with_server(() => {
-    deliver()
+    await_receipt()
     set_disk_fault(:full)
     expect send("db", receipt) == "ERR try_later"
-    expect send("db", "HOURS 2027-01") == "OK 1\nw1 db 0 744"
+    expect send("db", "HOURS 2026-01") == "OK 1\nw1 db 0 744"
 
     set_disk_fault(:ok)
     expect send("db", receipt) == "OK filed"
@@ -166,9 +174,9 @@ test "a report that can't be saved changes nothing, and can be sent again" {
 
 test "copies of a report that race each other and the month's closing are charged once" {
   with_server(() => {
-    deliver()
+    await_receipt()
     expect send("db again", "LOGIN {token("db")}") == "OK db"
-    calls = [("db", receipt), ("lessor", "CLOSE 2027-01"), ("db again", receipt)]
+    calls = [("db", receipt), ("lessor", "CLOSE 2026-01"), ("db again", receipt)]
     replies = simulate(only: [], () => tasks.map(calls, ((name, request)) => send(name, request)))
     expect replies.sorted() == ["OK", "OK duplicate", "OK filed"]
     expect_charged_once()
@@ -177,17 +185,17 @@ test "copies of a report that race each other and the month's closing are charge
 
 test "whatever fails, a confirmed report is kept, and sending it again charges once" {
   with_server(() => {
-    deliver()
-    (closing, filing) = simulate(() => (send("lessor", "CLOSE 2027-01"), send("db", receipt)))
+    await_receipt()
+    (closing, filing) = simulate(() => (send("lessor", "CLOSE 2026-01"), send("db", receipt)))
 
     for party in ["lessor", "db"] { sign_in_again(party) }
     if closing == "OK" {
-      expect send("db", "STATEMENT 2027-01") == "OK 1\nw1 db 0 744"
+      expect send("db", "STATEMENT 2026-01") == "OK 1\nw1 db 0 744"
     }
 
     again = send("db", receipt)
     expect again == "OK duplicate" or (again == "OK filed" and filing != "OK filed")
-    expect send("lessor", "CLOSE 2027-01") == "OK"
+    expect send("lessor", "CLOSE 2026-01") == "OK"
     expect_charged_once()
   })
 }
@@ -203,12 +211,12 @@ fn crowd(party: Str, size: Size) -> List<Text> {
 
 test "a party with many connections doesn't get all of its writes in ahead of another's" {
   with_server(() => {
-    deliver()
-    expect send("lessor", "CLOSE 2027-01") == "OK"
+    await_receipt()
+    expect send("lessor", "CLOSE 2026-01") == "OK"
     connections = crowd("lessor", 50)
     set_disk_fault(:slow(1s))
     for name in connections {
-      _ = write_bytes(name, "LEASE {name} 2027-01-01T00:00:00Z 2027-02-01T00:00:00Z\n", 1ms)
+      _ = write_bytes(name, "LEASE {name} 2026-01-01T00:00:00Z 2026-02-01T00:00:00Z\n", 1ms)
     }
 
     expect send("db", receipt) == "OK filed"
@@ -223,9 +231,9 @@ test "a party with many connections doesn't get all of its writes in ahead of an
 
 test "a party that doesn't read its large replies only holds up its own requests" {
   with_server(() => {
-    deliver()
+    await_receipt()
     for number in 0..1_000 {
-      lease = "LEASE {number.zero_pad(40)} 2027-01-01T00:00:00Z 2027-02-01T00:00:00Z"
+      lease = "LEASE {number.zero_pad(40)} 2026-01-01T00:00:00Z 2026-02-01T00:00:00Z"
       expect send("lessor", lease) == "OK"
     }
 
@@ -233,9 +241,9 @@ test "a party that doesn't read its large replies only holds up its own requests
     for name in connections { _ = write_bytes(name, "DISPUTES\n".repeat(3), 0s) }
 
     expect send("db", receipt) == "OK filed"
-    expect write_bytes("lessor", "CLOSE 2027-01\n", 3m).bytes() == "ERR try_later\n"
+    expect write_bytes("lessor", "CLOSE 2026-01\n", 3m).bytes() == "ERR try_later\n"
     for name in connections { close(name) }
-    expect send("lessor", "CLOSE 2027-01") == "OK"
+    expect send("lessor", "CLOSE 2026-01") == "OK"
   })
 }
 
@@ -250,23 +258,13 @@ fn restart_with(parties: [Str]) {
   }
 }
 
-// Leases the wagon for January 2026, and delivers it to db.
-fn deliver_in_2026(wagon: Str) {
-  expect send("lessor", "PLACE basel 47.55 7.59") == "OK"
-  expect send("lessor", "LEASE {wagon} 2026-01-01T00:00:00Z 2026-02-01T00:00:00Z") == "OK"
-  expect send("lessor", "GAVE r0 1 {wagon} db basel 2026-01-01T00:00:00Z") == "OK filed"
-  expect send("db", "RECEIVED r0 1 {wagon} lessor basel 2026-01-01T00:00:00Z") == "OK filed"
-}
-
 test "a railway that has left can still be named, but can't sign in" {
   with_server(() => {
     restart_with(["lessor", "db", "sbb", "obb"])
-    deliver_in_2026("w5")
-    giving = "GAVE r1 1 w5 sbb basel 2026-01-05T10:00:00Z"
-    expect send("db", giving) == "OK filed"
-    expect send("sbb", "RECEIVED r1 1 w5 db basel 2026-01-05T13:00:00Z") == "OK filed"
+    expect_ok(january_delivery("w5") + three_hour_dispute("w5"))
 
     restart_with(["lessor", "db"])
+    giving = "GAVE r1 1 w5 sbb basel 2026-01-05T10:00:00Z"
     expect send("db", giving) == "OK duplicate"
     expect send("db", "GAVE r1 2 w5 sbb basel 2026-01-05T13:00:00Z") == "OK filed"
     expect send("db", giving) == "OK superseded"
@@ -279,25 +277,25 @@ test "a railway that has left can still be named, but can't sign in" {
 
 test "the server starts on a full disk, and answers queries and repeats" {
   with_server(() => {
-    deliver()
+    await_receipt()
     expect send("db", receipt) == "OK filed"
     set_disk_fault(:full)
     restart_with(["lessor", "db"])
-    expect send("db", "HOURS 2027-01") == "OK 1\nw1 db 744 0"
+    expect send("db", "HOURS 2026-01") == "OK 1\nw1 db 744 0"
     expect send("db", receipt) == "OK duplicate"
   })
 }
 
 test "the server starts on a full disk after a power failure, and answers queries and repeats" {
   with_server(() => {
-    deliver()
+    await_receipt()
     expect send("db", receipt) == "OK filed"
     set_disk_fault(:full)
     power_loss()
     restart_with(["lessor", "db"])
-    expect send("db", "HOURS 2027-01") == "OK 1\nw1 db 744 0"
+    expect send("db", "HOURS 2026-01") == "OK 1\nw1 db 744 0"
     expect send("db", receipt) == "OK duplicate"
-    expect send("db", "WITHDRAW r1 2") == "ERR try_later"
+    expect send("db", "WITHDRAW lessor-db 2") == "ERR try_later"
   })
 }
 
@@ -312,7 +310,7 @@ test "a report may name just those who have ever been listed, and an OK is never
   set_time_limit(240s)
   with_server(() => {
     restart_with(["lessor", "db"])
-    deliver_in_2026("w1")
+    expect_ok(january_delivery("w1"))
     var ever_listed = Set.of([Railway.sbb, :fs]), accepted = List<Text>()
     for session in sessions {
       power_loss()
@@ -337,7 +335,7 @@ test "a report may name just those who have ever been listed, and an OK is never
 test "a ruling outlasts a power failure, and late reports then contest it" {
   with_server(() => {
     restart_with(["lessor", "db", "fs", "obb"])
-    deliver_in_2026("w3")
+    expect_ok(january_delivery("w3"))
     ruling = "RULE u1 1 w3 {january(5, 32)} obb"
     expect send("db", "GAVE r1 1 w3 obb basel 2026-01-05T00:00:00Z") == "OK filed"
     expect send("lessor", "CLOSE 2026-01") == "OK"
@@ -360,16 +358,16 @@ test "a ruling outlasts a power failure, and late reports then contest it" {
   })
 }
 
-const offer = "OFFER o1 1 w1 2027-01-01T00:00:00Z 2027-02-01T00:00:00Z db"
+const offer = "OFFER o1 1 w1 2026-01-01T00:00:00Z 2026-02-01T00:00:00Z db"
 
 test "offers that race each other, a ruling and the month's closing are charged once" {
   with_server(() => {
-    deliver()
+    await_receipt()
     others = crowd("lessor", 2)
     calls: List<(Text, Text)> = [
       ("db", offer),
       ("lessor", offer),
-      (others[0], "CLOSE 2027-01"),
+      (others[0], "CLOSE 2026-01"),
       (others[1], offer.replace("OFFER o1", "RULE u1")),
     ]
     replies = simulate(only: [], () => tasks.map(calls, ((name, request)) => send(name, request)))
@@ -382,9 +380,7 @@ test "offers that race each other, a ruling and the month's closing are charged 
 // db and sbb dispute three hours, and db offers that sbb pays.
 fn offer_three_hours() {
   sign_in(["lessor", "db", "sbb"])
-  deliver_in_2026("w1")
-  expect send("db", "GAVE r1 1 w1 sbb basel 2026-01-05T10:00:00Z") == "OK filed"
-  expect send("sbb", "RECEIVED r1 1 w1 db basel 2026-01-05T13:00:00Z") == "OK filed"
+  expect_ok(january_delivery("w1") + three_hour_dispute("w1"))
   expect send("db", "OFFER o1 1 w1 {on_the_fifth(10, 13)} sbb") == "OK filed"
 }
 
@@ -467,9 +463,9 @@ fn main_with_old_data() -> u8 {
 test "FLAGGED is right on old data, whose flags are saved by the first start with room" {
   settings: List<Text> = ["--listen", "127.0.0.1:8090", tokens_for(["lessor", "db"])]
   scenarios.run(main_with_old_data, settings: settings, () => {
-    deliver()
+    await_receipt()
     flagged = send("db", "FLAGGED")
-    expect flagged == "OK 1\nunpaired lessor GAVE r1 1 w1 db basel 2027-01-01T00:00:00Z"
+    expect flagged == "OK 1\nunpaired lessor GAVE lessor-db 1 w1 db basel 2026-01-01T00:00:00Z"
 
     start(["AGE=old"])
     for (has_room, count) in [(false, 0), (true, 1)] {
@@ -510,7 +506,7 @@ test "racing reports share the last of an allowance, and only a new month renews
   settings: List<Text> = ["--listen", "127.0.0.1:8090", tokens_for(["lessor", "db", "sbb"])]
   scenarios.run(main_with_busy_railway, settings: settings, () => {
     sign_in(["lessor", "db"])
-    deliver_in_2026("w6")
+    expect_ok(january_delivery("w6"))
     expect send("lessor", "CLOSE 2026-01") == "OK"
     giving = "1 w6 sbb basel 2026-01-05T00:00:00Z"
     rivals = crowd("db", 2)

@@ -1,4 +1,5 @@
 import ./desk { Desk }
+import ./setups { three_hour_dispute }
 
 // The wagon goes from db to sbb, which says that it passed it on to fs.
 fn desk_with_dispute() -> Desk {
@@ -128,10 +129,7 @@ test "a link isn't missing just because the caller can't see it" {
   desk.hand_over("db", "sbb", "basel 2027-01-05T10:00:00Z")
   desk.hand_over("sbb", "fs", "basel 2027-01-06T10:00:00Z")
   desk.hand_over("fs", "db", "basel 2027-01-07T10:00:00Z")
-  desk.expect_ok([
-    "db GAVE again 1 w1 sbb basel 2027-01-08T10:00:00Z",
-    "sbb RECEIVED again 1 w1 db basel 2027-01-08T10:00:00Z",
-  ])
+  desk.hand_over("db", "sbb", "basel 2027-01-08T10:00:00Z")
   expect desk.ask("{each("db", "sbb", "fs", "lessor")} FLAGGED") == "OK 0"
 }
 
@@ -165,10 +163,7 @@ test "a wrong time that disputes a whole month is flagged, until it's within 2 h
 
 test "a pair whose times differ still shows a missing link, which comes first" {
   var desk = Desk.after_january("w2")
-  desk.expect_ok([
-    "db GAVE r1 1 w2 sbb basel 2026-01-05T10:00:00Z",
-    "sbb RECEIVED r1 1 w2 db basel 2026-01-05T13:00:00Z",
-  ])
+  desk.expect_ok(three_hour_dispute("w2"))
   desk.hand_over("db", "sbb", "basel 2026-01-10T00:00:00Z")
   expect desk.ask("lessor FLAGGED").lines() == [
     "OK 4",

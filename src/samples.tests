@@ -30,10 +30,15 @@ pub fn atlas() -> Atlas {
 pub fn state_with(take leases: Leases, reports: [Report]) -> State {
   var state = State { places: atlas() }
   state.wagons.put("w1", leases)
+  put_reports(edit state, reports)
+  state
+}
+
+// Puts the reports on file for w1 at once, since each request would go through all of those before
+// it. This builds no timeline, and uses no reference that a generated request does.
+pub fn put_reports(edit state: State, reports: [Report]) {
   for number, report in reports {
     filing = Filing { revision: 1, content: :report("w1", report) }
-    state.filings.put((report.author(), Reference("r{number}")), filing)
+    state.filings.put((report.author(), Reference("old{number}")), filing)
   }
-
-  state
 }

@@ -1,13 +1,11 @@
 // Disputes that end, or begin, by offers and rulings.
 import ./desk { Desk, january, on_the_fifth }
 import ./runs { number, rows }
+import ./setups { three_hour_dispute }
 
 test "two railways split the difference between their times" {
   var desk = Desk.after_january("w1")
-  desk.expect_ok([
-    "db GAVE r1 1 w1 sbb basel 2026-01-05T10:00:00Z",
-    "sbb RECEIVED r1 1 w1 db basel 2026-01-05T13:00:00Z",
-  ])
+  desk.expect_ok(three_hour_dispute("w1"))
   (timeline, flagged) = (desk.lines("lessor TIMELINE w1"), desk.lines("lessor FLAGGED"))
   expect desk.ask("db OFFER o1 1 w1 2026-01-05T11:00:00+01:00 2026-01-05T13:00:00Z sbb")
     == "OK filed"

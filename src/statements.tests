@@ -1,13 +1,11 @@
 import ./desk { Desk }
 import ./runs { number, rows }
+import ./setups { three_hour_dispute }
 
 // In January, db has 106 hours and sbb has 635. They dispute the 3 in between.
 fn desk_in_march() -> Desk {
   var desk = Desk.after_delivery()
-  desk.expect_ok([
-    "db GAVE r1 1 w1 sbb basel 2027-01-05T10:00:00Z",
-    "sbb RECEIVED r1 1 w1 db basel 2027-01-05T13:00:00Z",
-  ])
+  desk.expect_ok(three_hour_dispute("w1", year: 2027))
   desk
 }
 
@@ -145,7 +143,10 @@ test "a return that's corrected to the start of a lease takes the railway out of
   ]
 
   desk.expect_ok(["lessor CLOSE 2026-02"])
-  desk.hand_over("db", "lessor", "basel 2026-02-01T00:00:00Z", revision: 2)
+  desk.expect_ok([
+    "db GAVE db-lessor 2 w4 lessor basel 2026-02-01T00:00:00Z",
+    "lessor RECEIVED db-lessor 2 w4 db basel 2026-02-01T00:00:00Z",
+  ])
   expect desk.ask("lessor TIMELINE w4").lines()[2..]
     == ["w4 2026-02-01T00:00:00Z 2026-03-01T00:00:00Z 672 disputed returned lessor"]
   expect desk.ask("db STATEMENT 2026-02") == "OK 1\nw4 db 24 648"
