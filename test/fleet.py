@@ -4,40 +4,21 @@
 The test runner sets PROGRAM and PORT. The arguments are the number of wagons and of weeks.
 slow/largest.sh passes 20,000 and 39.
 """
-import os
-import socket
-import subprocess
 import sys
 import time
 from concurrent.futures import ThreadPoolExecutor
-from contextlib import contextmanager
 from datetime import datetime, timedelta
+
+from harness import Caller, log_time, server
 
 WAGONS, WEEKS = map(int, sys.argv[1:] or [200, 39])
 RAILWAYS = ["db", "sbb", "fs", "obb"]
 PARTIES = ["lessor"] + RAILWAYS
-SECRET = "0123456789abcdef"
 
 
-@contextmanager
-def server():
-    tokens = ",".join(f"{party}:{party}-{SECRET}" for party in PARTIES)
-    command = [os.environ["PROGRAM"], "--listen", f"127.0.0.1:{os.environ['PORT']}"]
-    env = {**os.environ, "TOKENS": tokens, "DATA": "fleet"}
-    process = subprocess.Popen(command, env=env, stdout=subprocess.PIPE)
-    try:
-        assert process.stdout.readline().startswith(b"listening")
-        yield
-    finally:
-        process.kill()
-        process.wait()
-
-
-def ask(party, requests):
-    """Returns the lines of all the replies."""
-    with socket.create_connection(("127.0.0.1", int(os.environ["PORT"])), timeout=120) as link:
-        link.sendall("\n".join([f"LOGIN {party}-{SECRET}", *requests, "BYE\n"]).encode())
-        return link.makefile().read().splitlines()[1:-1]
+def send(party, requests, expected):
+    replies = Caller(party).ask_all(requests)
+    assert replies == [expected] * len(requests), replies
 
 
 def send_all(requests_by_party, expected):
@@ -47,8 +28,7 @@ def send_all(requests_by_party, expected):
         for party, requests in requests_by_party.items()
     ]
     with ThreadPoolExecutor(16) as pool:
-        for (_, requests), replies in zip(batches, pool.map(lambda batch: ask(*batch), batches)):
-            assert replies == [expected] * len(requests), replies
+        list(pool.map(lambda batch: send(*batch, expected), batches))
 
 
 def handover(wagon, week):
@@ -64,7 +44,7 @@ def handover(wagon, week):
 
 
 def fill():
-    assert ask("lessor", ["PLACE basel 47.55 7.59", "PLACE weil 47.59 7.61"]) == ["OK"] * 2
+    send("lessor", ["PLACE basel 47.55 7.59", "PLACE weil 47.59 7.61"], "OK")
     year = "2026-01-01T00:00:00Z 2027-01-01T00:00:00Z"
     send_all({"lessor": [f"LEASE w{wagon} {year}" for wagon in range(WAGONS)]}, "OK")
     started = time.monotonic()
@@ -74,30 +54,29 @@ def fill():
             for party, request in handover(wagon, week):
                 reports[party].append(request)
         send_all(reports, "OK filed")
-    print(f"{time.monotonic() - started:7.2f} s  {2 * WAGONS * WEEKS} reports", flush=True)
+    log_time(f"{2 * WAGONS * WEEKS} reports", started)
 
 
 def check_flagged(lines=(), seen_by=()):
     for party in PARTIES:
         started = time.monotonic()
-        reply = ask(party, ["FLAGGED"])
-        seconds = time.monotonic() - started
-        print(f"{seconds:7.2f} s  {party}'s FLAGGED", flush=True)
+        reply = Caller(party).ask_all(["FLAGGED"])
+        seconds = log_time(f"{party}'s FLAGGED", started)
         assert reply == ([f"OK {len(lines)}", *lines] if party in seen_by else ["OK 0"]), reply
         assert seconds < 0.5
 
 
 def main():
-    with server():
+    with server(PARTIES, data="fleet"):
         fill()
         check_flagged()
 
-    with server():
+    with server(PARTIES, data="fleet"):
         check_flagged()
         (_, giving), (_, receipt) = handover(0, WEEKS - 1)
-        assert ask("db", [f"WITHDRAW 0-{WEEKS - 1} 2"]) == ["OK filed"]
+        send("db", [f"WITHDRAW 0-{WEEKS - 1} 2"], "OK filed")
         check_flagged([f"unpaired sbb {receipt}"], seen_by=["lessor", "db", "sbb"])
-        assert ask("db", [giving.replace(" 1 ", " 3 ")]) == ["OK filed"]
+        send("db", [giving.replace(" 1 ", " 3 ")], "OK filed")
         check_flagged()
 
 

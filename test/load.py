@@ -5,37 +5,20 @@ The test runner sets PROGRAM and PORT. The arguments are the number of wagons, t
 handovers or offers on the busiest ones, and the number of references that one more railway uses.
 slow/largest.sh passes the quotas.
 """
-import os
-import socket
-import subprocess
 import sys
 import time
 from concurrent.futures import ThreadPoolExecutor
 from datetime import datetime, timedelta
 
+from harness import Caller, log_time, server
+
 WAGONS, HANDOVERS, REFERENCES = map(int, sys.argv[1:] or [2_500, 300, 1_000])
 ALLOWANCE = 1_000_000
 CONNECTIONS = 32
-SECRET = "0123456789abcdef"
-
-
-class Caller:
-    def __init__(self, party):
-        address = ("127.0.0.1", int(os.environ["PORT"]))
-        self.stream = socket.create_connection(address, timeout=120).makefile("rw")
-        assert self.ask(f"LOGIN {party}-{SECRET}") == f"OK {party}"
-
-    def ask(self, request):
-        print(request, file=self.stream, flush=True)
-        return self.stream.readline().strip()
 
 
 def hour(number):
     return f"{datetime(2024, 1, 1) + timedelta(hours=number):%Y-%m-%dT%H:%M:%SZ}"
-
-
-def log_time(what, started):
-    print(f"{time.monotonic() - started:7.2f} s  {what}", flush=True)
 
 
 def send_all(party, requests, expected="OK filed"):
@@ -57,7 +40,7 @@ def listing(party, request):
     while True:
         status, count, *more = caller.ask(f"{request} {cursor}").split()
         assert status == "OK", (request, count)
-        rows += [caller.stream.readline().split() for _ in range(int(count))]
+        rows += [caller.read_line().split() for _ in range(int(count))]
         if not more:
             log_time(f"{request}: {len(rows)} lines", started)
             return rows
@@ -163,11 +146,7 @@ def check_allowance():
 
 
 def main():
-    tokens = ",".join(f"{party}:{party}-{SECRET}" for party in ["lessor", "db", "sbb", "fs"])
-    command = [os.environ["PROGRAM"], "--listen", f"127.0.0.1:{os.environ['PORT']}"]
-    server = subprocess.Popen(command, env={**os.environ, "TOKENS": tokens}, stdout=subprocess.PIPE)
-    try:
-        assert server.stdout.readline().startswith(b"listening")
+    with server(["lessor", "db", "sbb", "fs"], data="load"):
         send_all("lessor", ["PLACE basel 47.55 7.59"], "OK")
         fleet = [f"{number:040}" for number in range(WAGONS - 2)]
         check_fleet(fleet)
@@ -178,9 +157,6 @@ def main():
         check_haggling()
         send_all("lessor", ["PLACE basel 47.56 7.6"], "OK")  # This rebuilds every timeline.
         check_allowance()
-    finally:
-        server.kill()
-        server.wait()
 
 
 main()
