@@ -133,6 +133,29 @@ test "an acceptance uses its sender's allowance, and a repeat doesn't" {
   }
 }
 
+test "an acceptance replaces a report under the same reference" {
+  var desk = Desk.after_january("w1")
+  dispute = three_hour_dispute("w1")
+  desk.expect_ok(dispute + ["sbb OFFER o1 1 w1 {on_the_fifth(10, 13)} db"])
+  (giving, acceptance) = (dispute[0], "db ACCEPT r1 2 sbb o1 1")
+  expect desk.ask(acceptance) == "OK filed"
+  expect desk.timeline() == ["109 held db", "635 disputed unconfirmed db,sbb"]
+  expect desk.ask(giving) == "OK superseded"
+  expect desk.ask(acceptance) == "OK duplicate"
+}
+
+test "an offer at the last revision can't be withdrawn, but can be accepted" {
+  var desk = Desk.after_january("w1")
+  last = "9223372036854775807"
+  expect desk.ask("db OFFER o1 {last} w1 {january(1, 32)} sbb") == "OK filed"
+  expect desk.ask("db WITHDRAW o1 {last}") == "ERR revision_used"
+  expect desk.ask("db WITHDRAW o1 9223372036854775808") == "ERR bad_number"
+  expect desk.ask("db WITHDRAW o1 1") == "OK superseded"
+  expect desk.timeline() == ["744 disputed contested db,sbb"]
+  expect desk.ask("sbb ACCEPT a1 1 db o1 {last}") == "OK filed"
+  expect desk.timeline() == ["744 settled sbb"]
+}
+
 // ## Repeats
 
 test "a repeat gets OK and keeps its terms, whatever has become of the offer" {

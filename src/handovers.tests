@@ -1,5 +1,6 @@
 // Renewals, shuttles and quick handovers, from the requests to the replies.
 import ./desk { Desk }
+import ./runs { rows }
 
 const february = "w1 2026-02-01T00:00:00Z 2026-03-01T00:00:00Z"
 
@@ -12,6 +13,12 @@ test "a return and a new delivery at one moment renew the lease" {
   desk.hand_over("lessor", "db", "basel 2026-02-01T00:00:00Z")
   expect desk.timeline() == ["744 held db", "672 held db"]
   expect desk.ask("{each("lessor", "db", "sbb", "fs", "obb")} FLAGGED") == "OK 0"
+
+  // The lines keep their usual order, though the return came first.
+  lines = rows(edit desk, "db REPORTS w1")
+  expect lines.map(row => row[0]) == List.filled(6, Text("paired"))
+  expect lines[2..].map(row => "{row[1]} {row[2]}")
+    == ["db RECEIVED", "lessor RECEIVED", "db GAVE", "lessor GAVE"]
 }
 
 test "a railway that didn't have the wagon received it before it returned it" {

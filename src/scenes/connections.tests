@@ -25,6 +25,15 @@ test "a caller who doesn't sign in is cut off" {
   })
 }
 
+test "a token with a space in it doesn't stop the server, but can't be used" {
+  with_server(() => {
+    spaced = "db check-token-0123456789"
+    start(["TOKENS=lessor:{token("lessor")},db:{spaced}"])
+    sign_in(["lessor"])
+    expect send("db", "LOGIN {spaced}") == "ERR bad_login"
+  })
+}
+
 // Only a public address has a limit on its tries. Returns the reply.
 fn sign_in_from_afar(guess: Str) -> Text {
   fake_net.at(fake_net.nth_address(1))
