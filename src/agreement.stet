@@ -61,7 +61,7 @@ pub fn Testimony.hear(edit self, history: History, report: Report) {
 pub fn Testimony.confirmation(self, history: History, report: Report) -> Handover? {
   if @ambiguous.has(report.giver) or @ambiguous.has(report.receiver) { return none }
   other = try @latest.get(report.counterparty())
-  if history.are_two_sides(other, report) { Handover.of(other, report) } else { none }
+  if history.confirm_each_other(other, report) { Handover.of(other, report) } else { none }
 }
 
 // Returns the handover that both sides still stand by, and that nobody else contradicts.

@@ -59,7 +59,8 @@ pub spec fn is_last_word(reports: [Report], hour: Int, report: Report) -> Bool {
   }
 }
 
-pub spec fn are_two_sides(gave: Report, received: Report) -> Bool {
+// This goes by the two reports alone, and doesn't tell trips apart.
+pub spec fn could_be_two_sides(gave: Report, received: Report) -> Bool {
   gave.side is :gave
     and received.side is :received
     and gave.giver == received.giver
@@ -108,7 +109,7 @@ pub spec fn confirms(reports: [Report], answer: Report, report: Report) -> Bool 
 }
 
 pub spec fn confirm_each_other(reports: [Report], gave: Report, received: Report) -> Bool {
-  are_two_sides(gave, received)
+  could_be_two_sides(gave, received)
     and confirms(reports, gave, received)
     and confirms(reports, received, gave)
 }

@@ -165,14 +165,14 @@ fn find_renewals(reports: [Report]) -> Set<Report> {
 // ## Trips
 
 // Whether two of the history's reports are the two sides of one handover, and confirm each other.
-pub fn History.are_two_sides(self, a: Report, b: Report) -> Bool {
+pub fn History.confirm_each_other(self, a: Report, b: Report) -> Bool {
   claim if @reports.has(a) and @reports.has(b) {
     result
       == (consent.confirm_each_other(@reports, a, b) or consent.confirm_each_other(@reports, b, a))
   }
 
   a.side != b.side
-    and a.is_same_handover(b)
+    and a.could_be_same_handover(b)
     and (are_close(a, b)
       or (@confirms(a, b, @on_route(b.route())) and @confirms(b, a, @on_route(a.route()))))
 }
@@ -181,7 +181,7 @@ pub fn History.are_two_sides(self, a: Report, b: Report) -> Bool {
 pub fn History.differ_in_place(self, a: Report, b: Report) -> Bool {
   a.side != b.side
     and a.place != b.place
-    and Report { ..a, place: b.place }.is_same_handover(b)
+    and Report { ..a, place: b.place }.could_be_same_handover(b)
     and (are_close(a, b)
       or (@confirms(a, b, @anywhere(b, a.time)) and @confirms(b, a, @anywhere(a, b.time))))
 }

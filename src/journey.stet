@@ -42,7 +42,7 @@ pub fn fault(atlas: Atlas, receipt: Report, history: History, heard: Size) -> Fa
       if is_by_holder {
         return departure_fault(atlas, receipt, through(history, later, report))
       }
-    } else if not report.is_same_handover(receipt) {
+    } else if not report.could_be_same_handover(receipt) {
       if elsewhere is none { elsewhere = report }
       if is_by_holder { break }
     }
@@ -54,7 +54,9 @@ pub fn fault(atlas: Atlas, receipt: Report, history: History, heard: Size) -> Fa
 // Several reports may tie as the first to have someone else handing the wagon over.
 fn givers_elsewhere(receipt: Report, by_then: [Report]) -> List<Party> {
   by_then
-    .filter(report => report.giver != receipt.receiver and not report.is_same_handover(receipt))
+    .filter(
+      report => report.giver != receipt.receiver and not report.could_be_same_handover(receipt)
+    )
     .map(report => report.giver)
 }
 

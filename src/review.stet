@@ -114,7 +114,7 @@ fn Review.check_links(edit self, own: [read Report]) {
 fn Review.pair(edit self, like: [Report], answers: [Report]) {
   for report in like {
     if nearest(answers, report.time) is some(answer)
-        and answer.is_same_handover(report)
+        and answer.could_be_same_handover(report)
         and nearest(like, answer.time) == report {
       if gap(report.time, answer.time) > clock_tolerance { @mistimed.add(report) }
     } else {

@@ -63,7 +63,7 @@ fn Trail.take_partner(edit self, history: History, at: Position) -> Position? {
   route = report.route()
   if edit @waiting.get(route.answered()) is some(others) {
     while others.pop_front() is some(other) {
-      if history.are_two_sides(history.reports[other], report) { return other }
+      if history.confirm_each_other(history.reports[other], report) { return other }
     }
   }
 

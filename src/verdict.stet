@@ -87,7 +87,7 @@ fn newest_at_issue(testimony: Testimony, trail: Trail, history: History) -> List
 
 fn is_confirmed_later(report: Report, history: History, later: [Report]) -> Bool {
   soon = later[..later.partition_point(other => other.time <= report.time + pairing_window)]
-  soon.any(other => history.are_two_sides(other, report))
+  soon.any(other => history.confirm_each_other(other, report))
 }
 
 fn is_placed_elsewhere(report: Report, history: History, testimony: Testimony) -> Bool {
@@ -118,7 +118,7 @@ fn involved(testimony: Testimony, trail: Trail, history: History) -> List<Party>
 fn follows(report: Report, handover: Handover, testimony: Testimony, history: History) -> Bool {
   if not handover.received.names(report.author()) { return false }
   other_side = if report.side is :gave { handover.received } else { handover.gave }
-  testimony.ambiguous.has(report.author()) or not history.are_two_sides(report, other_side)
+  testimony.ambiguous.has(report.author()) or not history.confirm_each_other(report, other_side)
 }
 
 // ## Proofs
