@@ -7,13 +7,22 @@ import ./report {
   around, clock_tolerance, gap, is_by_time, nearest, pairing_window, Report, Route, Side,
 }
 
+// The order of the reports for one moment. A wagon that a party both received and gave then has
+// passed through it, so receipts come first. Only a renewal's return comes before those.
+type Turn = renewed_return | receipt | giving
+
+// A report's place in the order that things happened. Reports that tie have the same rank.
+pub data Rank { time: Moment, turn: Int }  // `turn` is a Turn's position.
+
+Rank is Ordered
+
 pub type History {
   pub readonly reports: List<Report>,  // with no exact copies
   renewals: Set<Report>,               // the returns that came before a delivery at their moment
 
   // Each group is in order.
   pub readonly by_route: Map<Route, List<Report>>,
-  ranks: Map<(Party, Side), List<Int>>,  // of each party's givings, and of its receipts
+  ranks: Map<(Party, Side), List<Rank>>,  // of each party's givings, and of its receipts
 }
   claim is_in_order(@reports) and are_renewals(@renewals, @reports)
   claim are_routes(@by_route, @reports) and are_ranks(@ranks, @reports)
@@ -22,18 +31,22 @@ pub type History {
 pub fn History.new(take reports: List<Report>) -> History {
   claim every report: Report { result.reports.has(report) == (old reports).has(report) }
 
-  reports.sort_by(
-    it => (it.rank(), not is_return(it), Str(it.giver), Str(it.receiver), Str(it.place))
-  )
+  // Renewals aren't known yet, so this is the order that `find_renewals` needs.
+  reports.sort_by(it => (search_order(it), Str(it.giver), Str(it.receiver), Str(it.place)))
   reports.dedup()
   renewals = find_renewals(reports)
-  spec by_rank = reports
+  spec by_time = reports
   if not renewals.is_empty() { reports.sort_by(report => rank_with(renewals, report)) }
-  prove every report: Report { turn(reports, report) == turn(by_rank, report) } by {
-    consent.same_reports_take_same_turns(reports, by_rank, author_of(report))
+  prove every report: Report { turn(reports, report) == turn(by_time, report) } by {
+    consent.same_reports_take_same_turns(reports, by_time, author_of(report))
   }
 
   prove are_renewals(renewals, reports)
+  prove every report in reports { rank_with(renewals, report) == rank_in(reports, report) }
+  prove every i in 0..reports.size {
+    every j in 0..i { rank_in(reports, reports[j]) <= rank_in(reports, reports[i]) }
+  }
+
   prove is_in_order(reports)
   by_route = group_by_route(reports)
   ranks = ranks_by_side(reports, renewals)
@@ -46,12 +59,12 @@ fn group_by_route(reports: [Report]) -> Map<Route, List<Report>> {
   reports.group_by(report => report.route())
 }
 
-fn ranks_by_side(reports: [Report], renewals: Set<Report>) -> Map<(Party, Side), List<Int>> {
+fn ranks_by_side(reports: [Report], renewals: Set<Report>) -> Map<(Party, Side), List<Rank>> {
   proved require is_in_order(reports) and are_renewals(renewals, reports)
 
   claim are_ranks(result, reports)
 
-  var ranks = Map<(Party, Side), List<Int>>()
+  var ranks = Map<(Party, Side), List<Rank>>()
   for at, report in reports {
     invariant every key, listed in ranks {
       every rank in listed {
@@ -73,32 +86,37 @@ fn ranks_by_side(reports: [Report], renewals: Set<Report>) -> Map<(Party, Side),
   ranks
 }
 
-// ## Renewals
-
-// This orders reports as `Report.rank` does, but a renewal's return comes first at its moment.
-pub fn History.rank(self, report: Report) -> Int {
+pub fn History.rank(self, report: Report) -> Rank {
   claim if @reports.has(report) { result == rank_in(@reports, report) }
 
   rank_with(@renewals, report)
 }
 
-fn rank_with(renewals: Set<Report>, report: Report) -> Int {
-  is_renewal = is_return(report) and renewals.has(report)
-  3 * report.time.micros() + if is_renewal { 0 } else if report.side is :received { 1 } else { 2 }
+fn rank_with(renewals: Set<Report>, report: Report) -> Rank {
+  turn_taken: Turn = match report.side {
+    :received => :receipt
+    :gave if is_return(report) and renewals.has(report) => :renewed_return
+    :gave => :giving
+  }
+
+  Rank { time: report.time, turn: Int(turn_taken) }
 }
+
+// ## Renewals
 
 fn is_return(report: Report) -> Bool { report.side is :gave and report.receiver == lessor }
 
+fn search_order(report: Report) -> (Moment, Bool, Bool) {
+  (report.time, report.side is :gave, not is_return(report))
+}
+
 fn is_delivery(report: Report) -> Bool { report.side is :received and report.giver == lessor }
 
-// The reports are in order of rank, with a moment's returns ahead of its other givings.
+// The reports are in order of time. A moment has its receipts, then its returns, and then its other
+// givings.
 fn find_renewals(reports: [Report]) -> Set<Report> {
   proved require every i in 0..reports.size {
-    every j in 0..i {
-      reports[j].rank() < reports[i].rank()
-        or (reports[j].rank() == reports[i].rank()
-          and (is_return(reports[j]) or not is_return(reports[i])))
-    }
+    every j in 0..i { search_order(reports[j]) <= search_order(reports[i]) }
   }
 
   claim every report: Report {
@@ -251,8 +269,8 @@ fn History.anywhere(self, report: Report, time: Moment) -> List<Report> {
 
 // ## Proofs
 
-pub spec fn rank_in(reports: [Report], report: Report) -> Int {
-  3 * report.time.micros() + turn(reports, report)
+pub spec fn rank_in(reports: [Report], report: Report) -> Rank {
+  Rank { time: report.time, turn: turn(reports, report) }
 }
 
 pub spec fn is_in_order(reports: [Report]) -> Bool {
@@ -280,7 +298,7 @@ spec fn are_routes(by_route: Map<Route, List<Report>>, reports: [Report]) -> Boo
 
 spec fn side_of(report: Report) -> (Party, Side) { (author_of(report), report.side) }
 
-spec fn are_ranks(ranks: Map<(Party, Side), List<Int>>, reports: [Report]) -> Bool {
+spec fn are_ranks(ranks: Map<(Party, Side), List<Rank>>, reports: [Report]) -> Bool {
   opaque
 
   (every report in reports {

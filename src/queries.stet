@@ -7,6 +7,7 @@ import ./names { lessor, Party, Reference, Wagon }
 import ./protocol { Query }
 import ./proposal { Proposal }
 import ./rejection { Rejection }
+import ./report { Report }
 import ./review { Review, Status }
 import ./state { Adjustment, State }
 import ./tally { Share }
@@ -108,7 +109,7 @@ fn report_lines(
 ) -> List<Text> {
   filings = state.filings_for(wagon)
     .filter(((_, filing)) => caller == lessor or filing.report().names(caller))
-    .sorted_by(((_, filing)) => filing.report().rank())
+    .sorted_by(((_, filing)) => listing_order(filing.report()))
 
   // A status that rested on the hidden reports would tell the caller something about them.
   review = Review(History(filings.map(((_, filing)) => filing.report())), state.places, caller)
@@ -125,6 +126,10 @@ fn report_lines(
 
   lines
 }
+
+// Lines go by time, and a moment's receipts come first. That's so even in a renewal, where the
+// History has the return first.
+fn listing_order(report: Report) -> (Moment, Bool) { (report.time, report.side is :gave) }
 
 // ## Offers and rulings
 

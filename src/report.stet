@@ -64,12 +64,6 @@ pub fn Report.names(self, party: Party) -> Bool { party == @giver or party == @r
 // The first hour that the report has a bearing on.
 pub fn Report.first_hour(self) -> Int { hours.first_from(@time) }
 
-// Orders reports by time. If a party received and gave at one moment, the wagon passed through it.
-// A History makes an exception for renewals.
-pub fn Report.rank(self) -> Int {
-  2 * @time.micros() + if @side is :gave { 1 } else { 0 }
-}
-
 pub fn gap(a: Moment, b: Moment) -> Duration { max(a - b, b - a) }
 
 pub spec fn is_by_time(reports: [Report]) -> Bool {

@@ -75,9 +75,10 @@ fn grouped<K: Key + Copy>(history: History, key: fn(Report) -> K) -> Map<K, List
 }
 
 // Reports that tie for a moment have no order, so each is next to all of them, and to all of those
-// for the moments on either side.
+// for the moments on either side. Neighbors tie if they have the same time and side. That needs no
+// rank, since a renewal's delivery lies between its return and the moment's other givings.
 fn Review.check_journeys(edit self, own: [read Report], atlas: Atlas) {
-  moments = own.chunks_by(report => report.rank())
+  moments = own.chunks_by(report => (report.time, report.side))
   var found_before = @impossible.size
   for at, tied in moments {
     // The previous moment's reports have been compared with these, so that's only done again to

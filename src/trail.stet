@@ -1,7 +1,7 @@
 // Follows a wagon along the handovers that both sides have reported, to find who last had it beyond
 // doubt. Clocks can put quick handovers out of order, so this goes by each party's own order.
 import ./agreement { Handover, Testimony }
-import ./history { History }
+import ./history { History, Rank }
 import ./names { Party }
 import ./report { clock_tolerance, Report, Route }
 
@@ -22,7 +22,7 @@ pub type Trail {
 
   // The receivers in the most recently confirmed handover, or in all that tie for that.
   recent: Set<Party> = Set(),
-  recent_rank: Int = Int.min_value(),
+  recent_rank: Rank? = none,
 }
 
 pub fn Trail.new() -> Trail { Trail {} }
@@ -76,9 +76,9 @@ fn Trail.advance(edit self, party: Party, take step: Step) {
   @steps[party] = step
 }
 
-fn Trail.note_recent(edit self, receiver: Party, rank: Int) {
-  if rank < @recent_rank { return }
-  if rank > @recent_rank { @recent.clear() }
+fn Trail.note_recent(edit self, receiver: Party, rank: Rank) {
+  if @recent_rank is some(newest) and rank < newest { return }
+  if @recent_rank != rank { @recent.clear() }
   @recent.add(receiver)
   @recent_rank = rank
 }

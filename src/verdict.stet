@@ -3,7 +3,7 @@ import ./agreement { Handover, Testimony }
 import ./consent { has_happened, may_charge, stand_by }
 import ./custody { Custody, dispute, Reason }
 import ./geography { Atlas }
-import ./history { History }
+import ./history { History, Rank }
 import ./hours { Hour }
 import ./journey
 import ./liability { joins_up, owes, still_to_come }
@@ -66,18 +66,18 @@ fn reason(testimony: Testimony, trail: Trail, history: History, later: [Report])
 // A fast clock can make the newest report one of a confirmed handover that the other side has moved
 // on from. That explains nothing, so it's passed over. Several reports may tie.
 fn newest_at_issue(testimony: Testimony, trail: Trail, history: History) -> List<Report> {
-  var newest = List<Report>(), newest_rank = Int.min_value()
+  var newest = List<Report>(), newest_rank: Rank? = none
   for author, report in testimony.latest {
     rank = history.rank(report)
     is_clear = not testimony.ambiguous.has(author)
-    if rank < newest_rank { continue }
+    if newest_rank is some(so_far) and rank < so_far { continue }
     if is_clear
         and trail.has_confirmed(history, report)
         and testimony.confirmation(history, report) is none {
       continue
     }
 
-    if rank > newest_rank { newest.clear() }
+    if newest_rank != rank { newest.clear() }
     newest_rank = rank
     if is_clear { newest.push(report) }
   }
