@@ -3,6 +3,7 @@ import ./consent { author_of, confirm_each_other, fits, has_happened, is_after, 
 import ./history { History }
 import ./names { Party }
 import ./report { clock_tolerance, Report }
+import ./trips
 
 // A handover that both sides have reported.
 pub data Handover { gave: Report, received: Report }
@@ -61,7 +62,7 @@ pub fn Testimony.hear(edit self, history: History, report: Report) {
 pub fn Testimony.confirmation(self, history: History, report: Report) -> Handover? {
   if @ambiguous.has(report.giver) or @ambiguous.has(report.receiver) { return none }
   other = try @latest.get(report.counterparty())
-  if history.confirm_each_other(other, report) { Handover.of(other, report) } else { none }
+  if trips.confirm_each_other(history, other, report) { Handover.of(other, report) } else { none }
 }
 
 // Returns the handover that both sides still stand by, and that nobody else contradicts.

@@ -51,7 +51,7 @@ pub fn Report.is_like(self, other: Report) -> Bool {
 pub inline fn Route.answered(self) -> Route { Route { ..self, side: @side.opposite() } }
 
 // This goes by the two reports alone, so it's also true of like trips within a day of each other.
-// `History.confirm_each_other` tells those apart.
+// `trips.confirm_each_other` tells those apart.
 pub fn Report.could_be_same_handover(self, other: Report) -> Bool {
   @giver == other.giver
     and @receiver == other.receiver

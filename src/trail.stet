@@ -4,6 +4,7 @@ import ./agreement { Handover, Testimony }
 import ./history { History, Rank }
 import ./names { Party }
 import ./report { clock_tolerance, Report, Route }
+import ./trips
 
 // A report's place in the history.
 type Position = Int
@@ -63,7 +64,7 @@ fn Trail.take_partner(edit self, history: History, at: Position) -> Position? {
   route = report.route()
   if edit @waiting.get(route.answered()) is some(others) {
     while others.pop_front() is some(other) {
-      if history.confirm_each_other(history.reports[other], report) { return other }
+      if trips.confirm_each_other(history, history.reports[other], report) { return other }
     }
   }
 
@@ -88,7 +89,7 @@ pub fn Trail.has_confirmed(self, history: History, report: Report) -> Bool {
   own = history.reports[@steps.get(report.author())?.own else return false]
   own.is_like(report)
     and report.time - own.time <= clock_tolerance
-    and history.are_one_trip(own, report)
+    and trips.are_one_trip(history, own, report)
 }
 
 // Returns the last handover that both sides reported, or all of those that tie for last.

@@ -10,6 +10,7 @@ import ./liability { joins_up, owes, still_to_come }
 import ./names { lessor, Party }
 import ./report { pairing_window, Report }
 import ./trail { Trail }
+import ./trips
 
 // The testimony and the trail have the history's first `heard` reports, those up to the moment.
 pub fn judge(
@@ -87,13 +88,13 @@ fn newest_at_issue(testimony: Testimony, trail: Trail, history: History) -> List
 
 fn is_confirmed_later(report: Report, history: History, later: [Report]) -> Bool {
   soon = later[..later.partition_point(other => other.time <= report.time + pairing_window)]
-  soon.any(other => history.confirm_each_other(other, report))
+  soon.any(other => trips.confirm_each_other(history, other, report))
 }
 
 fn is_placed_elsewhere(report: Report, history: History, testimony: Testimony) -> Bool {
   if testimony.ambiguous.has(report.counterparty()) { return false }
   other = testimony.latest.get(report.counterparty()) else return false
-  history.differ_in_place(other, report)
+  trips.differ_in_place(history, other, report)
 }
 
 // The last confirmed holder, and everyone who is named in a report that doesn't fit with that.
@@ -118,7 +119,8 @@ fn involved(testimony: Testimony, trail: Trail, history: History) -> List<Party>
 fn follows(report: Report, handover: Handover, testimony: Testimony, history: History) -> Bool {
   if not handover.received.names(report.author()) { return false }
   other_side = if report.side is :gave { handover.received } else { handover.gave }
-  testimony.ambiguous.has(report.author()) or not history.confirm_each_other(report, other_side)
+  testimony.ambiguous.has(report.author())
+    or not trips.confirm_each_other(history, report, other_side)
 }
 
 // ## Proofs
