@@ -58,7 +58,7 @@ pub fn run(edit state: State, context: Context, command: Command) -> Text {
       "OK"
     }
     :report(reference, revision, wagon, unsigned) => {
-      content = filing.check(state, context, reference, revision, wagon, unsigned)
+      content = filing.check_report(state, context, reference, revision, wagon, unsigned)
       "OK {filing.file(edit state, context, reference, revision, content).name}"
     }
     :propose(reference, revision, wagon, terms) => {

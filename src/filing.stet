@@ -20,7 +20,7 @@ pub type Outcome = filed | duplicate | superseded
 // Who is calling, and what their request is checked against.
 pub data Context { caller: Party, now: Moment, allowance: Usage = full_allowance }
 
-pub fn check(
+pub fn check_report(
   state: State,
   context: Context,
   reference: Reference,
@@ -163,7 +163,7 @@ pub fn file(
 
   state.filings.put((author, reference), Filing { revision, content, accepted })
   if content.wagon() is some(wagon) {
-    count = state.filings.count_by(it => it.wagon, (wagon, author))
+    count = state.filings.count_by(it => it.reports, (wagon, author))
       + state.filings.count_by(it => it.proposals, (wagon, author))
     if count > max_filings_per_wagon { fail Rejection.quota }
     wagons.add(wagon)

@@ -36,7 +36,8 @@ test "a report that makes no sense is rejected, and doesn't use up its revision"
 test "a party at its quota for a wagon can still correct and withdraw, and others can report" {
   var desk = Desk()
   unsigned = Unsigned { side: :gave, other: "sbb", place: "basel", time: desk.now }
-  content = check(desk.state, Context { caller: "db", now: desk.now }, "r0", 1, "w1", unsigned)
+  content =
+    check_report(desk.state, Context { caller: "db", now: desk.now }, "r0", 1, "w1", unsigned)
   for number in 0..max_filings_per_wagon {
     desk.state.filings.put(("db", Reference("r{number}")), Filing { revision: 1, content })
   }

@@ -107,7 +107,7 @@ fn report_lines(
   wagon: Wagon,
   is_wanted: fn(Status) -> Bool,
 ) -> List<Text> {
-  filings = state.filings_for(wagon)
+  filings = state.reports_for(wagon)
     .filter(((_, filing)) => caller == lessor or filing.report().names(caller))
     .sorted_by(((_, filing)) => listing_order(filing.report()))
 

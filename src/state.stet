@@ -34,15 +34,16 @@ pub data OfferId { author: Party, reference: Reference, revision: Revision }
 pub data Filing { revision: Revision, content: Content, accepted: OfferId? = none }
   where accepted is none or content is :proposal(_, _)
 
+// Each is by wagon and author.
 pub data FilingIndexes {
-  wagon: store.Index<(Wagon, Party)>,  // just the reports
+  reports: store.Index<(Wagon, Party)>,
   proposals: store.Index<(Wagon, Party)>,
 }
 
 pub FilingIndexes is store.Indexes<(Party, Reference), Filing> {
   fn add_keys(edit self, key: (Party, Reference), filing: Filing) {
     (author, _) = key
-    if filing.content is :report(wagon, _) { @wagon.add((wagon, author)) }
+    if filing.content is :report(wagon, _) { @reports.add((wagon, author)) }
     if filing.content is :proposal(wagon, _) { @proposals.add((wagon, author)) }
   }
 }
@@ -154,7 +155,7 @@ pub fn State.check_wagon(self, wagon: Wagon) {
   if not @wagons.has(wagon) { fail Rejection.unknown_wagon }
 }
 
-pub fn State.filings_for(self, wagon: Wagon) -> List<((Party, Reference), Filing)> {
+pub fn State.reports_for(self, wagon: Wagon) -> List<((Party, Reference), Filing)> {
   claim every (key, filing) in result {
     @filings.row(key) == filing and filing.content is :report(about, _) and about == wagon
   }
@@ -167,7 +168,7 @@ pub fn State.filings_for(self, wagon: Wagon) -> List<((Party, Reference), Filing
     }
   }
 
-  @filings.all_by(it => it.wagon).under(wagon).to_list()
+  @filings.all_by(it => it.reports).under(wagon).to_list()
 }
 
 pub fn State.history(self, wagon: Wagon) -> History {
@@ -176,7 +177,7 @@ pub fn State.history(self, wagon: Wagon) -> History {
   }
 
   var reports = List<Report>()
-  for row in @filings.all_by(it => it.wagon).under(wagon) {
+  for row in @filings.all_by(it => it.reports).under(wagon) {
     invariant every report in reports { audit.is_on_file(@filings, wagon, report) }
     invariant every key: (Party, Reference) {
       if @filings.row(key)?.content is some(:report(about, report)) and about == wagon {
@@ -190,9 +191,9 @@ pub fn State.history(self, wagon: Wagon) -> History {
   History(reports)
 }
 
-// This is for a filing from `filings_for`.
+// This is for a filing from `reports_for`.
 pub fn Filing.report(self) -> Report {
-  :report(_, report) = @content else panic("the index by wagon has no withdrawals")
+  :report(_, report) = @content else panic("the index of reports has nothing else")
   report
 }
 
