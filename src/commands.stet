@@ -1,6 +1,6 @@
 // The requests that write. Each edits a draft of the State, which is discarded if it's rejected.
 import ./audit { is_sound, is_up_to_date, is_valid }
-import ./filing { Context }
+import ./filing { Context, Outcome }
 import ./geography { Position }
 import ./hours { Hour, Period }
 import ./leases { Leases }
@@ -16,8 +16,20 @@ import ./statements
 
 const max_wagons = 50_000
 
-// Returns the reply.
-pub fn run(edit state: State, context: Context, command: Command) -> Text {
+// What a command did, if it wasn't rejected. Only a filing's reply has more to say than OK.
+pub type Reply = done | filing(Outcome)
+
+pub fn Reply.line(self) -> Text {
+  match self {
+    :done => "OK"
+    :filing(outcome) => "OK {outcome.name}"
+  }
+}
+
+// Whether the command was a filing that had nothing new, and so changed nothing.
+pub fn Reply.is_repeat(self) -> Bool { self is :filing(:duplicate | :superseded) }
+
+pub fn run(edit state: State, context: Context, command: Command) -> Reply {
   // No request leaves a timeline stale, or with a gap or an overlap, or a closed month unbalanced.
   claim if succeeds and is_valid(old state) { is_valid(state) }
 
@@ -55,21 +67,21 @@ pub fn run(edit state: State, context: Context, command: Command) -> Text {
     :manage(lessor_command) => {
       if context.caller != lessor { fail Rejection.lessor_only }
       manage(edit state, lessor_command, context.now)
-      "OK"
+      :done
     }
     :report(reference, revision, wagon, unsigned) => {
       content = filing.check_report(state, context, reference, revision, wagon, unsigned)
-      "OK {filing.file(edit state, context, reference, revision, content).name}"
+      :filing(filing.file(edit state, context, reference, revision, content))
     }
     :propose(reference, revision, wagon, terms) => {
       content = filing.check_proposal(state, context, reference, revision, wagon, terms)
-      "OK {filing.file(edit state, context, reference, revision, content).name}"
+      :filing(filing.file(edit state, context, reference, revision, content))
     }
     :accept(reference, revision, picked) => {
-      "OK {filing.accept(edit state, context, reference, revision, picked).name}"
+      :filing(filing.accept(edit state, context, reference, revision, picked))
     }
     :withdraw(reference, revision) => {
-      "OK {filing.file(edit state, context, reference, revision, :withdrawn).name}"
+      :filing(filing.file(edit state, context, reference, revision, :withdrawn))
     }
   }
 }

@@ -120,7 +120,7 @@ fn Desk.carry_out(edit self, caller: Party, request: Str) -> Text {
       saved_state.run_rules(@state, draft, edit tx)
       expect tx.broken_rule is none
       @state = draft
-      reply
+      reply.line()
     }
   }
 }

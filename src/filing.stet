@@ -48,27 +48,26 @@ pub fn check_proposal(
 ) -> Content {
   proposal = terms.signed_by(context.caller)
   state.check_wagon(wagon)
-  key = (context.caller, reference)
-  if not roster.may_name(state, key, revision, terms.railway) { fail Rejection.unknown_party }
-
-  // A repeat has to get its OK even if its hours have since left the caller's timeline.
-  on_file = state.filings.get(key)
-  if revision > (on_file?.revision else 0) {
-    known = known_hours(state, context, wagon, on_file)
-    if not terms.period.is_covered_by(known) { fail Rejection.unknown_hours }
+  if not roster.may_name(state, (context.caller, reference), revision, terms.railway) {
+    fail Rejection.unknown_party
   }
 
   :proposal(wagon, proposal)
 }
 
-fn known_hours(state: State, context: Context, wagon: Wagon, replaced: Filing?) -> List<Period> {
-  spans = state.visible_spans(context.caller, wagon, hours.ended_by(context.now))
-  var known = spans.map(span => span.period)
-  if replaced?.content is some(:proposal(about, proposal)) and about == wagon {
-    known.push(proposal.period)
-  }
-
-  known
+// Only the highest revision under a reference counts, whenever it arrives. Returns none if this one
+// is the highest so far, and so has to be filed. `is_same` says whether the request repeats what's
+// on file under its own revision.
+fn outcome_if_not_new(
+  on_file: Filing?,
+  revision: Revision,
+  is_same: fn(Filing) -> Bool,
+) -> Outcome? {
+  current = try on_file
+  if revision > current.revision { return none }
+  if revision < current.revision { return :superseded }
+  if not is_same(current) { fail Rejection.revision_used }
+  :duplicate
 }
 
 // Files a copy of another party's offer, as the caller's own.
@@ -80,12 +79,9 @@ pub fn accept(
   picked: OfferId,
 ) -> Outcome {
   // A repeat has to get its OK even if the offer has since been settled, corrected or withdrawn.
-  if state.filings.get((context.caller, reference)) is some(current) {
-    if revision < current.revision { return :superseded }
-    if revision == current.revision {
-      if current.accepted != picked { fail Rejection.revision_used }
-      return :duplicate
-    }
+  on_file = state.filings.get((context.caller, reference))
+  if outcome_if_not_new(on_file, revision, it => it.accepted == picked) is some(outcome) {
+    return outcome
   }
 
   (wagon, terms) = pending_offer(state, context, picked) else fail Rejection.unknown_offer
@@ -102,27 +98,7 @@ fn pending_offer(state: State, context: Context, picked: OfferId) -> (Wagon, Ter
   (wagon, Terms { kind: :offer, period: proposal.period, railway: proposal.stance.railway })
 }
 
-spec fn is_checked(state: State, caller: Party, content: Content) -> Bool {
-  if content is :proposal(_, proposal) { return proposal.stance.author == caller }
-  :report(_, report) = content else return true
-  report.author() == caller and state.places.row(report.place) is not none
-}
-
-// The caller's month, and no other, has paid for the new references and adjustments, and isn't
-// overdrawn by them.
-spec fn is_charged(before: State, after: State, context: Context, new_references: Int) -> Bool {
-  key = (context.caller, hours.month_at(context.now))
-  (was, now) = (before.usage.row(key) else Usage {}, after.usage.row(key) else Usage {})
-  now.references - was.references == new_references
-    and now.adjustments - was.adjustments == after.adjustments.size() - before.adjustments.size()
-    and now.references <= max(was.references, context.allowance.references)
-    and now.adjustments <= max(was.adjustments, context.allowance.adjustments)
-    and every other: (Party, Month) {
-      other == key or after.usage.row(other) == before.usage.row(other)
-    }
-}
-
-// Only the highest revision under a reference counts, whenever it arrives.
+// Files the content, unless the reference already has this revision or a higher one.
 pub fn file(
   edit state: State,
   context: Context,
@@ -148,15 +124,20 @@ pub fn file(
   claim if succeeds { is_charged(old state, state, context, Int(on_file is none)) }
 
   author = context.caller
-  var wagons = Set<Wagon>()  // A correction can move a filing from one wagon to another.
-  if state.filings.get((author, reference)) is some(current) {
-    if revision < current.revision { return :superseded }
-    if revision == current.revision {
-      if content != current.content { fail Rejection.revision_used }
-      return :duplicate
-    }
+  current = state.filings.get((author, reference))
+  if outcome_if_not_new(current, revision, it => it.content == content) is some(outcome) {
+    return outcome
+  }
 
-    if current.content.wagon() is some(wagon) { wagons.add(wagon) }
+  // A repeat has had its OK by now, even if its hours have since left the caller's timeline.
+  if content is :proposal(wagon, proposal) {
+    known = known_hours(state, context, wagon, current)
+    if not proposal.period.is_covered_by(known) { fail Rejection.unknown_hours }
+  }
+
+  var wagons = Set<Wagon>()  // A correction can move a filing from one wagon to another.
+  if current is some(replaced) {
+    if replaced.content.wagon() is some(wagon) { wagons.add(wagon) }
   } else {
     spend(edit state, context, Usage { references: 1 })
   }
@@ -187,6 +168,16 @@ pub fn file(
   :filed
 }
 
+fn known_hours(state: State, context: Context, wagon: Wagon, replaced: Filing?) -> List<Period> {
+  spans = state.visible_spans(context.caller, wagon, hours.ended_by(context.now))
+  var known = spans.map(span => span.period)
+  if replaced?.content is some(:proposal(about, proposal)) and about == wagon {
+    known.push(proposal.period)
+  }
+
+  known
+}
+
 fn refresh_within_quota(edit state: State, context: Context, wagon: Wagon) {
   count_before = state.adjustments.size()
   reconcile.refresh(edit state, wagon, context.now)
@@ -203,4 +194,26 @@ fn spend(edit state: State, context: Context, amount: Usage) {
   if used.references > context.allowance.references { fail Rejection.quota }
   if used.adjustments > context.allowance.adjustments { fail Rejection.quota }
   state.usage.put(key, used)
+}
+
+// ## Proofs
+
+spec fn is_checked(state: State, caller: Party, content: Content) -> Bool {
+  if content is :proposal(_, proposal) { return proposal.stance.author == caller }
+  :report(_, report) = content else return true
+  report.author() == caller and state.places.row(report.place) is not none
+}
+
+// The caller's month, and no other, has paid for the new references and adjustments, and isn't
+// overdrawn by them.
+spec fn is_charged(before: State, after: State, context: Context, new_references: Int) -> Bool {
+  key = (context.caller, hours.month_at(context.now))
+  (was, now) = (before.usage.row(key) else Usage {}, after.usage.row(key) else Usage {})
+  now.references - was.references == new_references
+    and now.adjustments - was.adjustments == after.adjustments.size() - before.adjustments.size()
+    and now.references <= max(was.references, context.allowance.references)
+    and now.adjustments <= max(was.adjustments, context.allowance.adjustments)
+    and every other: (Party, Month) {
+      other == key or after.usage.row(other) == before.usage.row(other)
+    }
 }

@@ -8,7 +8,7 @@ import server/listener
 import server/rules
 import server/slots
 import server/store
-import ./commands
+import ./commands { Reply }
 import ./filing { Context }
 import ./names { Party }
 import ./protocol { Command, Request }
@@ -122,13 +122,7 @@ fn respond(caller: Party, request: Request) -> Text {
 
 fn carry_out(caller: Party, request: Request) -> Text {
   match request {
-    :command(command) => {
-      database.change(rules.no_caller(), (state, tx) => {
-        commands.run(edit state, Context { caller, now: tx.now }, command)
-      }) catch error.Error(failure) {
-        reply_to_repeat(caller, command) else fail failure
-      }
-    }
+    :command(command) => write(caller, command).line()
     :query(query) => {
       now = Clock.now()
       store.read_state(database.state(), state => queries.run(state, caller, now, query))
@@ -136,8 +130,16 @@ fn carry_out(caller: Party, request: Request) -> Text {
   }
 }
 
+fn write(caller: Party, command: Command) -> Reply {
+  database.change(rules.no_caller(), (state, tx) => {
+    commands.run(edit state, Context { caller, now: tx.now }, command)
+  }) catch error.Error(failure) {
+    reply_to_repeat(caller, command) else fail failure
+  }
+}
+
 // A repeat changes nothing, so it gets its OK even while the store refuses every change.
-fn reply_to_repeat(caller: Party, command: Command) -> Text? {
+fn reply_to_repeat(caller: Party, command: Command) -> Reply? {
   if command is :manage(_) { return none }
   var draft = copy database.state().value
 
@@ -146,5 +148,5 @@ fn reply_to_repeat(caller: Party, command: Command) -> Text? {
     return none
   }
 
-  if reply is "OK duplicate" | "OK superseded" { reply } else { none }
+  if reply.is_repeat() { reply } else { none }
 }
