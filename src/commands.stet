@@ -1,4 +1,5 @@
 // The requests that write. Each edits a draft of the State, which is discarded if it's rejected.
+import ./answers { is_answered, is_carried_out, is_copied, is_early, keeps_answers }
 import ./audit { is_sound, is_up_to_date, is_valid }
 import ./filing { Context, Outcome }
 import ./geography { Position }
@@ -6,12 +7,9 @@ import ./hours { Hour, Period }
 import ./leases { Leases }
 import ./names { lessor, Party, Place, Reference, Wagon }
 import ./protocol { Command, LessorCommand }
-import ./proposal { Terms }
 import ./reconcile
 import ./rejection { Rejection }
-import ./report { Unsigned }
-import ./roster
-import ./state { Content, Filing, Filings, OfferId, State }
+import ./state { Filing, Filings, State }
 import ./statements
 
 const max_wagons = 50_000
@@ -33,10 +31,10 @@ pub fn run(edit state: State, context: Context, command: Command) -> Reply {
   // No request leaves a timeline stale, or with a gap or an overlap, or a closed month unbalanced.
   claim if succeeds and is_valid(old state) { is_valid(state) }
 
-  // **Only its own reports.** A request changes nothing that's filed under another party's name.
+  // **Only its own filings.** A request changes nothing that's filed under another party's name.
   claim audit.differ_only_under(context.caller, old state.filings, state.filings)
 
-  // Only the lessor changes a lease or a place, or closes a month, and never by a report.
+  // Only the lessor changes a lease or a place, or closes a month, and never by a filing.
   claim if context.caller != lessor or command is not :manage(_) {
     identical(state.wagons, (old state).wagons)
       and identical(state.places, (old state).places)
@@ -86,102 +84,6 @@ pub fn run(edit state: State, context: Context, command: Command) -> Reply {
   }
 }
 
-spec fn is_carried_out(command: Command, caller: Party, before: State, after: State) -> Bool {
-  match command {
-    :manage(:set_place(place, position)) => after.places.row(place) == position
-    :manage(:set_lease(wagon, lease)) => {
-      after.wagons.row(wagon) is some(leases) and leases.periods.has(lease)
-    }
-    :manage(:cancel_lease(wagon, start)) => not audit.is_leased(after.wagons, wagon, start)
-    :manage(:close(month)) => after.closed_months.row(month) is not none
-    :withdraw(reference, revision) => {
-      revision < (before.filings.row((caller, reference))?.revision else 0)
-        or after.filings.row((caller, reference)) == Filing { revision, content: :withdrawn }
-    }
-    :report(reference, revision, wagon, sent) => {
-      revision < (before.filings.row((caller, reference))?.revision else 0)
-        or (after.filings.row((caller, reference)) is some(kept)
-          and kept.revision == revision
-          and says_the_same(kept.content, caller, wagon, sent))
-    }
-    :propose(reference, revision, wagon, sent) => {
-      revision < (before.filings.row((caller, reference))?.revision else 0)
-        or (after.filings.row((caller, reference)) is some(kept)
-          and kept.revision == revision
-          and proposes_the_same(kept.content, caller, wagon, sent))
-    }
-    :accept(reference, revision, picked) => {
-      revision < (before.filings.row((caller, reference))?.revision else 0)
-        or (after.filings.row((caller, reference)) is some(kept)
-          and kept.revision == revision
-          and kept.accepted == picked)
-    }
-  }
-}
-
-spec fn says_the_same(content: Content, caller: Party, wagon: Wagon, sent: Unsigned) -> Bool {
-  :report(about, report) = content else return false
-  sides = if sent.side is :gave { (caller, sent.other) } else { (sent.other, caller) }
-  about == wagon
-    and (report.giver, report.receiver) == sides
-    and (report.side, report.place, report.time) == (sent.side, sent.place, sent.time)
-}
-
-spec fn proposes_the_same(content: Content, caller: Party, wagon: Wagon, sent: Terms) -> Bool {
-  :proposal(about, kept) = content else return false
-  (about, kept.period) == (wagon, sent.period)
-    and (kept.stance.kind, kept.stance.author) == (sent.kind, caller)
-    and kept.stance.railway == sent.railway
-}
-
-// The only change is that the key now has an offer with the terms of another party's.
-pub spec fn is_copied(
-  picked: OfferId,
-  key: (Party, Reference),
-  before: Filings,
-  after: Filings,
-) -> Bool {
-  theirs = before.row((picked.author, picked.reference)) else return false
-  :proposal(wagon, offer) = theirs.content else return false
-  terms = Terms { kind: :offer, period: offer.period, railway: offer.stance.railway }
-  picked.author != key.0
-    and (theirs.revision, offer.stance.kind) == (picked.revision, :offer)
-    and (after.row(key) is some(kept) and proposes_the_same(kept.content, key.0, wagon, terms))
-    and every other: (Party, Reference) { other == key or after.row(other) == before.row(other) }
-}
-
-// Nothing here depends on who is in TOKENS now, or on an allowance.
-spec fn is_answered(state: State, caller: Party, command: Command) -> Bool {
-  is_carried_out(command, caller, state, state) and match command {
-    :manage(_) => false
-    :withdraw(_, _) | :accept(_, _, _) => true
-    :report(reference, revision, wagon, sent) => {
-      state.wagons.row(wagon) is not none
-        and state.places.row(sent.place) is not none
-        and sent.other != caller
-        and roster.may_name(state, (caller, reference), revision, sent.other)
-    }
-    :propose(reference, revision, wagon, sent) => {
-      state.wagons.row(wagon) is not none
-        and (sent.kind is :offer or caller == lessor)
-        and sent.railway != lessor
-        and roster.may_name(state, (caller, reference), revision, sent.railway)
-    }
-  }
-}
-
-pub spec fn keeps_answers(before: State, after: State) -> Bool {
-  every caller: Party {
-    every command: Command {
-      if is_answered(before, caller, command) { is_answered(after, caller, command) }
-    }
-  }
-}
-
-spec fn is_early(command: Command, now: Moment) -> Bool {
-  command is :report(_, _, _, sent) and sent.time > now + 2h
-}
-
 fn manage(edit state: State, command: LessorCommand, now: Moment) {
   match command {
     :set_place(place, position) => set_place(edit state, place, position, now)
@@ -225,11 +127,6 @@ fn wagons_reported_at(filings: Filings, place: Place) -> Set<Wagon> {
   wagons
 }
 
-spec fn is_noted(filing: Filing?, place: Place, wagons: Set<Wagon>) -> Bool {
-  some(:report(wagon, report)) = filing?.content else return true
-  report.place != place or wagons.has(wagon)
-}
-
 fn set_lease(edit state: State, wagon: Wagon, lease: Period, now: Moment) {
   if not state.wagons.has(wagon) and state.wagons.size() >= max_wagons { fail Rejection.quota }
   var leases = state.wagons.get(wagon) else Leases()
@@ -249,4 +146,11 @@ fn save_leases(edit state: State, wagon: Wagon, take leases: Leases, now: Moment
   state.wagons.put(wagon, leases)
   proof audit.untouched_stay_up_to_date(old state, state)
   reconcile.refresh(edit state, wagon, now)
+}
+
+// ## Proofs
+
+spec fn is_noted(filing: Filing?, place: Place, wagons: Set<Wagon>) -> Bool {
+  some(:report(wagon, report)) = filing?.content else return true
+  report.place != place or wagons.has(wagon)
 }

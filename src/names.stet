@@ -8,7 +8,7 @@ pub type Place = distinct Text where is_name(Str(it))
 
 pub type Wagon = distinct Text where is_name(Str(it))
 
-// A party's own name for one of its reports.
+// A party's own name for one of its filings, which may be a report, an offer or a ruling.
 pub type Reference = distinct Text where is_name(Str(it))
 
 // The leasing firm signs in under this name. Every other party is a railway.

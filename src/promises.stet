@@ -1,8 +1,8 @@
 // Rules 1 to 5 in NOTES.md, proved of the stored data. A new server's State is valid, and
 // `State.rules` proves that every change keeps it so, and that none alters a closed statement.
 import ./accounts { Account }
+import ./answers
 import ./audit { evidence_on, is_leased, is_valid, proposals_on, reports_on }
-import ./commands
 import ./consent { may_charge }
 import ./custody { Custody }
 import ./hours { Hour }
@@ -191,7 +191,7 @@ pub proof fn acceptance_commits_to_nothing_else(
   wagon: Wagon,
   hour: Int,
 ) {
-  require is_valid(later), commands.is_copied(picked, key, before.filings, after.filings)
+  require is_valid(later), answers.is_copied(picked, key, before.filings, after.filings)
   require every own: (Party, Reference) {
     if own.0 == key.0 { later.filings.row(own) == after.filings.row(own) }
   }

@@ -1,5 +1,5 @@
-// The parties that a report may name. One that leaves TOKENS stays on the roster.
-import ./commands
+// The parties that a filing may name. One that leaves TOKENS stays on the roster.
+import ./answers
 import ./names { Party, Reference }
 import ./state { Filing, Filings, Revision, State }
 
@@ -10,7 +10,7 @@ pub fn may_name(state: State, key: (Party, Reference), revision: Revision, party
     or (state.revisions_before_roster.get(key) is some(highest) and revision < highest)
 }
 
-// Call this at each start, with the names in TOKENS.
+// Adds the names in TOKENS. A start has to call this if any of them isn't on the roster yet.
 pub fn enroll(edit state: State, listed: [Party], now: Moment) {
   claim every party: Party {
     if (old state).parties.row(party) is some(since) {
@@ -22,7 +22,7 @@ pub fn enroll(edit state: State, listed: [Party], now: Moment) {
     }
   }
 
-  claim if (old state).parties.size() > 0 { commands.keeps_answers(old state, state) }
+  claim if (old state).parties.size() > 0 { answers.keeps_answers(old state, state) }
 
   var names = Set.of(listed)
 
