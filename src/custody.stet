@@ -62,3 +62,10 @@ pub spec fn are_apart(spans: [Span]) -> Bool {
     }
   }
 }
+
+// Each span ends by the time that any later one starts.
+pub spec fn are_in_order(spans: [Span]) -> Bool {
+  every j in 0..spans.size {
+    every i in 0..j { spans[i].period.end <= spans[j].period.start }
+  }
+}

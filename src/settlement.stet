@@ -1,5 +1,5 @@
 // Decides who pays for each hour, once the reports have made it held or disputed.
-import ./custody { are_apart, Custody, dispute, has_hour, Span }
+import ./custody { are_apart, are_in_order, Custody, dispute, has_hour, Span }
 import ./hours { Period }
 import ./names { lessor, Party }
 import ./payment { follows, is_agreed, is_uncontested, stances_at }
@@ -118,11 +118,5 @@ spec fn is_hour_decided(
 
   any whole in reported {
     whole.period.has(hour) and is_outcome(whole.custody, stances_at(proposals, hour), custody)
-  }
-}
-
-spec fn are_in_order(spans: [Span]) -> Bool {
-  every j in 0..spans.size {
-    every i in 0..j { spans[i].period.end <= spans[j].period.start }
   }
 }

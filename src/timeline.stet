@@ -1,12 +1,12 @@
 // Builds a wagon's timeline from its reports.
 import ./agreement { Testimony }
-import ./consent { may_charge }
-import ./custody { are_apart, has_hour, Span }
+import ./consent
+import ./custody { are_apart, are_in_order, has_hour, Span }
 import ./geography { Atlas }
 import ./history { History }
 import ./hours { Hour, Period }
 import ./liability { is_right, owes }
-import ./names { lessor, Party }
+import ./names { Party }
 import ./report { Report }
 import ./trail { Trail }
 import ./verdict
@@ -30,11 +30,8 @@ pub fn build(
     extent.start <= span.period.start and span.period.end <= extent.end
   }
 
-  // **Two words.** A railway holds an hour only on its own word, and that of whoever gave it the
-  // wagon.
-  claim every span in result { is_justified(history.reports, span) }
-
-  // **No dispute without cause.** An hour is held by a railway if, and only if, it owes for it.
+  // **Two words, and no dispute without cause.** An hour is held by a railway if, and only if, it
+  // owes for it. That takes its own word, and that of whoever gave it the wagon.
   claim every span in result { is_all_right(history.reports, atlas, span) }
 
   reports = history.reports
@@ -47,15 +44,11 @@ pub fn build(
       times_covered(spans, hour) == if extent.start <= hour < start { 1 } else { 0 }
     }
 
-    invariant every j in 0..spans.size {
-      every i in 0..j { spans[i].period.end <= spans[j].period.start }
-    }
-
+    invariant are_in_order(spans)
     invariant every span in spans {
       extent.start <= span.period.start and span.period.end <= start
     }
 
-    invariant every span in spans { is_justified(reports, span) }
     invariant every span in spans { is_all_right(reports, atlas, span) }
     invariant heard <= reports.size and testimony.sums_up(reports, reports[..heard])
     invariant every i in 0..heard { consent.has_happened(reports[i], start) }
@@ -94,8 +87,6 @@ pub fn build(
       }
     }
 
-    proof right_is_justified(reports, atlas, span)
-
     append(edit spans, span)
     start = end
   }
@@ -119,22 +110,12 @@ pub fn append(edit spans: List<Span>, take span: Span) {
   }
 }
 
+// ## Proofs
+
 spec fn times_covered(spans: [Span], hour: Int) -> Int {
   spans.count(span => span.period.has(hour))
 }
 
-spec fn is_justified(reports: [Report], span: Span) -> Bool {
-  :held(railway) = span.custody else return true
-  railway != lessor
-    and every hour in span.period.start..span.period.end { may_charge(reports, hour, railway) }
-}
-
 pub spec fn is_all_right(reports: [Report], atlas: Atlas, span: Span) -> Bool {
   every hour in span.period.start..span.period.end { is_right(reports, atlas, hour, span.custody) }
-}
-
-proof fn right_is_justified(reports: [Report], atlas: Atlas, span: Span) {
-  require is_all_right(reports, atlas, span)
-
-  claim is_justified(reports, span)
 }

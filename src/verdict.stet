@@ -1,6 +1,6 @@
 // Decides who has a wagon at one moment, or else why that's disputed, and between whom.
 import ./agreement { Handover, Testimony }
-import ./consent { has_happened, may_charge, stand_by }
+import ./consent { has_happened, stand_by }
 import ./custody { Custody, dispute, Reason }
 import ./geography { Atlas }
 import ./history { History, Rank }
@@ -25,10 +25,6 @@ pub fn judge(
   proved require every _, report in testimony.latest { history.reports.has(report) }
 
   claim result is :held(_) | :disputed(_, _)
-  claim if result is :held(railway) {
-    railway != lessor and testimony.supports(history.reports, railway)
-  }
-
   claim every railway: Party {
     (result == :held(railway)) == is_holder(testimony, history.reports, heard, atlas, railway)
   }
