@@ -1,25 +1,24 @@
 // Checks that a wagon's stay with one holder joins up with what was reported next.
 import ./geography { Atlas }
-import ./history { History }
 import ./liability { is_departure, is_elsewhere, is_linked, is_possible, is_reachable, joins_up }
 import ./names { Party }
 import ./report { clock_tolerance, Report }
+import ./walk { Walk }
 
 pub type Fault =
   | missing_link(givers: List<Party>)  // They handed it over, though the holder never let it go.
   | too_far(receivers: List<Party>)    // The holder gave it to them where it couldn't have been.
 
-// Looks through the reports after the first `heard` for how the stay that began with this receipt
-// ends.
-pub fn fault(atlas: Atlas, receipt: Report, history: History, heard: Size) -> Fault? {
-  proved require heard <= history.reports.size, receipt.side is :received
+// Looks ahead of the walk for how the stay that began with this receipt ends.
+pub fn fault(walk: Walk, atlas: Atlas, receipt: Report) -> Fault? {
+  proved require receipt.side is :received
 
   // It finds every missing link and impossible journey, and makes none up.
-  spec all = history.reports
-  claim (result is some(:missing_link(_))) == not is_linked(all, all[heard..], receipt)
-  claim (result is none) == joins_up(all, all[heard..], atlas, receipt)
+  spec all = walk.history.reports
+  claim (result is some(:missing_link(_))) == not is_linked(all, all[walk.heard..], receipt)
+  claim (result is none) == joins_up(all, all[walk.heard..], atlas, receipt)
 
-  later = history.reports[heard..]
+  later = walk.later()
   holder = receipt.receiver
   var elsewhere: Report? = none
   for at, report in later {
@@ -40,7 +39,7 @@ pub fn fault(atlas: Atlas, receipt: Report, history: History, heard: Size) -> Fa
     is_by_holder = report.author() == holder
     if report.giver == holder {
       if is_by_holder {
-        return departure_fault(atlas, receipt, through(history, later, report))
+        return departure_fault(atlas, receipt, through(walk, report))
       }
     } else if not report.could_be_same_handover(receipt) {
       if elsewhere is none { elsewhere = report }
@@ -48,7 +47,7 @@ pub fn fault(atlas: Atlas, receipt: Report, history: History, heard: Size) -> Fa
     }
   }
 
-  :missing_link(givers_elsewhere(receipt, through(history, later, try elsewhere)))
+  :missing_link(givers_elsewhere(receipt, through(walk, try elsewhere)))
 }
 
 // Several reports may tie as the first to have someone else handing the wagon over.
@@ -74,10 +73,11 @@ fn departure_fault(atlas: Atlas, receipt: Report, by_then: [Report]) -> Fault? {
 }
 
 // Returns the later reports up to this one, and those that tie with it.
-fn through(history: History, later: [Report], last: Report) -> [Report] {
-  from later
+fn through(walk: Walk, last: Report) -> [Report] {
+  from walk
 
-  later[..later.partition_point(report => history.rank(report) <= history.rank(last))]
+  later = walk.later()
+  later[..later.partition_point(report => walk.history.rank(report) <= walk.history.rank(last))]
 }
 
 // Whether the wagon couldn't have got from the one report's place to the other's in time.

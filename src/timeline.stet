@@ -1,6 +1,4 @@
 // Builds a wagon's timeline from its reports.
-import ./agreement { Testimony }
-import ./consent
 import ./custody { are_apart, are_in_order, has_hour, Span }
 import ./geography { Atlas }
 import ./history { History }
@@ -8,8 +6,8 @@ import ./hours { Hour, Period }
 import ./liability { is_right, owes }
 import ./names { Party }
 import ./report { Report }
-import ./trail { Trail }
 import ./verdict
+import ./walk { Walk }
 
 // Each hour goes by what had been reported to have happened when it began. The first lease starts
 // with the extent, and any others at `later_starts`, which are in order.
@@ -34,9 +32,8 @@ pub fn build(
   // owes for it. That takes its own word, and that of whoever gave it the wagon.
   claim every span in result { is_all_right(history.reports, atlas, span) }
 
-  reports = history.reports
-  var spans = List<Span>(), start: Hour = extent.start
-  var testimony = Testimony(), trail = Trail(), heard: Size = 0
+  spec reports = history.reports
+  var spans = List<Span>(), start: Hour = extent.start, walk = Walk(history)
   while start < extent.end {
     invariant extent.start <= start <= extent.end
     invariant if spans.last() is some(last) { last.period.end == start }
@@ -50,28 +47,13 @@ pub fn build(
     }
 
     invariant every span in spans { is_all_right(reports, atlas, span) }
-    invariant heard <= reports.size and testimony.sums_up(reports, reports[..heard])
-    invariant every i in 0..heard { consent.has_happened(reports[i], start) }
+    invariant identical(walk.history, history) and not walk.is_past(start)
 
-    while heard < reports.size and reports[heard].first_hour() <= start {
-      invariant heard <= reports.size and testimony.sums_up(reports, reports[..heard])
-      invariant every i in 0..heard { consent.has_happened(reports[i], start) }
-
-      testimony.hear(history, reports[heard])
-      heard += 1
-      trail.catch_up(history, testimony, heard)
-    }
-
-    // Nothing changes until the next report takes effect.
-    var end = if heard < reports.size {
-      min(reports[heard].first_hour(), extent.end)
-    } else {
-      extent.end
-    }
-
+    walk.move_to(start)
+    var end = walk.next_change(extent.end)
     begun = later_starts.partition_point(hour => hour <= start)
     lease_start = later_starts[..begun].last() else extent.start
-    custody = verdict.judge(testimony, trail, history, heard, atlas, lease_start)
+    custody = verdict.judge(walk, atlas, lease_start)
 
     // Only returned hours depend on their lease, so no others are judged again for the next one.
     if custody is :disputed(:returned, _) and later_starts.get(begun) is some(next_start) {
@@ -83,7 +65,7 @@ pub fn build(
       prove every railway: Party {
         (span.custody == :held(railway)) == owes(reports, atlas, hour, railway)
       } by {
-        verdict.holder_is_who_owes(testimony, reports, heard, atlas, hour, railway)
+        verdict.holder_is_who_owes(walk, atlas, hour, railway)
       }
     }
 
