@@ -193,6 +193,12 @@ test "a giver's repeat doesn't draw it into the next dispute, unless it's a cont
   expect after_delivery(late)[2..] == ["14-17 missing_link db,fs", "17-100 unconfirmed db,fs,sbb"]
 }
 
+test "a third party's report from before a confirmed repeat is left out of the next dispute" {
+  repeated = [gave("db", "sbb", 10h), gave("fs", "db", 13h)] + both("db", "sbb", 16h)
+  expect after_delivery(repeated + [gave("sbb", "sncf", 30h)]).last_items(2)
+    == ["16-30 sbb", "30-100 unconfirmed sbb,sncf"]
+}
+
 test "a receipt that was lost on a quick shuttle doesn't draw its giver into the next dispute" {
   shuttle = [gave("db", "sbb", 10h)] + both("sbb", "db", 10h + 30m) + both("db", "sbb", 11h)
   expect after_delivery(shuttle + [gave("sbb", "fs", 50h)])[2..]

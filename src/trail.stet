@@ -6,20 +6,24 @@ import ./names { Party }
 import ./report { clock_tolerance, Report, Route }
 import ./trips
 
-// A report's place in the history.
-type Position = Int
+// An index into the history's reports.
+type ReportIndex = Int
 
 // A confirmed handover, as one of its sides sees it.
 data Step {
-  own: Position,
-  other: Position,
-  standing: Handover? = none,  // the last reports of it that both stood by, which may be repeats
+  own: ReportIndex,
+  other: ReportIndex,
+
+  // The last reports of it that both sides stood by, which are what made its hours held. Pairing
+  // takes a side's first copy, which may be dated hours before its repeat. Going by that time, a
+  // third party's report from between the two would draw its parties into the next dispute.
+  standing: Handover? = none,
 }
 
 pub type Trail {
-  traced: Position = 0,
-  waiting: Map<Route, Deque<Position>> = Map(),  // for the other side's report, in order
-  steps: Map<Party, Step> = Map(),               // each party's last
+  traced: ReportIndex = 0,
+  waiting: Map<Route, Deque<ReportIndex>> = Map(),  // for the other side's report, in order
+  steps: Map<Party, Step> = Map(),                  // each party's last
 
   // The receivers in the most recently confirmed handover, or in all that tie for that.
   recent: Set<Party> = Set(),
@@ -38,28 +42,37 @@ pub fn Trail.catch_up(edit self, history: History, testimony: Testimony, heard: 
     report = history.reports[at]
     if testimony.ambiguous.has(report.author()) { continue }
 
-    // A handover that's confirmed late counts from when it was first reported.
-    if @take_partner(history, at) is some(first) {
-      @advance(report.author(), Step { own: at, other: first })
-      @advance(report.counterparty(), Step { own: first, other: at })
-      @note_recent(report.receiver, history.rank(history.reports[first]))
-    }
-
-    // While both sides stand by it, it counts from the later of their reports.
-    handover = testimony.confirmation(history, report) else continue
-    @note_recent(report.receiver, rank)
-    if edit @steps.get(report.receiver) is some(step)
-        and history.reports[step.own].is_like(handover.received) {
-      step.standing = handover
+    @pair_off(history, at)
+    if testimony.confirmation(history, report) is some(handover) {
+      @note_standing(history, handover, rank)
     }
   }
 
   @traced = heard
 }
 
+// Confirms a handover if the other side's report of it is waiting, even if that side has moved on
+// since. A handover that's confirmed late counts from when it was first reported.
+fn Trail.pair_off(edit self, history: History, at: ReportIndex) {
+  first = @take_partner(history, at) else return
+  report = history.reports[at]
+  @advance(report.author(), Step { own: at, other: first })
+  @advance(report.counterparty(), Step { own: first, other: at })
+  @note_recent(report.receiver, history.rank(history.reports[first]))
+}
+
+// Notes a handover that's in both sides' latest reports, even if one is a repeat with no partner.
+// While both stand by it, it counts from the later of those reports, which has this rank.
+fn Trail.note_standing(edit self, history: History, take handover: Handover, rank: Rank) {
+  receipt = handover.received
+  @note_recent(receipt.receiver, rank)
+  edit step = @steps.get(receipt.receiver) else return
+  if history.reports[step.own].is_like(receipt) { step.standing = handover }
+}
+
 // Reports pair off in order, so that a trip isn't confirmed by the one just before it. Any that
 // this report doesn't confirm are too early for later ones too.
-fn Trail.take_partner(edit self, history: History, at: Position) -> Position? {
+fn Trail.take_partner(edit self, history: History, at: ReportIndex) -> ReportIndex? {
   report = history.reports[at]
   route = report.route()
   if edit @waiting.get(route.answered()) is some(others) {
