@@ -172,7 +172,7 @@ A report that's repeated under another reference, but dated well after the wagon
 ### False reports
 A railway may report on a wagon that it never had, since a true report has to count while the giver is silent. Like any report that only one side has made, a stranger's report disputes the hours from its own time on. It also disputes the stay before it, as `missing_link`, unless that holder reported giving the wagon away. That's so even if the report is dated long after the lease and the month is closed. The holder's FLAGGED doesn't show the report unless it names the holder.
 
-A false receipt can make the railway that it names a party, and not its author, since the stay before it is disputed with the supposed giver. If no leased hour comes after the receipt, its author is a party to nothing.
+A false receipt can make the railway that it names a party, and not its author, since the stay before it is disputed with the supposed giver. If no leased hour comes after the receipt, it makes its author a party to nothing.
 
 Where a false report does make its author a party, the author can read that dispute's lines. They tell it who last held the wagon, which other railways are involved, and for which leased hours. It can try other times and other wagons, and then withdraw the report, which leaves no sign unless a closed month was touched. While it's a party, it can also read those hours' offers and rulings in PENDING, and make an offer that outlasts the report.
 
