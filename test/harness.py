@@ -43,7 +43,7 @@ class Caller:
         return self.read_line()
 
     def ask_all(self, requests):
-        """Sends the requests at once, and ends the connection. Returns every line of the replies."""
+        """Sends the requests at once, and ends the connection. Returns all the replies' lines."""
         print("\n".join([*requests, "BYE"]), file=self.stream, flush=True)
         return self.stream.read().splitlines()[:-1]
 
